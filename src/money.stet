@@ -1,0 +1,66 @@
+// Amounts of money, and offsets from them such as +20 or -12.5%.
+
+pub type Hundredths = Decimal(2)
+
+// The limits are far above any room's price, and keep the arithmetic exact.
+pub const max_cents = 9_999_999_999_999
+pub type Money = Hundredths where 0 <= it <= 99_999_999_999.99
+pub type Difference = Hundredths where -99_999_999_999.99 <= it <= 99_999_999_999.99
+pub type Percent = Hundredths where -100 <= it <= 9000
+
+pub type Offset = amount(Difference) | percent(Percent)
+
+// Reads an amount with no sign, and at most two decimal places.
+pub fn read(text: Str) -> Money? {
+  (whole, fraction) = text.cut('.')
+  if not is_digits(whole) { return none }
+  if fraction is some(digits) and (digits.size > 2 or not is_digits(digits)) { return none }
+  Money.of(try Hundredths.read(text))
+}
+
+fn is_digits(text: Str) -> Bool {
+  not text.is_empty() and text.bytes.all(byte => byte.is_digit())
+}
+
+// Writes 120 or 120.50.
+pub fn short(amount: Money) -> Text { amount.text().trim_suffix(".00") }
+
+// Returns none if that's negative or too large.
+pub fn from_cents(cents: Int) -> Money? {
+  if 0 <= cents <= max_cents { Money.units(cents) } else { none }
+}
+
+// The result is in cents, since it may be negative or too large to be a price.
+pub fn Offset.applied_to(self, base: Money) -> Int {
+  claim if self is :amount(difference) { result == base.units + difference.units }
+
+  // A percentage gives the nearest cent, and half a cent is rounded up.
+  claim if self is :percent(percent) {
+    -5000 < result * 10_000 - base.units * (10_000 + percent.units) <= 5000
+  }
+
+  match self {
+    :amount(difference) => base.units + difference.units
+    :percent(percent) => (base.units * (10_000 + percent.units) + 5000) / 10_000
+  }
+}
+
+pub Offset is Shown {
+  fn text(self) -> Text {
+    number = match self {
+      :amount(difference) => "{difference.text().trim_suffix(".00")}"
+      :percent(percent) => "{percent.text().without_trailing_zeros()}%"
+    }
+
+    if number.starts_with("-") { number } else { "+{number}" }
+  }
+}
+
+pub Offset is FromText {
+  fn read(text: Str) -> Offset? {
+    unsigned = try (text.strip_prefix("+") else text.strip_prefix("-"))
+    size = try read(unsigned.trim_suffix("%"))
+    number: Difference = if text.starts_with("-") { -size } else { size }
+    if text.ends_with("%") { :percent(try Percent.of(number)) } else { :amount(number) }
+  }
+}

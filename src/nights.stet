@@ -1,0 +1,90 @@
+// Sets of nights, each a range of dates narrowed to some days of the week.
+import time
+
+// A night is named by the date on which it begins, as a count of days from 1970-01-01.
+pub type Night = time.DayNumber
+
+// Monday is 0.
+pub type Weekday = Int where 0 <= it < 7
+
+pub const weekday_names: [Str; 7] = ["mon", "tue", "wed", "thu", "fri", "sat", "sun"]
+
+// 1970-01-01 was a Thursday.
+pub fn weekday(night: Night) -> Weekday { (night + 3).floor_mod(7) }
+
+pub fn date(night: Night) -> time.Date { time.Date.from_day_number(night) }
+
+// Both ends are included.
+pub data Span { first: Night, last: Night } where first <= last
+
+pub fn Span.has(self, night: Night) -> Bool { @first <= night <= @last }
+
+pub Span is Shown {
+  fn text(self) -> Text {
+    if @first == @last { "{date(@first)}" } else { "{date(@first)}..{date(@last)}" }
+  }
+}
+
+pub Span is FromText {
+  misfit = "must be a date such as 2027-07-02, or FIRST..LAST with the earlier date first"
+
+  fn read(text: Str) -> Span? {
+    (start, end) = text.cut_text("..")
+    first = (try time.Date.parse(start)).day_number()
+    last = (try time.Date.parse(end else start)).day_number()
+    if first <= last { Span { first, last } } else { none }
+  }
+}
+
+// Some days of the week.
+pub data Days { chosen: [Bool; 7] }
+
+pub const all_week = Days { chosen: [true; 7] }
+pub const no_days = Days { chosen: [false; 7] }
+
+pub fn Days.has(self, night: Night) -> Bool { @chosen[weekday(night)] }
+
+// Three days or more in a row are written as a range, which may pass Sunday, as in sun-thu.
+pub Days is Shown {
+  fn text(self) -> Text {
+    if self == all_week { return "mon-sun" }
+    var runs = List<Text>()
+    for first in 0..7 {
+      if not @chosen[first] or @chosen[(first + 6) % 7] { continue }
+      var length = 1
+      while @chosen[(first + length) % 7] { length += 1 }
+      last_name = weekday_names[(first + length - 1) % 7]
+      runs.push(match length {
+        1 => "{weekday_names[first]}"
+        2 => "{weekday_names[first]},{last_name}"
+        else => "{weekday_names[first]}-{last_name}"
+      })
+    }
+
+    runs.join(",")
+  }
+}
+
+pub Days is FromText {
+  misfit = "must be days of the week, such as fri,sat or sun-thu"
+
+  fn read(text: Str) -> Days? {
+    var days = no_days
+    for run in text.split(',') {
+      (start, end) = run.cut('-')
+      first = try read_weekday(start)
+      last = try read_weekday(end else start)
+      for step in 0..=(last - first).floor_mod(7) { days.chosen[(first + step) % 7] = true }
+    }
+
+    days
+  }
+}
+
+fn read_weekday(word: Str) -> Weekday? {
+  weekday_names.find_where(name => name.equals_no_case_ascii(word))
+}
+
+pub data Nights { span: Span, days: Days }
+
+pub fn Nights.has(self, night: Night) -> Bool { @span.has(night) and @days.has(night) }
