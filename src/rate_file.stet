@@ -1,0 +1,107 @@
+// Reads a rate file. README.md describes the format.
+import ./money { Offset }
+import ./nights { Days, Nights, Span }
+import ./rates { Line, Link, Price, Rate, Room, Terms }
+
+const byte_order_mark = "\u{FEFF}"
+
+pub table Mistake | message: Str {
+  bad_room        | "expected a room and its floor, such as: room double floor 80"
+  bad_name        | "a room's name begins with a letter, and isn't a day of the week"
+  repeated_room   | "there's already a room with this name"
+  no_room         | "expected a room first, such as: room double floor 80"
+  bad_dates       | "expected a date such as 2027-07-02, or FIRST..LAST with the earlier date first"
+  bad_price       | "expected a price such as 120 or 99.50, or a room and an offset such as double +20"
+  unknown_base    | "expected days such as fri,sat, a price, or the name of a room above this one"
+  bad_offset      | "expected an offset after the room's name, such as +20 or -15%"
+  bad_min_stay    | "expected a number of nights after min"
+  extra_word      | "only `min N` and `contract` may follow the price, once each, and then a # comment"
+}
+
+pub data InvalidLine { number: Int, mistake: Mistake }
+
+pub fn parse(text: Str) -> List<Room> {
+  var rooms = List<Room>(), heading: Size = 0
+  for origin, line in text.trim_prefix(byte_order_mark).lines() {
+    (content, comment) = line.cut('#')
+    words = content.words().list()
+    {
+      if words.is_empty() {
+        if comment is not none { heading += 1 }
+      } else if words[0] == "room" {
+        rooms.push(parse_room(words, rooms))
+      } else {
+        if rooms.is_empty() { fail Mistake.no_room }
+        terms = Terms { comment: (comment else "").trim(), heading }
+        parsed = parse_line(words, rooms[..rooms.size - 1], terms, origin)
+        rooms[rooms.size - 1].lines.push(parsed)
+      }
+    } catch mistake {
+      fail InvalidLine { number: origin + 1, mistake }
+    }
+  }
+
+  rooms
+}
+
+fn parse_room(words: [Str], above: [Room]) -> Room {
+  ["room", name, "floor", amount] = words else fail Mistake.bad_room
+  floor = money.read(amount) else fail Mistake.bad_room
+  if not is_name(name) { fail Mistake.bad_name }
+  if above.any(room => room.name == name) { fail Mistake.repeated_room }
+  Room { name, floor, lines: [] }
+}
+
+// A name mustn't be mistaken for the days or the amount that could stand in its place.
+fn is_name(word: Str) -> Bool {
+  word.get(0) is some(byte) and (byte.is_letter() or byte >= 0x80) and Days.read(word) is none
+}
+
+fn parse_line(words: [Str], above: [Room], take terms: Terms, origin: Size) -> Line {
+  span = Span.read(words[0]) else fail Mistake.bad_dates
+  days = if words.get(1) is some(word) { Days.read(word) } else { none }
+  price_at = if days is none { 1 } else { 2 }
+  (price, size) = parse_price(words[price_at..], above)
+  parse_terms(words[price_at + size..], edit terms)
+  Line {
+    nights: Nights { span, days: days else nights.all_week },
+    rate: Rate { price, terms },
+    origin,
+  }
+}
+
+// Returns the price that the words begin with, and how many of them it takes up.
+fn parse_price(words: [Str], above: [Room]) -> (Price, Size) {
+  first = words.first() else fail Mistake.bad_price
+  amount = money.read(first) else return (:linked(parse_link(words, above)), 2)
+  if words is [_, "instead", "of", ..] {
+    (:held(amount, parse_link(words[3..], above)), 5)
+  } else {
+    (:fixed(amount), 1)
+  }
+}
+
+fn parse_link(words: [Str], above: [Room]) -> Link {
+  if words.is_empty() or not is_name(words[0]) { fail Mistake.bad_price }
+  base = above.find_where(room => room.name == words[0]) else fail Mistake.unknown_base
+  word = words.get(1) else fail Mistake.bad_offset
+  offset = Offset.read(word) else fail Mistake.bad_offset
+  Link { base, offset }
+}
+
+fn parse_terms(words: [Str], edit terms: Terms) {
+  match words {
+    [] => {}
+    ["contract"] => terms.is_contracted = true
+    ["min", count] => terms.min_stay = parse_min_stay(count)
+    ["min", count, "contract"] | ["contract", "min", count] => {
+      terms.is_contracted = true
+      terms.min_stay = parse_min_stay(count)
+    }
+    else => fail Mistake.extra_word
+  }
+}
+
+fn parse_min_stay(word: Str) -> Int {
+  if word.to_int() is some(count) and count >= 1 { count } else { fail Mistake.bad_min_stay }
+}

@@ -1,0 +1,78 @@
+// What a rate file means: its rooms, their lines, and the price that they give each night.
+import ./money { Money, Offset }
+import ./nights { Night, Nights }
+
+// `base` is the position of another room, which is always above the one that links to it.
+pub data Link { base: Size, offset: Offset }
+
+pub type Price =
+  | fixed(Money)
+  | linked(Link)
+  // An exception to a link. It remembers the link, so that a later change can lift the exception.
+  | held(Money, Link)
+
+// All that a line says about a night, apart from its price.
+pub data Terms {
+  is_contracted: Bool = false,
+  min_stay: Int = 1,
+  comment: Text = "",
+  // How many whole-line comments are above. Each counts as a comment on the lines below it.
+  heading: Size = 0,
+}
+
+pub data Rate { price: Price, terms: Terms }
+
+pub data Line {
+  nights: Nights,
+  rate: Rate,
+  origin: Size,  // The position in the file of the line that this one is, or was made from.
+  is_edited: Bool = false,
+}
+
+pub data Room { name: Text, floor: Money, lines: List<Line> }
+
+// Later lines override earlier ones.
+pub spec fn rate_on(lines: [Line], night: Night) -> Rate? {
+  last = lines.last() else return none
+  if last.nights.has(night) { last.rate } else { rate_on(lines[..lines.size - 1], night) }
+}
+
+// A night has no price if no line covers it, or if its link leads to no price or a negative one.
+pub spec fn price_on(rooms: [Room], room: Int, night: Night) -> Money? {
+  decreases room
+
+  if not (0 <= room < rooms.size) { return none }
+  rate = rate_on(rooms[room].lines, night) else return none
+  match rate.price {
+    :fixed(amount) | :held(amount, _) => amount
+    :linked(link) => {
+      if link.base >= room { return none }
+      base = price_on(rooms, link.base, night) else return none
+      money.from_cents(link.offset.applied_to(base))
+    }
+  }
+}
+
+// Returns the position of the line that's in force on a night.
+pub fn find_line(lines: [Line], night: Night) -> Size? {
+  claim if result is some(at) {
+    at < lines.size and lines[at].nights.has(night) and rate_on(lines, night) == lines[at].rate
+  } else {
+    rate_on(lines, night) is none
+  }
+
+  lines.find_last_where(line => line.nights.has(night))
+}
+
+pub fn find_price(rooms: [Room], room: Size, night: Night) -> Money? {
+  claim result == price_on(rooms, room, night)
+
+  lines = rooms[room].lines
+  match lines[try find_line(lines, night)].rate.price {
+    :fixed(amount) | :held(amount, _) => amount
+    :linked(link) => {
+      if link.base >= room { panic("a room is priced from one above it") }
+      money.from_cents(link.offset.applied_to(try find_price(rooms, link.base, night)))
+    }
+  }
+}
