@@ -11,6 +11,13 @@ pub type Price =
   // An exception to a link. It remembers the link, so that a later change can lift the exception.
   | held(Money, Link)
 
+pub fn Price.link(self) -> Link? {
+  match self {
+    :fixed(_) => none
+    :linked(link) | :held(_, link) => link
+  }
+}
+
 // All that a line says about a night, apart from its price.
 pub data Terms {
   is_contracted: Bool = false,

@@ -1,0 +1,85 @@
+// Decides what a change does to one room's price on one night. It doesn't edit any lines.
+import ./money { Money, Offset }
+import ./nights { Night, Nights }
+import ./rates { Link, Price, Room }
+
+pub type NewPrice = exactly(Money) | moved(Offset)
+
+pub NewPrice is Shown {
+  fn text(self) -> Text {
+    match self {
+      :exactly(amount) => money.short(amount)
+      :moved(offset) => "{offset}"
+    }
+  }
+}
+
+pub NewPrice is FromText {
+  misfit = "must be a price such as 180 or 99.50, or a change such as +20 or -15%"
+
+  fn read(text: Str) -> NewPrice? {
+    if money.read(text) is some(amount) { :exactly(amount) } else { :moved(try Offset.read(text)) }
+  }
+}
+
+// The sets of nights may overlap. A night is still changed only once.
+pub data Change { room: Size, nights: List<Nights>, price: NewPrice }
+
+pub spec fn Change.has(self, night: Night) -> Bool {
+  any each in @nights { each.has(night) }
+}
+
+pub type Reason = no_price | below_floor(cents: Int) | too_large
+
+// Returns the room's new price on a night of the change, or none if it stays as it's written.
+// `before` is every room as it was, and `above` is those above this one, already changed.
+pub fn decide(before: [Room], above: [Room], change: Change, night: Night) -> Price? {
+  room = above.size
+  lines = before[room].lines
+  at = rates.find_line(lines, night) else {
+    if room == change.room { fail Reason.no_price }
+    return none
+  }
+
+  rate = lines[at].rate
+  if room == change.room {
+    if rate.terms.is_contracted { return none }
+    return requested_price(change.price, rates.find_price(before, room, night), before[room].floor)
+  }
+
+  link = try rate.price.link()
+  base = try rates.find_price(above, link.base, night)
+  if base == rates.find_price(before, link.base, night) { return none }
+  was = rates.find_price(before, room, night)
+  price = if rate.terms.is_contracted {
+    contracted_price(link, base, was else fail Reason.no_price)
+  } else {
+    following_price(link, base, was, before[room].floor)
+  }
+
+  if price == rate.price { none } else { price }
+}
+
+fn requested_price(asked: NewPrice, was: Money?, floor: Money) -> Price? {
+  cents = match asked {
+    :exactly(amount) => amount.units
+    :moved(offset) => offset.applied_to(was else fail Reason.no_price)
+  }
+
+  if was is some(amount) and amount.units == cents { return none }
+  if cents < floor.units { fail Reason.below_floor(cents) }
+  :fixed(money.from_cents(cents) else fail Reason.too_large)
+}
+
+fn contracted_price(link: Link, base: Money, agreed: Money) -> Price {
+  if link.offset.applied_to(base) == agreed.units { :linked(link) } else { :held(agreed, link) }
+}
+
+fn following_price(link: Link, base: Money, was: Money?, floor: Money) -> Price {
+  cents = link.offset.applied_to(base)
+  if cents > money.max_cents { fail Reason.too_large }
+
+  // Rounding can leave a price where it was, and the floor only applies to one that moves.
+  stays = was is some(amount) and amount.units == cents
+  if stays or cents >= floor.units { :linked(link) } else { :held(floor, link) }
+}

@@ -1,0 +1,42 @@
+import ./helpers { hotel, night_of }
+import ./rate_file
+
+const less_20 = Link { base: 0, offset: :amount(-20) }
+
+test "a requested price may be at the floor, but not below it" {
+  expect requested_price(:exactly(80), 100, 80) == :fixed(80)
+  expect requested_price(:moved(:percent(-20)), 100, 80) == :fixed(80)
+  expect requested_price(:exactly(79.99), 100, 80) fails :below_floor(7999)
+  expect requested_price(:moved(:amount(-101)), 100, 0) fails :below_floor(-100)
+}
+
+test "a price that doesn't move may stay below the floor" {
+  expect requested_price(:exactly(60), 60, 80) is none
+  expect following_price(less_20, 80, 60, 70) == :linked(less_20)
+}
+
+test "a price that can't be worked out is refused" {
+  expect requested_price(:moved(:amount(5)), none, 0) fails :no_price
+  expect requested_price(:moved(:amount(1)), 99_999_999_999, 0) fails :too_large
+  doubled = Link { base: 0, offset: :percent(100) }
+  expect following_price(doubled, 50_000_000_000, 1, 0) fails :too_large
+}
+
+test "a linked price follows its base as far as the floor" {
+  expect following_price(less_20, 90, 80, 70) == :linked(less_20)
+  expect following_price(less_20, 89.99, 80, 70) == :held(70, less_20)
+}
+
+test "a contracted price is held whichever way its base moves, until the base returns" {
+  expect contracted_price(less_20, 99, 80) == :held(80, less_20)
+  expect contracted_price(less_20, 101, 80) == :held(80, less_20)
+  expect contracted_price(less_20, 100, 80) == :linked(less_20)
+}
+
+test "the requested room keeps a contracted night, and refuses one that has no line" {
+  rooms = rate_file.parse(hotel)
+  change = Change { room: 0, nights: [], price: :exactly(150) }
+  expect decide(rooms, [], change, night_of("2027-07-09")) == :fixed(150)
+  expect decide(rooms, [], change, night_of("2027-07-10")) is none
+  expect decide(rooms, [], change, night_of("2027-09-01")) fails :no_price
+}
