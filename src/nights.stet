@@ -44,6 +44,12 @@ pub const no_days = Days { chosen: [false; 7] }
 
 pub fn Days.has(self, night: Night) -> Bool { @chosen[weekday(night)] }
 
+pub fn Days.without(self, other: Days) -> Days {
+  var days = no_days
+  for day in 0..7 { days.chosen[day] = @chosen[day] and not other.chosen[day] }
+  days
+}
+
 // Three days or more in a row are written as a range, which may pass Sunday, as in sun-thu.
 pub Days is Shown {
   fn text(self) -> Text {
@@ -88,3 +94,27 @@ fn read_weekday(word: Str) -> Weekday? {
 pub data Nights { span: Span, days: Days }
 
 pub fn Nights.has(self, night: Night) -> Bool { @span.has(night) and @days.has(night) }
+
+pub spec fn Nights.is_within(self, other: Nights) -> Bool {
+  other.span.first <= @span.first and @span.last <= other.span.last and every day in 0..7 {
+    if @days.chosen[day] { other.days.chosen[day] }
+  }
+}
+
+// Returns the nights that are in both, or none if the two spans don't meet.
+pub fn Nights.intersection(self, other: Nights) -> Nights? {
+  claim if result is some(both) { both.is_within(self) }
+  claim every night: Night {
+    (result is some(both) and both.has(night)) == (@has(night) and other.has(night))
+  }
+
+  first = max(@span.first, other.span.first)
+  last = min(@span.last, other.span.last)
+  if first > last { return none }
+  var days = no_days
+  for day in 0..7 {
+    days.chosen[day] = @days.chosen[day] and other.days.chosen[day]
+  }
+
+  Nights { span: Span { first, last }, days }
+}

@@ -36,6 +36,10 @@ pub data Line {
   is_edited: Bool = false,
 }
 
+pub fn Line.moved_to(self, covered: Nights) -> Line {
+  Line { ..self, nights: covered, is_edited: true }
+}
+
 pub data Room { name: Text, floor: Money, lines: List<Line> }
 
 // Later lines override earlier ones.
@@ -60,12 +64,22 @@ pub spec fn price_on(rooms: [Room], room: Int, night: Night) -> Money? {
   }
 }
 
+pub spec fn is_in_force(lines: [Line], at: Int, night: Night) -> Bool {
+  0 <= at < lines.size
+    and lines[at].nights.has(night)
+    and every later in at + 1..lines.size { not lines[later].nights.has(night) }
+}
+
 // Returns the position of the line that's in force on a night.
 pub fn find_line(lines: [Line], night: Night) -> Size? {
   claim if result is some(at) {
-    at < lines.size and lines[at].nights.has(night) and rate_on(lines, night) == lines[at].rate
+    is_in_force(lines, at, night) and rate_on(lines, night) == lines[at].rate
   } else {
     rate_on(lines, night) is none
+  }
+
+  claim every at in 0..lines.size {
+    if is_in_force(lines, at, night) { result == at }
   }
 
   lines.find_last_where(line => line.nights.has(night))
@@ -82,4 +96,40 @@ pub fn find_price(rooms: [Room], room: Size, night: Night) -> Money? {
       money.from_cents(link.offset.applied_to(try find_price(rooms, link.base, night)))
     }
   }
+}
+
+pub fn replace_line(edit lines: List<Line>, at: Size, take pieces: List<Line>) {
+  require at < lines.size
+  claim lines == (old lines)[..at] + old pieces + (old lines)[at + 1..]
+
+  later = lines.split_off(at + 1)
+  lines.truncate(at)
+  lines.append(pieces)
+  lines.append(later)
+}
+
+pub proof fn later_lines_override(earlier: [Line], later: [Line], night: Night) {
+  claim rate_on(earlier + later, night) == (rate_on(later, night) else rate_on(earlier, night))
+}
+
+pub proof fn has_rate_if_covered(lines: [Line], night: Night) {
+  claim (rate_on(lines, night) is none) == every line in lines { not line.nights.has(night) }
+}
+
+// What a night's rate is made of, before and after one line is replaced by others.
+pub proof fn rate_around(lines: [Line], at: Int, pieces: [Line], night: Night) {
+  require 0 <= at < lines.size
+
+  spec earlier = rate_on(lines[..at], night)
+  spec later = rate_on(lines[at + 1..], night)
+  claim rate_on(lines, night)
+    == (later else if lines[at].nights.has(night) { lines[at].rate } else { earlier })
+  claim rate_on(lines[..at] + pieces + lines[at + 1..], night)
+    == (later else rate_on(pieces, night) else earlier)
+  claim is_in_force(lines, at, night) == (lines[at].nights.has(night) and later is none)
+
+  later_lines_override(lines[..at + 1], lines[at + 1..], night)
+  later_lines_override(lines[..at] + pieces, lines[at + 1..], night)
+  later_lines_override(lines[..at], pieces, night)
+  has_rate_if_covered(lines[at + 1..], night)
 }
