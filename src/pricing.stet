@@ -1,7 +1,8 @@
 // Decides what a change does to one room's price on one night. It doesn't edit any lines.
 import ./money { Money, Offset }
 import ./nights { Night, Nights }
-import ./rates { Link, Price, Room }
+import ./rates { Link, Price, Room, price_on, rate_on, repriced }
+import ./rules
 
 pub type NewPrice = exactly(Money) | moved(Offset)
 
@@ -29,11 +30,41 @@ pub spec fn Change.has(self, night: Night) -> Bool {
   any each in @nights { each.has(night) }
 }
 
+// Lists each night once, in order.
+pub fn Change.night_list(self) -> List<Night> {
+  claim every night: Night { result.has(night) == @has(night) }
+
+  var found = Set<Night>()
+  for done, each in @nights {
+    invariant every night: Night {
+      found.has(night) == any earlier in @nights[..done] { earlier.has(night) }
+    }
+
+    each.add_to(edit found)
+  }
+
+  found.keys().sorted()
+}
+
 pub type Reason = no_price | below_floor(cents: Int) | too_large
 
 // Returns the room's new price on a night of the change, or none if it stays as it's written.
 // `before` is every room as it was, and `above` is those above this one, already changed.
 pub fn decide(before: [Room], above: [Room], change: Change, night: Night) -> Price? {
+  proved require every room in 0..min(above.size, change.room) {
+    price_on(above, room, night) == price_on(before, room, night)
+  }
+
+  claim if succeeds and change.has(night) {
+    rules.hold(
+      before,
+      above,
+      change,
+      night,
+      repriced(rate_on(before[above.size].lines, night), result),
+    )
+  }
+
   room = above.size
   lines = before[room].lines
   at = rates.find_line(lines, night) else {
@@ -48,8 +79,9 @@ pub fn decide(before: [Room], above: [Room], change: Change, night: Night) -> Pr
   }
 
   link = try rate.price.link()
-  base = try rates.find_price(above, link.base, night)
-  if base == rates.find_price(before, link.base, night) { return none }
+  new_base = rates.find_price(above, link.base, night)
+  if new_base == rates.find_price(before, link.base, night) { return none }
+  base = new_base else panic("a change never takes a night's price away")
   was = rates.find_price(before, room, night)
   price = if rate.terms.is_contracted {
     contracted_price(link, base, was else fail Reason.no_price)

@@ -29,6 +29,12 @@ pub data Terms {
 
 pub data Rate { price: Price, terms: Terms }
 
+// The same rate with a new price, if there is one.
+pub spec fn repriced(rate: Rate?, price: Price?) -> Rate? {
+  found = rate else return none
+  Rate { price: price else found.price, terms: found.terms }
+}
+
 pub data Line {
   nights: Nights,
   rate: Rate,
@@ -48,18 +54,20 @@ pub spec fn rate_on(lines: [Line], night: Night) -> Rate? {
   if last.nights.has(night) { last.rate } else { rate_on(lines[..lines.size - 1], night) }
 }
 
-// A night has no price if no line covers it, or if its link leads to no price or a negative one.
 pub spec fn price_on(rooms: [Room], room: Int, night: Night) -> Money? {
-  decreases room
+  found = rooms.get(room) else return none
+  price_of(rate_on(found.lines, night), rooms[..room], night)
+}
 
-  if not (0 <= room < rooms.size) { return none }
-  rate = rate_on(rooms[room].lines, night) else return none
-  match rate.price {
+// A night has no price if it has no rate, or if its link leads to no price or a negative one.
+pub spec fn price_of(rate: Rate?, above: [Room], night: Night) -> Money? {
+  decreases above.size
+
+  match (try rate).price {
     :fixed(amount) | :held(amount, _) => amount
     :linked(link) => {
-      if link.base >= room { return none }
-      base = price_on(rooms, link.base, night) else return none
-      money.from_cents(link.offset.applied_to(base))
+      base_rate = rate_on((try above.get(link.base)).lines, night)
+      money.from_cents(link.offset.applied_to(try price_of(base_rate, above[..link.base], night)))
     }
   }
 }
@@ -92,8 +100,8 @@ pub fn find_price(rooms: [Room], room: Size, night: Night) -> Money? {
   match lines[try find_line(lines, night)].rate.price {
     :fixed(amount) | :held(amount, _) => amount
     :linked(link) => {
-      if link.base >= room { panic("a room is priced from one above it") }
-      money.from_cents(link.offset.applied_to(try find_price(rooms, link.base, night)))
+      base = try find_price(rooms[..room], link.base, night)
+      money.from_cents(link.offset.applied_to(base))
     }
   }
 }

@@ -1,15 +1,10 @@
 // Edits new prices into a room's lines, by splitting them or adding exceptions. The pieces take
 // their line's place, so whatever overrode it overrides them too.
 import ./nights { Days, Night, Nights, Span }
-import ./rates { Line, Price, Rate, is_in_force, rate_on }
+import ./rates { Line, Price, Rate, is_in_force, rate_on, repriced }
 
 // The new price of each night that's to change.
 pub type Wanted = Map<Night, Price>
-
-pub spec fn repriced(rate: Rate?, price: Price?) -> Rate? {
-  found = rate else return none
-  Rate { price: price else found.price, terms: found.terms }
-}
 
 // Each wanted night has to have a line, and be in `requested`. Where they can, the new lines have
 // the dates and days of the request.

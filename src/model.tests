@@ -1,0 +1,143 @@
+// Small generated hotels, and a plain model of a change that works a night at a time. It knows
+// nothing about editing lines, and shares no arithmetic with the program.
+import ./helpers { span_of }
+import ./nights { Days, Nights }
+import ./pricing { Change, NewPrice }
+
+// A day of February 2027, which has four weeks and begins on a Monday.
+pub type Day = Int where 1 <= it <= 28
+pub type RoomNumber = Int where 0 <= it < 3
+
+const floors = [50, 70, 60]
+
+pub table Week | text: Str | pattern: Str {
+  whole        | "mon-sun" | "xxxxxxx"
+  weekend      | "fri,sat" | "....xx."
+  midweek      | "sun-thu" | "xxxx..x"
+  saturday     | "sat"     | ".....x."
+}
+
+pub data Dates { one: Day, other: Day, week: Week }
+
+fn Dates.has(self, day: Int) -> Bool {
+  min(@one, @other) <= day <= max(@one, @other) and @week.pattern[(day - 1) % 7] == 'x'
+}
+
+fn Dates.range(self) -> Text {
+  "2027-02-{min(@one, @other).zero_pad(2)}..2027-02-{max(@one, @other).zero_pad(2)}"
+}
+
+pub table Formula | text: Str {
+  usual           | "100"
+  low             | "55"
+  high            | "120"
+  less            | "-20"
+  much_less       | "-60"
+  discount        | "-12.5%"
+  more            | "+20"
+}
+
+fn Formula.is_relative(self) -> Bool { self is not (:usual | :low | :high) }
+
+fn Formula.cents(self, base: Int?) -> Int? {
+  match self {
+    :usual => 10_000
+    :low => 5500
+    :high => 12_000
+    :less => (try base) - 2000
+    :much_less => (try base) - 6000
+    :discount => ((try base) * 7 + 4) / 8
+    :more => (try base) + 2000
+  }
+}
+
+pub table Ending | text: Str {
+  plain          | ""
+  two_nights     | " min 2"
+  comment        | " # fair"
+  contract       | " contract"
+}
+
+pub data Entry { room: RoomNumber, dates: Dates, formula: Formula, ending: Ending }
+pub data Request { room: RoomNumber, dates: Dates, more: Dates?, formula: Formula }
+
+pub fn Request.change(self) -> Change {
+  var all: List<Dates> = [@dates]
+  if @more is some(dates) { all.push(dates) }
+  Change {
+    room: @room,
+    nights: all.map(dates => Nights {
+      span: span_of(dates.range()),
+      days: Days.read(dates.week.text) else panic("those are days"),
+    }),
+    price: NewPrice.read(@formula.text) else panic("that's a price"),
+  }
+}
+
+// One room on one night. A link is always to the room just above.
+data Cell { cents: Int? = none, link: Formula? = none, is_contracted: Bool = false }
+
+pub type Model { pub readonly first_text: Text, cells: List<List<Cell>> }
+
+// The entries go over a line for the whole month in each room, unless there are to be gaps.
+pub fn Model.new(entries: [Entry], has_gaps: Bool) -> Model {
+  var model = Model { first_text: "", cells: List.filled(3, List.filled(29, Cell {})) }
+  for room in 0..3 {
+    model.first_text.add("room r{room} floor {floors[room]}\n")
+    month = Dates { one: 1, other: 28, week: :whole }
+    formula: Formula = if room == 0 { :usual } else { :less }
+    if not has_gaps {
+      model.add(Entry { room, dates: month, formula, ending: :plain })
+    }
+
+    for entry in entries {
+      if entry.room == room and (room > 0 or not entry.formula.is_relative()) { model.add(entry) }
+    }
+  }
+
+  model
+}
+
+fn Model.add(edit self, entry: Entry) {
+  Entry { room, dates, formula, ending } = entry
+  base = if formula.is_relative() { "r{room - 1} " } else { "" }
+  @first_text.add("{dates.range()} {dates.week.text} {base}{formula.text}{ending.text}\n")
+  for day in 1..=28 {
+    if not dates.has(day) { continue }
+    cents = formula.cents(if room > 0 { @cells[room - 1][day].cents } else { none })
+    @cells[room][day] = Cell {
+      cents: if cents is some(amount) and amount >= 0 { amount } else { none },
+      link: if formula.is_relative() { formula } else { none },
+      is_contracted: ending is :contract,
+    }
+  }
+}
+
+pub fn Model.cents(self, room: RoomNumber, day: Day) -> Int? { @cells[room][day].cents }
+
+// Returns none if the request should be refused.
+pub fn Model.changed(self, request: Request) -> Model? {
+  var next = self
+  for day in 1..=28 {
+    if not (request.dates.has(day) or (request.more is some(more) and more.has(day))) { continue }
+    cell = @cells[request.room][day]
+    if cell.is_contracted { continue }
+    if cell.cents is none and cell.link is none { return none }
+    cents = try request.formula.cents(cell.cents)
+    if cents == cell.cents { continue }
+    if cents < floors[request.room] * 100 { return none }
+    next.cells[request.room][day] = Cell { cents }
+
+    for room in request.room + 1..3 {
+      base = next.cells[room - 1][day].cents
+      follower = @cells[room][day]
+      link = follower.link else break
+      if base == @cells[room - 1][day].cents { break }
+      if follower.is_contracted and follower.cents is none { return none }
+      if follower.is_contracted or link.cents(base) == follower.cents { break }
+      next.cells[room][day].cents = max(try link.cents(base), floors[room] * 100)
+    }
+  }
+
+  next
+}

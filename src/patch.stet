@@ -1,0 +1,103 @@
+// Applies a change to every room.
+import ./money { Money }
+import ./nights { Night }
+import ./pricing { Change }
+import ./rates { Room, rate_on, repriced }
+import ./rules
+import ./split
+
+pub data Refusal { room: Text, floor: Money, night: Night, reason: pricing.Reason }
+
+pub fn apply(before: [Room], change: Change) -> List<Room> {
+  claim if succeeds {
+    result.size == before.size and rules.hold_everywhere(before, result, change)
+  }
+
+  // A room's base is above it, and so is finished first.
+  var after = List<Room>()
+  while after.size < before.size {
+    invariant after.size <= before.size and rules.hold_everywhere(before, after, change)
+
+    after.push(next_room(before, after, change))
+  }
+
+  after
+}
+
+// Returns the first room that isn't in `above`, changed.
+fn next_room(before: [Room], above: [Room], change: Change) -> Room {
+  proved require above.size < before.size and rules.hold_everywhere(before, above, change)
+  claim if succeeds {
+    every night: Night {
+      rules.hold(before, above, change, night, rate_on(result.lines, night))
+    }
+  }
+
+  var room = copy before[above.size]
+  prove every night: Night {
+    if not change.has(night) {
+      rules.hold(before, above, change, night, rate_on(room.lines, night))
+    }
+  } by {
+    other_nights_need_no_edit(before, above, change, night)
+  }
+
+  wanted = wanted_prices(before, above, change)
+  split.reprice(edit room.lines, wanted, change.nights)
+  room
+}
+
+fn wanted_prices(before: [Room], above: [Room], change: Change) -> split.Wanted {
+  proved require above.size < before.size and rules.hold_everywhere(before, above, change)
+  spec lines = before[above.size].lines
+  claim if succeeds {
+    every night: Night {
+      if change.has(night) {
+        rules.hold(before, above, change, night, repriced(rate_on(lines, night), result.get(night)))
+      } else {
+        not result.has(night)
+      }
+    }
+  }
+
+  room = before[above.size]
+  var wanted = split.Wanted()
+  listed = change.night_list()
+  for done, night in listed {
+    invariant every each: Night {
+      if listed[..done].has(each) {
+        rules.hold(before, above, change, each, repriced(rate_on(lines, each), wanted.get(each)))
+      } else {
+        not wanted.has(each)
+      }
+    }
+
+    decision = pricing.decide(before, above, change, night) catch reason {
+      fail Refusal { room: room.name, floor: room.floor, night, reason }
+    }
+
+    if decision is some(price) { wanted[night] = price }
+  }
+
+  wanted
+}
+
+// Outside the request a room's base keeps its price, so the room does too.
+proof fn other_nights_need_no_edit(before: [Room], above: [Room], change: Change, night: Night) {
+  require above.size < before.size
+    and rules.hold_everywhere(before, above, change)
+    and not change.has(night)
+
+  spec rate = rate_on(before[above.size].lines, night)
+  claim rules.hold(before, above, change, night, rate)
+
+  if rate?.price is some(:linked(link)) and link.base < above.size {
+    prove rules.hold(
+      before,
+      above[..link.base],
+      change,
+      night,
+      rate_on(above[link.base].lines, night),
+    )
+  }
+}

@@ -1,0 +1,26 @@
+import ./helpers { night_of }
+import ./model { Entry, Model, Request }
+import ./rate_file
+
+test "a series of changes gives the model's prices, and is refused just when the model is" (
+  entries: List<Entry>,
+  has_gaps: Bool,
+  requests: List<Request>,
+) {
+  var expected = Model.new(entries, has_gaps)
+  var rooms = rate_file.parse(expected.first_text)
+  for request in requests {
+    expected = expected.changed(request) else {
+      expect apply(rooms, request.change()) fails Refusal { .. }
+      continue
+    }
+
+    rooms = apply(rooms, request.change())
+    for room in 0..3 {
+      for day in 1..=28 {
+        night = night_of("2027-02-{day.zero_pad(2)}")
+        expect rates.find_price(rooms, room, night)?.units == expected.cents(room, day)
+      }
+    }
+  }
+}

@@ -1,0 +1,61 @@
+// The rules that users rely on. patch.apply is proved to keep them for every room and night.
+import ./nights { Night }
+import ./pricing { Change }
+import ./rates { Rate, Room, price_of, price_on, rate_on }
+
+// Whether the rules hold on every night, in each room that `after` has so far.
+pub spec fn hold_everywhere(before: [Room], after: [Room], change: Change) -> Bool {
+  every room in 0..after.size {
+    every night: Night {
+      hold(before, after[..room], change, night, rate_on(after[room].lines, night))
+    }
+  }
+}
+
+// Whether a change may leave one room with `new_rate` on a night. `before` is every room as it was,
+// and `above` is the rooms above this one as they are afterward.
+pub spec fn hold(
+  before: [Room],
+  above: [Room],
+  change: Change,
+  night: Night,
+  new_rate: Rate?,
+) -> Bool {
+  room = before.get(above.size) else return false
+  was = price_on(before, above.size, night)
+  now = price_of(new_rate, above, night)
+  is_requested = above.size == change.room and change.has(night)
+
+  // A night with no line doesn't get one, and can't have been requested.
+  rate = rate_on(room.lines, night) else return new_rate is none and not is_requested
+
+  // Every night keeps its comment, its minimum stay and its contract.
+  if new_rate?.terms != rate.terms { return false }
+
+  // A night outside the request keeps its price, and the way that it's priced. So does any room
+  // above the requested one, since it can't be priced from that.
+  if not change.has(night) or above.size < change.room { return now == was and new_rate == rate }
+
+  // A contracted rate never moves.
+  if rate.terms.is_contracted { return now == was }
+
+  // No changed rate is below its floor.
+  if now != was and not (now is some(amount) and amount >= room.floor) { return false }
+
+  // A requested night gets the price that was asked for.
+  if is_requested {
+    return match change.price {
+      :exactly(amount) => now == amount
+      :moved(offset) =>
+        was is some(from) and now is some(to) and to.units == offset.applied_to(from)
+    }
+  }
+
+  // Another room only moves if its base does. It keeps its link, and follows as far as the floor.
+  link = rate.price.link() else return new_rate == rate and now == was
+  if not (new_rate is some(kept) and kept.price.link() == link) { return false }
+  base = price_on(above, link.base, night) else return now == was
+  cents = link.offset.applied_to(base)
+  if base == price_on(before, link.base, night) or was?.units == cents { return now == was }
+  now?.units == max(cents, room.floor.units)
+}
