@@ -1,4 +1,6 @@
-import ./nights { Night, Span }
+import ./nights { Days, Night, Nights, Span }
+import ./rate_file
+import ./rates
 
 pub const hotel = """
   # Hotel Aurora
@@ -18,3 +20,11 @@ pub const hotel = """
 pub fn span_of(text: Str) -> Span { Span.read(text) else panic("that's a span") }
 
 pub fn night_of(text: Str) -> Night { span_of(text).first }
+
+pub fn lines_of(text: Str) -> List<rates.Line> {
+  rate_file.parse("room base floor 0\nroom edited floor 0\n{text}")[1].lines
+}
+
+pub fn nights_of(dates: Str, days: Str = "mon-sun") -> Nights {
+  Nights { span: span_of(dates), days: Days.read(days) else panic("those are days") }
+}

@@ -1,6 +1,7 @@
 import ./helpers { night_of }
 import ./model { Entry, Model, Request }
 import ./rate_file
+import ./rewrite
 
 test "a series of changes gives the model's prices, and is refused just when the model is" (
   entries: List<Entry>,
@@ -8,14 +9,16 @@ test "a series of changes gives the model's prices, and is refused just when the
   requests: List<Request>,
 ) {
   var expected = Model.new(entries, has_gaps)
-  var rooms = rate_file.parse(expected.first_text)
+  var text = expected.first_text
+  var rooms = rate_file.parse(text)
   for request in requests {
     expected = expected.changed(request) else {
       expect apply(rooms, request.change()) fails Refusal { .. }
       continue
     }
 
-    rooms = apply(rooms, request.change())
+    text = rewrite.text(text, rooms, apply(rooms, request.change()))
+    rooms = rate_file.parse(text)
     for room in 0..3 {
       for day in 1..=28 {
         night = night_of("2027-02-{day.zero_pad(2)}")

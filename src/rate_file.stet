@@ -61,8 +61,8 @@ fn parse_line(words: [Str], above: [Room], take terms: Terms, origin: Size) -> L
   span = Span.read(words[0]) else fail Mistake.bad_dates
   days = if words.get(1) is some(word) { Days.read(word) } else { none }
   price_at = if days is none { 1 } else { 2 }
-  (price, size) = parse_price(words[price_at..], above)
-  parse_terms(words[price_at + size..], edit terms)
+  price = parse_price(words[price_at..], above)
+  parse_terms(words[price_at + word_count(price)..], edit terms)
   Line {
     nights: Nights { span, days: days else nights.all_week },
     rate: Rate { price, terms },
@@ -70,14 +70,23 @@ fn parse_line(words: [Str], above: [Room], take terms: Terms, origin: Size) -> L
   }
 }
 
-// Returns the price that the words begin with, and how many of them it takes up.
-fn parse_price(words: [Str], above: [Room]) -> (Price, Size) {
+// How many words a price takes up on its line.
+pub fn word_count(price: Price) -> Size {
+  match price {
+    :fixed(_) => 1
+    :linked(_) => 2
+    :held(_, _) => 5
+  }
+}
+
+// Returns the price that the words begin with.
+fn parse_price(words: [Str], above: [Room]) -> Price {
   first = words.first() else fail Mistake.bad_price
-  amount = money.read(first) else return (:linked(parse_link(words, above)), 2)
+  amount = money.read(first) else return :linked(parse_link(words, above))
   if words is [_, "instead", "of", ..] {
-    (:held(amount, parse_link(words[3..], above)), 5)
+    :held(amount, parse_link(words[3..], above))
   } else {
-    (:fixed(amount), 1)
+    :fixed(amount)
   }
 }
 

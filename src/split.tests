@@ -1,13 +1,4 @@
-import ./helpers { span_of }
-import ./rate_file
-
-fn lines_of(text: Str) -> List<Line> {
-  rate_file.parse("room base floor 0\nroom edited floor 0\n{text}")[1].lines
-}
-
-fn nights_of(dates: Str, days: Str = "mon-sun") -> Nights {
-  Nights { span: span_of(dates), days: Days.read(days) else panic("those are days") }
-}
+import ./helpers { lines_of, nights_of }
 
 const july = nights_of("2027-07-01..2027-07-31")
 

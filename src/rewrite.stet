@@ -1,0 +1,148 @@
+// Writes changed rooms back into the text that they were read from. Unedited lines are copied, and
+// an edited one takes its layout and its ending from the line that it was made from.
+import ./money
+import ./nights { Days }
+import ./rate_file
+import ./rates { Line, Price, Room }
+
+pub fn text(source: Str, before: [Room], after: [Room]) -> Text {
+  newline = if source.contains("\r\n") { "\r\n" } else { "\n" }
+  written = if source.ends_with("\n") {
+    replace_lines(source, before, after)
+  } else {
+    "{replace_lines("{source}{newline}", before, after).trim_suffix(newline)}"
+  }
+
+  // The rules are proved of `after`, so this is what carries them over to the file.
+  if not reads_as(written, after) { panic("the new text doesn't read back as the new rates") }
+  written
+}
+
+fn reads_as(written: Str, rooms: [Room]) -> Bool {
+  found = rate_file.parse(written) catch rate_file.InvalidLine(_) { return false }
+  found.map(without_origins) == rooms.map(without_origins)
+}
+
+fn without_origins(room: Room) -> Room {
+  Room { ..room, lines: room.lines.map(line => Line { ..line, origin: 0, is_edited: false }) }
+}
+
+// A rate line of the source, and the lines that it has become.
+data Replacement { original: Line, lines: List<Line> = [] }
+
+fn replace_lines(source: Str, before: [Room], after: [Room]) -> Text {
+  var replacements = Map<Size, Replacement>()
+  for at, room in before {
+    for line in room.lines { replacements[line.origin] = Replacement { original: line } }
+    for line in after[at].lines {
+      edit replacement = replacements.get(line.origin) else panic("every line has an original")
+      replacement.lines.push(line)
+    }
+  }
+
+  var written = List<Text>()
+  for origin, typed in source.split('\n').list() {
+    replacement = replacements.get(origin) else {
+      written.push(typed)
+      continue
+    }
+
+    for line in replacement.lines {
+      is_same =
+        line.nights == replacement.original.nights and line.rate == replacement.original.rate
+      written.push(
+        if is_same { typed } else { edited_line(typed, replacement.original, line, after) }
+      )
+    }
+  }
+
+  written.join("\n")
+}
+
+fn edited_line(typed: Str, original: Line, line: Line, rooms: [Room]) -> Text {
+  dates = Field.of(typed, 0, words: 1)
+  has_days = Days.read(Field.of(typed, dates.end, words: 1).text) is not none
+  days = Field.of(typed, dates.end, words: if has_days { 1 } else { 0 })
+  price = Field.of(
+    typed,
+    if has_days { days.end } else { dates.end },
+    words: rate_file.word_count(original.rate.price),
+  )
+  ending = Field.of(typed, price.end, words: 0)
+
+  var written = "{dates.gap}"
+  written.add(
+    if line.nights.span == original.nights.span { dates.text } else { "{line.nights.span}" }
+  )
+
+  if line.nights.days == original.nights.days {
+    if has_days { days.align(edit written, days.text) }
+  } else if line.nights.days != nights.all_week {
+    if has_days {
+      days.align(edit written, "{line.nights.days}")
+    } else {
+      written.add("{days.short_gap()}{line.nights.days}")
+    }
+  }
+
+  is_same_price = line.rate.price == original.rate.price
+  price.align(
+    edit written,
+    if is_same_price { price.text } else { price_text(line.rate.price, rooms) },
+  )
+
+  if typed[price.end..].is_blank() {
+    written.add(typed[price.end..])
+  } else {
+    ending.align(edit written, typed[ending.end..])
+  }
+
+  written
+}
+
+fn price_text(price: Price, rooms: [Room]) -> Text {
+  match price {
+    :fixed(amount) => money.short(amount)
+    :linked(link) => "{rooms[link.base].name} {link.offset}"
+    :held(amount, link) => "{money.short(amount)} instead of {rooms[link.base].name} {link.offset}"
+  }
+}
+
+// Some words of a typed line, with the white space before them and the column where they begin.
+data Field { gap: Str, column: Size, text: Str, end: Size }
+
+const space = ascii_set_where(byte => byte.is_space())
+
+fn Field.of(typed: Str, from: Size, words: Size) -> Field {
+  start = typed.skip(from, space)
+  var end = start
+  for _ in 0..words {
+    end = typed.skip(end, space)
+    while end < typed.size and not typed[end].is_space() { end += 1 }
+  }
+
+  Field {
+    gap: typed[from..start],
+    column: typed[..start].char_count(),
+    text: typed[start..end],
+    end,
+  }
+}
+
+fn Field.short_gap(self) -> Str {
+  if @gap.has('\t') { "\t" } else { @gap.first_bytes(2) }
+}
+
+// Adds `content` in this field's column, or just after what's written if that has passed it.
+fn Field.align(self, edit written: Text, content: Str) {
+  room_left = @column - written.char_count()
+  if @gap.has('\t') {
+    written.add(@gap)
+  } else if room_left > 0 {
+    written.add(" ".repeat(room_left))
+  } else {
+    written.add(@short_gap())
+  }
+
+  written.add(content)
+}

@@ -1,0 +1,49 @@
+import ./helpers { hotel, nights_of }
+import ./patch
+import ./pricing { Change }
+
+const july_1 = nights_of("2027-07-01")
+
+// Sets the first room's price.
+fn changed(source: Str, price: money.Money, chosen: nights.Nights = july_1) -> Text {
+  rooms = rate_file.parse(source)
+  change = Change { room: 0, nights: [chosen], price: :exactly(price) }
+
+  text(source, rooms, patch.apply(rooms, change))
+}
+
+test "edited lines keep their columns, spelling and comments" {
+  expect changed("room a floor 1\n  2027-06-01..2027-07-01  Sat,Thu  100.00  min 2  #été \n", 99.50)
+    == "room a floor 1\n"
+      + "  2027-06-01..2027-06-30  Sat,Thu  100.00  min 2  #été \n"
+      + "  2027-07-01              Sat,Thu  99.50   min 2  #été \n"
+}
+
+test "new days go in the space before the price" {
+  expect changed(
+    "room a floor 1\n2027-06-01..2027-08-31           100\n",
+    150,
+    nights_of("2027-07-01..2027-07-31", "fri,sat"),
+  ).ends_with("           100\n2027-07-01..2027-07-31  fri,sat  150\n")
+}
+
+test "tabs, a byte-order mark and line endings are kept, and so is a missing last one" {
+  newline = each("\n", "\r\n")
+  end = each("", newline)
+  top = "\u{FEFF}room a floor 1 # note{newline} {newline}# heading{newline}"
+  expect changed("{top}2027-06-30..2027-07-01\t\t100{end}", 150)
+    == "{top}2027-06-30\t\t100{newline}2027-07-01\t\t150{end}"
+}
+
+test "the check before saving notices text that says something else" {
+  rooms = rate_file.parse(hotel)
+  expect reads_as(hotel, rooms)
+  (typed, slip) = each(
+    ("120", "121"),
+    ("fri,sat", "fri"),
+    ("summer", ""),
+    ("min 2", "min"),
+    ("floor 70", "floor 7"),
+  )
+  expect not reads_as(hotel.replace(typed, slip), rooms)
+}
