@@ -1,21 +1,42 @@
 import cli
+import diff
 import io
-import ./nights { Span }
+import ./nights { Days, Nights, Span }
+import ./patch
+import ./pricing { Change, NewPrice }
 import ./rate_file
+import ./rates { Room }
 import ./report
+import ./rewrite
 
 // Changes prices in a hotel's rate file.
 type Command =
+  // set a room's PRICE (180) or move it (+20, -15%) on DATES (2027-07-02 or FIRST..LAST)
+  | set(file: cli.File, room: Text, price: NewPrice, dates: Spans, SetOptions)
   | show(file: cli.File, dates: Span)  // list each night's prices
 
-Command is cli.Cli
+type Spans = List<Span> where it.size > 0
 
+data SetOptions {
+  days: Days?,    // only these days of the week, such as fri,sat or sun-thu
+  dry_run: Bool,  // print what would change, and leave the file alone
+}
+
+Command is cli.Cli
+SetOptions is cli.Cli { days as "--days DAYS", dry_run as "-n --dry-run" }
+
+data Request { room: Text, price: NewPrice, nights: List<Nights> }
+data Refused { why: Text }
+data Patched { text: Text, report: Text }
+
+const refused: u8 = 1
 const bad_input: u8 = 2
 
 fn main() -> u8 {
   command = cli.read<Command>("ratepatch", reject_repeats: true) catch e { return cli.report(e) }
   run(command) catch e {
     return match e {
+      Refused(refusal) => complain(refused, "{refusal.why}, so nothing was changed")
       io.Error(failure) => complain(bad_input, "{failure.unquoted()}")
       rate_file.InvalidLine(line) =>
         complain(bad_input, "line {line.number}: {line.mistake.message}")
@@ -32,10 +53,68 @@ fn complain(exit_code: u8, message: Str) -> u8 {
 
 fn run(command: Command) {
   match command {
+    :set(file, room, price, dates, options) => {
+      days = options.days else nights.all_week
+      request = Request { room, price, nights: dates.map(span => Nights { span, days }) }
+      set(file.path(), request, options.dry_run)
+    }
     :show(file, dates) => show(file.path(), dates)
   }
 }
 
 fn show(path: Path, dates: Span) {
-  io.write_stdout(report.calendar(rate_file.parse(io.read_text(path)), dates))
+  Console.print(report.calendar(rate_file.parse(io.read_text(path)), dates).trim_end())
+}
+
+fn set(path: Path, request: Request, is_dry_run: Bool) {
+  claim if is_dry_run { io.update never called }
+  claim never uses files except [files.read, io.update]
+
+  if is_dry_run {
+    Console.print("{patched(io.read_text(path), request).report}Dry run: nothing was saved.")
+    return
+  }
+
+  var printed = ""
+  io.update(path, contents => {
+    bytes = contents else fail io.error(path, :missing)
+    source = bytes.utf8() else fail io.error(path, :not_utf8)
+    outcome = patched(source, request)
+    printed = outcome.report + if outcome.text == source { "Nothing to change." } else { "Saved." }
+    outcome.text.into_bytes()
+  })
+
+  Console.print(printed)
+}
+
+fn patched(source: Str, request: Request) -> Patched {
+  before = rate_file.parse(source)
+  change = request.change_to(before)
+  after = patch.apply(before, change) catch refusal {
+    fail Refused { why: report.refusal(refusal) }
+  }
+
+  text = rewrite.text(source, before, after)
+  edits = diff.unified(source, text, 1).utf8_lossy()
+  Patched { text, report: "{report.summary(before, after, change)}\n{edits}" }
+}
+
+// A request that couldn't change any night is refused, since it's most likely a mistake.
+fn Request.change_to(self, rooms: [Room]) -> Change {
+  room = rooms.find_where(each => each.name == @room)
+    else fail Refused { why: "there's no room named {@room}" }
+  change = Change { room, nights: @nights, price: @price }
+  listed = change.night_list()
+  if listed.is_empty() {
+    fail Refused { why: "none of those dates is on one of those days" }
+  }
+
+  lines = rooms[room].lines
+  if listed.all(
+    night => rates.find_line(lines, night) is some(at) and lines[at].rate.terms.is_contracted
+  ) {
+    fail Refused { why: "{@room} is contracted on every one of those nights" }
+  }
+
+  change
 }

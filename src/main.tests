@@ -1,4 +1,6 @@
-import server/scenarios { CommandResult, run_command, write_file }
+import server/scenarios {
+  CommandResult, check_all_or_nothing, check_concurrent, read_file, run_command, write_file,
+}
 import ./helpers { hotel }
 
 fn with_hotel(scene: fn()) {
@@ -31,4 +33,105 @@ test "a file that's missing or mistaken is reported" with scenarios {
       stderr: "ratepatch: line 2: expected a number of nights after min\n",
     }
   })
+}
+
+const sale = "set rates double 85 2027-07-09..2027-07-17 --days fri,sat"
+
+test "set edits the file, and says what it did" with scenarios {
+  with_hotel(() => {
+    ran = run_command(sale)
+    expect ran.exit_code == 0 and ran.stdout.ends_with("\nSaved.\n")
+    expect ran.stdout.cut_text("\n\n@@").0 == """
+      double  120.00 -> 85.00  3 nights  2027-07-09..2027-07-17
+      double  stays 95.00      1 night   2027-07-10              contracted
+      single  100.00 -> 70.00  3 nights  2027-07-09..2027-07-17  held at its floor
+      crew    stays 90.00      3 nights  2027-07-09..2027-07-17  contracted
+      """
+    expect read_file("rates") == """
+      # Hotel Aurora
+      room double floor 80
+      2027-06-01..2027-08-31           100          # summer
+      2027-06-01..2027-07-08  fri,sat  120  min 2   # weekends
+      2027-07-09..2027-07-17  fri,sat  85   min 2   # weekends
+      2027-07-18..2027-08-31  fri,sat  120  min 2   # weekends
+      2027-07-10                       95   contract
+
+      room single floor 70
+      2027-06-01..2027-09-30           double -20
+      2027-07-17  fri,sat              70 instead of double -20
+      2027-07-09..2027-07-17  fri      70 instead of double -20
+
+      room crew floor 60
+      2027-06-01..2027-08-31           single -10%  contract
+      2027-07-17  fri,sat              90 instead of single -10%  contract
+      2027-07-09..2027-07-17  fri      90 instead of single -10%  contract
+
+      """
+  })
+}
+
+test "a dry run prints the same, and saves nothing" with scenarios {
+  with_hotel(() => {
+    preview = run_command("{sale} --dry-run").stdout
+    expect read_file("rates") == hotel
+    expect preview == run_command(sale).stdout.replace("Saved.", "Dry run: nothing was saved.")
+  })
+}
+
+test "setting a price again changes nothing" with scenarios {
+  with_hotel(() => {
+    expect run_command(sale).exit_code == 0
+    once = read_file("rates")
+    expect run_command(sale).stdout.ends_with("\nNothing to change.\n")
+    expect read_file("rates") == once
+  })
+}
+
+test "a night that's named twice moves once" with scenarios {
+  with_hotel(() => {
+    expect run_command("set rates double -10% 2027-07-05..2027-07-06 2027-07-06").stdout
+      .starts_with("double  100.00 -> 90.00  2 nights")
+  })
+}
+
+test "a refused change says why, and leaves the file alone" with scenarios {
+  (arguments, why) = each(
+    (
+      "double -21 2027-07-02..2027-07-04",
+      "double would be 79.00, below its floor of 80.00, on 2027-07-04",
+    ),
+    ("double 150 2027-08-31..2027-09-01", "double has no price on 2027-09-01"),
+    ("double +99999999999 2027-07-01", "double would cost 100 billion or more on 2027-07-01"),
+    ("double 150 2027-07-10", "double is contracted on every one of those nights"),
+    ("double 150 2027-07-01 --days fri", "none of those dates is on one of those days"),
+    ("attic 150 2027-07-01", "there's no room named attic"),
+  )
+  with_hotel(() => {
+    expect run_command("set rates {arguments}")
+      == CommandResult { exit_code: 1, stderr: "ratepatch: {why}, so nothing was changed\n" }
+    expect read_file("rates") == hotel
+  })
+}
+
+test "a wrong command line or a missing file changes nothing" with scenarios {
+  arguments = each(
+    "rates double 150",
+    "rates double 1.234 2027-07-01",
+    "rates double 150 2027-07-02..2027-07-01",
+    "rates double 150 2027-07-02 --days fri --days sat",
+    "other double 150 2027-07-01",
+  )
+  with_hotel(() => {
+    expect run_command("set {arguments}").exit_code == 2
+    expect read_file("rates") == hotel and read_file("other") is none
+  })
+}
+
+test "whatever fails, the file is the old one or the new one" with scenarios {
+  with_hotel(() => check_all_or_nothing(sale))
+}
+
+test "two commands at once act as if one ran after the other" with scenarios {
+  other = each("set rates double +10 2027-07-01..2027-07-12", "show rates 2027-07-09")
+  with_hotel(() => check_concurrent(sale, other))
 }

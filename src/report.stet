@@ -1,7 +1,9 @@
-// The tables that the commands print.
+// What the commands print.
 import unicode
 import ./money { Money }
 import ./nights { Night, Span }
+import ./patch { Refusal }
+import ./pricing { Change }
 import ./rates { Room }
 
 // Lists each night's prices, with a column for each room.
@@ -25,6 +27,73 @@ fn calendar_cell(rooms: [Room], room: Size, night: Night) -> Text {
   if terms.min_stay > 1 { cell.add(" min {terms.min_stay}") }
   if terms.is_contracted { cell.add(" contract") }
   cell
+}
+
+// What a change did to one room on one night.
+data Effect { was: Text, now: Text, note: Text }
+
+// Lists what a change did, with a row for the nights of a room that it affected in the same way.
+pub fn summary(before: [Room], after: [Room], change: Change) -> Text {
+  listed = change.night_list()
+  var rows = List<List<Text>>()
+  for room in 0..before.size {
+    var groups = Map<Effect, List<Night>>()
+    for night in listed {
+      if effect_on(before, after, change, room, night) is some(effect) {
+        groups.get_or_insert(effect, []).push(night)
+      }
+    }
+
+    for effect, group in groups {
+      rows.push([
+        before[room].name,
+        if effect.was == effect.now {
+          "stays {effect.was}"
+        } else {
+          "{effect.was} -> {effect.now}"
+        },
+        group.size.with_noun("night", "nights"),
+        "{Span { first: group[0], last: group[group.size - 1] }}",
+        effect.note,
+      ])
+    }
+  }
+
+  unicode.format_table(rows, [])
+}
+
+// Returns none if the change didn't reach the room that night, either directly or through its base.
+fn effect_on(before: [Room], after: [Room], change: Change, room: Size, night: Night) -> Effect? {
+  lines = after[room].lines
+  rate = lines[try rates.find_line(lines, night)].rate
+  if room != change.room {
+    base = (try rate.price.link()).base
+    if rates.find_price(before, base, night) == rates.find_price(after, base, night) { return none }
+  }
+
+  is_at_floor = rate.price is :held(amount, _) and amount == after[room].floor
+  Effect {
+    was: price_text(rates.find_price(before, room, night)),
+    now: price_text(rates.find_price(after, room, night)),
+    note: if rate.terms.is_contracted {
+      "contracted"
+    } else if is_at_floor {
+      "held at its floor"
+    } else {
+      ""
+    },
+  }
+}
+
+pub fn refusal(refused: Refusal) -> Text {
+  problem = match refused.reason {
+    :no_price => "has no price"
+    :too_large => "would cost 100 billion or more"
+    :below_floor(cents) =>
+      "would be {money.Hundredths.units(cents)}, below its floor of {refused.floor},"
+  }
+
+  "{refused.room} {problem} on {nights.date(refused.night)}"
 }
 
 fn price_text(price: Money?) -> Text {
