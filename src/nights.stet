@@ -12,6 +12,16 @@ pub const weekday_names: [Str; 7] = ["mon", "tue", "wed", "thu", "fri", "sat", "
 // 1970-01-01 was a Thursday.
 pub fn weekday(night: Night) -> Weekday { (night + 3).floor_mod(7) }
 
+// Returns the first night from `start` on that falls on `day`. It may be past the calendar's end.
+fn next_on(day: Weekday, start: Night) -> Int {
+  claim result >= start
+  claim every night: Night {
+    if night >= start and weekday(night) == day { result <= night and weekday(result) == day }
+  }
+
+  start + (day - weekday(start)).floor_mod(7)
+}
+
 pub fn date(night: Night) -> time.Date { time.Date.from_day_number(night) }
 
 // Both ends are included.
@@ -117,6 +127,23 @@ pub fn Nights.intersection(self, other: Nights) -> Nights? {
   }
 
   Nights { span: Span { first, last }, days }
+}
+
+pub fn Nights.overlaps(self, other: Nights) -> Bool {
+  claim result == any night: Night { @has(night) and other.has(night) }
+
+  first = max(@span.first, other.span.first)
+  last = min(@span.last, other.span.last)
+  for day in 0..7 {
+    invariant every night: Night {
+      if weekday(night) < day { not (@has(night) and other.has(night)) }
+    }
+
+    earliest = next_on(day, first)
+    if earliest <= last and @has(earliest) and other.has(earliest) { return true }
+  }
+
+  false
 }
 
 pub fn Nights.add_to(self, edit set: Set<Night>) {

@@ -5,6 +5,7 @@ import ./pricing { Change }
 import ./rates { Room, rate_on, repriced }
 import ./rules
 import ./split
+import ./tidy
 
 pub data Refusal { room: Text, floor: Money, night: Night, reason: pricing.Reason }
 
@@ -43,7 +44,9 @@ fn next_room(before: [Room], above: [Room], change: Change) -> Room {
   }
 
   wanted = wanted_prices(before, above, change)
+  if wanted.is_empty() { return room }
   split.reprice(edit room.lines, wanted, change.nights)
+  tidy.after_edit(edit room.lines, before[above.size].lines, change.nights)
   room
 }
 
