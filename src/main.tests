@@ -70,6 +70,14 @@ test "set edits the file, and says what it did" with scenarios {
   })
 }
 
+test "setting the old price back rejoins the season and lifts the exceptions" with scenarios {
+  with_hotel(() => {
+    expect run_command(sale).exit_code == 0
+    expect run_command(sale.replace("85", "120")).exit_code == 0
+    expect read_file("rates") == hotel
+  })
+}
+
 test "a dry run prints the same, and saves nothing" with scenarios {
   with_hotel(() => {
     preview = run_command("{sale} --dry-run").stdout

@@ -54,6 +54,12 @@ pub const no_days = Days { chosen: [false; 7] }
 
 pub fn Days.has(self, night: Night) -> Bool { @chosen[weekday(night)] }
 
+fn Days.plus(self, other: Days) -> Days {
+  var days = no_days
+  for day in 0..7 { days.chosen[day] = @chosen[day] or other.chosen[day] }
+  days
+}
+
 pub fn Days.without(self, other: Days) -> Days {
   var days = no_days
   for day in 0..7 { days.chosen[day] = @chosen[day] and not other.chosen[day] }
@@ -127,6 +133,25 @@ pub fn Nights.intersection(self, other: Nights) -> Nights? {
   }
 
   Nights { span: Span { first, last }, days }
+}
+
+// Returns the nights that are in either, if one span and one list of days can say just that.
+pub fn Nights.union(self, other: Nights) -> Nights? {
+  claim if result is some(both) {
+    every night: Night { both.has(night) == (@has(night) or other.has(night)) }
+  }
+
+  span = Span { first: min(@span.first, other.span.first), last: max(@span.last, other.span.last) }
+  for days in [@days, other.days, @days.plus(other.days)] {
+    both = Nights { span, days }
+    if both.is_union_of(self, other) { return both }
+  }
+
+  none
+}
+
+fn Nights.is_union_of(self, one: Nights, other: Nights) -> Bool {
+  every night in @span.first..@span.last + 1 { @has(night) == (one.has(night) or other.has(night)) }
 }
 
 pub fn Nights.overlaps(self, other: Nights) -> Bool {

@@ -124,6 +124,11 @@ pub proof fn has_rate_if_covered(lines: [Line], night: Night) {
   claim (rate_on(lines, night) is none) == every line in lines { not line.nights.has(night) }
 }
 
+pub proof fn line_in_force_gives_rate(lines: [Line], at: Int, night: Night) {
+  require is_in_force(lines, at, night)
+  claim rate_on(lines, night) == lines[at].rate
+}
+
 // What a night's rate is made of, before and after one line is replaced by others.
 pub proof fn rate_around(lines: [Line], at: Int, pieces: [Line], night: Night) {
   require 0 <= at < lines.size

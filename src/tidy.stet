@@ -11,7 +11,17 @@ pub spec fn same_rates(one: [Line], other: [Line]) -> Bool {
 pub fn after_edit(edit lines: List<Line>, before: [Line], requested: [Nights]) {
   claim same_rates(lines, old lines)
 
-  remove_ineffective(edit lines, removable_origins(before, requested))
+  removable = removable_origins(before, requested)
+
+  // One line fewer can clear the way for another removal or join.
+  loop {
+    invariant same_rates(lines, old lines)
+
+    count = lines.size
+    remove_ineffective(edit lines, removable)
+    join_neighbors(edit lines)
+    if lines.size == count { break }
+  }
 }
 
 // Apart from edited lines, these may be removed. A line that already had no effect may be there on
@@ -70,4 +80,80 @@ fn has_effect(lines: [Line], at: Size) -> Bool {
   }
 
   false
+}
+
+fn join_neighbors(edit lines: List<Line>) {
+  claim same_rates(lines, old lines)
+
+  var lower: Size = 1
+  while lower < lines.size {
+    invariant same_rates(lines, old lines)
+
+    if not join_with_one_above(edit lines, lower) { lower += 1 }
+  }
+}
+
+// Neighbors in the calendar needn't be next to each other in the file. The joined line takes the
+// upper one's place if it can, and otherwise the lower one's.
+fn join_with_one_above(edit lines: List<Line>, lower: Size) -> Bool {
+  require lower < lines.size
+  claim same_rates(lines, old lines)
+
+  for upper in reverse 0..lower {
+    invariant lines == old lines
+
+    if not (lines[upper].is_edited or lines[lower].is_edited) { continue }
+    if lines[upper].rate != lines[lower].rate { continue }
+    if join(edit lines, kept: upper, moved: lower) or join(edit lines, kept: lower, moved: upper) {
+      return true
+    }
+  }
+
+  false
+}
+
+// Gives the nights of one line to another, if one line can cover them and nothing is in the way.
+fn join(edit lines: List<Line>, kept: Size, moved: Size) -> Bool {
+  proved require kept < lines.size and moved < lines.size and kept != moved
+  proved require lines[kept].rate == lines[moved].rate
+  claim if result { same_rates(lines, old lines) } else { lines == old lines }
+
+  moving = lines[moved].nights
+  both = lines[kept].nights.union(moving) else return false
+  between = lines[min(kept, moved) + 1..max(kept, moved)]
+  if between.any(line => line.nights.overlaps(moving)) { return false }
+
+  joined = lines[kept].moved_to(both)
+  prove every night: Night {
+    rate_on(lines.with_item_at(kept, joined).without(moved), night) == rate_on(lines, night)
+  } by {
+    join_keeps_rate(lines, kept, moved, joined, night)
+  }
+
+  lines[kept] = joined
+  _ = lines.remove(moved)
+  true
+}
+
+proof fn join_keeps_rate(lines: [Line], kept: Int, moved: Int, joined: Line, night: Night) {
+  require 0 <= kept < lines.size and 0 <= moved < lines.size and kept != moved
+  require joined.rate == lines[kept].rate and joined.rate == lines[moved].rate
+  require joined.nights.has(night)
+    == (lines[kept].nights.has(night) or lines[moved].nights.has(night))
+  require every between in min(kept, moved) + 1..max(kept, moved) {
+    not (lines[between].nights.has(night) and lines[moved].nights.has(night))
+  }
+
+  spec after = lines.with_item_at(kept, joined).without(moved)
+  claim rate_on(after, night) == rate_on(lines, night)
+
+  if lines.find_last_where(line => line.nights.has(night)) is some(at) {
+    // The same line is still in force, or else the joined one has taken over from the moved one.
+    spec heir = if at == moved { kept } else { at }
+    rates.line_in_force_gives_rate(lines, at, night)
+    rates.line_in_force_gives_rate(after, if heir > moved { heir - 1 } else { heir }, night)
+  } else {
+    rates.has_rate_if_covered(lines, night)
+    rates.has_rate_if_covered(after, night)
+  }
 }

@@ -34,3 +34,44 @@ test "a line that already had no effect is left alone" {
   fallback = each("{summer} 200 # fallback", "2027-07-01 90 contract")
   expect set_to_100("{fallback}\n{summer} 120", summer) == "{fallback}\n{summer} 100"
 }
+
+const june = "2027-06-01..2027-06-30"
+const july = "2027-07-01..2027-07-31"
+const august = "2027-08-01..2027-08-31"
+
+test "neighbors that now agree are joined, in any order" {
+  expect set_to_100("{june} 100\n{july} 120\n{august} 100", july) == "{summer} 100"
+  expect set_to_100("{august} 100\n{june} 100\n{july} 120", july) == "{summer} 100"
+}
+
+test "lines with different comments, minimum stays or contracts are never joined" {
+  ending = each("min 2", "# fair", "contract")
+  expect set_to_100("{june} 100 {ending}\n{july} 120", july) == "{june} 100 {ending}\n{july} 100"
+}
+
+test "lines under different comment lines are never joined" {
+  expect set_to_100("{june} 100\n# fair\n{july} 120", july) == "{june} 100\n# fair\n{july} 100"
+}
+
+test "weekends are joined across the weekdays between them, and days across the week" {
+  expect set_to_100("2027-06-01..2027-06-26 sat 100\n2027-07-03 sat 120", "2027-07-03")
+    == "2027-06-01..2027-07-03 sat 100"
+  expect set_to_100("{july} sun-thu 100\n{july} fri,sat 120", july) == "{july}         100"
+}
+
+test "a joined line goes where it keeps an exception in force" {
+  expect set_to_100("{june} 100\n{june} sat 130\n{july} 120", july)
+    == "2027-06-01..2027-07-31 100\n{june} sat 130"
+  expect set_to_100("{june} 100\n2027-07-20..2027-08-31 130\n{july} 120", july)
+    == "2027-07-20..2027-08-31 130\n2027-06-01..2027-07-31 100"
+}
+
+test "neighbors stay apart if a line between them overlaps both" {
+  expect set_to_100("{june} 100\n{summer} sat 130\n{july} 120", july)
+    == "{june} 100\n{summer} sat 130\n{july} 100"
+}
+
+test "neighbors that the change didn't touch stay apart" {
+  expect set_to_100("{june} 90\n{july} 90\n{august} 120", august)
+    == "{june} 90\n{july} 90\n{august} 100"
+}
