@@ -58,13 +58,13 @@ test "set edits the file, and says what it did" with scenarios {
 
       room single floor 70
       2027-06-01..2027-09-30           double -20
-      2027-07-17  fri,sat              70 instead of double -20
       2027-07-09..2027-07-17  fri      70 instead of double -20
+      2027-07-17  fri,sat              70 instead of double -20
 
       room crew floor 60
       2027-06-01..2027-08-31           single -10%  contract
-      2027-07-17  fri,sat              90 instead of single -10%  contract
       2027-07-09..2027-07-17  fri      90 instead of single -10%  contract
+      2027-07-17  fri,sat              90 instead of single -10%  contract
 
       """
   })
@@ -75,6 +75,21 @@ test "setting the old price back rejoins the season and lifts the exceptions" wi
     expect run_command(sale).exit_code == 0
     expect run_command(sale.replace("85", "120")).exit_code == 0
     expect read_file("rates") == hotel
+  })
+}
+
+test "exceptions from separate runs are in order of date" with scenarios {
+  with_hotel(() => {
+    for date in ["2027-07-05", "2027-07-19", "2027-07-12"] {
+      expect run_command("set rates double 85 {date}").exit_code == 0
+    }
+
+    expect (read_file("rates") else "").contains("""
+      2027-06-01..2027-09-30           double -20
+      2027-07-05                       70 instead of double -20
+      2027-07-12                       70 instead of double -20
+      2027-07-19                       70 instead of double -20
+      """)
   })
 }
 

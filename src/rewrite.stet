@@ -27,39 +27,32 @@ fn without_origins(room: Room) -> Room {
   Room { ..room, lines: room.lines.map(line => Line { ..line, origin: 0, is_edited: false }) }
 }
 
-// A rate line of the source, and the lines that it has become.
-data Replacement { original: Line, lines: List<Line> = [] }
-
 fn replace_lines(source: Str, before: [Room], after: [Room]) -> Text {
-  var replacements = Map<Size, Replacement>()
+  typed = source.split('\n').list()
+
+  // The lines to write in place of each one that was typed.
+  var places = List<List<Text>>()
+  for line in typed { places.push([line]) }
+
   for at, room in before {
-    for line in room.lines { replacements[line.origin] = Replacement { original: line } }
+    originals = Map.of(room.lines, line => (line.origin, line))
+    for line in room.lines { places[line.origin].clear() }
+
+    // A line takes its original's place, unless it has moved below a later one.
+    var place: Size = 0
     for line in after[at].lines {
-      edit replacement = replacements.get(line.origin) else panic("every line has an original")
-      replacement.lines.push(line)
+      place = max(place, line.origin)
+      original = originals.get(line.origin) else panic("every line has an original")
+      places[place].push(line_text(typed[line.origin], original, line, after))
     }
   }
 
-  var written = List<Text>()
-  for origin, typed in source.split('\n').list() {
-    replacement = replacements.get(origin) else {
-      written.push(typed)
-      continue
-    }
-
-    for line in replacement.lines {
-      is_same =
-        line.nights == replacement.original.nights and line.rate == replacement.original.rate
-      written.push(
-        if is_same { typed } else { edited_line(typed, replacement.original, line, after) }
-      )
-    }
-  }
-
-  written.join("\n")
+  places.flat_map(lines => lines).join("\n")
 }
 
-fn edited_line(typed: Str, original: Line, line: Line, rooms: [Room]) -> Text {
+fn line_text(typed: Str, original: Line, line: Line, rooms: [Room]) -> Text {
+  if line.nights == original.nights and line.rate == original.rate { return typed }
+
   dates = Field.of(typed, 0, words: 1)
   has_days = Days.read(Field.of(typed, dates.end, words: 1).text) is not none
   days = Field.of(typed, dates.end, words: if has_days { 1 } else { 0 })

@@ -22,6 +22,8 @@ pub fn after_edit(edit lines: List<Line>, before: [Line], requested: [Nights]) {
     join_neighbors(edit lines)
     if lines.size == count { break }
   }
+
+  sort_exceptions(edit lines)
 }
 
 // Apart from edited lines, these may be removed. A line that already had no effect may be there on
@@ -135,6 +137,42 @@ fn join(edit lines: List<Line>, kept: Size, moved: Size) -> Bool {
   true
 }
 
+// Puts a link's new exceptions in order of date among the others.
+fn sort_exceptions(edit lines: List<Line>) {
+  claim same_rates(lines, old lines)
+
+  for next in 1..lines.size {
+    invariant same_rates(lines, old lines)
+
+    var at: Size = next
+    while at > 0 and should_swap(lines[at - 1], lines[at]) {
+      invariant same_rates(lines, old lines)
+
+      at -= 1
+      swap_with_next(edit lines, at)
+    }
+  }
+}
+
+fn should_swap(upper: Line, lower: Line) -> Bool {
+  (upper.is_edited or lower.is_edited)
+    and upper.rate.price is :held(_, _)
+    and lower.rate.price is :held(_, _)
+    and upper.nights.span.first > lower.nights.span.first
+    and upper.rate.terms.heading == lower.rate.terms.heading
+    and not upper.nights.overlaps(lower.nights)
+}
+
+fn swap_with_next(edit lines: List<Line>, at: Size) {
+  proved require at + 1 < lines.size and not lines[at].nights.overlaps(lines[at + 1].nights)
+  claim same_rates(lines, old lines)
+
+  lines.swap(at, at + 1)
+  prove every night: Night { rate_on(lines, night) == rate_on(old lines, night) } by {
+    swap_keeps_rate(old lines, at, night)
+  }
+}
+
 proof fn join_keeps_rate(lines: [Line], kept: Int, moved: Int, joined: Line, night: Night) {
   require 0 <= kept < lines.size and 0 <= moved < lines.size and kept != moved
   require joined.rate == lines[kept].rate and joined.rate == lines[moved].rate
@@ -152,6 +190,23 @@ proof fn join_keeps_rate(lines: [Line], kept: Int, moved: Int, joined: Line, nig
     spec heir = if at == moved { kept } else { at }
     rates.line_in_force_gives_rate(lines, at, night)
     rates.line_in_force_gives_rate(after, if heir > moved { heir - 1 } else { heir }, night)
+  } else {
+    rates.has_rate_if_covered(lines, night)
+    rates.has_rate_if_covered(after, night)
+  }
+}
+
+proof fn swap_keeps_rate(lines: [Line], upper: Int, night: Night) {
+  require 0 <= upper < lines.size - 1
+  require not (lines[upper].nights.has(night) and lines[upper + 1].nights.has(night))
+
+  spec after = lines.with_item_at(upper, lines[upper + 1]).with_item_at(upper + 1, lines[upper])
+  claim rate_on(after, night) == rate_on(lines, night)
+
+  if lines.find_last_where(line => line.nights.has(night)) is some(at) {
+    spec moved_to = if at == upper { at + 1 } else if at == upper + 1 { upper } else { at }
+    rates.line_in_force_gives_rate(lines, at, night)
+    rates.line_in_force_gives_rate(after, moved_to, night)
   } else {
     rates.has_rate_if_covered(lines, night)
     rates.has_rate_if_covered(after, night)
