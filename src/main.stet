@@ -4,7 +4,7 @@ import io
 import ./nights { Days, Nights, Span }
 import ./patch
 import ./pricing { Change, NewPrice }
-import ./rate_file
+import ./rate_file { RateFile }
 import ./rates { Room }
 import ./report
 import ./rewrite
@@ -88,13 +88,14 @@ fn set(path: Path, request: Request, is_dry_run: Bool) {
 }
 
 fn patched(source: Str, request: Request) -> Patched {
-  before = rate_file.parse(source)
+  file = RateFile(source)
+  before = file.rooms
   change = request.change_to(before)
   after = patch.apply(before, change) catch refusal {
     fail Refused { why: report.refusal(refusal) }
   }
 
-  text = rewrite.text(source, before, after)
+  text = rewrite.text(file, after)
   edits = diff.unified(source, text, 1).utf8_lossy()
   Patched { text, report: "{report.summary(before, after, change)}\n{edits}" }
 }

@@ -17,7 +17,7 @@ test "a series of changes gives the model's prices, and is refused just when the
       continue
     }
 
-    text = rewrite.text(text, rooms, apply(rooms, request.change()))
+    text = rewrite.text(rate_file.RateFile(text), apply(rooms, request.change()))
     rooms = rate_file.parse(text)
     for room in 0..3 {
       for day in 1..=28 {

@@ -20,6 +20,11 @@ pub table Mistake | message: Str {
 
 pub data InvalidLine { number: Int, mistake: Mistake }
 
+// A text together with the rooms that were read from it.
+pub type RateFile { pub readonly source: Text, pub readonly rooms: List<Room> }
+
+pub fn RateFile.new(source: Str) -> RateFile { RateFile { source, rooms: parse(source) } }
+
 pub fn parse(text: Str) -> List<Room> {
   var rooms = List<Room>(), heading: Size = 0
   for origin, line in text.trim_prefix(byte_order_mark).lines() {

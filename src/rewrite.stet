@@ -2,15 +2,16 @@
 // an edited one takes its layout and its ending from the line that it was made from.
 import ./money
 import ./nights { Days }
-import ./rate_file
+import ./rate_file { RateFile }
 import ./rates { Line, Price, Room }
 
-pub fn text(source: Str, before: [Room], after: [Room]) -> Text {
+pub fn text(file: RateFile, after: [Room]) -> Text {
+  source = file.source
   newline = if source.contains("\r\n") { "\r\n" } else { "\n" }
   written = if source.ends_with("\n") {
-    replace_lines(source, before, after)
+    replace_lines(source, file.rooms, after)
   } else {
-    "{replace_lines("{source}{newline}", before, after).trim_suffix(newline)}"
+    "{replace_lines("{source}{newline}", file.rooms, after).trim_suffix(newline)}"
   }
 
   // The rules are proved of `after`, so this is what carries them over to the file.

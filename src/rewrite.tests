@@ -9,7 +9,7 @@ fn changed(source: Str, price: money.Money, chosen: nights.Nights = july_1) -> T
   rooms = rate_file.parse(source)
   change = Change { room: 0, nights: [chosen], price: :exactly(price) }
 
-  text(source, rooms, patch.apply(rooms, change))
+  text(RateFile(source), patch.apply(rooms, change))
 }
 
 test "edited lines keep their columns, spelling and comments" {

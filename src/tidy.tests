@@ -7,9 +7,10 @@ import ./rewrite
 // Sets some nights of a room that has these lines to 100, and returns its new lines.
 fn set_to_100(lines: Str, dates: Str) -> Text {
   top = "room a floor 0\n"
-  rooms = rate_file.parse("{top}{lines}")
-  after = patch.apply(rooms, Change { room: 0, nights: [nights_of(dates)], price: :exactly(100) })
-  "{rewrite.text("{top}{lines}", rooms, after).trim_prefix(top)}"
+  file = rate_file.RateFile("{top}{lines}")
+  after =
+    patch.apply(file.rooms, Change { room: 0, nights: [nights_of(dates)], price: :exactly(100) })
+  "{rewrite.text(file, after).trim_prefix(top)}"
 }
 
 const summer = "2027-06-01..2027-08-31"
