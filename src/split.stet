@@ -6,9 +6,12 @@ import ./rates { Line, Price, Rate, is_in_force, rate_on, repriced }
 // The new price of each night that's to change.
 pub type Wanted = Map<Night, Price>
 
-// Each wanted night has to have a line, and be in `requested`. Where they can, the new lines have
-// the dates and days of the request.
+// Where they can, the new lines have the dates and days of the request.
 pub fn reprice(edit lines: List<Line>, wanted: Wanted, requested: [Nights]) {
+  require every night, _ in wanted {
+    rates.find_line(lines, night) is not none and requested.any(each => each.has(night))
+  }
+
   claim every night: Night {
     rate_on(lines, night) == repriced(rate_on(old lines, night), wanted.get(night))
   }

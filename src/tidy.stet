@@ -13,13 +13,14 @@ pub fn after_edit(edit lines: List<Line>, before: [Line], requested: [Nights]) {
 
   removable = removable_origins(before, requested)
 
-  // One line fewer can clear the way for another removal or join.
+  // One line fewer can clear the way for another removal or join. Joins wait until there's nothing
+  // to remove, or a line that's about to go could take its neighbor with it.
   loop {
     invariant same_rates(lines, old lines)
 
     count = lines.size
     remove_ineffective(edit lines, removable)
-    join_neighbors(edit lines)
+    if lines.size == count { join_neighbors(edit lines) }
     if lines.size == count { break }
   }
 

@@ -5,11 +5,15 @@ import ./rate_file
 import ./rewrite
 
 // Sets some nights of a room that has these lines to 100, and returns its new lines.
-fn set_to_100(lines: Str, dates: Str) -> Text {
+fn set_to_100(lines: Str, dates: Str, days: Str = "mon-sun") -> Text {
   top = "room a floor 0\n"
   file = rate_file.RateFile("{top}{lines}")
-  after =
-    patch.apply(file.rooms, Change { room: 0, nights: [nights_of(dates)], price: :exactly(100) })
+  after = patch.apply(file.rooms, Change {
+    room: 0,
+    nights: [nights_of(dates, days)],
+    price: :exactly(100),
+  })
+
   "{rewrite.text(file, after).trim_prefix(top)}"
 }
 
@@ -75,4 +79,9 @@ test "neighbors stay apart if a line between them overlaps both" {
 test "neighbors that the change didn't touch stay apart" {
   expect set_to_100("{june} 90\n{july} 90\n{august} 120", august)
     == "{june} 90\n{july} 90\n{august} 100"
+}
+
+test "a line that's removed doesn't take an untouched neighbor with it" {
+  kept = "{summer} 100\n2027-07-01 100\n"
+  expect set_to_100("{kept}2027-07-02 120\n", "2027-07-02", "fri") == kept
 }
