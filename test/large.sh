@@ -1,0 +1,30 @@
+#!/bin/sh
+# Runs the built program, $PROGRAM, on a long file and on the longest range of dates.
+set -eu
+
+# Ten years with a line for nearly every night, and 19 rooms that follow, some under contract.
+awk 'BEGIN {
+  print "room base floor 50"
+  print "2027-01-01..2036-12-31 100"
+  for (year = 2027; year <= 2036; year++)
+    for (month = 1; month <= 12; month++)
+      for (day = 1; day <= 28; day++)
+        printf "%d-%02d-%02d %d\n", year, month, day, 101 + (count++ * 7) % 30
+  for (room = 1; room < 20; room++) {
+    print "room r" room " floor 80"
+    print "2027-01-01..2036-12-31 base -" room (room % 5 ? "" : " contract")
+  }
+}' > rates
+cp rates original
+
+"$PROGRAM" set rates base -20 2027-01-01..2036-12-31 > out
+grep -q ' 80 instead of base -19$' rates
+"$PROGRAM" set rates base +20 2027-01-01..2036-12-31 > out
+cmp rates original
+
+always=0000-01-01..9999-12-31
+printf '%s\n' 'room a floor 50' "$always 100" 'room b floor 70' "$always a -20" > rates
+"$PROGRAM" set rates a 60 $always --days fri > out
+printf '%s\n' 'room a floor 50' "$always 100" "$always fri 60" \
+  'room b floor 70' "$always a -20" "$always fri 70 instead of a -20" | cmp rates -
+test "$("$PROGRAM" show rates $always | tail -n 1)" = '9999-12-31 fri  60.00   70.00'
