@@ -106,13 +106,14 @@ fn price_text(price: Price, rooms: [Room]) -> Text {
 data Field { gap: Str, column: Size, text: Str, end: Size }
 
 const space = ascii_set_where(byte => byte.is_space())
+const ends_word = ascii_set_where(byte => byte.is_space() or byte == '#')
 
 fn Field.of(typed: Str, from: Size, words: Size) -> Field {
   start = typed.skip(from, space)
   var end = start
   for _ in 0..words {
     end = typed.skip(end, space)
-    while end < typed.size and not typed[end].is_space() { end += 1 }
+    while end < typed.size and not ends_word.has(typed[end]) { end += 1 }
   }
 
   Field {

@@ -19,6 +19,10 @@ test "edited lines keep their columns, spelling and comments" {
       + "  2027-07-01              Sat,Thu  99.50   min 2  #été \n"
 }
 
+test "a comment may touch the price" {
+  expect changed("room a floor 1\n2027-07-01 100#fair\n", 150).ends_with("2027-07-01 150#fair\n")
+}
+
 test "new days go in the space before the price" {
   expect changed(
     "room a floor 1\n2027-06-01..2027-08-31           100\n",
