@@ -1,5 +1,12 @@
 # Notes
 
+## Open questions
+- SPEC.md gives no file format, so README.md defines one. Do hotels have files already that it should read?
+- Should a requested night that no line covers get a new line? Today the change is refused, so that a wrong year or a closed season isn't put on sale.
+- Should a requested price below the room's own floor be raised to the floor? Today the whole change is refused.
+- Should a contracted line beat a later ordinary one? Today later lines always win, so such a night isn't contracted, and can be changed.
+- A linked rate that's already below its floor goes up to the floor when its base moves, even if the base goes down. Should it stay where it was?
+
 ## Rules that must always hold
 1. Every night that I didn't ask about keeps exactly the same price, in every room.
 2. A contracted rate never moves, even if it's relative to a room that does.
@@ -7,3 +14,14 @@
 4. Every night that I asked about gets the price that I asked for, unless it's contracted, and the rooms priced from it follow along.
 5. Lines with different comments or minimum stays are never joined: every night keeps its own.
 6. My file is changed completely or not at all, and the lines that the change doesn't need stay as I typed them.
+
+## Other rules
+- Contracted nights in a request are skipped and listed. A request that has only those, or no nights at all, is refused.
+- Changing a linked room's own price gives it a fixed price on those nights, so it stops following its base there. A night that already has the requested price is left as it's written.
+- A percentage is rounded to the cent, and half a cent goes up. Amounts are below 100 billion, and percentages go from -100 to +9000.
+- A link gives no price if its base has none, or if the result is negative or too large. `show` prints `-` for that. A change is refused if it would move such a price by an offset, or move the base of a contracted one.
+- A comment on a line of its own counts as a comment on the lines below it, so lines on either side of it are never joined.
+- A line that repeats the price beneath it is kept if its comment or minimum stay differs.
+- A line that had no effect before the change isn't removed, and nor is a contracted line that the change didn't edit.
+- Two lines are only joined if the change edited one of them, and they stay apart if each overlaps a line between them.
+- A row of the summary gives the first and last of its nights, which needn't be consecutive.
