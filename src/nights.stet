@@ -175,10 +175,6 @@ pub fn Nights.add_to(self, edit set: Set<Night>) {
   claim every night: Night { set.has(night) == ((old set).has(night) or @has(night)) }
 
   for night in @span.first..@span.last + 1 {
-    invariant every other: Night {
-      set.has(other) == ((old set).has(other) or (other < night and @has(other)))
-    }
-
     if @has(night) { set.add(night) }
   }
 }

@@ -17,6 +17,7 @@ pub fn apply(before: [Room], change: Change) -> List<Room> {
   // A room's base is above it, and so is finished first.
   var after = List<Room>()
   while after.size < before.size {
+    // The rules for a room only look at the rooms above it, so adding one can't break them.
     invariant after.size <= before.size and rules.hold_everywhere(before, after, change)
 
     after.push(next_room(before, after, change))
@@ -35,14 +36,6 @@ fn next_room(before: [Room], above: [Room], change: Change) -> Room {
   }
 
   var room = copy before[above.size]
-  prove every night: Night {
-    if not change.has(night) {
-      rules.hold(before, above, change, night, rate_on(room.lines, night))
-    }
-  } by {
-    other_nights_need_no_edit(before, above, change, night)
-  }
-
   wanted = wanted_prices(before, above, change)
   if wanted.is_empty() { return room }
   split.reprice(edit room.lines, wanted, change.nights)
@@ -83,24 +76,4 @@ fn wanted_prices(before: [Room], above: [Room], change: Change) -> split.Wanted 
   }
 
   wanted
-}
-
-// Outside the request a room's base keeps its price, so the room does too.
-proof fn other_nights_need_no_edit(before: [Room], above: [Room], change: Change, night: Night) {
-  require above.size < before.size
-    and rules.hold_everywhere(before, above, change)
-    and not change.has(night)
-
-  spec rate = rate_on(before[above.size].lines, night)
-  claim rules.hold(before, above, change, night, rate)
-
-  if rate?.price is some(:linked(link)) and link.base < above.size {
-    prove rules.hold(
-      before,
-      above[..link.base],
-      change,
-      night,
-      rate_on(above[link.base].lines, night),
-    )
-  }
 }

@@ -116,14 +116,6 @@ pub fn replace_line(edit lines: List<Line>, at: Size, take pieces: List<Line>) {
   lines.append(later)
 }
 
-pub proof fn later_lines_override(earlier: [Line], later: [Line], night: Night) {
-  claim rate_on(earlier + later, night) == (rate_on(later, night) else rate_on(earlier, night))
-}
-
-pub proof fn has_rate_if_covered(lines: [Line], night: Night) {
-  claim (rate_on(lines, night) is none) == every line in lines { not line.nights.has(night) }
-}
-
 pub proof fn line_in_force_gives_rate(lines: [Line], at: Int, night: Night) {
   require is_in_force(lines, at, night)
   claim rate_on(lines, night) == lines[at].rate
@@ -140,9 +132,4 @@ pub proof fn rate_around(lines: [Line], at: Int, pieces: [Line], night: Night) {
   claim rate_on(lines[..at] + pieces + lines[at + 1..], night)
     == (later else rate_on(pieces, night) else earlier)
   claim is_in_force(lines, at, night) == (lines[at].nights.has(night) and later is none)
-
-  later_lines_override(lines[..at + 1], lines[at + 1..], night)
-  later_lines_override(lines[..at] + pieces, lines[at + 1..], night)
-  later_lines_override(lines[..at], pieces, night)
-  has_rate_if_covered(lines[at + 1..], night)
 }

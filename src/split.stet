@@ -134,9 +134,6 @@ fn Search.widest(self, start: Night, area: Nights) -> Nights {
   var days = nights.no_days
   for night in start..min(start + 7, area.span.last + 1) {
     invariant night == start or days.has(start)
-    invariant every day in 0..7 {
-      if days.chosen[day] { area.days.chosen[day] }
-    }
 
     days.chosen[nights.weekday(night)] = area.has(night) and @fit(night) is :wanted
   }

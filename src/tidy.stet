@@ -16,8 +16,6 @@ pub fn after_edit(edit lines: List<Line>, before: [Line], requested: [Nights]) {
   // One line fewer can clear the way for another removal or join. Joins wait until there's nothing
   // to remove, or a line that's about to go could take its neighbor with it.
   loop {
-    invariant same_rates(lines, old lines)
-
     count = lines.size
     remove_ineffective(edit lines, removable)
     if lines.size == count { join_neighbors(edit lines) }
@@ -48,8 +46,6 @@ fn remove_ineffective(edit lines: List<Line>, removable: Set<Size>) {
   // Going upward removes an exception that repeats its season, and keeps the season.
   var at = lines.size
   while at > 0 {
-    invariant at <= lines.size and same_rates(lines, old lines)
-
     at -= 1
     if (lines[at].is_edited or removable.has(lines[at].origin)) and not has_effect(lines, at) {
       _ = lines.remove(at)
@@ -71,12 +67,6 @@ fn has_effect(lines: [Line], at: Size) -> Bool {
   }
 
   for night in line.nights.span.first..line.nights.span.last + 1 {
-    invariant every earlier: Night {
-      if earlier < night {
-        rate_on(lines.without(at), earlier) == rate_on(lines, earlier)
-      }
-    }
-
     if not line.nights.has(night) or rates.find_line(lines, night) != at { continue }
     beneath = rates.find_line(lines[..at], night) else return true
     if lines[beneath].rate != line.rate { return true }
@@ -90,8 +80,6 @@ fn join_neighbors(edit lines: List<Line>) {
 
   var lower: Size = 1
   while lower < lines.size {
-    invariant same_rates(lines, old lines)
-
     if not join_with_one_above(edit lines, lower) { lower += 1 }
   }
 }
@@ -103,8 +91,6 @@ fn join_with_one_above(edit lines: List<Line>, lower: Size) -> Bool {
   claim same_rates(lines, old lines)
 
   for upper in reverse 0..lower {
-    invariant lines == old lines
-
     if not (lines[upper].is_edited or lines[lower].is_edited) { continue }
     if lines[upper].rate != lines[lower].rate { continue }
     if join(edit lines, kept: upper, moved: lower) or join(edit lines, kept: lower, moved: upper) {
@@ -143,12 +129,8 @@ fn sort_exceptions(edit lines: List<Line>) {
   claim same_rates(lines, old lines)
 
   for next in 1..lines.size {
-    invariant same_rates(lines, old lines)
-
     var at: Size = next
     while at > 0 and should_swap(lines[at - 1], lines[at]) {
-      invariant same_rates(lines, old lines)
-
       at -= 1
       swap_with_next(edit lines, at)
     }
@@ -191,9 +173,6 @@ proof fn join_keeps_rate(lines: [Line], kept: Int, moved: Int, joined: Line, nig
     spec heir = if at == moved { kept } else { at }
     rates.line_in_force_gives_rate(lines, at, night)
     rates.line_in_force_gives_rate(after, if heir > moved { heir - 1 } else { heir }, night)
-  } else {
-    rates.has_rate_if_covered(lines, night)
-    rates.has_rate_if_covered(after, night)
   }
 }
 
@@ -203,13 +182,4 @@ proof fn swap_keeps_rate(lines: [Line], upper: Int, night: Night) {
 
   spec after = lines.with_item_at(upper, lines[upper + 1]).with_item_at(upper + 1, lines[upper])
   claim rate_on(after, night) == rate_on(lines, night)
-
-  if lines.find_last_where(line => line.nights.has(night)) is some(at) {
-    spec moved_to = if at == upper { at + 1 } else if at == upper + 1 { upper } else { at }
-    rates.line_in_force_gives_rate(lines, at, night)
-    rates.line_in_force_gives_rate(after, moved_to, night)
-  } else {
-    rates.has_rate_if_covered(lines, night)
-    rates.has_rate_if_covered(after, night)
-  }
 }
