@@ -52,6 +52,9 @@ fn complain(exit_code: u8, message: Str) -> u8 {
 }
 
 fn run(command: Command) {
+  claim if command is :set(_, _, _, _, options) and options.dry_run { io.update never called }
+  claim never uses files except [files.read, io.update]
+
   match command {
     :set(file, room, price, dates, options) => {
       days = options.days else nights.all_week
@@ -67,9 +70,6 @@ fn show(path: Path, dates: Span) {
 }
 
 fn set(path: Path, request: Request, is_dry_run: Bool) {
-  claim if is_dry_run { io.update never called }
-  claim never uses files except [files.read, io.update]
-
   if is_dry_run {
     Console.print("{patched(io.read_text(path), request).report}Dry run: nothing was saved.")
     return
