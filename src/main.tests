@@ -93,6 +93,33 @@ test "exceptions from separate runs are in order of date" with scenarios {
   })
 }
 
+test "rooms follow whichever base they have on each night" with scenarios {
+  with_hotel(() => {
+    write_file(
+      "rates",
+      """
+        room double floor 80
+        2027-07-01..2027-07-02 100
+        room suite floor 80
+        2027-07-01..2027-07-02 200
+        room single floor 70
+        2027-07-01..2027-07-02 double -20
+        room family floor 80
+        2027-07-01..2027-07-02 double +50
+        # festival
+        2027-07-02 suite -10
+        """,
+    )
+    expect run_command("set rates double 85 2027-07-01..2027-07-02").exit_code == 0
+    expect run_command("show rates 2027-07-01..2027-07-02").stdout == """
+      night           double  suite   single  family
+      2027-07-01 thu  85.00   200.00  70.00   135.00
+      2027-07-02 fri  85.00   200.00  70.00   190.00
+
+      """
+  })
+}
+
 test "a dry run prints the same, and saves nothing" with scenarios {
   with_hotel(() => {
     preview = run_command("{sale} --dry-run").stdout

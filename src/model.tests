@@ -3,12 +3,17 @@
 import ./helpers { span_of }
 import ./nights { Days, Nights }
 import ./pricing { Change, NewPrice }
+import ./rates { Terms }
 
 // A day of February 2027, which has four weeks and begins on a Monday.
 pub type Day = Int where 1 <= it <= 28
-pub type RoomNumber = Int where 0 <= it < 3
+pub type RoomNumber = Int where 0 <= it < room_count
 
-const floors = [50, 70, 60]
+pub const room_count = 4
+const floors = [50, 70, 60, 65]
+
+// Unless an entry says otherwise, r1 and r3 both follow r0, and r2 follows it through r1.
+const usual_bases: [RoomNumber; room_count] = [0, 0, 1, 0]
 
 pub table Week | text: Str | pattern: Str {
   whole        | "mon-sun" | "xxxxxxx"
@@ -58,7 +63,16 @@ pub table Ending | text: Str {
   contract       | " contract"
 }
 
-pub data Entry { room: RoomNumber, dates: Dates, formula: Formula, ending: Ending }
+pub data Entry {
+  room: RoomNumber,
+  dates: Dates,
+  formula: Formula,
+  base: RoomNumber,       // Chooses among the rooms above, if the formula is relative.
+  is_held: Bool = false,  // Makes a relative formula an exception, at 75.
+  ending: Ending = :plain,
+  has_heading: Bool = false,  // Puts a comment on a line of its own above this one.
+}
+
 pub data Request { room: RoomNumber, dates: Dates, more: Dates?, formula: Formula }
 
 pub fn Request.change(self) -> Change {
@@ -74,20 +88,24 @@ pub fn Request.change(self) -> Change {
   }
 }
 
-// One room on one night. A link is always to the room just above.
-data Cell { cents: Int? = none, link: Formula? = none, is_contracted: Bool = false }
+data Link { base: RoomNumber, formula: Formula }
 
-pub type Model { pub readonly first_text: Text, cells: List<List<Cell>> }
+// One room on one night. It has no terms if no line covers it.
+data Cell { cents: Int? = none, link: Link? = none, terms: Terms? = none }
+
+fn Cell.is_contracted(self) -> Bool { @terms?.is_contracted else false }
+
+pub type Model { pub readonly first_text: Text, cells: List<List<Cell>>, headings: Size = 0 }
 
 // The entries go over a line for the whole month in each room, unless there are to be gaps.
 pub fn Model.new(entries: [Entry], has_gaps: Bool) -> Model {
-  var model = Model { first_text: "", cells: List.filled(3, List.filled(29, Cell {})) }
-  for room in 0..3 {
+  var model = Model { first_text: "", cells: List.filled(room_count, List.filled(29, Cell {})) }
+  for room in 0..room_count {
     model.first_text.add("room r{room} floor {floors[room]}\n")
     month = Dates { one: 1, other: 28, week: :whole }
     formula: Formula = if room == 0 { :usual } else { :less }
     if not has_gaps {
-      model.add(Entry { room, dates: month, formula, ending: :plain })
+      model.add(Entry { room, dates: month, formula, base: usual_bases[room] })
     }
 
     for entry in entries {
@@ -99,21 +117,41 @@ pub fn Model.new(entries: [Entry], has_gaps: Bool) -> Model {
 }
 
 fn Model.add(edit self, entry: Entry) {
-  Entry { room, dates, formula, ending } = entry
-  base = if formula.is_relative() { "r{room - 1} " } else { "" }
-  @first_text.add("{dates.range()} {dates.week.text} {base}{formula.text}{ending.text}\n")
+  Entry { room, dates, formula, ending, .. } = entry
+  if entry.has_heading {
+    @headings += 1
+    @first_text.add("\n# heading {@headings}\n")
+  }
+
+  link: Link? = if formula.is_relative() { Link { base: entry.base % room, formula } } else { none }
+  is_held = entry.is_held and link is not none
+  @first_text.add("{dates.range()} {dates.week.text} ")
+  if is_held { @first_text.add("75 instead of ") }
+  if link is some(found) { @first_text.add("r{found.base} ") }
+  @first_text.add("{formula.text}{ending.text}\n")
+
+  terms = Terms {
+    is_contracted: ending is :contract,
+    min_stay: if ending is :two_nights { 2 } else { 1 },
+    comment: if ending is :comment { "fair" } else { "" },
+    heading: @headings,
+  }
+
   for day in 1..=28 {
     if not dates.has(day) { continue }
-    cents = formula.cents(if room > 0 { @cells[room - 1][day].cents } else { none })
+    base = if link is some(found) { @cells[found.base][day].cents } else { none }
+    cents: Int? = if is_held { 7500 } else { formula.cents(base) }
     @cells[room][day] = Cell {
       cents: if cents is some(amount) and amount >= 0 { amount } else { none },
-      link: if formula.is_relative() { formula } else { none },
-      is_contracted: ending is :contract,
+      link,
+      terms,
     }
   }
 }
 
 pub fn Model.cents(self, room: RoomNumber, day: Day) -> Int? { @cells[room][day].cents }
+
+pub fn Model.terms(self, room: RoomNumber, day: Day) -> Terms? { @cells[room][day].terms }
 
 // Returns none if the request should be refused.
 pub fn Model.changed(self, request: Request) -> Model? {
@@ -121,21 +159,21 @@ pub fn Model.changed(self, request: Request) -> Model? {
   for day in 1..=28 {
     if not (request.dates.has(day) or (request.more is some(more) and more.has(day))) { continue }
     cell = @cells[request.room][day]
-    if cell.is_contracted { continue }
-    if cell.cents is none and cell.link is none { return none }
+    if cell.is_contracted() { continue }
+    if cell.terms is none { return none }
     cents = try request.formula.cents(cell.cents)
     if cents == cell.cents { continue }
     if cents < floors[request.room] * 100 { return none }
-    next.cells[request.room][day] = Cell { cents }
+    next.cells[request.room][day] = Cell { cents, terms: cell.terms }
 
-    for room in request.room + 1..3 {
-      base = next.cells[room - 1][day].cents
+    for room in request.room + 1..room_count {
       follower = @cells[room][day]
-      link = follower.link else break
-      if base == @cells[room - 1][day].cents { break }
-      if follower.is_contracted and follower.cents is none { return none }
-      if follower.is_contracted or link.cents(base) == follower.cents { break }
-      next.cells[room][day].cents = max(try link.cents(base), floors[room] * 100)
+      link = follower.link else continue
+      base = next.cells[link.base][day].cents
+      if base == @cells[link.base][day].cents { continue }
+      if follower.is_contracted() and follower.cents is none { return none }
+      if follower.is_contracted() or link.formula.cents(base) == follower.cents { continue }
+      next.cells[room][day].cents = max(try link.formula.cents(base), floors[room] * 100)
     }
   }
 

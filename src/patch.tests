@@ -19,10 +19,12 @@ test "a series of changes gives the model's prices, and is refused just when the
 
     text = rewrite.text(rate_file.RateFile(text), apply(rooms, request.change()))
     rooms = rate_file.parse(text)
-    for room in 0..3 {
+    for room in 0..model.room_count {
       for day in 1..=28 {
         night = night_of("2027-02-{day.zero_pad(2)}")
         expect rates.find_price(rooms, room, night)?.units == expected.cents(room, day)
+        expect rooms[room].lines.last_where(line => line.nights.has(night))?.rate.terms
+          == expected.terms(room, day)
       }
     }
   }
