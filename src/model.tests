@@ -1,5 +1,6 @@
 // Small generated hotels, and a plain model of a change that works a night at a time. It knows
 // nothing about editing lines, and shares no arithmetic with the program.
+import random
 import ./helpers { span_of }
 import ./nights { Days, Nights }
 import ./pricing { Change, NewPrice }
@@ -68,7 +69,7 @@ pub data Entry {
   dates: Dates,
   formula: Formula,
   base: RoomNumber,       // Chooses among the rooms above, if the formula is relative.
-  is_held: Bool = false,  // Makes a relative formula an exception, at 75.
+  is_held: Bool = false,  // Makes a relative formula an exception, at 70.
   ending: Ending = :plain,
   has_heading: Bool = false,  // Puts a comment on a line of its own above this one.
 }
@@ -86,6 +87,41 @@ pub fn Request.change(self) -> Change {
     }),
     price: NewPrice.read(@formula.text) else panic("that's a price"),
   }
+}
+
+// Generated entries seldom meet or agree, so they leave little to remove or join. These are crowded
+// into two rooms, with few prices and few dates.
+pub fn crowded(edit rng: random.Rng) -> (List<Entry>, Request) {
+  var entries = List<Entry>()
+  for _ in 0..rng.below(12) {
+    room: RoomNumber = rng.below(2)
+    formulas: [Formula] = if room == 0 { [:usual, :usual, :high] } else { [:usual, :less, :less] }
+    entries.push(Entry {
+      room,
+      dates: crowded_dates(edit rng),
+      formula: formulas[rng.below(3)],
+      base: 0,
+      is_held: rng.below(2) == 0,
+      ending: Ending.all.get(rng.below(20)) else :plain,
+      has_heading: rng.below(20) == 0,
+    })
+  }
+
+  request = Request {
+    room: if rng.below(4) == 0 { 1 } else { 0 },
+    dates: crowded_dates(edit rng),
+    more: if rng.below(3) == 0 { crowded_dates(edit rng) } else { none },
+    formula: [Formula.usual, :low, :high, :less][rng.below(4)],
+  }
+
+  (entries, request)
+}
+
+// Returns one or more of the month's first five blocks of four days.
+fn crowded_dates(edit rng: random.Rng) -> Dates {
+  (one, other) = (rng.below(5), rng.below(5))
+  week = Week.all.get(rng.below(8)) else :whole
+  Dates { one: 4 * min(one, other) + 1, other: 4 * max(one, other) + 4, week }
 }
 
 data Link { base: RoomNumber, formula: Formula }
@@ -126,7 +162,7 @@ fn Model.add(edit self, entry: Entry) {
   link: Link? = if formula.is_relative() { Link { base: entry.base % room, formula } } else { none }
   is_held = entry.is_held and link is not none
   @first_text.add("{dates.range()} {dates.week.text} ")
-  if is_held { @first_text.add("75 instead of ") }
+  if is_held { @first_text.add("70 instead of ") }
   if link is some(found) { @first_text.add("r{found.base} ") }
   @first_text.add("{formula.text}{ending.text}\n")
 
@@ -140,7 +176,7 @@ fn Model.add(edit self, entry: Entry) {
   for day in 1..=28 {
     if not dates.has(day) { continue }
     base = if link is some(found) { @cells[found.base][day].cents } else { none }
-    cents: Int? = if is_held { 7500 } else { formula.cents(base) }
+    cents: Int? = if is_held { 7000 } else { formula.cents(base) }
     @cells[room][day] = Cell {
       cents: if cents is some(amount) and amount >= 0 { amount } else { none },
       link,

@@ -39,7 +39,7 @@ fn next_room(before: [Room], above: [Room], change: Change) -> Room {
   wanted = wanted_prices(before, above, change)
   if wanted.is_empty() { return room }
   split.reprice(edit room.lines, wanted, change.nights)
-  tidy.after_edit(edit room.lines, before[above.size].lines, change.nights)
+  tidy.after_edit(edit room.lines, before[above.size].lines)
   room
 }
 

@@ -1,6 +1,8 @@
+import random
 import ./helpers { night_of, span_of }
 import ./model { Entry, Model, Request }
 import ./rate_file
+import ./rates { Line }
 import ./rewrite
 
 test "a series of changes gives the model's prices, and is refused just when the model is" (
@@ -32,36 +34,87 @@ test "a series of changes gives the model's prices, and is refused just when the
 
 const february = span_of("2027-02-01..2027-02-28")
 
-fn nightly_rates(lines: [rates.Line]) -> List<rates.Rate?> {
+fn nightly_rates(lines: [Line]) -> List<rates.Rate?> {
   List.filled_by(28, day => lines.last_where(line => line.nights.has(february.first + day))?.rate)
 }
 
-test "every line that a change writes is needed" (entries: List<Entry>, request: Request) {
-  before = rate_file.parse(Model.new(entries, false).first_text)
-  after = apply(before, request.change()) catch Refusal(_) { return }
-  for room in after {
-    for at, line in room.lines {
-      var others = copy room.lines
-      _ = others.remove(at)
-      if line.is_edited { expect nightly_rates(others) != nightly_rates(room.lines) }
-    }
-  }
+fn is_needed(lines: [Line], at: Size) -> Bool {
+  nightly_rates(lines[..at] + lines[at + 1..]) != nightly_rates(lines)
 }
 
-test "a line away from the request stays as it was typed, unless it's joined" (
-  entries: List<Entry>,
-  request: Request,
-) {
-  source = Model.new(entries, false).first_text
-  before = rate_file.parse(source)
-  change = request.change()
-  after = apply(before, change) catch Refusal(_) { return }
-  written = rewrite.text(rate_file.RateFile(source), after)
-  for at, room in before {
-    for line in room.lines {
-      if change.night_list().any(night => line.nights.has(night)) { continue }
-      if written.lines().has(source.lines()[line.origin]) { continue }
-      expect after[at].lines.any(joined => joined.is_edited and joined.rate == line.rate)
+fn nights_in(covered: nights.Nights) -> Set<Int> {
+  Set.of(List.filled_by(28, day => february.first + day).filter(night => covered.has(night)))
+}
+
+// One room's lines, before and after a change.
+data Edit { before: [Line], after: [Line] }
+
+fn Edit.wrote(self, line: Line) -> Bool { not @before.has(line) }
+
+// A fallback or a contract isn't removed for having no effect.
+fn Edit.spares(self, line: Line) -> Bool {
+  at = @before.find(line) else return false
+  line.rate.terms.is_contracted or not is_needed(@before, at)
+}
+
+fn Edit.reprices(self, line: Line) -> Bool {
+  nights_in(line.nights).any(night => {
+    @before.last_where(each => each.nights.has(night))?.origin == line.origin
+      and @after.last_where(each => each.nights.has(night))?.rate != line.rate
+  })
+}
+
+// Returns what's wrong with the choice of lines, given that every night has the right rate.
+fn Edit.fault(self) -> Text? {
+  for at, line in @after {
+    if not is_needed(@after, at) and not @spares(line) {
+      return "line {line.origin + 1} was left with no effect"
     }
+  }
+
+  // A line that the change doesn't reprice is kept, joined, or removed whole for having no effect.
+  for line in @before {
+    if @after.has(line) or @reprices(line) { continue }
+    if not @spares(line) and @after.all(each => each.origin != line.origin) { continue }
+    is_joined = @after.any(joined => {
+      @wrote(joined)
+        and joined.rate == line.rate
+        and nights_in(joined.nights).has_all(nights_in(line.nights))
+    })
+
+    if not is_joined { return "line {line.origin + 1} should have been left alone" }
+  }
+
+  none
+}
+
+fn expect_right_lines(entries: [Entry], has_gaps: Bool, request: Request) {
+  file = rate_file.RateFile(Model.new(entries, has_gaps).first_text)
+  after = apply(file.rooms, request.change()) catch Refusal(_) { return }
+  written = rewrite.text(file, after)
+  for at, room in file.rooms {
+    fault = Edit { before: room.lines, after: after[at].lines }.fault()
+    expect fault.map(text => "{text} by {request}:\n{file.source}\nbecame\n{written}") == none
+  }
+
+  // Every other line of the file stays as it was typed, and headings and rooms stay in order.
+  typed = file.source.lines()
+  for room in after {
+    expect room.lines.all(line => line.is_edited or written.lines().has(typed[line.origin]))
+  }
+
+  expect written.lines().filter(line => not line.starts_with("2027"))
+    == typed.filter(line => not line.starts_with("2027"))
+}
+
+test "a change leaves just the lines that it should" (entries: List<Entry>, request: Request) {
+  for has_gaps in [false, true] { expect_right_lines(entries, has_gaps, request) }
+}
+
+test "a change to a crowded hotel leaves just the lines that it should" (seed: u64) {
+  var rng = random.new(seed)
+  for _ in 0..50 {
+    (entries, request) = model.crowded(edit rng)
+    expect_right_lines(entries, rng.below(3) == 0, request)
   }
 }

@@ -1,5 +1,5 @@
 // Cleans up a room's lines after an edit, without changing any night's rate.
-import ./nights { Night, Nights }
+import ./nights { Night }
 import ./rates { Line, is_in_force, rate_on }
 
 // A rate includes its comment and its minimum stay, so lines that differ in those can't be merged.
@@ -8,16 +8,14 @@ pub spec fn same_rates(one: [Line], other: [Line]) -> Bool {
 }
 
 // `before` is the lines as they were before the edit.
-pub fn after_edit(edit lines: List<Line>, before: [Line], requested: [Nights]) {
+pub fn after_edit(edit lines: List<Line>, before: [Line]) {
   claim same_rates(lines, old lines)
-
-  removable = removable_origins(before, requested)
 
   // One line fewer can clear the way for another removal or join. Joins wait until there's nothing
   // to remove, or a line that's about to go could take its neighbor with it.
   loop {
     count = lines.size
-    remove_ineffective(edit lines, removable)
+    remove_ineffective(edit lines, before)
     if lines.size == count { join_neighbors(edit lines) }
     if lines.size == count { break }
   }
@@ -25,31 +23,23 @@ pub fn after_edit(edit lines: List<Line>, before: [Line], requested: [Nights]) {
   sort_exceptions(edit lines)
 }
 
-// Apart from edited lines, these may be removed. A line that already had no effect may be there on
-// purpose, as a fallback, and a contracted one is the record of an agreement.
-fn removable_origins(before: [Line], requested: [Nights]) -> Set<Size> {
-  var origins = Set<Size>()
-  for at, line in before {
-    if requested.any(each => each.overlaps(line.nights))
-        and not line.rate.terms.is_contracted
-        and has_effect(before, at) {
-      origins.add(line.origin)
-    }
-  }
-
-  origins
+// Whether a line stays even if it has no effect. One that already had none may be there on purpose,
+// as a fallback, and a contracted one is the record of an agreement.
+fn is_spared(line: Line, before: [Line]) -> Bool {
+  if line.is_edited { return false }
+  line.rate.terms.is_contracted or (before.find(line) is some(at) and not has_effect(before, at))
 }
 
-fn remove_ineffective(edit lines: List<Line>, removable: Set<Size>) {
+// Any line can lose its effect, even one that's far from the request, when a line beneath it is
+// edited or removed.
+fn remove_ineffective(edit lines: List<Line>, before: [Line]) {
   claim same_rates(lines, old lines)
 
   // Going upward removes an exception that repeats its season, and keeps the season.
   var at = lines.size
   while at > 0 {
     at -= 1
-    if (lines[at].is_edited or removable.has(lines[at].origin)) and not has_effect(lines, at) {
-      _ = lines.remove(at)
-    }
+    if not has_effect(lines, at) and not is_spared(lines[at], before) { _ = lines.remove(at) }
   }
 }
 

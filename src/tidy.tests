@@ -35,6 +35,12 @@ test "a piece that has no nights, or only overridden ones, is removed" {
     == "2027-07-02             fri,sat 100\n2027-07-03 130"
 }
 
+test "a line away from the request is removed if it's left with no effect" {
+  season = "2027-01-01..2027-01-31 100"
+  lines = "{season}\n2027-01-10..2027-01-31 120\n2027-01-21..2027-01-31 100"
+  expect set_to_100(lines, "2027-01-10..2027-01-20") == season
+}
+
 test "a line that already had no effect is left alone" {
   fallback = each("{summer} 200 # fallback", "2027-07-01 90 contract")
   expect set_to_100("{fallback}\n{summer} 120", summer) == "{fallback}\n{summer} 100"
