@@ -1,6 +1,7 @@
 import random
 import ./helpers { night_of, span_of }
 import ./model { Entry, Model, Request }
+import ./nights { Nights, Span }
 import ./rate_file
 import ./rates { Line }
 import ./rewrite
@@ -42,8 +43,25 @@ fn is_needed(lines: [Line], at: Size) -> Bool {
   nightly_rates(lines[..at] + lines[at + 1..]) != nightly_rates(lines)
 }
 
-fn nights_in(covered: nights.Nights) -> Set<Int> {
+fn nights_in(covered: Nights) -> Set<Int> {
   Set.of(List.filled_by(28, day => february.first + day).filter(night => covered.has(night)))
+}
+
+// Whether one line over the dates of both, with the days of either or both, has just their nights.
+fn are_neighbors(one: Nights, other: Nights) -> Bool {
+  span = Span {
+    first: min(one.span.first, other.span.first),
+    last: max(one.span.last, other.span.last),
+  }
+
+  on_one = nights_in(Nights { span, days: one.days })
+  on_other = nights_in(Nights { span, days: other.days })
+  theirs = nights_in(one).union(nights_in(other))
+  theirs == on_one or theirs == on_other or theirs == on_one.union(on_other)
+}
+
+fn shares_a_night(line: Line, others: [Line]) -> Bool {
+  others.any(other => nights_in(other.nights).has_any(nights_in(line.nights)))
 }
 
 // One room's lines, before and after a change.
@@ -69,6 +87,18 @@ fn Edit.fault(self) -> Text? {
   for at, line in @after {
     if not is_needed(@after, at) and not @spares(line) {
       return "line {line.origin + 1} was left with no effect"
+    }
+  }
+
+  for lower, second in @after {
+    for upper, first in @after[..lower] {
+      between = @after[upper + 1..lower]
+      if first.rate == second.rate
+          and (@wrote(first) or @wrote(second))
+          and are_neighbors(first.nights, second.nights)
+          and not (shares_a_night(first, between) and shares_a_night(second, between)) {
+        return "lines {first.origin + 1} and {second.origin + 1} weren't joined"
+      }
     }
   }
 

@@ -11,16 +11,13 @@ pub spec fn same_rates(one: [Line], other: [Line]) -> Bool {
 pub fn after_edit(edit lines: List<Line>, before: [Line]) {
   claim same_rates(lines, old lines)
 
-  // One line fewer can clear the way for another removal or join. Joins wait until there's nothing
-  // to remove, or a line that's about to go could take its neighbor with it.
+  // Each step can clear the way for another. Joins wait until there's nothing to remove, or a line
+  // that's about to go could take its neighbor with it.
   loop {
-    count = lines.size
-    remove_ineffective(edit lines, before)
-    if lines.size == count { join_neighbors(edit lines) }
-    if lines.size == count { break }
+    if remove_ineffective(edit lines, before) { continue }
+    if join_neighbors(edit lines) { continue }
+    if not sort_exceptions(edit lines) { return }
   }
-
-  sort_exceptions(edit lines)
 }
 
 // Whether a line stays even if it has no effect. One that already had none may be there on purpose,
@@ -31,16 +28,19 @@ fn is_spared(line: Line, before: [Line]) -> Bool {
 }
 
 // Any line can lose its effect, even one that's far from the request, when a line beneath it is
-// edited or removed.
-fn remove_ineffective(edit lines: List<Line>, before: [Line]) {
+// edited or removed. Like the other two steps, this returns whether it did anything.
+fn remove_ineffective(edit lines: List<Line>, before: [Line]) -> Bool {
   claim same_rates(lines, old lines)
 
   // Going upward removes an exception that repeats its season, and keeps the season.
-  var at = lines.size
+  count = lines.size
+  var at = count
   while at > 0 {
     at -= 1
     if not has_effect(lines, at) and not is_spared(lines[at], before) { _ = lines.remove(at) }
   }
+
+  lines.size < count
 }
 
 // A line has an effect if it's in force on a night for which the lines above it say something else.
@@ -65,13 +65,16 @@ fn has_effect(lines: [Line], at: Size) -> Bool {
   false
 }
 
-fn join_neighbors(edit lines: List<Line>) {
+fn join_neighbors(edit lines: List<Line>) -> Bool {
   claim same_rates(lines, old lines)
 
+  count = lines.size
   var lower: Size = 1
   while lower < lines.size {
     if not join_with_one_above(edit lines, lower) { lower += 1 }
   }
+
+  lines.size < count
 }
 
 // Neighbors in the calendar needn't be next to each other in the file. The joined line takes the
@@ -115,16 +118,20 @@ fn join(edit lines: List<Line>, kept: Size, moved: Size) -> Bool {
 }
 
 // Puts a link's new exceptions in order of date among the others.
-fn sort_exceptions(edit lines: List<Line>) {
+fn sort_exceptions(edit lines: List<Line>) -> Bool {
   claim same_rates(lines, old lines)
 
+  var has_swapped = false
   for next in 1..lines.size {
     var at: Size = next
     while at > 0 and should_swap(lines[at - 1], lines[at]) {
       at -= 1
       swap_with_next(edit lines, at)
+      has_swapped = true
     }
   }
+
+  has_swapped
 }
 
 fn should_swap(upper: Line, lower: Line) -> Bool {

@@ -82,6 +82,24 @@ test "neighbors stay apart if a line between them overlaps both" {
     == "{june} 100\n{summer} sat 130\n{july} 100"
 }
 
+test "neighbors are joined if putting exceptions in order clears the way" {
+  file = rate_file.RateFile("""
+    room a floor 0
+    2027-02-01..2027-02-20 120
+    room b floor 70
+    2027-02-09..2027-02-20 sat 70 instead of a -20
+    2027-02-05..2027-02-08 100
+    2027-02-13..2027-02-16 75 instead of a -20
+    2027-02-01..2027-02-08 sat a -20
+    """)
+  change = Change { room: 0, nights: [nights_of("2027-02-01..2027-02-08")], price: :exactly(55) }
+  expect rewrite.text(file, patch.apply(file.rooms, change)).cut_text("floor 70\n").1 == """
+    2027-02-05..2027-02-08 100
+    2027-02-01..2027-02-20 sat 70 instead of a -20
+    2027-02-13..2027-02-16 75 instead of a -20
+    """
+}
+
 test "neighbors that the change didn't touch stay apart" {
   expect set_to_100("{june} 90\n{july} 90\n{august} 120", august)
     == "{june} 90\n{july} 90\n{august} 100"
