@@ -135,8 +135,29 @@ pub fn Nights.intersection(self, other: Nights) -> Nights? {
   Nights { span: Span { first, last }, days }
 }
 
-// Returns the nights that are in either, if one span and one list of days can say just that.
+// Whether the dates of both, with the days of either or both, stand for just their nights.
+pub spec fn Nights.is_neighbor_of(self, other: Nights) -> Bool {
+  first = min(@span.first, other.span.first)
+  last = max(@span.last, other.span.last)
+  (every night in first..last + 1 { (@has(night) or other.has(night)) == @days.has(night) })
+    or (every night in first..last + 1 {
+      (@has(night) or other.has(night)) == other.days.has(night)
+    })
+    or (every night in first..last + 1 {
+      (@has(night) or other.has(night)) == (@days.has(night) or other.days.has(night))
+    })
+}
+
+// The neighbors that a user would think of: one season and the next, and two parts of a week.
+pub proof fn usual_neighbors(one: Nights, other: Nights) {
+  require one.span == other.span
+    or (one.days == other.days and one.span.first <= other.span.first <= one.span.last + 1)
+  claim one.is_neighbor_of(other) and other.is_neighbor_of(one)
+}
+
+// Returns the nights that are in either, if the two are neighbors.
 pub fn Nights.union(self, other: Nights) -> Nights? {
+  claim (result is not none) == @is_neighbor_of(other)
   claim if result is some(both) {
     every night: Night { both.has(night) == (@has(night) or other.has(night)) }
   }

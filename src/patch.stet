@@ -14,11 +14,14 @@ pub fn apply(before: [Room], change: Change) -> List<Room> {
     result.size == before.size and rules.hold_everywhere(before, result, change)
   }
 
+  claim if succeeds { rules.are_tidy(before, result) }
+
   // A room's base is above it, and so is finished first.
   var after = List<Room>()
   while after.size < before.size {
     // The rules for a room only look at the rooms above it, so adding one can't break them.
     invariant after.size <= before.size and rules.hold_everywhere(before, after, change)
+    invariant rules.are_tidy(before, after)
 
     after.push(next_room(before, after, change))
   }
@@ -34,6 +37,8 @@ fn next_room(before: [Room], above: [Room], change: Change) -> Room {
       rules.hold(before, above, change, night, rate_on(result.lines, night))
     }
   }
+
+  claim if succeeds { rules.is_tidy(before[above.size], result) }
 
   var room = copy before[above.size]
   wanted = wanted_prices(before, above, change)

@@ -46,6 +46,11 @@ pub fn Line.moved_to(self, covered: Nights) -> Line {
   Line { ..self, nights: covered, is_edited: true }
 }
 
+// Whether each line that wasn't there before says so.
+pub spec fn edits_are_marked(lines: [Line], before: [Line]) -> Bool {
+  every line in lines { line.is_edited or before.has(line) }
+}
+
 pub data Room { name: Text, floor: Money, lines: List<Line> }
 
 // Later lines override earlier ones.

@@ -2,6 +2,7 @@
 import ./nights { Night }
 import ./pricing { Change }
 import ./rates { Rate, Room, price_of, price_on, rate_on }
+import ./tidy
 
 // Whether the rules hold on every night, in each room that `after` has so far.
 pub spec fn hold_everywhere(before: [Room], after: [Room], change: Change) -> Bool {
@@ -58,4 +59,17 @@ pub spec fn hold(
   cents = link.offset.applied_to(base)
   if base == price_on(before, link.base, night) or was?.units == cents { return now == was }
   now?.units == max(cents, room.floor.units)
+}
+
+// Whether each room that `after` has so far is tidy.
+pub spec fn are_tidy(before: [Room], after: [Room]) -> Bool {
+  after.size <= before.size and every room in 0..after.size { is_tidy(before[room], after[room]) }
+}
+
+// A room keeps its name and its floor. If its lines changed, none is left to remove or join.
+pub spec fn is_tidy(was: Room, now: Room) -> Bool {
+  now.name == was.name
+    and now.floor == was.floor
+    and rates.edits_are_marked(now.lines, was.lines)
+    and (now.lines == was.lines or tidy.is_done(now.lines, was.lines))
 }

@@ -16,7 +16,10 @@ pub fn reprice(edit lines: List<Line>, wanted: Wanted, requested: [Nights]) {
     rate_on(lines, night) == repriced(rate_on(old lines, night), wanted.get(night))
   }
 
+  claim rates.edits_are_marked(lines, old lines)
+
   for night, price in wanted {
+    invariant rates.edits_are_marked(lines, old lines)
     invariant every other: Night {
       rate_on(lines, other) == repriced(rate_on(old lines, other), wanted.get(other))
         or (_rest.has(other) and rate_on(lines, other) == rate_on(old lines, other))
@@ -33,6 +36,7 @@ pub fn reprice(edit lines: List<Line>, wanted: Wanted, requested: [Nights]) {
 
 fn reprice_line(edit lines: List<Line>, at: Size, chosen: Nights, price: Price) {
   proved require at < lines.size and chosen.is_within(lines[at].nights)
+  claim rates.edits_are_marked(lines, old lines)
   claim every night: Night {
     rate_on(lines, night)
       == if chosen.has(night) and is_in_force(old lines, at, night) {
@@ -57,6 +61,7 @@ fn reprice_line(edit lines: List<Line>, at: Size, chosen: Nights, price: Price) 
 // Returns the lines that take a line's place, when the chosen ones of its nights get a new price.
 fn pieces(line: Line, chosen: Nights, price: Price) -> List<Line> {
   proved require chosen.is_within(line.nights)
+  claim every piece in result { piece.is_edited or piece == line }
   claim every night: Night {
     rate_on(result, night)
       == if chosen.has(night) {

@@ -7,9 +7,47 @@ pub spec fn same_rates(one: [Line], other: [Line]) -> Bool {
   every night: Night { rate_on(one, night) == rate_on(other, night) }
 }
 
-// `before` is the lines as they were before the edit.
+spec fn is_fair_step(lines: [Line], was: [Line]) -> Bool {
+  same_rates(lines, was) and rates.edits_are_marked(lines, was)
+}
+
+// Whether there's nothing left to remove or join. `before` is the lines as they were before the
+// edit.
+pub spec fn is_done(lines: [Line], before: [Line]) -> Bool {
+  (every at in 0..lines.size { may_stay(lines, at, before) }) and every lower in 0..lines.size {
+    every upper in 0..lower { not should_join(lines, upper, lower) }
+  }
+}
+
+spec fn is_needed(lines: [Line], at: Int) -> Bool {
+  0 <= at < lines.size and not same_rates(lines.without(at), lines)
+}
+
+// A line that isn't needed may only stay if it's an unedited contract or fallback.
+spec fn may_stay(lines: [Line], at: Int, before: [Line]) -> Bool {
+  line = lines.get(at) else return false
+  is_fallback = before.find(line) is some(was_at) and not is_needed(before, was_at)
+  is_needed(lines, at) or (not line.is_edited and (line.rate.terms.is_contracted or is_fallback))
+}
+
+spec fn should_join(lines: [Line], upper: Int, lower: Int) -> Bool {
+  0 <= upper < lower < lines.size
+    and (lines[upper].is_edited or lines[lower].is_edited)
+    and lines[upper].rate == lines[lower].rate
+    and lines[upper].nights.is_neighbor_of(lines[lower].nights)
+    and (can_reach(lines, upper, lower) or can_reach(lines, lower, upper))
+}
+
+// Whether the line at `from` shares no night with any that's between it and `to`.
+spec fn can_reach(lines: [Line], from: Int, to: Int) -> Bool {
+  0 <= from < lines.size and 0 <= to < lines.size and every at in min(from, to) + 1..max(from, to) {
+    not lines[at].nights.overlaps(lines[from].nights)
+  }
+}
+
 pub fn after_edit(edit lines: List<Line>, before: [Line]) {
-  claim same_rates(lines, old lines)
+  claim is_fair_step(lines, old lines)
+  claim is_done(lines, before)
 
   // Each step can clear the way for another. Joins wait until there's nothing to remove, or a line
   // that's about to go could take its neighbor with it.
@@ -30,12 +68,20 @@ fn is_spared(line: Line, before: [Line]) -> Bool {
 // Any line can lose its effect, even one that's far from the request, when a line beneath it is
 // edited or removed. Like the other two steps, this returns whether it did anything.
 fn remove_ineffective(edit lines: List<Line>, before: [Line]) -> Bool {
-  claim same_rates(lines, old lines)
+  claim is_fair_step(lines, old lines)
+  claim if not result {
+    every at in 0..lines.size { may_stay(lines, at, before) }
+  }
 
   // Going upward removes an exception that repeats its season, and keeps the season.
   count = lines.size
   var at = count
   while at > 0 {
+    invariant lines.size <= count
+    invariant if lines.size == count {
+      every done in at..count { may_stay(lines, done, before) }
+    }
+
     at -= 1
     if not has_effect(lines, at) and not is_spared(lines[at], before) { _ = lines.remove(at) }
   }
@@ -66,11 +112,23 @@ fn has_effect(lines: [Line], at: Size) -> Bool {
 }
 
 fn join_neighbors(edit lines: List<Line>) -> Bool {
-  claim same_rates(lines, old lines)
+  claim is_fair_step(lines, old lines)
+  claim if not result {
+    lines == old lines and every lower in 0..lines.size {
+      every upper in 0..lower { not should_join(lines, upper, lower) }
+    }
+  }
 
   count = lines.size
   var lower: Size = 1
   while lower < lines.size {
+    invariant lines.size <= count
+    invariant if lines.size == count {
+      lines == old lines and every done in 0..lower {
+        every upper in 0..done { not should_join(lines, upper, done) }
+      }
+    }
+
     if not join_with_one_above(edit lines, lower) { lower += 1 }
   }
 
@@ -81,9 +139,17 @@ fn join_neighbors(edit lines: List<Line>) -> Bool {
 // upper one's place if it can, and otherwise the lower one's.
 fn join_with_one_above(edit lines: List<Line>, lower: Size) -> Bool {
   require lower < lines.size
-  claim same_rates(lines, old lines)
+  claim is_fair_step(lines, old lines)
+  claim if result {
+    lines.size < (old lines).size
+  } else {
+    lines == old lines and every upper in 0..lower { not should_join(lines, upper, lower) }
+  }
 
   for upper in reverse 0..lower {
+    invariant lines == old lines
+      and every done in upper..lower { not should_join(lines, done, lower) }
+
     if not (lines[upper].is_edited or lines[lower].is_edited) { continue }
     if lines[upper].rate != lines[lower].rate { continue }
     if join(edit lines, kept: upper, moved: lower) or join(edit lines, kept: lower, moved: upper) {
@@ -98,7 +164,11 @@ fn join_with_one_above(edit lines: List<Line>, lower: Size) -> Bool {
 fn join(edit lines: List<Line>, kept: Size, moved: Size) -> Bool {
   proved require kept < lines.size and moved < lines.size and kept != moved
   proved require lines[kept].rate == lines[moved].rate
-  claim if result { same_rates(lines, old lines) } else { lines == old lines }
+  claim if result { is_fair_step(lines, old lines) } else { lines == old lines }
+  claim if result { lines.size < (old lines).size }
+  claim result
+    == ((old lines)[kept].nights.is_neighbor_of((old lines)[moved].nights)
+      and can_reach(old lines, moved, kept))
 
   moving = lines[moved].nights
   both = lines[kept].nights.union(moving) else return false
@@ -119,7 +189,8 @@ fn join(edit lines: List<Line>, kept: Size, moved: Size) -> Bool {
 
 // Puts a link's new exceptions in order of date among the others.
 fn sort_exceptions(edit lines: List<Line>) -> Bool {
-  claim same_rates(lines, old lines)
+  claim is_fair_step(lines, old lines)
+  claim result or lines == old lines
 
   var has_swapped = false
   for next in 1..lines.size {
@@ -145,7 +216,7 @@ fn should_swap(upper: Line, lower: Line) -> Bool {
 
 fn swap_with_next(edit lines: List<Line>, at: Size) {
   proved require at + 1 < lines.size and not lines[at].nights.overlaps(lines[at + 1].nights)
-  claim same_rates(lines, old lines)
+  claim is_fair_step(lines, old lines)
 
   lines.swap(at, at + 1)
   prove every night: Night { rate_on(lines, night) == rate_on(old lines, night) } by {
