@@ -1,5 +1,6 @@
 // Sets of nights, each a range of dates narrowed to some days of the week.
 import time
+import ./meaning
 
 // A night is named by the date on which it begins, as a count of days from 1970-01-01.
 pub type Night = time.DayNumber
@@ -39,6 +40,11 @@ pub Span is FromText {
   misfit = "must be a date such as 2027-07-02, or FIRST..LAST with the earlier date first"
 
   fn read(text: Str) -> Span? {
+    claim (result is not none) == (meaning.dates(text) is not none)
+    claim if result is some(span) {
+      every night: Night { span.has(night) == meaning.dates_include(text, date(night)) }
+    }
+
     (start, end) = text.cut_text("..")
     first = (try time.Date.parse(start)).day_number()
     last = (try time.Date.parse(end else start)).day_number()
@@ -91,25 +97,70 @@ pub Days is FromText {
   misfit = "must be days of the week, such as fri,sat or sun-thu"
 
   fn read(text: Str) -> Days? {
+    claim (result is not none) == meaning.are_days(text)
+    claim if result is some(found) {
+      every night: Night { found.has(night) == meaning.days_include(text, date(night)) }
+    }
+
     var days = no_days
-    for run in text.split(',') {
-      (start, end) = run.cut('-')
-      first = try read_weekday(start)
-      last = try read_weekday(end else start)
-      for step in 0..=(last - first).floor_mod(7) { days.chosen[(first + step) % 7] = true }
+    for done, run in text.split(',').list() {
+      invariant every day in 0..7 {
+        days.chosen[day]
+          == any part in text.parts(',')[..done] { meaning.run_includes(part, day + 1) }
+      }
+
+      days = days.plus(try read_run(run))
     }
 
     days
   }
 }
 
+fn read_run(text: Str) -> Days? {
+  claim (result is not none) == (meaning.run(text) is not none)
+  claim if result is some(found) {
+    every day in 0..7 { found.chosen[day] == meaning.run_includes(text, day + 1) }
+  }
+
+  (start, end) = text.cut('-')
+  first = try read_weekday(start)
+  last = try read_weekday(end else start)
+  var days = no_days
+  for day in 0..7 {
+    days.chosen[day] = (day - first).floor_mod(7) <= (last - first).floor_mod(7)
+  }
+
+  days
+}
+
 fn read_weekday(word: Str) -> Weekday? {
+  claim if result is some(day) {
+    meaning.weekday(word) == day + 1
+  } else {
+    meaning.weekday(word) is none
+  }
+
   weekday_names.find_where(name => name.equals_no_case_ascii(word))
 }
 
 pub data Nights { span: Span, days: Days }
 
 pub fn Nights.has(self, night: Night) -> Bool { @span.has(night) and @days.has(night) }
+
+// Every rule speaks of `has`, so this ties it to the calendar.
+pub proof fn has_agrees_with_calendar(
+  first: time.Date,
+  last: time.Date,
+  days: Days,
+  on: time.Date,
+) {
+  require first <= last
+
+  spec span = Span { first: first.day_number(), last: last.day_number() }
+  claim Nights { span, days }.has(on.day_number())
+    == (first <= on and on <= last and days.chosen[on.weekday() - 1])
+  claim date(on.day_number()) == on
+}
 
 pub spec fn Nights.is_within(self, other: Nights) -> Bool {
   other.span.first <= @span.first and @span.last <= other.span.last and every day in 0..7 {

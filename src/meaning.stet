@@ -1,0 +1,48 @@
+// What a user means by the dates and days that they type. The readers are proved to agree with
+// this, so it mustn't call them or share their tables.
+import time { Date }
+
+// The first and last date of 2027-07-02 or 2027-07-02..2027-07-10.
+pub spec fn dates(text: [u8]) -> (Date, Date)? {
+  if time.parsed_date(text) is some(only) { return (only, only) }
+  if text.size != 22 or text[10..12] != ".." { return none }
+  first = try time.parsed_date(text[..10])
+  last = try time.parsed_date(text[12..])
+  if first <= last { (first, last) } else { none }
+}
+
+pub spec fn dates_include(text: [u8], date: Date) -> Bool {
+  dates(text) is some((first, last)) and first <= date and date <= last
+}
+
+// Monday is 1, as it is for Date.weekday.
+pub spec fn weekday(word: [u8]) -> Int? {
+  if word.equals_no_case_ascii("mon") { return 1 }
+  if word.equals_no_case_ascii("tue") { return 2 }
+  if word.equals_no_case_ascii("wed") { return 3 }
+  if word.equals_no_case_ascii("thu") { return 4 }
+  if word.equals_no_case_ascii("fri") { return 5 }
+  if word.equals_no_case_ascii("sat") { return 6 }
+  if word.equals_no_case_ascii("sun") { return 7 }
+  none
+}
+
+// The first and last day of sat or sun-thu.
+pub spec fn run(text: [u8]) -> (Int, Int)? {
+  (start, end) = text.cut('-')
+  (try weekday(start), try weekday(end else start))
+}
+
+// A run may pass Sunday.
+pub spec fn run_includes(text: [u8], day: Int) -> Bool {
+  (first, last) = run(text) else return false
+  if first <= last { first <= day <= last } else { day >= first or day <= last }
+}
+
+pub spec fn are_days(text: [u8]) -> Bool {
+  every part in text.parts(',') { run(part) is not none }
+}
+
+pub spec fn days_include(text: [u8], date: Date) -> Bool {
+  any part in text.parts(',') { run_includes(part, date.weekday()) }
+}
