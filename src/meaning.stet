@@ -1,6 +1,7 @@
-// What a user means by the dates and days that they type. The readers are proved to agree with
-// this, so it mustn't call them or share their tables.
+// What a user means by the dates, days and prices that they type. The readers are proved to agree
+// with this, so it mustn't call them or share their tables.
 import time { Date }
+import ./money { Offset }
 
 // The first and last date of 2027-07-02 or 2027-07-02..2027-07-10.
 pub spec fn dates(text: [u8]) -> (Date, Date)? {
@@ -45,4 +46,27 @@ pub spec fn are_days(text: [u8]) -> Bool {
 
 pub spec fn days_include(text: [u8], date: Date) -> Bool {
   any part in text.parts(',') { run_includes(part, date.weekday()) }
+}
+
+// The hundredths in 120, 99.5 or 99.50.
+pub spec fn hundredths(text: [u8]) -> Int? {
+  (whole, fraction) = text.cut('.')
+  places = fraction else return 100 * (try digits(whole))
+  if places.size > 2 { return none }
+  100 * (try digits(whole)) + (try digits(places)) * if places.size == 1 { 10 } else { 1 }
+}
+
+spec fn digits(text: [u8]) -> Int? {
+  if text.size > 0 and every byte in text { '0' <= byte <= '9' } { parsed_int(text) } else { none }
+}
+
+// Whether this is the offset in +20 or -12.5%.
+pub spec fn is_offset(text: [u8], offset: Offset) -> Bool {
+  if text.size < 2 or (text[0] != '+' and text[0] != '-') { return false }
+  sign = if text[0] == '-' { -1 } else { 1 }
+  last = text.size - 1
+  match offset {
+    :amount(difference) => hundredths(text[1..]) == sign * difference.units
+    :percent(percent) => text[last] == '%' and hundredths(text[1..last]) == sign * percent.units
+  }
 }

@@ -1,4 +1,5 @@
 // Amounts of money, and offsets from them such as +20 or -12.5%.
+import ./meaning
 
 pub type Hundredths = Decimal(2)
 
@@ -12,14 +13,16 @@ pub type Offset = amount(Difference) | percent(Percent)
 
 // Reads an amount with no sign, and at most two decimal places.
 pub fn read(text: Str) -> Money? {
-  (whole, fraction) = text.cut('.')
-  if not is_digits(whole) { return none }
-  if fraction is some(digits) and (digits.size > 2 or not is_digits(digits)) { return none }
-  Money.of(try Hundredths.read(text))
-}
+  claim if result is some(amount) { meaning.hundredths(text) == amount.units }
+  claim if meaning.hundredths(text) is some(cents) and cents <= max_cents { result is not none }
 
-fn is_digits(text: Str) -> Bool {
-  not text.is_empty() and text.bytes.all(byte => byte.is_digit())
+  (whole, fraction) = text.cut('.')
+  units = try whole.parse_digits(10)
+  if units > max_cents { return none }
+  places = fraction else return from_cents(100 * units)
+  if places.size > 2 { return none }
+  cents = (try places.parse_digits(10)) * if places.size == 1 { 10 } else { 1 }
+  from_cents(100 * units + cents)
 }
 
 // Writes 120 or 120.50.
@@ -58,6 +61,8 @@ pub Offset is Shown {
 
 pub Offset is FromText {
   fn read(text: Str) -> Offset? {
+    claim if result is some(offset) { meaning.is_offset(text, offset) }
+
     unsigned = try (text.strip_prefix("+") else text.strip_prefix("-"))
     size = try read(unsigned.trim_suffix("%"))
     number: Difference = if text.starts_with("-") { -size } else { size }

@@ -17,3 +17,12 @@ expect Offset.percent(-15).applied_to(99.99) == 8499
 expect Offset.percent(50).applied_to(0.01) == 2
 expect from_cents(-1) is none and from_cents(max_cents + 1) is none
 expect from_cents(max_cents) == read("99999999999.99")
+
+test "an amount is read as the standard library reads it" {
+  text = "{each("0", "7", "120", "000000000000000000000120")}{each("", ".0", ".5", ".05", ".50")}"
+  expect read(text) is some(amount) and amount == Hundredths.read(text)
+}
+
+test "a number that would overflow is refused" {
+  expect read(each("92233720368547759", "18446744073709551615", "18446744073709551616.5")) is none
+}

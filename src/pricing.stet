@@ -1,4 +1,5 @@
 // Decides what a change does to one room's price on one night. It doesn't edit any lines.
+import ./meaning
 import ./money { Money, Offset }
 import ./nights { Night, Nights }
 import ./rates { Link, Price, Room, price_on, rate_on, repriced }
@@ -19,6 +20,9 @@ pub NewPrice is FromText {
   misfit = "must be a price such as 180 or 99.50, or a change such as +20 or -15%"
 
   fn read(text: Str) -> NewPrice? {
+    claim if result is some(:exactly(amount)) { meaning.hundredths(text) == amount.units }
+    claim if result is some(:moved(offset)) { meaning.is_offset(text, offset) }
+
     if money.read(text) is some(amount) { :exactly(amount) } else { :moved(try Offset.read(text)) }
   }
 }
