@@ -48,6 +48,20 @@ pub spec fn days_include(text: [u8], date: Date) -> Bool {
   any part in text.parts(',') { run_includes(part, date.weekday()) }
 }
 
+// A line's words, without its comment.
+pub spec fn words(line: [u8]) -> List<List<u8>> { line.cut('#').0.word_list() }
+
+pub spec fn is_room(line: [u8]) -> Bool { words(line).size > 0 and words(line)[0] == "room" }
+
+pub spec fn is_rate(line: [u8]) -> Bool { words(line).size > 0 and not is_room(line) }
+
+// A rate line begins with its dates. If no days follow them, it's for the whole week.
+pub spec fn line_includes(line: [List<u8>], date: Date) -> Bool {
+  line.size > 0
+    and dates_include(line[0], date)
+    and if line.size > 1 and are_days(line[1]) { days_include(line[1], date) }
+}
+
 // The hundredths in 120, 99.5 or 99.50.
 pub spec fn hundredths(text: [u8]) -> Int? {
   (whole, fraction) = text.cut('.')

@@ -1,6 +1,7 @@
 // Reads a rate file. README.md describes the format.
+import ./meaning
 import ./money { Offset }
-import ./nights { Days, Nights, Span }
+import ./nights { Days, Night, Nights, Span }
 import ./rates { Line, Link, Price, Rate, Room, Terms }
 
 const byte_order_mark = "\u{FEFF}"
@@ -25,9 +26,49 @@ pub type RateFile { pub readonly source: Text, pub readonly rooms: List<Room> }
 
 pub fn RateFile.new(source: Str) -> RateFile { RateFile { source, rooms: parse(source) } }
 
+spec fn has_nights_of(line: Line, words: [List<u8>]) -> Bool {
+  every night: Night {
+    line.nights.has(night) == meaning.line_includes(words, nights.date(night))
+  }
+}
+
+// Whether each line covers just the nights that its place in the text says.
+spec fn have_typed_nights(rooms: [Room], typed: [Str]) -> Bool {
+  every room in rooms {
+    every line in room.lines {
+      line.origin < typed.size and has_nights_of(line, meaning.words(typed[line.origin]))
+    }
+  }
+}
+
+// For each room, the positions of the rate lines below it.
+spec fn outline(typed: [Str]) -> List<List<Int>> {
+  last = typed.last() else return []
+  rooms = outline(typed[..typed.size - 1])
+  if meaning.is_room(last) { return rooms + [[]] }
+  if not meaning.is_rate(last) or rooms.size == 0 { return rooms }
+  rooms.with_item_at(rooms.size - 1, rooms[rooms.size - 1] + [typed.size - 1])
+}
+
+// Whether no line is lost, repeated, out of order or in the wrong room.
+spec fn have_outline(rooms: [Room], origins: [List<Int>]) -> Bool {
+  rooms.size == origins.size and every at, room in rooms {
+    room.lines.size == origins[at].size
+      and every nth, line in room.lines { line.origin == origins[at][nth] }
+  }
+}
+
 pub fn parse(text: Str) -> List<Room> {
+  spec all = text.trim_prefix(byte_order_mark).lines()
+  claim if succeeds {
+    have_typed_nights(result, all) and have_outline(result, outline(all))
+  }
+
+  typed = text.trim_prefix(byte_order_mark).lines()
   var rooms = List<Room>(), heading: Size = 0
-  for origin, line in text.trim_prefix(byte_order_mark).lines() {
+  for origin, line in typed {
+    invariant have_typed_nights(rooms, typed) and have_outline(rooms, outline(typed[..origin]))
+
     (content, comment) = line.cut('#')
     words = content.words().list()
     {
@@ -63,6 +104,8 @@ fn is_name(word: Str) -> Bool {
 }
 
 fn parse_line(words: [Str], above: [Room], take terms: Terms, origin: Size) -> Line {
+  claim if succeeds { result.origin == origin and has_nights_of(result, words) }
+
   span = Span.read(words[0]) else fail Mistake.bad_dates
   days = if words.get(1) is some(word) { Days.read(word) } else { none }
   price_at = if days is none { 1 } else { 2 }
