@@ -8,6 +8,7 @@ import ./rate_file { RateFile }
 import ./rates { Room }
 import ./report
 import ./rewrite
+import ./rules
 
 // Changes prices in a hotel's rate file.
 type Command =
@@ -77,6 +78,10 @@ fn set(path: Path, request: Request, is_dry_run: Bool) {
 
   var printed = ""
   io.update(path, contents => {
+    claim if succeeds {
+      contents?.utf8() is some(was) and result.utf8() is some(now) and request.turns(was, now)
+    }
+
     bytes = contents else fail io.error(path, :missing)
     source = bytes.utf8() else fail io.error(path, :not_utf8)
     outcome = patched(source, request)
@@ -87,7 +92,21 @@ fn set(path: Path, request: Request, is_dry_run: Bool) {
   Console.print(printed)
 }
 
+// Whether the rules hold between a file's old text and its new one, for the room with this name.
+spec fn Request.turns(self, source: Str, text: Str) -> Bool {
+  rate_file.parse(source) returns before
+    and rate_file.parse(text) returns after
+    and after.size == before.size
+    and before.find_where(each => each.name == @room) is some(room)
+    and (every at, each in after {
+      each.name == before[at].name and each.floor == before[at].floor
+    })
+    and rules.hold_everywhere(before, after, Change { room, nights: @nights, price: @price })
+}
+
 fn patched(source: Str, request: Request) -> Patched {
+  claim if succeeds { request.turns(source, result.text) }
+
   file = RateFile(source)
   before = file.rooms
   change = request.change_to(before)
@@ -96,6 +115,12 @@ fn patched(source: Str, request: Request) -> Patched {
   }
 
   text = rewrite.text(file, after)
+  prove every saved: List<Room> {
+    if rates.say_the_same(saved, after) { rules.hold_everywhere(before, saved, change) }
+  } by {
+    rules.hold_of_same_rooms(before, after, saved, change)
+  }
+
   edits = diff.unified(source, text, 1).utf8_lossy()
   Patched { text, report: "{report.summary(before, after, change)}\n{edits}" }
 }

@@ -53,6 +53,21 @@ pub spec fn edits_are_marked(lines: [Line], before: [Line]) -> Bool {
 
 pub data Room { name: Text, floor: Money, lines: List<Line> }
 
+// Whether the rooms differ in nothing but where their lines came from.
+pub spec fn say_the_same(one: [Room], other: [Room]) -> Bool {
+  one.size == other.size and every at, room in one {
+    room.name == other[at].name
+      and room.floor == other[at].floor
+      and lines_say_the_same(room.lines, other[at].lines)
+  }
+}
+
+spec fn lines_say_the_same(one: [Line], other: [Line]) -> Bool {
+  one.size == other.size and every at, line in one {
+    line.nights == other[at].nights and line.rate == other[at].rate
+  }
+}
+
 // Later lines override earlier ones.
 pub spec fn rate_on(lines: [Line], night: Night) -> Rate? {
   last = lines.last() else return none
@@ -137,4 +152,34 @@ pub proof fn rate_around(lines: [Line], at: Int, pieces: [Line], night: Night) {
   claim rate_on(lines[..at] + pieces + lines[at + 1..], night)
     == (later else rate_on(pieces, night) else earlier)
   claim is_in_force(lines, at, night) == (lines[at].nights.has(night) and later is none)
+}
+
+proof fn same_lines_give_same_rate(one: [Line], other: [Line], night: Night) {
+  require lines_say_the_same(one, other)
+  claim rate_on(one, night) == rate_on(other, night)
+
+  if one.size > 0 {
+    same_lines_give_same_rate(one[..one.size - 1], other[..other.size - 1], night)
+  }
+}
+
+pub proof fn same_rooms_give_same_rates(one: [Room], other: [Room], night: Night) {
+  require say_the_same(one, other)
+  claim every at in 0..one.size {
+    rate_on(one[at].lines, night) == rate_on(other[at].lines, night)
+  } by {
+    same_lines_give_same_rate(one[at].lines, other[at].lines, night)
+  }
+}
+
+pub proof fn same_rooms_give_same_price(rate: Rate?, one: [Room], other: [Room], night: Night) {
+  require say_the_same(one, other)
+  decreases one.size
+  claim price_of(rate, one, night) == price_of(rate, other, night)
+
+  if rate?.price is some(:linked(link)) and link.base < one.size {
+    same_rooms_give_same_rates(one, other, night)
+    spec base_rate = rate_on(one[link.base].lines, night)
+    same_rooms_give_same_price(base_rate, one[..link.base], other[..link.base], night)
+  }
 }

@@ -6,6 +6,8 @@ import ./rate_file { RateFile }
 import ./rates { Line, Price, Room }
 
 pub fn text(file: RateFile, after: [Room]) -> Text {
+  claim rate_file.parse(result) returns found and rates.say_the_same(found, after)
+
   source = file.source
   newline = if source.contains("\r\n") { "\r\n" } else { "\n" }
   written = if source.ends_with("\n") {

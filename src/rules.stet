@@ -73,3 +73,50 @@ pub spec fn is_tidy(was: Room, now: Room) -> Bool {
     and rates.edits_are_marked(now.lines, was.lines)
     and (now.lines == was.lines or tidy.is_done(now.lines, was.lines))
 }
+
+// The rules don't look at where a line came from, so they survive being saved and read back.
+pub proof fn hold_of_same_rooms(before: [Room], after: [Room], saved: [Room], change: Change) {
+  require hold_everywhere(before, after, change) and rates.say_the_same(saved, after)
+  claim hold_everywhere(before, saved, change)
+
+  prove every room in 0..saved.size {
+    every night: Night {
+      hold(before, saved[..room], change, night, rate_on(saved[room].lines, night))
+    }
+  } by {
+    rates.same_rooms_give_same_rates(saved, after, night)
+    hold_below_same_rooms(
+      before,
+      saved[..room],
+      after[..room],
+      change,
+      night,
+      rate_on(after[room].lines, night),
+    )
+  }
+}
+
+proof fn hold_below_same_rooms(
+  before: [Room],
+  one: [Room],
+  other: [Room],
+  change: Change,
+  night: Night,
+  rate: Rate?,
+) {
+  require rates.say_the_same(one, other)
+  claim hold(before, one, change, night, rate) == hold(before, other, change, night, rate)
+
+  rates.same_rooms_give_same_rates(one, other, night)
+  rates.same_rooms_give_same_price(rate, one, other, night)
+  prove every base in 0..one.size {
+    price_on(one, base, night) == price_on(other, base, night)
+  } by {
+    rates.same_rooms_give_same_price(
+      rate_on(one[base].lines, night),
+      one[..base],
+      other[..base],
+      night,
+    )
+  }
+}
