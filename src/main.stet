@@ -1,7 +1,7 @@
 import cli
 import diff
 import io
-import ./nights { Days, Nights, Span }
+import ./nights { Days, Night, Nights, Span }
 import ./patch
 import ./pricing { Change, NewPrice }
 import ./rate_file { RateFile }
@@ -33,7 +33,38 @@ data Patched { text: Text, report: Text }
 const refused: u8 = 1
 const bad_input: u8 = 2
 
+// The change has the room, price, dates and days that were typed.
+claim before set(_, request, _) {
+  any cli.read<Command> returned command { request.is_from(command) }
+}
+
+// Only the named file is written, only by `set`, and never in a dry run.
+claim before io.update(path) {
+  any cli.read<Command> returned :set(file, _, _, _, options) {
+    path == file.path() and not options.dry_run
+  }
+}
+
+claim never uses files except [files.read, io.update]
+claim never uses io.update except [set]
+
+spec fn Request.is_from(self, command: Command) -> Bool {
+  :set(_, room, price, dates, options) = command else return false
+  @room == room and @price == price and every night: Night {
+    (any each in @nights { each.has(night) })
+      == ((any span in dates { span.has(night) }) and (options.days?.has(night) else true))
+  }
+}
+
 fn main() -> u8 {
+  // A change is never made twice, and one that exits with 0 has been saved.
+  claim io.update.calls.size <= 1
+  claim if result == 0 {
+    after cli.read<Command> returned :set(_, _, _, _, options) {
+      options.dry_run or io.update returned _
+    }
+  }
+
   command = cli.read<Command>("ratepatch", reject_repeats: true) catch e { return cli.report(e) }
   run(command) catch e {
     return match e {
@@ -53,9 +84,6 @@ fn complain(exit_code: u8, message: Str) -> u8 {
 }
 
 fn run(command: Command) {
-  claim if command is :set(_, _, _, _, options) and options.dry_run { io.update never called }
-  claim never uses files except [files.read, io.update]
-
   match command {
     :set(file, room, price, dates, options) => {
       days = options.days else nights.all_week
@@ -78,6 +106,7 @@ fn set(path: Path, request: Request, is_dry_run: Bool) {
 
   var printed = ""
   io.update(path, contents => {
+    // What's saved is what the file held, with the request carried out.
     claim if succeeds {
       contents?.utf8() is some(was) and result.utf8() is some(now) and request.turns(was, now)
     }
