@@ -30,6 +30,8 @@ pub fn short(amount: Money) -> Text { amount.text().trim_suffix(".00") }
 
 // Returns none if that's negative or too large.
 pub fn from_cents(cents: Int) -> Money? {
+  claim every amount: Money { (result == amount) == (cents == amount.units) }
+
   if 0 <= cents <= max_cents { Money.units(cents) } else { none }
 }
 

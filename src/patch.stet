@@ -15,6 +15,7 @@ pub fn apply(before: [Room], change: Change) -> List<Room> {
   }
 
   claim if succeeds { rules.are_tidy(before, result) }
+  claim if fails { rules.may_refuse(before, change) }
 
   // A room's base is above it, and so is finished first.
   var after = List<Room>()
@@ -39,6 +40,7 @@ fn next_room(before: [Room], above: [Room], change: Change) -> Room {
   }
 
   claim if succeeds { rules.is_tidy(before[above.size], result) }
+  claim if fails { rules.room_may_refuse(before, above, change) }
 
   var room = copy before[above.size]
   wanted = wanted_prices(before, above, change)
@@ -60,6 +62,8 @@ fn wanted_prices(before: [Room], above: [Room], change: Change) -> split.Wanted 
       }
     }
   }
+
+  claim if fails { rules.room_may_refuse(before, above, change) }
 
   room = before[above.size]
   var wanted = split.Wanted()

@@ -69,6 +69,8 @@ pub fn decide(before: [Room], above: [Room], change: Change, night: Night) -> Pr
     )
   }
 
+  claim if fails { rules.is_unfair(before, above, change, night) }
+
   room = above.size
   lines = before[room].lines
   at = rates.find_line(lines, night) else {

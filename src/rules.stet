@@ -1,4 +1,5 @@
 // The rules that users rely on. patch.apply is proved to keep them for every room and night.
+import ./money { max_cents }
 import ./nights { Night }
 import ./pricing { Change }
 import ./rates { Rate, Room, price_of, price_on, rate_on }
@@ -59,6 +60,44 @@ pub spec fn hold(
   cents = link.offset.applied_to(base)
   if base == price_on(before, link.base, night) or was?.units == cents { return now == was }
   now?.units == max(cents, room.floor.units)
+}
+
+// Whether some room has a reason to refuse the change, once those above it have kept the rules.
+pub spec fn may_refuse(before: [Room], change: Change) -> Bool {
+  any above: List<Room> {
+    hold_everywhere(before, above, change) and room_may_refuse(before, above, change)
+  }
+}
+
+pub spec fn room_may_refuse(before: [Room], above: [Room], change: Change) -> Bool {
+  any night: Night {
+    change.has(night) and is_unfair(before, above, change, night)
+  }
+}
+
+// The requested room may refuse a night that it can't price, or a new price that's out of range.
+// A room that follows never refuses over its floor, or over a contract that has a price.
+pub spec fn is_unfair(before: [Room], above: [Room], change: Change, night: Night) -> Bool {
+  room = before.get(above.size) else return false
+  rate = rate_on(room.lines, night) else return above.size == change.room
+  was = price_on(before, above.size, night)
+  if above.size == change.room {
+    if rate.terms.is_contracted { return false }
+    cents = asked_cents(change.price, was) else return true
+    return was?.units != cents and not (room.floor.units <= cents <= max_cents)
+  }
+
+  link = rate.price.link() else return false
+  base = price_on(above, link.base, night) else return false
+  if base == price_on(before, link.base, night) { return false }
+  if rate.terms.is_contracted { was is none } else { link.offset.applied_to(base) > max_cents }
+}
+
+spec fn asked_cents(price: pricing.NewPrice, was: money.Money?) -> Int? {
+  match price {
+    :exactly(amount) => amount.units
+    :moved(offset) => offset.applied_to(try was)
+  }
 }
 
 // Whether each room that `after` has so far is tidy.
