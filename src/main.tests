@@ -2,6 +2,7 @@ import server/scenarios {
   CommandResult, check_all_or_nothing, check_concurrent, read_file, run_command, write_file,
 }
 import ./helpers { hotel }
+import ./model { Entry, Model }
 
 fn with_hotel(scene: fn()) {
   scenarios.run(main, autostart: false, files: [("rates", hotel)], scene)
@@ -174,6 +175,35 @@ test "a wrong command line or a missing file changes nothing" with scenarios {
   with_hotel(() => {
     expect run_command("set {arguments}").exit_code == 2
     expect read_file("rates") == hotel and read_file("other") is none
+  })
+}
+
+type FewRequests = List<model.Request> where 1 <= it.size <= 4
+
+test "typed commands change and show a drawn hotel as the model does" (
+  entries: List<Entry>,
+  has_gaps: Bool,
+  requests: FewRequests,
+) with scenarios {
+  var expected = Model.new(entries, has_gaps)
+  with_hotel(() => {
+    write_file("rates", expected.first_text)
+    for drawn in requests {
+      request = drawn.with_one_week()
+      before = read_file("rates")
+      ran = run_command("set rates {request.arguments()}")
+      if expected.has_open_night(request) and expected.changed(request) is some(next) {
+        expect ran.exit_code == 0
+        expected = next
+      } else {
+        expect ran.exit_code == 1 and read_file("rates") == before
+      }
+
+      rows = run_command("show rates 2027-02-01..2027-02-28").stdout.lines()
+      for day in 1..=28 {
+        expect rows[day].words().list()[2..].join(" ") == expected.row(day)
+      }
+    }
   })
 }
 

@@ -76,6 +76,24 @@ pub data Entry {
 
 pub data Request { room: RoomNumber, dates: Dates, more: Dates?, formula: Formula }
 
+fn Request.has(self, day: Day) -> Bool {
+  @dates.has(day) or (@more is some(more) and more.has(day))
+}
+
+// A command line has one list of days for all of its dates.
+pub fn Request.with_one_week(self) -> Request {
+  Request { ..self, more: @more.map(dates => Dates { ..dates, week: @dates.week }) }
+}
+
+pub fn Request.arguments(self) -> Text {
+  require self == @with_one_week()
+
+  var text = "r{@room} {@formula.text} {@dates.range()}"
+  if @more is some(dates) { text.add(" {dates.range()}") }
+  if @dates.week is not :whole { text.add(" --days {@dates.week.text}") }
+  text
+}
+
 pub fn Request.change(self) -> Change {
   var all: List<Dates> = [@dates]
   if @more is some(dates) { all.push(dates) }
@@ -189,11 +207,33 @@ pub fn Model.cents(self, room: RoomNumber, day: Day) -> Int? { @cells[room][day]
 
 pub fn Model.terms(self, room: RoomNumber, day: Day) -> Terms? { @cells[room][day].terms }
 
+// The command also refuses a request that has no nights, or only contracted ones.
+pub fn Model.has_open_night(self, request: Request) -> Bool {
+  any day in 1..29 {
+    request.has(day) and not @cells[request.room][day].is_contracted()
+  }
+}
+
+// What `show` prints for the rooms on one day, with single spaces.
+pub fn Model.row(self, day: Day) -> Text {
+  var words = List<Text>()
+  for room in @cells {
+    cell = room[day]
+    words.push(
+      if cell.cents is some(cents) { "{cents / 100}.{(cents % 100).zero_pad(2)}" } else { "-" }
+    )
+    if cell.terms?.min_stay == 2 { words.push("min 2") }
+    if cell.is_contracted() { words.push("contract") }
+  }
+
+  words.join(" ")
+}
+
 // Returns none if the request should be refused.
 pub fn Model.changed(self, request: Request) -> Model? {
   var next = self
   for day in 1..=28 {
-    if not (request.dates.has(day) or (request.more is some(more) and more.has(day))) { continue }
+    if not request.has(day) { continue }
     cell = @cells[request.room][day]
     if cell.is_contracted() { continue }
     if cell.terms is none { return none }
