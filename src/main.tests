@@ -111,7 +111,13 @@ test "rooms follow whichever base they have on each night" with scenarios {
         2027-07-02 suite -10
         """,
     )
-    expect run_command("set rates double 85 2027-07-01..2027-07-02").exit_code == 0
+    ran = run_command("set rates double 85 2027-07-01..2027-07-02")
+    expect ran.exit_code == 0
+    expect ran.stdout.cut_text("\n\n@@").0 == """
+      double  100.00 -> 85.00   2 nights  2027-07-01..2027-07-02
+      single  80.00 -> 70.00    2 nights  2027-07-01..2027-07-02  held at its floor
+      family  150.00 -> 135.00  1 night   2027-07-01
+      """
     expect run_command("show rates 2027-07-01..2027-07-02").stdout == """
       night           double  suite   single  family
       2027-07-01 thu  85.00   200.00  70.00   135.00
