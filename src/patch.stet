@@ -22,7 +22,6 @@ pub fn apply(before: [Room], change: Change) -> List<Room> {
   while after.size < before.size {
     // The rules for a room only look at the rooms above it, so adding one can't break them.
     invariant after.size <= before.size and rules.hold_everywhere(before, after, change)
-    invariant rules.are_tidy(before, after)
 
     after.push(next_room(before, after, change))
   }

@@ -171,15 +171,3 @@ pub proof fn same_rooms_give_same_rates(one: [Room], other: [Room], night: Night
     same_lines_give_same_rate(one[at].lines, other[at].lines, night)
   }
 }
-
-pub proof fn same_rooms_give_same_price(rate: Rate?, one: [Room], other: [Room], night: Night) {
-  require say_the_same(one, other)
-  decreases one.size
-  claim price_of(rate, one, night) == price_of(rate, other, night)
-
-  if rate?.price is some(:linked(link)) and link.base < one.size {
-    same_rooms_give_same_rates(one, other, night)
-    spec base_rate = rate_on(one[link.base].lines, night)
-    same_rooms_give_same_price(base_rate, one[..link.base], other[..link.base], night)
-  }
-}

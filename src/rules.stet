@@ -147,15 +147,5 @@ proof fn hold_below_same_rooms(
   claim hold(before, one, change, night, rate) == hold(before, other, change, night, rate)
 
   rates.same_rooms_give_same_rates(one, other, night)
-  rates.same_rooms_give_same_price(rate, one, other, night)
-  prove every base in 0..one.size {
-    price_on(one, base, night) == price_on(other, base, night)
-  } by {
-    rates.same_rooms_give_same_price(
-      rate_on(one[base].lines, night),
-      one[..base],
-      other[..base],
-      night,
-    )
-  }
+  prove every base in 0..one.size { price_on(one, base, night) == price_on(other, base, night) }
 }

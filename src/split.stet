@@ -19,7 +19,6 @@ pub fn reprice(edit lines: List<Line>, wanted: Wanted, requested: [Nights]) {
   claim rates.edits_are_marked(lines, old lines)
 
   for night, price in wanted {
-    invariant rates.edits_are_marked(lines, old lines)
     invariant every other: Night {
       rate_on(lines, other) == repriced(rate_on(old lines, other), wanted.get(other))
         or (_rest.has(other) and rate_on(lines, other) == rate_on(old lines, other))

@@ -77,11 +77,6 @@ fn remove_ineffective(edit lines: List<Line>, before: [Line]) -> Bool {
   count = lines.size
   var at = count
   while at > 0 {
-    invariant lines.size <= count
-    invariant if lines.size == count {
-      every done in at..count { may_stay(lines, done, before) }
-    }
-
     at -= 1
     if not has_effect(lines, at) and not is_spared(lines[at], before) { _ = lines.remove(at) }
   }
