@@ -69,15 +69,30 @@ A night takes its price, minimum stay and contract from the last line that cover
 | | `70 instead of double -20`, an exception that's worked out again whenever double moves on that night |
 
 ## What's proved, and what isn't
-For any rooms and any change that isn't refused, these are proved of the edited lines, for every room and night (src/rules.stet):
+**The saved file.** Between what the file held and what's saved, each as the program reads it, these are proved for every room and night (src/rules.stet):
 - Every night outside the request keeps exactly the same price.
 - A night whose rate is contracted keeps its price.
 - No changed rate is below its floor.
 - Every other requested night gets the price that was asked for. Another room moves only if its base does, and then follows it as far as its floor.
 - Every night keeps its comment, minimum stay and contract, so no join can lose one.
 
-It's also proved that a dry run writes no file.
+One step of that is checked on every run, and not proved: that the edited lines are written out correctly. The new text is read back and compared with them. If they differ, the program stops and leaves the file alone.
 
-On every run, the new text is read back and compared with those lines before it's saved. If they differ, the program stops and leaves the file alone.
+**The command** (src/main.stet). Once the command line is sorted into its parts, it's proved that the change has that room, price, dates and days. Only the named file is saved, at most once, and never in a dry run. Any other `set` that exits with 0 has saved its result.
 
-The rest is only tested: reading the file and the command line, which nights a line's dates and days stand for, that a fair change isn't refused, which lines get removed and joined, that other lines stay as they were typed, what's printed, and that a save is all or nothing, even in a crash or beside another run.
+**What's typed** (src/meaning.stet). It's proved that dates and days stand for just those nights of the calendar, and that an amount or an offset is read as that number. Each rate line of the file is read once, in order, into the room above it, and covers the nights that it names.
+
+**Removing and joining** (src/tidy.stet). In a room whose lines changed, it's proved that:
+- No line is left with no effect, apart from an unedited one that's contracted or had no effect before.
+- No edited line is left apart from a neighbor that agrees with it, unless each overlaps a line between them. NOTES.md says what a neighbor is.
+
+**Refusing.** It's proved that a room only refuses a change if a requested night has no line, an offset or a contract needs a price that's missing, the requested price is below that room's own floor, or a price would reach 100 billion.
+
+**Only tested:**
+- Which argument of the command line is which.
+- Reading a room's name and floor, and a line's price, link, minimum stay, contract and comment, apart from the numbers themselves. Also that a valid file or offset is accepted.
+- Refusing an unknown room, or a request that has no nights or only contracted ones.
+- That a run finishes, without a crash.
+- That the lines which a change doesn't need stay as they were typed, including those two kinds that have no effect.
+- What's printed, including all of `show`.
+- That a save is all or nothing, even in a crash or beside another run.
