@@ -78,7 +78,7 @@ A night takes its price, minimum stay and contract from the last line that cover
 
 One step of that is checked on every run, and not proved: that the edited lines are written out correctly. The new text is read back and compared with them. If they differ, the program stops and leaves the file alone.
 
-**The command** (src/main.stet). Once the command line is sorted into its parts, it's proved that the change has that room, price, dates and days. Only the named file is saved, at most once, and never in a dry run. Any other `set` that exits with 0 has saved its result.
+**The command** (src/main.stet). Once the command line is sorted into its parts, it's proved that the change has that room, price, dates and days. Only the named file is saved, at most once, and never in a dry run. Any other change that exits with 0 has been saved.
 
 **What's typed** (src/meaning.stet). It's proved that dates and days stand for just those nights of the calendar, and that an amount or an offset is read as that number. Each rate line of the file is read once, in order, into the room above it, and covers the nights that it names.
 

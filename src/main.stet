@@ -59,6 +59,7 @@ spec fn Request.is_from(self, command: Command) -> Bool {
 fn main() -> u8 {
   // A change is never made twice, and one that exits with 0 has been saved.
   claim io.update.calls.size <= 1
+  claim if result == 0 { cli.read<Command> returned _ }
   claim if result == 0 {
     after cli.read<Command> returned :set(_, _, _, _, options) {
       options.dry_run or io.update returned _
