@@ -147,6 +147,9 @@ fn join_with_one_above(edit lines: List<Line>, lower: Size) -> Bool {
 
     if not (lines[upper].is_edited or lines[lower].is_edited) { continue }
     if lines[upper].rate != lines[lower].rate { continue }
+
+    // Most pairs aren't neighbors, and this saves finding that out in both directions.
+    if lines[upper].nights.union(lines[lower].nights) is none { continue }
     if join(edit lines, kept: upper, moved: lower) or join(edit lines, kept: lower, moved: upper) {
       return true
     }
