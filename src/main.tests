@@ -79,6 +79,24 @@ test "setting the old price back rejoins the season and lifts the exceptions" wi
   })
 }
 
+test "undoing a change in two runs leaves no contracted line behind" with scenarios {
+  july = "2027-07-01..2027-07-31"
+  original = """
+    room double floor 80
+    2027-06-01..2027-08-31 100
+    room crew floor 60
+    2027-06-01..2027-08-31 double -15 contract
+    """
+  with_hotel(() => {
+    write_file("rates", original)
+    for change in ["120 {july}", "100 {july} --days fri,sat", "100 {july}"] {
+      expect run_command("set rates double {change}").exit_code == 0
+    }
+
+    expect read_file("rates") == original
+  })
+}
+
 test "exceptions from separate runs are in order of date" with scenarios {
   with_hotel(() => {
     for date in ["2027-07-05", "2027-07-19", "2027-07-12"] {
