@@ -108,9 +108,10 @@ pub fn Request.change(self) -> Change {
 }
 
 // Generated entries seldom meet or agree, so they leave little to remove or join. These are crowded
-// into two rooms, with few prices and few dates.
+// into two rooms, with few prices and few dates. Sometimes the second is mostly contracted.
 pub fn crowded(edit rng: random.Rng) -> (List<Entry>, Request) {
   var entries = List<Entry>()
+  usual_ending: Ending = if rng.below(3) == 0 { :contract } else { :plain }
   for _ in 0..rng.below(12) {
     room: RoomNumber = rng.below(2)
     formulas: [Formula] = if room == 0 { [:usual, :usual, :high] } else { [:usual, :less, :less] }
@@ -120,7 +121,7 @@ pub fn crowded(edit rng: random.Rng) -> (List<Entry>, Request) {
       formula: formulas[rng.below(3)],
       base: 0,
       is_held: rng.below(2) == 0,
-      ending: Ending.all.get(rng.below(20)) else :plain,
+      ending: Ending.all.get(rng.below(20)) else if room == 0 { :plain } else { usual_ending },
       has_heading: rng.below(20) == 0,
     })
   }

@@ -69,10 +69,13 @@ data Edit { before: [Line], after: [Line] }
 
 fn Edit.wrote(self, line: Line) -> Bool { not @before.has(line) }
 
-// A fallback or a contract isn't removed for having no effect.
+// A fallback isn't removed for having no effect, and nor is a contract under an ordinary line.
 fn Edit.spares(self, line: Line) -> Bool {
-  at = @before.find(line) else return false
-  line.rate.terms.is_contracted or not is_needed(@before, at)
+  was_at = @before.find(line) else return false
+  if not is_needed(@before, was_at) { return true }
+  at = @after.find(line) else return false
+  ordinary = @after[at + 1..].filter(later => not later.rate.terms.is_contracted)
+  line.rate.terms.is_contracted and shares_a_night(line, ordinary)
 }
 
 fn Edit.reprices(self, line: Line) -> Bool {

@@ -23,11 +23,15 @@ spec fn is_needed(lines: [Line], at: Int) -> Bool {
   0 <= at < lines.size and not same_rates(lines.without(at), lines)
 }
 
-// A line that isn't needed may only stay if it's an unedited contract or fallback.
+// A line that isn't needed may only stay if it's an unedited fallback or overridden contract.
 spec fn may_stay(lines: [Line], at: Int, before: [Line]) -> Bool {
   line = lines.get(at) else return false
   is_fallback = before.find(line) is some(was_at) and not is_needed(before, was_at)
-  is_needed(lines, at) or (not line.is_edited and (line.rate.terms.is_contracted or is_fallback))
+  is_overridden_contract = line.rate.terms.is_contracted and any later in lines[at + 1..] {
+    not later.rate.terms.is_contracted and later.nights.overlaps(line.nights)
+  }
+
+  is_needed(lines, at) or (not line.is_edited and (is_fallback or is_overridden_contract))
 }
 
 spec fn should_join(lines: [Line], upper: Int, lower: Int) -> Bool {
