@@ -22,6 +22,6 @@
 - A link gives no price if its base has none, or if the result is negative or too large. `show` prints `-` for that. A change is refused if it would move such a price by an offset, or move the base of a contracted one.
 - A comment on a line of its own counts as a comment on the lines below it, so lines on either side of it are never joined.
 - A line that repeats the price beneath it is kept if its comment or minimum stay differs.
-- A line that the change leaves with no effect is removed, even if it covers no requested night. But one that the change didn't edit stays if it's contracted, or had no effect before.
+- A line that the change leaves with no effect is removed, even if it covers no requested night. But one that the change didn't edit stays if it had no effect before, or if it's contracted and an ordinary line overrides some of its nights.
 - Two lines are neighbors if one line, over the dates of both and with the days of either or both, has just their nights. They're only joined if the change edited one of them, and they stay apart if each overlaps a line between them.
 - A row of the summary gives the first and last of its nights, which needn't be consecutive.

@@ -83,7 +83,7 @@ One step of that is checked on every run, and not proved: that the edited lines 
 **What's typed** (src/meaning.stet). It's proved that dates and days stand for just those nights of the calendar, and that an amount or an offset is read as that number. Each rate line of the file is read once, in order, into the room above it, and covers the nights that it names.
 
 **Removing and joining** (src/tidy.stet). In a room whose lines changed, it's proved that:
-- No line is left with no effect, apart from an unedited one that's contracted or had no effect before.
+- No line is left with no effect, apart from an unedited one that had none before, or that's contracted and is overridden by an ordinary line on some night.
 - No edited line is left apart from a neighbor that agrees with it, unless each overlaps a line between them. NOTES.md says what a neighbor is.
 
 **Refusing.** It's proved that a room only refuses a change if a requested night has no line, an offset or a contract needs a price that's missing, the requested price is below that room's own floor, or a price would reach 100 billion.

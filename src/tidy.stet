@@ -63,10 +63,14 @@ pub fn after_edit(edit lines: List<Line>, before: [Line]) {
 }
 
 // Whether a line stays even if it has no effect. One that already had none may be there on purpose,
-// as a fallback, and a contracted one is the record of an agreement.
-fn is_spared(line: Line, before: [Line]) -> Bool {
+// as a fallback. A contract that an ordinary line overrides is the only record of what was agreed.
+fn is_spared(line: Line, later: [Line], before: [Line]) -> Bool {
   if line.is_edited { return false }
-  line.rate.terms.is_contracted or (before.find(line) is some(at) and not has_effect(before, at))
+  if before.find(line) is some(at) and not has_effect(before, at) { return true }
+  line.rate.terms.is_contracted
+    and later.any(
+      other => not other.rate.terms.is_contracted and other.nights.overlaps(line.nights)
+    )
 }
 
 // Any line can lose its effect, even one that's far from the request, when a line beneath it is
@@ -82,7 +86,9 @@ fn remove_ineffective(edit lines: List<Line>, before: [Line]) -> Bool {
   var at = count
   while at > 0 {
     at -= 1
-    if not has_effect(lines, at) and not is_spared(lines[at], before) { _ = lines.remove(at) }
+    if not has_effect(lines, at) and not is_spared(lines[at], lines[at + 1..], before) {
+      _ = lines.remove(at)
+    }
   }
 
   lines.size < count

@@ -50,6 +50,16 @@ const june = "2027-06-01..2027-06-30"
 const july = "2027-07-01..2027-07-31"
 const august = "2027-08-01..2027-08-31"
 
+test "a contract that loses its effect only stays if an ordinary line overrides it" {
+  contract = "{july} a -15 contract\n"
+  ending = each("", " contract")
+  file = rate_file.RateFile(
+    "room a floor 0\n{july} 100\nroom b floor 0\n{contract}2027-07-16..2027-07-31 90{ending}\n"
+  )
+  change = Change { room: 0, nights: [nights_of("2027-07-01..2027-07-15")], price: :exactly(120) }
+  expect rewrite.text(file, patch.apply(file.rooms, change)).contains(contract) == (ending == "")
+}
+
 test "neighbors that now agree are joined, in any order" {
   expect set_to_100("{june} 100\n{july} 120\n{august} 100", july) == "{summer} 100"
   expect set_to_100("{august} 100\n{june} 100\n{july} 120", july) == "{summer} 100"
