@@ -87,7 +87,9 @@ fn line_text(typed: Str, original: Line, line: Line, rooms: [Room]) -> Text {
     if is_same_price { price.text } else { price_text(line.rate.price, rooms) },
   )
 
-  if typed[price.end..].is_blank() {
+  // An ending that an exception pushed out of its column moves back when that's lifted.
+  is_lifted = original.rate.price is :held(_, _) and line.rate.price is not :held(_, _)
+  if typed[price.end..].is_blank() or (is_lifted and ending.gap == ending.short_gap()) {
     written.add(typed[price.end..])
   } else {
     ending.align(edit written, typed[ending.end..])

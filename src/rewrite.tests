@@ -23,6 +23,12 @@ test "a comment may touch the price" {
   expect changed("room a floor 1\n2027-07-01 100#fair\n", 150).ends_with("2027-07-01 150#fair\n")
 }
 
+test "lifting an exception leaves no gap where it was" {
+  source = "room a floor 1\n2027-07-01 100\nroom b floor 1\n"
+    + "2027-07-01 a -5{" ".repeat(each(1, 2, 20))}contract\n"
+  expect changed(changed(source, 150), 100) == source
+}
+
 test "new days go in the space before the price" {
   expect changed(
     "room a floor 1\n2027-06-01..2027-08-31           100\n",
