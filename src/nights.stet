@@ -24,6 +24,14 @@ fn next_on(day: Weekday, start: Night) -> Int {
   start + (day - weekday(start)).floor_mod(7)
 }
 
+// The night of the week from `start` that falls on the same day as `night`.
+pub spec fn in_week_from(start: Night, night: Night) -> Night {
+  claim weekday(result) == weekday(night)
+  claim if start <= night { start <= result <= night and result < start + 7 }
+
+  if start <= night { start + (night - start) % 7 } else { night }
+}
+
 pub fn date(night: Night) -> time.Date { time.Date.from_day_number(night) }
 
 // Both ends are included.
@@ -226,8 +234,51 @@ pub fn Nights.union(self, other: Nights) -> Nights? {
   none
 }
 
+// Every week is like the last until a span begins or ends, so only the week after that is compared.
 fn Nights.is_union_of(self, one: Nights, other: Nights) -> Bool {
-  every night in @span.first..@span.last + 1 { @has(night) == (one.has(night) or other.has(night)) }
+  proved require @span.first == min(one.span.first, other.span.first)
+  proved require @span.last == max(one.span.last, other.span.last)
+  claim result == every night in @span.first..@span.last + 1 { @is_union_on(night, one, other) }
+
+  if not @is_union_for_a_week(one.span.first, one, other)
+      or not @is_union_for_a_week(one.span.last + 1, one, other)
+      or not @is_union_for_a_week(other.span.first, one, other)
+      or not @is_union_for_a_week(other.span.last + 1, one, other) {
+    return false
+  }
+
+  prove every night in @span.first..@span.last + 1 { @is_union_on(night, one, other) } by {
+    spec start = other.span.last_edge(one.span.last_edge(@span.first, night), night)
+    prove @is_union_on(in_week_from(start, night), one, other)
+  }
+
+  true
+}
+
+spec fn Nights.is_union_on(self, night: Night, one: Nights, other: Nights) -> Bool {
+  @has(night) == (one.has(night) or other.has(night))
+}
+
+fn Nights.is_union_for_a_week(self, start: Int, one: Nights, other: Nights) -> Bool {
+  proved require @span.first <= start <= @span.last + 1
+  claim result == every night: Night {
+    if start <= night < start + 7 and night <= @span.last { @is_union_on(night, one, other) }
+  }
+
+  every night in start..min(start + 7, @span.last + 1) {
+    @has(night) == (one.has(night) or other.has(night))
+  }
+}
+
+// The later of `start` and the span's last edge up to `night`.
+spec fn Span.last_edge(self, start: Night, night: Night) -> Night {
+  if @last < night {
+    max(start, @last + 1)
+  } else if @first <= night {
+    max(start, @first)
+  } else {
+    start
+  }
 }
 
 pub fn Nights.overlaps(self, other: Nights) -> Bool {

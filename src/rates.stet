@@ -1,6 +1,6 @@
 // What a rate file means: its rooms, their lines, and the price that they give each night.
 import ./money { Money, Offset }
-import ./nights { Night, Nights }
+import ./nights { Night, Nights, Span }
 
 // `base` is the position of another room, which is always above the one that links to it.
 pub data Link { base: Size, offset: Offset }
@@ -124,6 +124,66 @@ pub fn find_price(rooms: [Room], room: Size, night: Night) -> Money? {
       money.from_cents(link.offset.applied_to(base))
     }
   }
+}
+
+// Whether each line covers both nights or neither.
+pub spec fn are_alike(lines: [Line], one: Night, other: Night) -> Bool {
+  every line in lines { line.nights.has(one) == line.nights.has(other) }
+}
+
+// Whether any night of the span passes a test. Every week is like the last until a line begins or
+// ends, so those are skipped, and a line that runs for centuries costs no more than a short one.
+pub fn any_night(lines: [Line], span: Span, passes: pure fn(Night) -> Bool) -> Bool {
+  proved require every one: Night {
+    every other: Night {
+      if are_alike(lines, one, other) { passes(one) == passes(other) }
+    }
+  }
+
+  claim result == any night: Night { span.has(night) and passes(night) }
+
+  var start: Night = span.first
+  loop {
+    invariant span.has(start) and every night: Night {
+      if span.first <= night < start { not passes(night) }
+    }
+
+    for night in start..min(start + 7, span.last + 1) {
+      if passes(night) { return true }
+    }
+
+    if start + 7 > span.last { return false }
+    next = max(start + 7, next_edge(lines, start, span.last + 1))
+    prove every night: Night {
+      if start <= night < next { not passes(night) }
+    } by {
+      spec like = nights.in_week_from(start, night)
+      prove are_alike(lines, night, like) and not passes(like)
+    }
+
+    if next > span.last { return false }
+    start = next
+  }
+}
+
+// Returns the first night after `start` on which a line begins or has just ended, up to `limit`.
+fn next_edge(lines: [Line], start: Night, limit: Int) -> Int {
+  claim result <= limit and every line in lines {
+    not (start < line.nights.span.first < result)
+      and not (start < line.nights.span.last + 1 < result)
+  }
+
+  var next = limit
+  for line in lines {
+    Span { first, last } = line.nights.span
+    if first > start {
+      next = min(next, first)
+    } else if last >= start {
+      next = min(next, last + 1)
+    }
+  }
+
+  next
 }
 
 pub fn replace_line(edit lines: List<Line>, at: Size, take pieces: List<Line>) {

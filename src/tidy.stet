@@ -107,13 +107,11 @@ fn has_effect(lines: [Line], at: Size) -> Bool {
     rates.rate_around(lines, at, [], night)
   }
 
-  for night in line.nights.span.first..line.nights.span.last + 1 {
-    if not line.nights.has(night) or rates.find_line(lines, night) != at { continue }
+  rates.any_night(lines, line.nights.span, night => {
+    if not line.nights.has(night) or rates.find_line(lines, night) != at { return false }
     beneath = rates.find_line(lines[..at], night) else return true
-    if lines[beneath].rate != line.rate { return true }
-  }
-
-  false
+    lines[beneath].rate != line.rate
+  })
 }
 
 fn join_neighbors(edit lines: List<Line>) -> Bool {
