@@ -92,6 +92,13 @@ test "neighbors stay apart if a line between them overlaps both" {
     == "{june} 100\n{summer} sat 130\n{july} 100"
 }
 
+test "neighbors are joined across a line that overlaps both, if no rate depends on it" {
+  weekends = "2027-07-01..2027-08-31 fri,sat 130"
+  festival = "2027-06-19..2027-07-10"
+  expect set_to_100("{summer} 90\n{weekends}", festival, "sat")
+    == "{summer} 90\n{weekends}\n{festival} sat     100"
+}
+
 test "neighbors are joined if putting exceptions in order clears the way" {
   file = rate_file.RateFile("""
     room a floor 0
