@@ -64,6 +64,15 @@ fn shares_a_night(line: Line, others: [Line]) -> Bool {
   others.any(other => nights_in(other.nights).has_any(nights_in(line.nights)))
 }
 
+// Whether either line can move next to the other, and leave every night its rate.
+fn can_meet(lines: [Line], upper: Size, lower: Size) -> Bool {
+  pair: List<Line> = [lines[upper], lines[lower]]
+  between = lines[upper + 1..lower]
+  [pair + between, between + pair].any(middle => {
+    nightly_rates(lines[..upper] + middle + lines[lower + 1..]) == nightly_rates(lines)
+  })
+}
+
 // One room's lines, before and after a change.
 data Edit { before: [Line], after: [Line] }
 
@@ -95,11 +104,10 @@ fn Edit.fault(self) -> Text? {
 
   for lower, second in @after {
     for upper, first in @after[..lower] {
-      between = @after[upper + 1..lower]
       if first.rate == second.rate
           and (@wrote(first) or @wrote(second))
           and are_neighbors(first.nights, second.nights)
-          and not (shares_a_night(first, between) and shares_a_night(second, between)) {
+          and can_meet(@after, upper, lower) {
         return "lines {first.origin + 1} and {second.origin + 1} weren't joined"
       }
     }

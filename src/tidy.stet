@@ -38,15 +38,15 @@ spec fn should_join(lines: [Line], upper: Int, lower: Int) -> Bool {
   0 <= upper < lower < lines.size
     and (lines[upper].is_edited or lines[lower].is_edited)
     and lines[upper].rate == lines[lower].rate
-    and lines[upper].nights.is_neighbor_of(lines[lower].nights)
-    and (can_reach(lines, upper, lower) or can_reach(lines, lower, upper))
+    and (can_join(lines, upper, lower) or can_join(lines, lower, upper))
 }
 
-// Whether the line at `from` shares no night with any that's between it and `to`.
-spec fn can_reach(lines: [Line], from: Int, to: Int) -> Bool {
-  0 <= from < lines.size and 0 <= to < lines.size and every at in min(from, to) + 1..max(from, to) {
-    not lines[at].nights.overlaps(lines[from].nights)
-  }
+// Whether one line in the place of `kept` can stand for both, and leave every night its rate.
+spec fn can_join(lines: [Line], kept: Int, moved: Int) -> Bool {
+  0 <= kept < lines.size
+    and 0 <= moved < lines.size
+    and lines[kept].nights.union(lines[moved].nights) is some(both)
+    and same_rates(lines.with_item_at(kept, lines[kept].moved_to(both)).without(moved), lines)
 }
 
 pub fn after_edit(edit lines: List<Line>, before: [Line]) {
@@ -172,9 +172,7 @@ fn join(edit lines: List<Line>, kept: Size, moved: Size) -> Bool {
   proved require lines[kept].rate == lines[moved].rate
   claim if result { is_fair_step(lines, old lines) } else { lines == old lines }
   claim if result { lines.size < (old lines).size }
-  claim result
-    == ((old lines)[kept].nights.is_neighbor_of((old lines)[moved].nights)
-      and can_reach(old lines, moved, kept))
+  claim result == can_join(old lines, kept, moved)
 
   moving = lines[moved].nights
   both = lines[kept].nights.union(moving) else return false
