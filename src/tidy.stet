@@ -166,7 +166,7 @@ fn join_with_one_above(edit lines: List<Line>, lower: Size) -> Bool {
   false
 }
 
-// Gives the nights of one line to another, if one line can cover them and nothing is in the way.
+// Gives the nights of one line to another, if one line can cover them and no rate changes.
 fn join(edit lines: List<Line>, kept: Size, moved: Size) -> Bool {
   proved require kept < lines.size and moved < lines.size and kept != moved
   proved require lines[kept].rate == lines[moved].rate
@@ -176,19 +176,32 @@ fn join(edit lines: List<Line>, kept: Size, moved: Size) -> Bool {
 
   moving = lines[moved].nights
   both = lines[kept].nights.union(moving) else return false
-  between = lines[min(kept, moved) + 1..max(kept, moved)]
-  if between.any(line => line.nights.overlaps(moving)) { return false }
+  var joined = copy lines
+  joined[kept] = lines[kept].moved_to(both)
+  _ = joined.remove(moved)
 
-  joined = lines[kept].moved_to(both)
   prove every night: Night {
-    rate_on(lines.with_item_at(kept, joined).without(moved), night) == rate_on(lines, night)
+    if not moving.has(night) { rate_on(joined, night) == rate_on(lines, night) }
   } by {
-    join_keeps_rate(lines, kept, moved, joined, night)
+    join_keeps_other_rates(lines, kept, moved, lines[kept].moved_to(both), night)
   }
 
-  lines[kept] = joined
-  _ = lines.remove(moved)
+  if rates.any_night(lines, moving.span, night => not give_same_rate(joined, lines, night)) {
+    return false
+  }
+
+  lines = joined
   true
+}
+
+fn give_same_rate(one: [Line], other: [Line], night: Night) -> Bool {
+  claim result == (rate_on(one, night) == rate_on(other, night))
+
+  match (rates.find_line(one, night), rates.find_line(other, night)) {
+    (some(at), some(other_at)) => one[at].rate == other[other_at].rate
+    (none, none) => true
+    else => false
+  }
 }
 
 // Puts a link's new exceptions in order of date among the others.
@@ -228,23 +241,17 @@ fn swap_with_next(edit lines: List<Line>, at: Size) {
   }
 }
 
-proof fn join_keeps_rate(lines: [Line], kept: Int, moved: Int, joined: Line, night: Night) {
+proof fn join_keeps_other_rates(lines: [Line], kept: Int, moved: Int, joined: Line, night: Night) {
   require 0 <= kept < lines.size and 0 <= moved < lines.size and kept != moved
-  require joined.rate == lines[kept].rate and joined.rate == lines[moved].rate
-  require joined.nights.has(night)
-    == (lines[kept].nights.has(night) or lines[moved].nights.has(night))
-  require every between in min(kept, moved) + 1..max(kept, moved) {
-    not (lines[between].nights.has(night) and lines[moved].nights.has(night))
-  }
+  require joined.rate == lines[kept].rate and not lines[moved].nights.has(night)
+  require joined.nights.has(night) == lines[kept].nights.has(night)
 
   spec after = lines.with_item_at(kept, joined).without(moved)
   claim rate_on(after, night) == rate_on(lines, night)
 
   if lines.find_last_where(line => line.nights.has(night)) is some(at) {
-    // The same line is still in force, or else the joined one has taken over from the moved one.
-    spec heir = if at == moved { kept } else { at }
     rates.line_in_force_gives_rate(lines, at, night)
-    rates.line_in_force_gives_rate(after, if heir > moved { heir - 1 } else { heir }, night)
+    rates.line_in_force_gives_rate(after, if at > moved { at - 1 } else { at }, night)
   }
 }
 

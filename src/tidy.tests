@@ -87,7 +87,7 @@ test "a joined line goes where it keeps an exception in force" {
     == "2027-07-20..2027-08-31 130\n2027-06-01..2027-07-31 100"
 }
 
-test "neighbors stay apart if a line between them overlaps both" {
+test "neighbors stay apart if a line overrides one and is overridden by the other" {
   expect set_to_100("{june} 100\n{summer} sat 130\n{july} 120", july)
     == "{june} 100\n{summer} sat 130\n{july} 100"
 }
