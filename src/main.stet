@@ -66,6 +66,10 @@ fn main() -> u8 {
     }
   }
 
+  // A saved change never looks like a failure. If Console.print's output is lost, the runtime
+  // replaces the exit code.
+  claim if io.update returned _ { result == 0 and Console.print never called }
+
   command = cli.read<Command>("ratepatch", reject_repeats: true) catch e { return cli.report(e) }
   run(command) catch e {
     return match e {
