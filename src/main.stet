@@ -123,7 +123,9 @@ fn set(path: Path, request: Request, is_dry_run: Bool) {
     outcome.text.into_bytes()
   })
 
-  Console.print(printed)
+  io.write_stdout("{printed}\n") catch _ {
+    Log.line("ratepatch: the change is in the file, but its summary couldn't be printed")
+  }
 }
 
 // Whether the rules hold between a file's old text and its new one, for the room with this name.
