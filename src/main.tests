@@ -235,6 +235,17 @@ test "whatever fails, the file is the old one or the new one" with scenarios {
   with_hotel(() => check_all_or_nothing(sale))
 }
 
+test "a failure that comes after the file has changed says so" with scenarios {
+  failing = each(0..12)
+  with_hotel(() => {
+    scenarios.main_host().edit_disk(disk => disk.failing_changes = [failing])
+    ran = run_command(sale)
+    if ran.exit_code != 0 and read_file("rates") != hotel {
+      expect ran.exit_code == 2 and ran.stderr.contains("may have been saved")
+    }
+  })
+}
+
 test "two commands at once act as if one ran after the other" with scenarios {
   other = each("set rates double +10 2027-07-01..2027-07-12", "show rates 2027-07-09")
   with_hotel(() => check_concurrent(sale, other))
