@@ -7,7 +7,7 @@ Build it with `stet release -o out/ratepatch`, and put out/ on your PATH.
     ratepatch set FILE ROOM PRICE DATES... [--days DAYS] [--dry-run]
     ratepatch show FILE DATES
 
-PRICE is a new price (`180`) or a move (`+20`, `-15%`). The exit code is 1 if the change is refused, and 2 for a mistake in the command or trouble with the file. A change that's saved exits with 0, even if its summary can't be printed.
+PRICE is a new price (`180`) or a move (`+20`, `-15%`). The exit code is 1 if the change is refused, and 2 for a mistake in the command or trouble with the file. A change that's saved exits with 0, even if its summary can't be printed. If the save itself reports an error, the file may be the old one or the new one, so check it before you repeat a move.
 
 ## An example
 With this in rates.txt:

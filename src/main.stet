@@ -30,6 +30,9 @@ data Request { room: Text, price: NewPrice, nights: List<Nights> }
 data Refused { why: Text }
 data Patched { text: Text, report: Text }
 
+// A save can fail after the new file has taken the old one's place.
+data FailedSave { failure: io.Error }
+
 const refused: u8 = 1
 const bad_input: u8 = 2
 
@@ -75,6 +78,10 @@ fn main() -> u8 {
     return match e {
       Refused(refusal) => complain(refused, "{refusal.why}, so nothing was changed")
       io.Error(failure) => complain(bad_input, "{failure.unquoted()}")
+      FailedSave(save) => complain(
+        bad_input,
+        "{save.failure.unquoted()}. The change may have been saved, so check before you repeat it",
+      )
       rate_file.InvalidLine(line) =>
         complain(bad_input, "line {line.number}: {line.mistake.message}")
     }
@@ -121,7 +128,10 @@ fn set(path: Path, request: Request, is_dry_run: Bool) {
     outcome = patched(source, request)
     printed = outcome.report + if outcome.text == source { "Nothing to change." } else { "Saved." }
     outcome.text.into_bytes()
-  })
+  }) catch io.Error(failure) {
+    if printed.is_empty() { fail failure }
+    fail FailedSave { failure }
+  }
 
   io.write_stdout("{printed}\n") catch _ {
     Log.line("ratepatch: the change is in the file, but its summary couldn't be printed")
