@@ -202,6 +202,16 @@ test "a wrong command line or a missing file changes nothing" with scenarios {
   })
 }
 
+test "a contract isn't lost in the comment above it, if that ends with a bare CR" with scenarios {
+  typed = "room a floor 1\n2027-07-01..2027-07-03 100 # summer\r2027-07-02 90 contract\n"
+  with_hotel(() => {
+    write_file("rates", typed)
+    ran = run_command("set rates a 150 2027-07-01..2027-07-02")
+    expect ran.exit_code == 2 and ran.stderr.starts_with("ratepatch: line 2: ")
+    expect read_file("rates") == typed
+  })
+}
+
 type FewRequests = List<model.Request> where 1 <= it.size <= 4
 
 test "typed commands change and show a drawn hotel as the model does" (
