@@ -56,6 +56,27 @@ test "a mistake is reported with its line" {
 
 expect parse("2027-07-02 100") fails InvalidLine { number: 1, mistake: :no_room }
 
+test "however its lines end, a file is read whole or refused" (choices: [u8; 11]) {
+  endings: [Str] = ["\n", "\n", "\r\n", "\r\n", "\r"]
+  var text = "", has_bare_cr = false
+  for at, line in hotel.lines() {
+    ending = endings[Int(choices[at]) % endings.size]
+    if ending == "\r" { has_bare_cr = true }
+    text.add("{line}{ending}")
+  }
+
+  rooms = parse(text) catch InvalidLine(_) {
+    expect has_bare_cr
+    return
+  }
+
+  expect rates_in(rooms) == rates_in(parse(hotel))
+}
+
+fn rates_in(rooms: [Room]) -> List<List<Rate>> {
+  rooms.map(room => room.lines.map(line => line.rate))
+}
+
 test "a damaged file is read or refused, without a crash" (position: u16, byte: u8?) {
   var damaged = copy hotel.bytes
   at = Int(position) % damaged.size
