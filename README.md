@@ -53,7 +53,7 @@ room crew floor 60
 `ratepatch show rates.txt 2027-07-01..2027-07-04` lists each night's prices. Setting those weekends back to 120 rejoins the lines and lifts both exceptions.
 
 ## The rate file
-It's UTF-8 text. `room NAME floor AMOUNT` begins a room, and each line below it is
+It's UTF-8 text, whose lines end with LF or CR LF. `room NAME floor AMOUNT` begins a room, and each line below it is
 
     DATES  [DAYS]  PRICE  [min NIGHTS]  [contract]  [# comment]
 

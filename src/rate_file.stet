@@ -7,6 +7,7 @@ import ./rates { Line, Link, Price, Rate, Room, Terms }
 const byte_order_mark = "\u{FEFF}"
 
 pub table Mistake | message: Str {
+  bare_cr         | "lines must end with LF or CR LF, and this one has a CR in the middle"
   bad_room        | "expected a room and its floor, such as: room double floor 80"
   bad_name        | "a room's name begins with a letter, and isn't a day of the week"
   repeated_room   | "there's already a room with this name"
@@ -72,6 +73,8 @@ pub fn parse(text: Str) -> List<Room> {
     (content, comment) = line.cut('#')
     words = content.words().list()
     {
+      // An editor may show a new line there, which a comment would swallow.
+      if line.trim().has('\r') { fail Mistake.bare_cr }
       if words.is_empty() {
         if comment is not none { heading += 1 }
       } else if words[0] == "room" {
