@@ -80,7 +80,7 @@ One step of that is checked on every run, and not proved: that the edited lines 
 
 **The command** (src/main.stet). Once the command line is sorted into its parts, it's proved that the change has that room, price, dates and days. Only the named file is saved, at most once, and never in a dry run. Any other change that exits with 0 has been saved.
 
-**What's typed** (src/meaning.stet). It's proved that dates and days stand for just those nights of the calendar, and that an amount or an offset is read as that number. Each rate line of the file is read once, in order, into the room above it, and covers the nights that it names.
+**What's typed** (src/meaning.stet). It's proved that dates and days stand for just those nights of the calendar, and that an amount or an offset is read as that number. Each rate line of the file is read once, in order, into the room above it. It covers the nights that it names, and is contracted just when it says so. Each room has the floor that's typed with its name.
 
 **Removing and joining** (src/tidy.stet). In a room whose lines changed, it's proved that:
 - No line is left with no effect, apart from an unedited one that had none before, or that's contracted and is overridden by an ordinary line on some night.
@@ -90,7 +90,7 @@ One step of that is checked on every run, and not proved: that the edited lines 
 
 **Only tested:**
 - Which argument of the command line is which.
-- Reading a room's name and floor, and a line's price, link, minimum stay, contract and comment, apart from the numbers themselves. Also that a valid file or offset is accepted.
+- Reading a line's price, link, minimum stay and comment, apart from the numbers themselves, and which name goes with which room's lines. Also that a valid file or offset is accepted.
 - Refusing an unknown room, or a request that has no nights or only contracted ones.
 - That a run finishes, without a crash.
 - That the lines which a change doesn't need stay as they were typed, including those two kinds that have no effect.

@@ -62,6 +62,17 @@ pub spec fn line_includes(line: [List<u8>], date: Date) -> Bool {
     and if line.size > 1 and are_days(line[1]) { days_include(line[1], date) }
 }
 
+// A contracted line ends with that word, or with that and its minimum stay.
+pub spec fn says_contract(line: [List<u8>]) -> Bool {
+  (line.size >= 1 and line[line.size - 1] == "contract")
+    or (line.size >= 3 and line[line.size - 3] == "contract" and line[line.size - 2] == "min")
+}
+
+// Whether this is the line that gives a room its floor.
+pub spec fn gives_floor(line: [List<u8>], name: [u8], cents: Int) -> Bool {
+  line.size == 4 and line[0] == "room" and line[1] == name and hundredths(line[3]) == cents
+}
+
 // The hundredths in 120, 99.5 or 99.50.
 pub spec fn hundredths(text: [u8]) -> Int? {
   (whole, fraction) = text.cut('.')

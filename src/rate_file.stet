@@ -27,17 +27,25 @@ pub type RateFile { pub readonly source: Text, pub readonly rooms: List<Room> }
 
 pub fn RateFile.new(source: Str) -> RateFile { RateFile { source, rooms: parse(source) } }
 
-spec fn has_nights_of(line: Line, words: [List<u8>]) -> Bool {
-  every night: Night {
+spec fn is_line_as_typed(line: Line, words: [List<u8>]) -> Bool {
+  line.rate.terms.is_contracted == meaning.says_contract(words) and every night: Night {
     line.nights.has(night) == meaning.line_includes(words, nights.date(night))
   }
 }
 
-// Whether each line covers just the nights that its place in the text says.
-spec fn have_typed_nights(rooms: [Room], typed: [Str]) -> Bool {
+// Whether each line has the nights and the contract that its place in the text says.
+spec fn have_typed_lines(rooms: [Room], typed: [Str]) -> Bool {
   every room in rooms {
     every line in room.lines {
-      line.origin < typed.size and has_nights_of(line, meaning.words(typed[line.origin]))
+      line.origin < typed.size and is_line_as_typed(line, meaning.words(typed[line.origin]))
+    }
+  }
+}
+
+spec fn have_typed_floors(rooms: [Room], typed: [Str]) -> Bool {
+  every room in rooms {
+    any line in typed {
+      meaning.gives_floor(meaning.words(line), room.name, room.floor.units)
     }
   }
 }
@@ -62,13 +70,16 @@ spec fn have_outline(rooms: [Room], origins: [List<Int>]) -> Bool {
 pub fn parse(text: Str) -> List<Room> {
   spec all = text.trim_prefix(byte_order_mark).lines()
   claim if succeeds {
-    have_typed_nights(result, all) and have_outline(result, outline(all))
+    have_typed_lines(result, all) and have_outline(result, outline(all))
   }
+
+  claim if succeeds { have_typed_floors(result, all) }
 
   typed = text.trim_prefix(byte_order_mark).lines()
   var rooms = List<Room>(), heading: Size = 0
   for origin, line in typed {
-    invariant have_typed_nights(rooms, typed) and have_outline(rooms, outline(typed[..origin]))
+    invariant have_typed_lines(rooms, typed) and have_outline(rooms, outline(typed[..origin]))
+    invariant have_typed_floors(rooms, typed)
 
     (content, comment) = line.cut('#')
     words = content.words().list()
@@ -94,6 +105,8 @@ pub fn parse(text: Str) -> List<Room> {
 }
 
 fn parse_room(words: [Str], above: [Room]) -> Room {
+  claim if succeeds { meaning.gives_floor(words, result.name, result.floor.units) }
+
   ["room", name, "floor", amount] = words else fail Mistake.bad_room
   floor = money.read(amount) else fail Mistake.bad_room
   if not is_name(name) { fail Mistake.bad_name }
@@ -107,11 +120,13 @@ fn is_name(word: Str) -> Bool {
 }
 
 fn parse_line(words: [Str], above: [Room], take terms: Terms, origin: Size) -> Line {
-  claim if succeeds { result.origin == origin and has_nights_of(result, words) }
+  proved require not terms.is_contracted
+  claim if succeeds { result.origin == origin and is_line_as_typed(result, words) }
 
   span = Span.read(words[0]) else fail Mistake.bad_dates
   days = if words.get(1) is some(word) { Days.read(word) } else { none }
   price_at = if days is none { 1 } else { 2 }
+  prove words[price_at - 1] != "contract" and words[price_at - 1] != "min"
   price = parse_price(words[price_at..], above)
   parse_terms(words[price_at + word_count(price)..], edit terms)
   Line {
@@ -132,6 +147,10 @@ pub fn word_count(price: Price) -> Size {
 
 // Returns the price that the words begin with.
 fn parse_price(words: [Str], above: [Room]) -> Price {
+  claim if succeeds {
+    word_count(result) <= words.size and not meaning.says_contract(words[..word_count(result)])
+  }
+
   first = words.first() else fail Mistake.bad_price
   amount = money.read(first) else return :linked(parse_link(words, above))
   if words is [_, "instead", "of", ..] {
@@ -150,6 +169,12 @@ fn parse_link(words: [Str], above: [Room]) -> Link {
 }
 
 fn parse_terms(words: [Str], edit terms: Terms) {
+  proved require not terms.is_contracted
+  claim if succeeds { terms.is_contracted == meaning.says_contract(words) }
+  claim if succeeds and not terms.is_contracted {
+    words.size == 0 or (words.size == 2 and words[0] == "min")
+  }
+
   match words {
     [] => {}
     ["contract"] => terms.is_contracted = true
