@@ -148,6 +148,9 @@ spec fn Request.turns(self, source: Str, text: Str) -> Bool {
       each.name == before[at].name and each.floor == before[at].floor
     })
     and rules.hold_everywhere(before, after, Change { room, nights: @nights, price: @price })
+    and any edited: List<Room> {
+      rates.say_the_same(after, edited) and rules.are_tidy(before, edited)
+    }
 }
 
 fn patched(source: Str, request: Request) -> Patched {

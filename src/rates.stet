@@ -12,6 +12,11 @@ pub type Price =
   | held(Money, Link)
 
 pub fn Price.link(self) -> Link? {
+  // The rules use this to say which rooms follow, and an exception follows too.
+  claim every link: Link {
+    (result == link) == (self == :linked(link) or (self is :held(_, kept) and kept == link))
+  }
+
   match self {
     :fixed(_) => none
     :linked(link) | :held(_, link) => link
