@@ -145,6 +145,15 @@ test "rooms follow whichever base they have on each night" with scenarios {
   })
 }
 
+test "a hand-written exception is only said to be held at its floor if it's there" with scenarios {
+  (price, note) = each((75, ""), (70, "  held at its floor"), (65, ""))
+  with_hotel(() => {
+    write_file("rates", "{hotel}room attic floor 70\n2027-07-01 {price} instead of double -40\n")
+    expect run_command("set rates attic {price} 2027-07-01").stdout
+      == "attic  stays {price}.00  1 night  2027-07-01{note}\n\nNothing to change.\n"
+  })
+}
+
 test "a dry run prints the same, and saves nothing" with scenarios {
   with_hotel(() => {
     preview = run_command("{sale} --dry-run").stdout
@@ -214,6 +223,11 @@ test "a contract isn't lost in the comment above it, if that ends with a bare CR
 
 type FewRequests = List<model.Request> where 1 <= it.size <= 4
 
+fn moves_in(printed: Str) -> List<Text> {
+  rows = printed.lines().filter(row => row.contains(" -> "))
+  rows.map(row => row.trim_suffix("held at its floor").words().list().join(" "))
+}
+
 test "typed commands change and show a drawn hotel as the model does" (
   entries: List<Entry>,
   has_gaps: Bool,
@@ -228,6 +242,7 @@ test "typed commands change and show a drawn hotel as the model does" (
       ran = run_command("set rates {request.arguments()}")
       if expected.has_open_night(request) and expected.changed(request) is some(next) {
         expect ran.exit_code == 0
+        expect moves_in(ran.stdout) == expected.moves_to(next)
         expected = next
       } else {
         expect ran.exit_code == 1 and read_file("rates") == before

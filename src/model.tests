@@ -150,6 +150,10 @@ data Cell { cents: Int? = none, link: Link? = none, terms: Terms? = none }
 
 fn Cell.is_contracted(self) -> Bool { @terms?.is_contracted else false }
 
+fn Cell.price_text(self) -> Text {
+  if @cents is some(cents) { "{cents / 100}.{(cents % 100).zero_pad(2)}" } else { "-" }
+}
+
 pub type Model { pub readonly first_text: Text, cells: List<List<Cell>>, headings: Size = 0 }
 
 // The entries go over a line for the whole month in each room, unless there are to be gaps.
@@ -220,14 +224,29 @@ pub fn Model.row(self, day: Day) -> Text {
   var words = List<Text>()
   for room in @cells {
     cell = room[day]
-    words.push(
-      if cell.cents is some(cents) { "{cents / 100}.{(cents % 100).zero_pad(2)}" } else { "-" }
-    )
+    words.push(cell.price_text())
     if cell.terms?.min_stay == 2 { words.push("min 2") }
     if cell.is_contracted() { words.push("contract") }
   }
 
   words.join(" ")
+}
+
+// The summary's rows for the prices that moved, with single spaces and without their notes.
+pub fn Model.moves_to(self, next: Model) -> List<Text> {
+  var moves = Map<Text, List<Int>>()
+  for room in 0..room_count {
+    for day in 1..=28 {
+      (was, now) = (@cells[room][day].price_text(), next.cells[room][day].price_text())
+      if was != now { moves.get_or_insert("r{room} {was} -> {now}", []).push(day) }
+    }
+  }
+
+  moves.map((move, days) => {
+    var row = "{move} {days.size.with_noun("night", "nights")} 2027-02-{days[0].zero_pad(2)}"
+    if days.size > 1 { row.add("..2027-02-{days[days.size - 1].zero_pad(2)}") }
+    row
+  })
 }
 
 // Returns none if the request should be refused.
