@@ -5,7 +5,9 @@
 - Should a requested night that no line covers get a new line? Today the change is refused, so that a wrong year or a closed season isn't put on sale.
 - Should a requested price below the room's own floor be raised to the floor? Today the whole change is refused.
 - Should a contracted line beat a later ordinary one? Today later lines always win, so such a night isn't contracted, and can be changed.
-- A linked rate that's already below its floor goes up to the floor when its base moves, even if the base goes down. Should it stay where it was?
+- A linked rate that's already below its floor goes up to the floor when its base moves, even if the base goes down. Should it stay where it was? So does a link that came out negative, which puts a night that had no price on sale.
+- Should a hand-written exception, such as `150 instead of double -20`, survive a move of its base? Today it's worked out again like the program's own, so taking double from 100 to 99 takes it to 79.
+- Should a change also tidy the lines that it didn't edit? Today two of those are never joined, even if the change removed the line that kept them apart. One that already had no effect stays, and so does a contract under an ordinary line.
 
 ## Rules that must always hold
 1. Every night that I didn't ask about keeps exactly the same price, in every room.

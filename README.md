@@ -9,6 +9,8 @@ Build it with `stet release -o out/ratepatch`, and put out/ on your PATH.
 
 PRICE is a new price (`180`) or a move (`+20`, `-15%`). The exit code is 1 if the change is refused, and 2 for a mistake in the command or trouble with the file. A change that's saved exits with 0, even if its summary can't be printed. If the save itself reports an error, the file may be the old one or the new one, so check it before you repeat a move.
 
+A change takes time for each requested night and each line. Ten years on 3,400 lines takes a few seconds, but a request that runs to 9999 can take minutes.
+
 ## An example
 With this in rates.txt:
 
@@ -78,11 +80,11 @@ A night takes its price, minimum stay and contract from the last line that cover
 
 One step of that is checked on every run, and not proved: that the edited lines are written out correctly. The new text is read back and compared with them. If they differ, the program stops and leaves the file alone.
 
-**The command** (src/main.stet). Once the command line is sorted into its parts, it's proved that the change has that room, price, dates and days. Only the named file is saved, at most once, and never in a dry run. Any other change that exits with 0 has been saved.
+**The command** (src/main.stet). Once the command line is sorted into its parts, it's proved that the change has that room, price, dates and days. Only the named file is saved, at most once, and never in a dry run. Any other change exits with 0 just when its save has succeeded.
 
 **What's typed** (src/meaning.stet). It's proved that dates and days stand for just those nights of the calendar, and that an amount or an offset is read as that number. Each rate line of the file is read once, in order, into the room above it. It covers the nights that it names, and is contracted just when it says so. Each room has the floor that's typed with its name.
 
-**Removing and joining** (src/tidy.stet). In a room whose lines changed, it's proved that:
+**Removing and joining** (src/tidy.stet). Of the saved lines of a room whose lines changed, it's proved that:
 - No line is left with no effect, apart from an unedited one that had none before, or that's contracted and is overridden by an ordinary line on some night.
 - No edited line is left apart from a neighbor that agrees with it, unless joining them in either one's place would change some night's rate. NOTES.md says what a neighbor is.
 
@@ -90,9 +92,9 @@ One step of that is checked on every run, and not proved: that the edited lines 
 
 **Only tested:**
 - Which argument of the command line is which.
-- Reading a line's price, link, minimum stay and comment, apart from the numbers themselves, and which name goes with which room's lines. Also that a valid file or offset is accepted.
+- Reading a line's price, link, minimum stay and comment, apart from the numbers themselves, and which name goes with which room's lines. Also that a valid file or offset is accepted, and that a mistaken file is refused.
 - Refusing an unknown room, or a request that has no nights or only contracted ones.
-- That a run finishes, without a crash.
+- That a run finishes, without a crash, and isn't slowed by lines that reach far beyond the request.
 - That the lines which a change doesn't need stay as they were typed, including those two kinds that have no effect.
 - What's printed, including all of `show`.
 - That a save is all or nothing, even in a crash or beside another run.
