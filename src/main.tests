@@ -225,7 +225,7 @@ type FewRequests = List<model.Request> where 1 <= it.size <= 4
 
 fn moves_in(printed: Str) -> List<Text> {
   rows = printed.lines().filter(row => row.contains(" -> "))
-  rows.map(row => row.trim_suffix("held at its floor").words().list().join(" "))
+  rows.map(row => row.words().list().join(" "))
 }
 
 test "typed commands change and show a drawn hotel as the model does" (

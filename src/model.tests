@@ -232,19 +232,24 @@ pub fn Model.row(self, day: Day) -> Text {
   words.join(" ")
 }
 
-// The summary's rows for the prices that moved, with single spaces and without their notes.
+// The summary's rows for the prices that moved, with single spaces.
 pub fn Model.moves_to(self, next: Model) -> List<Text> {
-  var moves = Map<Text, List<Int>>()
+  var moves = Map<(Text, Bool), List<Int>>()
   for room in 0..room_count {
     for day in 1..=28 {
-      (was, now) = (@cells[room][day].price_text(), next.cells[room][day].price_text())
-      if was != now { moves.get_or_insert("r{room} {was} -> {now}", []).push(day) }
+      (was, now) = (@cells[room][day], next.cells[room][day])
+      if was.cents == now.cents { continue }
+      is_held =
+        now.link is some(link) and link.formula.cents(next.cells[link.base][day].cents) != now.cents
+      move = "r{room} {was.price_text()} -> {now.price_text()}"
+      moves.get_or_insert((move, is_held), []).push(day)
     }
   }
 
-  moves.map((move, days) => {
+  moves.map(((move, is_held), days) => {
     var row = "{move} {days.size.with_noun("night", "nights")} 2027-02-{days[0].zero_pad(2)}"
     if days.size > 1 { row.add("..2027-02-{days[days.size - 1].zero_pad(2)}") }
+    if is_held { row.add(" held at its floor") }
     row
   })
 }
