@@ -152,10 +152,18 @@ test "a change leaves just the lines that it should" (entries: List<Entry>, requ
   for has_gaps in [false, true] { expect_right_lines(entries, has_gaps, request) }
 }
 
-test "a change to a crowded hotel leaves just the lines that it should" (seed: u64) {
+fn expect_right_crowded_lines(seed: u64) {
   var rng = random.new(seed)
   for _ in 0..50 {
     (entries, request) = model.crowded(edit rng)
     expect_right_lines(entries, rng.below(3) == 0, request)
   }
+}
+
+test "a change to a crowded hotel leaves just the lines that it should" (seed: u64) {
+  expect_right_crowded_lines(seed)
+}
+
+test "a fallback isn't joined to a line that's then removed" {
+  expect_right_crowded_lines(10718234748512650293)
 }

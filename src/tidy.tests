@@ -117,6 +117,11 @@ test "neighbors are joined if putting exceptions in order clears the way" {
     """
 }
 
+test "a join doesn't take a fallback from its place" {
+  fallback = "{july} 100\n{july} 130 min 2\n"
+  expect set_to_100("{fallback}{summer} 120", summer) == "{fallback}{summer} 100"
+}
+
 test "neighbors that the change didn't touch stay apart" {
   expect set_to_100("{june} 90\n{july} 90\n{august} 120", august)
     == "{june} 90\n{july} 90\n{august} 100"
