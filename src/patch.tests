@@ -106,11 +106,20 @@ fn Edit.fault(self) -> Text? {
     for upper, first in @after[..lower] {
       if first.rate == second.rate
           and (@wrote(first) or @wrote(second))
+          and is_needed(@after, upper)
+          and is_needed(@after, lower)
           and are_neighbors(first.nights, second.nights)
           and can_meet(@after, upper, lower) {
         return "lines {first.origin + 1} and {second.origin + 1} weren't joined"
       }
     }
+  }
+
+  // A line is never needed if others that stay override all of it.
+  for at, line in @before {
+    staying = @before[at + 1..].filter(later => @after.has(later))
+    is_buried = nights_in(line.nights).all(night => staying.any(later => later.nights.has(night)))
+    if is_buried and not @after.has(line) { return "line {line.origin + 1} was a fallback" }
   }
 
   // A line that the change doesn't reprice is kept, joined, or removed whole for having no effect.
