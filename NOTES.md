@@ -25,5 +25,5 @@
 - A comment on a line of its own counts as a comment on the lines below it, so lines on either side of it are never joined.
 - A line that repeats the price beneath it is kept if its comment or minimum stay differs.
 - A line that the change leaves with no effect is removed, even if it covers no requested night. But one that the change didn't edit stays if it had no effect before, or if it's contracted and an ordinary line overrides some of its nights.
-- Two lines are neighbors if one line, over the dates of both and with the days of either or both, has just their nights. They're only joined if the change edited one of them, and the joined line takes the place of one of them. They stay apart if both places would change some night's rate.
+- Two lines are neighbors if one line, over the dates of both and with the days of either or both, has just their nights. They're only joined if both have an effect and the change edited one of them. The joined line takes the place of one of them. They stay apart if both places would change some night's rate.
 - A row of the summary gives the first and last of its nights, which needn't be consecutive.

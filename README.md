@@ -86,7 +86,7 @@ One step of that is checked on every run, and not proved: that the edited lines 
 
 **Removing and joining** (src/tidy.stet). Of the saved lines of a room whose lines changed, it's proved that:
 - No line is left with no effect, apart from an unedited one that had none before, or that's contracted and is overridden by an ordinary line on some night.
-- No edited line is left apart from a neighbor that agrees with it, unless joining them in either one's place would change some night's rate. NOTES.md says what a neighbor is.
+- No edited line is left apart from a neighbor that has an effect and agrees with it, unless joining them in either one's place would change some night's rate. NOTES.md says what a neighbor is.
 
 **Refusing.** It's proved that a room only refuses a change if a requested night has no line, an offset or a contract needs a price that's missing, the requested price is below that room's own floor, or a price would reach 100 billion.
 

@@ -38,6 +38,8 @@ spec fn should_join(lines: [Line], upper: Int, lower: Int) -> Bool {
   0 <= upper < lower < lines.size
     and (lines[upper].is_edited or lines[lower].is_edited)
     and lines[upper].rate == lines[lower].rate
+    and is_needed(lines, upper)
+    and is_needed(lines, lower)
     and (can_join(lines, upper, lower) or can_join(lines, lower, upper))
 }
 
@@ -158,6 +160,9 @@ fn join_with_one_above(edit lines: List<Line>, lower: Size) -> Bool {
 
     // Most pairs aren't neighbors, and this saves finding that out in both directions.
     if lines[upper].nights.union(lines[lower].nights) is none { continue }
+
+    // A line that's spared despite having no effect stays as it was typed.
+    if not (has_effect(lines, upper) and has_effect(lines, lower)) { continue }
     if join(edit lines, kept: upper, moved: lower) or join(edit lines, kept: lower, moved: upper) {
       return true
     }
