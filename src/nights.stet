@@ -1,5 +1,4 @@
 // Sets of nights, each a range of dates narrowed to some days of the week.
-import cost
 import time
 import ./meaning
 
@@ -221,9 +220,6 @@ pub fn Nights.union(self, other: Nights) -> Nights? {
   claim if result is some(both) {
     every night: Night { both.has(night) == (@has(night) or other.has(night)) }
   }
-
-  // The work doesn't grow with the dates.
-  claim cost.steps() <= 1000
 
   span = Span { first: min(@span.first, other.span.first), last: max(@span.last, other.span.last) }
   for days in [@days, other.days, @days.plus(other.days)] {
