@@ -55,11 +55,11 @@ room crew floor 60
 `ratepatch show rates.txt 2027-07-01..2027-07-04` lists each night's prices. Setting those weekends back to 120 rejoins the lines and lifts both exceptions.
 
 ## The rate file
-It's UTF-8 text, whose lines end with LF or CR LF. `room NAME floor AMOUNT` begins a room, and each line below it is
+This is the only format that's read. It's UTF-8 text, whose lines end with LF or CR LF. `room NAME floor AMOUNT` begins a room, and each line below it is
 
     DATES  [DAYS]  PRICE  [min NIGHTS]  [contract]  [# comment]
 
-A night takes its price, minimum stay and contract from the last line that covers it.
+A night takes its price, minimum stay and contract from the last line that covers it. So a later ordinary line beats a contract, which is how blackout dates are written: such a night isn't contracted, and can be changed.
 
 | Part | Written as |
 |-|-|
@@ -69,6 +69,14 @@ A night takes its price, minimum stay and contract from the last line that cover
 | PRICE | `120` or `99.50` |
 | | `double -20` or `double +12.5%`, which follows a room that's above this one in the file |
 | | `70 instead of double -20`, an exception that's worked out again whenever double moves on that night |
+
+An exception that you wrote by hand is worked out again too, so `150 instead of double -20` becomes 79 when double goes to 99. Write a price that's meant to outlast its base's moves without `instead of`.
+
+## Rules of a change
+- A requested night that no line covers refuses the whole change, so that a wrong year or a closed season isn't put on sale.
+- So does a new price or a move that would take the requested room below its own floor.
+- A linked rate that's already below its floor goes up to the floor when its base moves, even if the base goes down. So does a link that came out negative, which puts that night on sale.
+- Two lines that the change didn't edit are never joined. An unedited line stays if it already had no effect, or if it's a contract under an ordinary line.
 
 ## What's proved, and what isn't
 **The saved file.** Between what the file held and what's saved, each as the program reads it, these are proved for every room and night (src/rules.stet):
