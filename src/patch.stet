@@ -2,7 +2,7 @@
 import ./money { Money }
 import ./nights { Night }
 import ./pricing { Change }
-import ./rates { Room, rate_on, repriced }
+import ./rates { Room, rate_on }
 import ./rules
 import ./split
 import ./tidy
@@ -42,20 +42,20 @@ fn next_room(before: [Room], above: [Room], change: Change) -> Room {
   claim if fails { rules.room_may_refuse(before, above, change) }
 
   var room = copy before[above.size]
-  wanted = wanted_prices(before, above, change)
+  wanted = wanted_rates(before, above, change)
   if wanted.is_empty() { return room }
   split.reprice(edit room.lines, wanted, change.nights)
   tidy.after_edit(edit room.lines, before[above.size].lines)
   room
 }
 
-fn wanted_prices(before: [Room], above: [Room], change: Change) -> split.Wanted {
+fn wanted_rates(before: [Room], above: [Room], change: Change) -> split.Wanted {
   proved require above.size < before.size and rules.hold_everywhere(before, above, change)
   spec lines = before[above.size].lines
   claim if succeeds {
     every night: Night {
       if change.has(night) {
-        rules.hold(before, above, change, night, repriced(rate_on(lines, night), result.get(night)))
+        rules.hold(before, above, change, night, result.get(night) else rate_on(lines, night))
       } else {
         not result.has(night)
       }
@@ -70,7 +70,7 @@ fn wanted_prices(before: [Room], above: [Room], change: Change) -> split.Wanted 
   for done, night in listed {
     invariant every each: Night {
       if listed[..done].has(each) {
-        rules.hold(before, above, change, each, repriced(rate_on(lines, each), wanted.get(each)))
+        rules.hold(before, above, change, each, wanted.get(each) else rate_on(lines, each))
       } else {
         not wanted.has(each)
       }
@@ -80,7 +80,7 @@ fn wanted_prices(before: [Room], above: [Room], change: Change) -> split.Wanted 
       fail Refusal { room: room.name, floor: room.floor, night, reason }
     }
 
-    if decision is some(price) { wanted[night] = price }
+    if decision is some(rate) { wanted[night] = rate }
   }
 
   wanted

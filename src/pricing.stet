@@ -1,8 +1,8 @@
-// Decides what a change does to one room's price on one night. It doesn't edit any lines.
+// Decides what a change does to one room's rate on one night. It doesn't edit any lines.
 import ./meaning
 import ./money { Money, Offset }
 import ./nights { Night, Nights }
-import ./rates { Link, Price, Room, price_on, rate_on, repriced }
+import ./rates { Link, Price, Rate, Room, price_on, rate_on }
 import ./rules
 
 pub type NewPrice = exactly(Money) | moved(Offset)
@@ -52,21 +52,15 @@ pub fn Change.night_list(self) -> List<Night> {
 
 pub type Reason = no_price | below_floor(cents: Int) | too_large
 
-// Returns the room's new price on a night of the change, or none if it stays as it's written.
+// Returns the room's new rate on a night of the change, or none if it stays as it's written.
 // `before` is every room as it was, and `above` is those above this one, already changed.
-pub fn decide(before: [Room], above: [Room], change: Change, night: Night) -> Price? {
+pub fn decide(before: [Room], above: [Room], change: Change, night: Night) -> Rate? {
   proved require every room in 0..min(above.size, change.room) {
     price_on(above, room, night) == price_on(before, room, night)
   }
 
   claim if succeeds and change.has(night) {
-    rules.hold(
-      before,
-      above,
-      change,
-      night,
-      repriced(rate_on(before[above.size].lines, night), result),
-    )
+    rules.hold(before, above, change, night, result else rate_on(before[above.size].lines, night))
   }
 
   claim if fails { rules.is_unfair(before, above, change, night) }
@@ -79,6 +73,13 @@ pub fn decide(before: [Room], above: [Room], change: Change, night: Night) -> Pr
   }
 
   rate = lines[at].rate
+  price = new_price(before, above, change, night, rate) else rate.price
+  if price == rate.price { none } else { Rate { price, terms: rate.terms } }
+}
+
+// Returns none if the change leaves the price of `rate` alone.
+fn new_price(before: [Room], above: [Room], change: Change, night: Night, rate: Rate) -> Price? {
+  room = above.size
   if room == change.room {
     if rate.terms.is_contracted { return none }
     return requested_price(change.price, rates.find_price(before, room, night), before[room].floor)
@@ -89,13 +90,11 @@ pub fn decide(before: [Room], above: [Room], change: Change, night: Night) -> Pr
   if new_base == rates.find_price(before, link.base, night) { return none }
   base = new_base else panic("a change never takes a night's price away")
   was = rates.find_price(before, room, night)
-  price = if rate.terms.is_contracted {
+  if rate.terms.is_contracted {
     contracted_price(link, base, was else fail Reason.no_price)
   } else {
     following_price(link, base, was, before[room].floor)
   }
-
-  if price == rate.price { none } else { price }
 }
 
 fn requested_price(asked: NewPrice, was: Money?, floor: Money) -> Price? {

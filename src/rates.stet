@@ -34,12 +34,6 @@ pub data Terms {
 
 pub data Rate { price: Price, terms: Terms }
 
-// The same rate with a new price, if there is one.
-pub spec fn repriced(rate: Rate?, price: Price?) -> Rate? {
-  found = rate else return none
-  Rate { price: price else found.price, terms: found.terms }
-}
-
 pub data Line {
   nights: Nights,
   rate: Rate,

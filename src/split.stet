@@ -1,10 +1,10 @@
-// Edits new prices into a room's lines, by splitting them or adding exceptions. The pieces take
+// Edits new rates into a room's lines, by splitting them or adding exceptions. The pieces take
 // their line's place, so whatever overrode it overrides them too.
 import ./nights { Days, Night, Nights, Span }
-import ./rates { Line, Price, Rate, is_in_force, rate_on, repriced }
+import ./rates { Line, Rate, is_in_force, rate_on }
 
-// The new price of each night that's to change.
-pub type Wanted = Map<Night, Price>
+// The new rate of each night that's to change.
+pub type Wanted = Map<Night, Rate>
 
 // Where they can, the new lines have the dates and days of the request.
 pub fn reprice(edit lines: List<Line>, wanted: Wanted, requested: [Nights]) {
@@ -13,39 +13,39 @@ pub fn reprice(edit lines: List<Line>, wanted: Wanted, requested: [Nights]) {
   }
 
   claim every night: Night {
-    rate_on(lines, night) == repriced(rate_on(old lines, night), wanted.get(night))
+    rate_on(lines, night) == (wanted.get(night) else rate_on(old lines, night))
   }
 
   claim rates.edits_are_marked(lines, old lines)
 
-  for night, price in wanted {
+  for night, rate in wanted {
     invariant every other: Night {
-      rate_on(lines, other) == repriced(rate_on(old lines, other), wanted.get(other))
+      rate_on(lines, other) == (wanted.get(other) else rate_on(old lines, other))
         or (_rest.has(other) and rate_on(lines, other) == rate_on(old lines, other))
     }
 
     at = rates.find_line(lines, night) else panic("a wanted night has a line")
-    if lines[at].rate.price == price { continue }
+    if lines[at].rate == rate { continue }
     request = requested.first_where(each => each.has(night)) else panic("the night was requested")
     area = lines[at].nights.intersection(request) else panic("both have the night")
-    chosen = Search { lines, at, wanted, price }.widest(night, area)
-    reprice_line(edit lines, at, chosen, price)
+    chosen = Search { lines, at, wanted, rate }.widest(night, area)
+    reprice_line(edit lines, at, chosen, rate)
   }
 }
 
-fn reprice_line(edit lines: List<Line>, at: Size, chosen: Nights, price: Price) {
+fn reprice_line(edit lines: List<Line>, at: Size, chosen: Nights, rate: Rate) {
   proved require at < lines.size and chosen.is_within(lines[at].nights)
   claim rates.edits_are_marked(lines, old lines)
   claim every night: Night {
     rate_on(lines, night)
       == if chosen.has(night) and is_in_force(old lines, at, night) {
-        repriced(rate_on(old lines, night), price)
+        rate
       } else {
         rate_on(old lines, night)
       }
   }
 
-  parts = pieces(lines[at], chosen, price)
+  parts = pieces(lines[at], chosen, rate)
   prove every night: Night {
     rate_on(lines[..at] + parts + lines[at + 1..], night)
         == if is_in_force(lines, at, night) { rate_on(parts, night) } else { rate_on(lines, night) }
@@ -57,28 +57,22 @@ fn reprice_line(edit lines: List<Line>, at: Size, chosen: Nights, price: Price) 
   rates.replace_line(edit lines, at, parts)
 }
 
-// Returns the lines that take a line's place, when the chosen ones of its nights get a new price.
-fn pieces(line: Line, chosen: Nights, price: Price) -> List<Line> {
+// Returns the lines that take a line's place, when the chosen ones of its nights get a new rate.
+fn pieces(line: Line, chosen: Nights, rate: Rate) -> List<Line> {
   proved require chosen.is_within(line.nights)
   claim every piece in result { piece.is_edited or piece == line }
   claim every night: Night {
     rate_on(result, night)
-      == if chosen.has(night) {
-        Rate { price, terms: line.rate.terms }
-      } else if line.nights.has(night) {
-        line.rate
-      } else {
-        none
-      }
+      == if chosen.has(night) { rate } else if line.nights.has(night) { line.rate } else { none }
   }
 
   span = line.nights.span
   days = line.nights.days
-  changed = Line { ..line.moved_to(chosen), rate: Rate { price, terms: line.rate.terms } }
+  changed = Line { ..line.moved_to(chosen), rate }
   if chosen == line.nights { return [changed] }
 
   // A link is left whole beneath its exceptions.
-  if price is :held(_, _) and line.rate.price is :linked(_) { return [line, changed] }
+  if rate.price is :held(_, _) and line.rate.price is :linked(_) { return [line, changed] }
 
   if chosen.days == days {
     var parts = List<Line>()
@@ -108,14 +102,14 @@ fn pieces(line: Line, chosen: Nights, price: Price) -> List<Line> {
   [line, changed]
 }
 
-// Looks for nights of the line at `at` that can all be given `price` by one new line.
-type Search { lines: [Line], at: Size, wanted: read Wanted, price: Price }
+// Looks for nights of the line at `at` that can all be given `rate` by one new line.
+type Search { lines: [Line], at: Size, wanted: read Wanted, rate: read Rate }
 
 // An overridden night may be among them, since it makes no difference what they say of it.
 type Fit = wanted | overridden | unwanted
 
 spec fn Search.allows(self, night: Night) -> Bool {
-  not is_in_force(@lines, @at, night) or @wanted.get(night) == @price
+  not is_in_force(@lines, @at, night) or @wanted.get(night) == @rate
 }
 
 fn Search.fit(self, night: Night) -> Fit {
@@ -123,7 +117,7 @@ fn Search.fit(self, night: Night) -> Fit {
   claim (result is :overridden) == not is_in_force(@lines, @at, night)
 
   if rates.find_line(@lines, night) != @at { return :overridden }
-  if @wanted.get(night) == @price { :wanted } else { :unwanted }
+  if @wanted.get(night) == @rate { :wanted } else { :unwanted }
 }
 
 // Returns a part of `area` that has the wanted night `start`, and no unwanted one. It either has

@@ -8,11 +8,13 @@ fn expect_lines(
   request: Nights,
   moving: Nights,
   after: Str,
-  price: Price = :fixed(150),
+  price: rates.Price = :fixed(150),
 ) {
   var lines = lines_of(before), wanted = Wanted()
   for night in moving.span.first..=moving.span.last {
-    if moving.has(night) { wanted[night] = price }
+    if moving.has(night) and rates.find_line(lines, night) is some(at) {
+      wanted[night] = Rate { price, terms: lines[at].rate.terms }
+    }
   }
 
   reprice(edit lines, wanted, [request])
