@@ -223,8 +223,8 @@ test "a contract isn't lost in the comment above it, if that ends with a bare CR
 
 type FewRequests = List<model.Request> where 1 <= it.size <= 4
 
-fn moves_in(printed: Str) -> List<Text> {
-  rows = printed.lines().filter(row => row.contains(" -> "))
+fn summary_in(printed: Str) -> List<Text> {
+  rows = printed.cut_text("\n\n").0.lines()
   rows.map(row => row.words().list().join(" "))
 }
 
@@ -242,7 +242,7 @@ test "typed commands change and show a drawn hotel as the model does" (
       ran = run_command("set rates {request.arguments()}")
       if expected.has_open_night(request) and expected.changed(request) is some(next) {
         expect ran.exit_code == 0
-        expect moves_in(ran.stdout) == expected.moves_to(next)
+        expect summary_in(ran.stdout) == expected.summary(request, next)
         expected = next
       } else {
         expect ran.exit_code == 1 and read_file("rates") == before

@@ -146,9 +146,15 @@ fn crowded_dates(edit rng: random.Rng) -> Dates {
 data Link { base: RoomNumber, formula: Formula }
 
 // One room on one night. It has no terms if no line covers it.
-data Cell { cents: Int? = none, link: Link? = none, terms: Terms? = none }
+data Cell { cents: Int? = none, link: Link? = none, is_held: Bool = false, terms: Terms? = none }
 
 fn Cell.is_contracted(self) -> Bool { @terms?.is_contracted else false }
+
+// `given` is what the link comes to, in cents.
+fn Cell.following(self, link: Link, given: Int, room: RoomNumber) -> Cell {
+  cents = if given == @cents { given } else { max(given, floors[room] * 100) }
+  Cell { cents, link, is_held: cents != given, terms: @terms }
+}
 
 fn Cell.price_text(self) -> Text {
   if @cents is some(cents) { "{cents / 100}.{(cents % 100).zero_pad(2)}" } else { "-" }
@@ -203,6 +209,7 @@ fn Model.add(edit self, entry: Entry) {
     @cells[room][day] = Cell {
       cents: if cents is some(amount) and amount >= 0 { amount } else { none },
       link,
+      is_held,
       terms,
     }
   }
@@ -232,24 +239,31 @@ pub fn Model.row(self, day: Day) -> Text {
   words.join(" ")
 }
 
-// The summary's rows for the prices that moved, with single spaces.
-pub fn Model.moves_to(self, next: Model) -> List<Text> {
-  var moves = Map<(Text, Bool), List<Int>>()
+// The summary's rows, with single spaces.
+pub fn Model.summary(self, request: Request, next: Model) -> List<Text> {
+  var groups = Map<(Text, Text), List<Int>>()
   for room in 0..room_count {
     for day in 1..=28 {
       (was, now) = (@cells[room][day], next.cells[room][day])
-      if was.cents == now.cents { continue }
-      is_held =
-        now.link is some(link) and link.formula.cents(next.cells[link.base][day].cents) != now.cents
-      move = "r{room} {was.price_text()} -> {now.price_text()}"
-      moves.get_or_insert((move, is_held), []).push(day)
+      has_base_moved =
+        now.link is some(link) and @cells[link.base][day].cents != next.cells[link.base][day].cents
+      if not (request.has(day) and (room == request.room or has_base_moved)) { continue }
+      move = if was.cents == now.cents { "stays" } else { "{was.price_text()} ->" }
+      var notes = List<Text>()
+      if now.is_contracted() {
+        notes.push("contracted")
+      } else if now.is_held and now.cents == floors[room] * 100 {
+        notes.push("held at its floor")
+      }
+
+      groups.get_or_insert(("r{room} {move} {now.price_text()}", notes.join(", ")), []).push(day)
     }
   }
 
-  moves.map(((move, is_held), days) => {
+  groups.map(((move, note), days) => {
     var row = "{move} {days.size.with_noun("night", "nights")} 2027-02-{days[0].zero_pad(2)}"
     if days.size > 1 { row.add("..2027-02-{days[days.size - 1].zero_pad(2)}") }
-    if is_held { row.add(" held at its floor") }
+    if not note.is_empty() { row.add(" {note}") }
     row
   })
 }
@@ -273,8 +287,8 @@ pub fn Model.changed(self, request: Request) -> Model? {
       base = next.cells[link.base][day].cents
       if base == @cells[link.base][day].cents { continue }
       if follower.is_contracted() and follower.cents is none { return none }
-      if follower.is_contracted() or link.formula.cents(base) == follower.cents { continue }
-      next.cells[room][day].cents = max(try link.formula.cents(base), floors[room] * 100)
+      if follower.is_contracted() { continue }
+      next.cells[room][day] = follower.following(link, try link.formula.cents(base), room)
     }
   }
 
