@@ -12,7 +12,8 @@ import ./rules
 
 // Changes prices in a hotel's rate file.
 type Command =
-  // set a room's PRICE (180) or move it (+20, -15%) on DATES (2027-07-02 or FIRST..LAST)
+  // set a room's PRICE (180), move it (+20, -15%) or link it ('double -20') on DATES (2027-07-02 or
+  // FIRST..LAST)
   | set(file: cli.File, room: Text, price: NewPrice, dates: Spans, SetOptions)
   | show(file: cli.File, dates: Span)  // list each night's prices
 

@@ -189,6 +189,20 @@ test "a refused change says why, and leaves the file alone" with scenarios {
     ("double 150 2027-07-10", "double is contracted on every one of those nights"),
     ("double 150 2027-07-01 --days fri", "none of those dates is on one of those days"),
     ("attic 150 2027-07-01", "there's no room named attic"),
+    (
+      "double 'single +20' 2027-07-09..2027-07-11",
+      "double can't follow single, which isn't a room above it",
+    ),
+    ("single 'single +20' 2027-07-01", "single can't follow single, which isn't a room above it"),
+    ("single 'attic +20' 2027-07-01", "single can't follow attic, which isn't a room above it"),
+    (
+      "single 'double -20' 2027-09-05 2027-08-31..2027-09-01",
+      "single can't follow double, which has no price on 2027-09-01",
+    ),
+    (
+      "single 'double +99999999999' 2027-07-01",
+      "single would cost 100 billion or more on 2027-07-01",
+    ),
   )
   with_hotel(() => {
     expect run_command("set rates {arguments}")
@@ -203,6 +217,11 @@ test "a wrong command line or a missing file changes nothing" with scenarios {
     "rates double 1.234 2027-07-01",
     "rates double 150 2027-07-02..2027-07-01",
     "rates double 150 2027-07-02 --days fri --days sat",
+    "rates single 'double 20' 2027-07-01",
+    "rates single double -20 2027-07-01",
+    "rates single '100 -20' 2027-07-01",
+    "rates single 'double -20 contract' 2027-07-01",
+    "rates single '70 instead of double -40' 2027-07-01",
     "other double 150 2027-07-01",
   )
   with_hotel(() => {
@@ -218,6 +237,79 @@ test "a contract isn't lost in the comment above it, if that ends with a bare CR
     ran = run_command("set rates a 150 2027-07-01..2027-07-02")
     expect ran.exit_code == 2 and ran.stderr.starts_with("ratepatch: line 2: ")
     expect read_file("rates") == typed
+  })
+}
+
+const festival = "2027-07-09..2027-07-11"
+
+// Runs a change that has to succeed, and returns its summary.
+fn summary_of(arguments: Str) -> Text {
+  ran = run_command("set rates {arguments}")
+  expect ran.exit_code == 0
+  ran.stdout.cut_text("\n\n").0
+}
+
+const fixed_single = """
+  room double floor 80
+  2027-06-01..2027-08-31  100
+
+  room single floor 70
+  2027-06-01..2027-07-08  double -20
+  2027-07-09..2027-07-11  80
+  2027-07-12..2027-08-31  double -20
+
+  """
+
+test "a link replaces a fixed price that comes out the same, and rejoins its season"
+    with scenarios {
+  with_hotel(() => {
+    write_file("rates", fixed_single)
+    expect run_command("set rates single 'double -20' {festival}") == CommandResult {
+      stdout: """
+        single  stays 80.00  3 nights  2027-07-09..2027-07-11
+
+        @@ -4,4 +4,2 @@
+         room single floor 70
+        -2027-06-01..2027-07-08  double -20
+        -2027-07-09..2027-07-11  80
+        -2027-07-12..2027-08-31  double -20
+        +2027-06-01..2027-08-31  double -20
+        Saved.
+
+        """,
+    }
+  })
+}
+
+test "a new link is held at the floor, until its base lifts it" with scenarios {
+  with_hotel(() => {
+    write_file("rates", fixed_single)
+    expect summary_of("single 'double -40' {festival}")
+      == "single  80.00 -> 70.00  3 nights  {festival}  held at its floor"
+    expect read_file("rates") == fixed_single.replace("  80", "  70 instead of double -40")
+    _ = summary_of("double 120 {festival}")
+    expect (read_file("rates") else "").contains("{festival}  double -40\n")
+  })
+}
+
+test "a new link may give less than the floor if that's the price already" with scenarios {
+  with_hotel(() => {
+    write_file("rates", fixed_single.replace("  80", "  {each("60", "60 instead of double -5")}"))
+    expect summary_of("single 'double -40%' {festival}")
+      == "single  stays 60.00  3 nights  {festival}"
+    expect read_file("rates") == fixed_single.replace("  80", "  double -40%")
+  })
+}
+
+test "a new link's base needs no price on a contracted night" with scenarios {
+  typed = "room a floor 1\n2027-07-01 100\nroom b floor 1\n2027-07-01 80\n2027-07-02 90 contract\n"
+  with_hotel(() => {
+    write_file("rates", typed)
+    expect summary_of("b 'a +12.5%' 2027-07-01..2027-07-02") == """
+      b  80.00 -> 112.50  1 night  2027-07-01
+      b  stays 90.00      1 night  2027-07-02  contracted
+      """
+    expect read_file("rates") == typed.replace("80", "a +12.5%")
   })
 }
 

@@ -95,3 +95,9 @@ pub spec fn is_offset(text: [u8], offset: Offset) -> Bool {
     :percent(percent) => text[last] == '%' and hundredths(text[1..last]) == sign * percent.units
   }
 }
+
+// Whether these are the room and the offset in "double -20".
+pub spec fn is_link(text: [u8], base: [u8], offset: Offset) -> Bool {
+  typed = text.word_list()
+  typed.size == 2 and typed[0] == base and is_offset(typed[1], offset)
+}

@@ -74,7 +74,19 @@ pub data Entry {
   has_heading: Bool = false,  // Puts a comment on a line of its own above this one.
 }
 
-pub data Request { room: RoomNumber, dates: Dates, more: Dates?, formula: Formula }
+pub data Request {
+  room: RoomNumber,
+  dates: Dates,
+  more: Dates?,
+  formula: Formula,
+  base: RoomNumber? = none,  // Makes a relative formula a link, and not a move.
+}
+
+fn Request.link(self) -> Link? {
+  if @formula.is_relative() { Link { base: try @base, formula: @formula } } else { none }
+}
+
+fn Request.price_text(self) -> Text { @link()?.text() else "{@formula.text}" }
 
 fn Request.has(self, day: Day) -> Bool {
   @dates.has(day) or (@more is some(more) and more.has(day))
@@ -88,7 +100,7 @@ pub fn Request.with_one_week(self) -> Request {
 pub fn Request.arguments(self) -> Text {
   require self == @with_one_week()
 
-  var text = "r{@room} {@formula.text} {@dates.range()}"
+  var text = "r{@room} '{@price_text()}' {@dates.range()}"
   if @more is some(dates) { text.add(" {dates.range()}") }
   if @dates.week is not :whole { text.add(" --days {@dates.week.text}") }
   text
@@ -103,7 +115,7 @@ pub fn Request.change(self) -> Change {
       span: span_of(dates.range()),
       days: Days.read(dates.week.text) else panic("those are days"),
     }),
-    price: NewPrice.read(@formula.text) else panic("that's a price"),
+    price: NewPrice.read(@price_text()) else panic("that's a price"),
   }
 }
 
@@ -144,6 +156,8 @@ fn crowded_dates(edit rng: random.Rng) -> Dates {
 }
 
 data Link { base: RoomNumber, formula: Formula }
+
+fn Link.text(self) -> Text { "r{@base} {@formula.text}" }
 
 // One room on one night. It has no terms if no line covers it.
 data Cell { cents: Int? = none, link: Link? = none, is_held: Bool = false, terms: Terms? = none }
@@ -217,6 +231,8 @@ fn Model.add(edit self, entry: Entry) {
 
 pub fn Model.cents(self, room: RoomNumber, day: Day) -> Int? { @cells[room][day].cents }
 
+pub fn Model.link(self, room: RoomNumber, day: Day) -> Text? { @cells[room][day].link?.text() }
+
 pub fn Model.terms(self, room: RoomNumber, day: Day) -> Terms? { @cells[room][day].terms }
 
 // The command also refuses a request that has no nights, or only contracted ones.
@@ -276,10 +292,16 @@ pub fn Model.changed(self, request: Request) -> Model? {
     cell = @cells[request.room][day]
     if cell.is_contracted() { continue }
     if cell.terms is none { return none }
-    cents = try request.formula.cents(cell.cents)
-    if cents == cell.cents { continue }
-    if cents < floors[request.room] * 100 { return none }
-    next.cells[request.room][day] = Cell { cents, terms: cell.terms }
+    if request.link() is some(link) {
+      if link.base >= request.room { return none }
+      given = try link.formula.cents(@cells[link.base][day].cents)
+      next.cells[request.room][day] = cell.following(link, given, request.room)
+    } else {
+      cents = try request.formula.cents(cell.cents)
+      if cents == cell.cents { continue }
+      if cents < floors[request.room] * 100 { return none }
+      next.cells[request.room][day] = Cell { cents, terms: cell.terms }
+    }
 
     for room in request.room + 1..room_count {
       follower = @cells[room][day]

@@ -26,8 +26,10 @@ test "a series of changes gives the model's prices, and is refused just when the
       for day in 1..=28 {
         night = night_of("2027-02-{day.zero_pad(2)}")
         expect rates.find_price(rooms, room, night)?.units == expected.cents(room, day)
-        expect rooms[room].lines.last_where(line => line.nights.has(night))?.rate.terms
-          == expected.terms(room, day)
+        rate = rooms[room].lines.last_where(line => line.nights.has(night))?.rate
+        expect rate?.terms == expected.terms(room, day)
+        link = rate?.price.link()
+        expect link.map(found => "r{found.base} {found.offset}") == expected.link(room, day)
       }
     }
   }

@@ -2,26 +2,33 @@
 import ./meaning
 import ./money { Money, Offset }
 import ./nights { Night, Nights }
+import ./rate_file
 import ./rates { Link, Price, Rate, Room, price_on, rate_on }
 import ./rules
 
-pub type NewPrice = exactly(Money) | moved(Offset)
+pub type NewPrice = exactly(Money) | moved(Offset) | linked(base: Text, offset: Offset)
 
 pub NewPrice is Shown {
   fn text(self) -> Text {
     match self {
       :exactly(amount) => money.short(amount)
       :moved(offset) => "{offset}"
+      :linked(base, offset) => "{base} {offset}"
     }
   }
 }
 
 pub NewPrice is FromText {
-  misfit = "must be a price such as 180 or 99.50, or a change such as +20 or -15%"
+  misfit = "must be a price such as 180 or 99.50, a change such as +20 or -15%, or a link such as 'double -20'"
 
   fn read(text: Str) -> NewPrice? {
     claim if result is some(:exactly(amount)) { meaning.hundredths(text) == amount.units }
     claim if result is some(:moved(offset)) { meaning.is_offset(text, offset) }
+    claim if result is some(:linked(base, offset)) { meaning.is_link(text, base, offset) }
+
+    if text.words().list() is [base, offset] and rate_file.is_name(base) {
+      return :linked(base, try Offset.read(offset))
+    }
 
     if money.read(text) is some(amount) { :exactly(amount) } else { :moved(try Offset.read(text)) }
   }
@@ -50,7 +57,12 @@ pub fn Change.night_list(self) -> List<Night> {
   found.keys().sorted()
 }
 
-pub type Reason = no_price | below_floor(cents: Int) | too_large
+pub type Reason =
+  | no_price
+  | below_floor(cents: Int)
+  | too_large
+  | base_not_above(Text)
+  | base_has_no_price(Text)
 
 // Returns the room's new rate on a night of the change, or none if it stays as it's written.
 // `before` is every room as it was, and `above` is those above this one, already changed.
@@ -82,7 +94,7 @@ fn new_price(before: [Room], above: [Room], change: Change, night: Night, rate: 
   room = above.size
   if room == change.room {
     if rate.terms.is_contracted { return none }
-    return requested_price(change.price, rates.find_price(before, room, night), before[room].floor)
+    return requested_price(before, room, night, change.price)
   }
 
   link = try rate.price.link()
@@ -97,12 +109,22 @@ fn new_price(before: [Room], above: [Room], change: Change, night: Night, rate: 
   }
 }
 
-fn requested_price(asked: NewPrice, was: Money?, floor: Money) -> Price? {
-  cents = match asked {
-    :exactly(amount) => amount.units
-    :moved(offset) => offset.applied_to(was else fail Reason.no_price)
+fn requested_price(rooms: [Room], room: Size, night: Night, asked: NewPrice) -> Price? {
+  was = rates.find_price(rooms, room, night)
+  floor = rooms[room].floor
+  match asked {
+    :exactly(amount) => fixed_price(amount.units, was, floor)
+    :moved(offset) => fixed_price(offset.applied_to(was else fail Reason.no_price), was, floor)
+    :linked(name, offset) => {
+      base =
+        rooms[..room].find_where(each => each.name == name) else fail Reason.base_not_above(name)
+      base_price = rates.find_price(rooms, base, night) else fail Reason.base_has_no_price(name)
+      following_price(Link { base, offset }, base_price, was, floor)
+    }
   }
+}
 
+fn fixed_price(cents: Int, was: Money?, floor: Money) -> Price? {
   if was is some(amount) and amount.units == cents { return none }
   if cents < floor.units { fail Reason.below_floor(cents) }
   :fixed(money.from_cents(cents) else fail Reason.too_large)

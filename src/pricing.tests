@@ -3,21 +3,27 @@ import ./rate_file
 
 const less_20 = Link { base: 0, offset: :amount(-20) }
 
+// Asks for a price in a room that has this price and floor.
+fn requested(asked: NewPrice, was: Money?, floor: Money) -> Price? {
+  line = if was is some(amount) { "2027-07-01 {amount}" } else { "" }
+  requested_price(rate_file.parse("room a floor {floor}\n{line}"), 0, night_of("2027-07-01"), asked)
+}
+
 test "a requested price may be at the floor, but not below it" {
-  expect requested_price(:exactly(80), 100, 80) == :fixed(80)
-  expect requested_price(:moved(:percent(-20)), 100, 80) == :fixed(80)
-  expect requested_price(:exactly(79.99), 100, 80) fails :below_floor(7999)
-  expect requested_price(:moved(:amount(-101)), 100, 0) fails :below_floor(-100)
+  expect requested(:exactly(80), 100, 80) == :fixed(80)
+  expect requested(:moved(:percent(-20)), 100, 80) == :fixed(80)
+  expect requested(:exactly(79.99), 100, 80) fails :below_floor(7999)
+  expect requested(:moved(:amount(-101)), 100, 0) fails :below_floor(-100)
 }
 
 test "a price that doesn't move may stay below the floor" {
-  expect requested_price(:exactly(60), 60, 80) is none
+  expect requested(:exactly(60), 60, 80) is none
   expect following_price(less_20, 80, 60, 70) == :linked(less_20)
 }
 
 test "a price that can't be worked out is refused" {
-  expect requested_price(:moved(:amount(5)), none, 0) fails :no_price
-  expect requested_price(:moved(:amount(1)), 99_999_999_999, 0) fails :too_large
+  expect requested(:moved(:amount(5)), none, 0) fails :no_price
+  expect requested(:moved(:amount(1)), 99_999_999_999, 0) fails :too_large
   doubled = Link { base: 0, offset: :percent(100) }
   expect following_price(doubled, 50_000_000_000, 1, 0) fails :too_large
 }

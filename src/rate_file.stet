@@ -115,7 +115,7 @@ fn parse_room(words: [Str], above: [Room]) -> Room {
 }
 
 // A name mustn't be mistaken for the days or the amount that could stand in its place.
-fn is_name(word: Str) -> Bool {
+pub fn is_name(word: Str) -> Bool {
   word.get(0) is some(byte) and (byte.is_letter() or byte >= 0x80) and Days.read(word) is none
 }
 

@@ -91,6 +91,9 @@ pub fn refusal(refused: Refusal) -> Text {
     :too_large => "would cost 100 billion or more"
     :below_floor(cents) =>
       "would be {money.Hundredths.units(cents)}, below its floor of {refused.floor},"
+    :base_has_no_price(base) => "can't follow {base}, which has no price"
+    :base_not_above(base) =>
+      return "{refused.room} can't follow {base}, which isn't a room above it"
   }
 
   "{refused.room} {problem} on {nights.date(refused.night)}"

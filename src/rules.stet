@@ -1,8 +1,8 @@
 // The rules that users rely on. patch.apply is proved to keep them for every room and night.
-import ./money { max_cents }
+import ./money { Money, Offset, max_cents }
 import ./nights { Night }
 import ./pricing { Change }
-import ./rates { Rate, Room, price_of, price_on, rate_on }
+import ./rates { Link, Price, Rate, Room, price_of, price_on, rate_on }
 import ./tidy
 
 // Whether the rules hold on every night, in each room that `after` has so far.
@@ -44,12 +44,17 @@ pub spec fn hold(
   // No changed rate is below its floor.
   if now != was and not (now is some(amount) and amount >= room.floor) { return false }
 
-  // A requested night gets the price that was asked for.
+  // A requested night gets the price that was asked for, or follows its new link as far as the
+  // floor.
   if is_requested {
     return match change.price {
       :exactly(amount) => now == amount
       :moved(offset) =>
         was is some(from) and now is some(to) and to.units == offset.applied_to(from)
+      :linked(name, offset) => link_to(before, above.size, name, offset) is some(link)
+        and new_rate is some(linked)
+        and follows(linked.price, link, price_on(above, link.base, night), was, room.floor)
+        and now is not none
     }
   }
 
@@ -60,6 +65,22 @@ pub spec fn hold(
   cents = link.offset.applied_to(base)
   if base == price_on(before, link.base, night) or was?.units == cents { return now == was }
   now?.units == max(cents, room.floor.units)
+}
+
+// A room can only be linked to one that's above it.
+spec fn link_to(rooms: [Room], room: Size, name: Str, offset: Offset) -> Link? {
+  Link { base: try rooms.first_items(room).find_where(each => each.name == name), offset }
+}
+
+// A new link needs a base with a price. It only gets an exception if it would move below the floor.
+spec fn follows(price: Price, link: Link, base: Money?, was: Money?, floor: Money) -> Bool {
+  from = base else return false
+  cents = link.offset.applied_to(from)
+  if cents >= floor.units or was?.units == cents {
+    price == :linked(link)
+  } else {
+    price == :held(floor, link)
+  }
 }
 
 // Whether some room has a reason to refuse the change, once those above it have kept the rules.
@@ -83,6 +104,12 @@ pub spec fn is_unfair(before: [Room], above: [Room], change: Change, night: Nigh
   was = price_on(before, above.size, night)
   if above.size == change.room {
     if rate.terms.is_contracted { return false }
+    if change.price is :linked(name, offset) {
+      asked = link_to(before, above.size, name, offset) else return true
+      from = price_on(above, asked.base, night) else return true
+      return offset.applied_to(from) > max_cents
+    }
+
     cents = asked_cents(change.price, was) else return true
     return was?.units != cents and not (room.floor.units <= cents <= max_cents)
   }
@@ -93,10 +120,11 @@ pub spec fn is_unfair(before: [Room], above: [Room], change: Change, night: Nigh
   if rate.terms.is_contracted { was is none } else { link.offset.applied_to(base) > max_cents }
 }
 
-spec fn asked_cents(price: pricing.NewPrice, was: money.Money?) -> Int? {
+spec fn asked_cents(price: pricing.NewPrice, was: Money?) -> Int? {
   match price {
     :exactly(amount) => amount.units
     :moved(offset) => offset.applied_to(try was)
+    :linked(_, _) => none
   }
 }
 
