@@ -3,7 +3,7 @@
 import ./money
 import ./nights { Days }
 import ./rate_file { RateFile }
-import ./rates { Line, Price, Room }
+import ./rates { Line, Price, Rate, Room }
 
 pub fn text(file: RateFile, after: [Room]) -> Text {
   claim rate_file.parse(result) returns found and rates.say_the_same(found, after)
@@ -64,7 +64,6 @@ fn line_text(typed: Str, original: Line, line: Line, rooms: [Room]) -> Text {
     if has_days { days.end } else { dates.end },
     words: rate_file.word_count(original.rate.price),
   )
-  ending = Field.of(typed, price.end, words: 0)
 
   var written = "{dates.gap}"
   written.add(
@@ -87,15 +86,51 @@ fn line_text(typed: Str, original: Line, line: Line, rooms: [Room]) -> Text {
     if is_same_price { price.text } else { price_text(line.rate.price, rooms) },
   )
 
-  // An ending that an exception pushed out of its column moves back when that's lifted.
-  is_lifted = original.rate.price is :held(_, _) and line.rate.price is not :held(_, _)
-  if typed[price.end..].is_blank() or (is_lifted and ending.gap == ending.short_gap()) {
-    written.add(typed[price.end..])
-  } else {
-    ending.align(edit written, typed[ending.end..])
+  add_ending(edit written, typed, price.end, original.rate, line.rate)
+  if line.rate.terms == original.rate.terms { return written }
+
+  comment = line.rate.terms.comment
+  if comment != original.rate.terms.comment { written = with_comment(written, comment) }
+  "{written.trim_end()}{if typed.ends_with("\r") { "\r" } else { "" }}"
+}
+
+// Adds what was typed after the price, with the minimum stay of `now`. That never changes on a
+// contracted line, so an old one that does is just after the price.
+fn add_ending(edit written: Text, typed: Str, price_end: Size, was: Rate, now: Rate) {
+  is_lifted = was.price is :held(_, _) and now.price is not :held(_, _)
+  min_stay = now.terms.min_stay
+  if min_stay == was.terms.min_stay {
+    return add_rest(edit written, typed, price_end, closes_up: is_lifted)
   }
 
-  written
+  keyword = Field.of(typed, price_end, words: 1)
+  count = Field.of(typed, keyword.end, words: 1)
+  if keyword.text != "min" {
+    written.add("  min {min_stay}")
+    add_rest(edit written, typed, price_end, closes_up: is_lifted)
+  } else if min_stay == 1 {
+    add_rest(edit written, typed, count.end, closes_up: true)
+  } else {
+    retyped = "{typed[..keyword.end]}{count.gap}{min_stay}{typed[count.end..]}"
+    add_rest(edit written, retyped, price_end, closes_up: is_lifted)
+  }
+}
+
+// Adds the rest of a typed line, in its column. With `closes_up`, what came before it has gone, so
+// it moves back if it looks to have been pushed along by that.
+fn add_rest(edit written: Text, typed: Str, from: Size, closes_up: Bool) {
+  rest = Field.of(typed, from, words: 0)
+  if typed[from..].is_blank() or (closes_up and rest.gap == rest.short_gap()) {
+    written.add(typed[from..])
+  } else {
+    rest.align(edit written, typed[rest.end..])
+  }
+}
+
+fn with_comment(line: Str, comment: Str) -> Text {
+  (content, replaced) = line.cut('#')
+  if comment.is_empty() { return content }
+  if replaced is none { "{content.trim_end()}  # {comment}" } else { "{content}# {comment}" }
 }
 
 fn price_text(price: Price, rooms: [Room]) -> Text {
