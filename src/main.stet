@@ -3,14 +3,14 @@ import diff
 import io
 import ./nights { Days, Night, Nights, Span }
 import ./patch
-import ./pricing { Change, NewPrice }
+import ./pricing { Change, NewPrice, NewTerms }
 import ./rate_file { RateFile }
 import ./rates { Room }
 import ./report
 import ./rewrite
 import ./rules
 
-// Changes prices in a hotel's rate file.
+// Changes rates in a hotel's rate file.
 type Command =
   // set a room's PRICE (180), move it (+20, -15%) or link it ('double -20') on DATES (2027-07-02 or
   // FIRST..LAST)
@@ -18,16 +18,28 @@ type Command =
   | show(file: cli.File, dates: Span)  // list each night's prices
 
 type Spans = List<Span> where it.size > 0
+type MinStay = Int where it >= 1
+
+// The rest of a comment with a line break would be read as a line of the file.
+type Comment = Text where not it.has('\r') and not it.has('\n'), "can't have a line break in it"
 
 data SetOptions {
-  days: Days?,    // only these days of the week, such as fri,sat or sun-thu
-  dry_run: Bool,  // print what would change, and leave the file alone
+  days: Days?,        // only these days of the week, such as fri,sat or sun-thu
+  min: MinStay?,      // the minimum stay, or 1 to remove it
+  comment: Comment?,  // the comment, or '' to remove it
+  dry_run: Bool,      // print what would change, and leave the file alone
 }
 
 Command is cli.Cli
-SetOptions is cli.Cli { days as "--days DAYS", dry_run as "-n --dry-run" }
 
-data Request { room: Text, price: NewPrice, nights: List<Nights> }
+SetOptions is cli.Cli {
+  days as "--days DAYS",
+  min as "--min NIGHTS",
+  comment as "--comment TEXT",
+  dry_run as "-n --dry-run"
+}
+
+data Request { room: Text, price: NewPrice, terms: NewTerms, nights: List<Nights> }
 data Refused { why: Text }
 data Patched { text: Text, report: Text }
 
@@ -37,7 +49,7 @@ data FailedSave { failure: io.Error }
 const refused: u8 = 1
 const bad_input: u8 = 2
 
-// The change has the room, price, dates and days that were typed.
+// The change has the room, price, minimum stay, comment, dates and days that were typed.
 claim before set(_, request, _) {
   any cli.read<Command> returned command { request.is_from(command) }
 }
@@ -54,6 +66,7 @@ claim never uses io.update except [set]
 
 spec fn Request.is_from(self, command: Command) -> Bool {
   :set(_, room, price, dates, options) = command else return false
+  if @terms.min_stay != options.min or @terms.comment != options.comment?.trim() { return false }
   @room == room and @price == price and every night: Night {
     (any each in @nights { each.has(night) })
       == ((any span in dates { span.has(night) }) and (options.days?.has(night) else true))
@@ -100,7 +113,8 @@ fn run(command: Command) {
   match command {
     :set(file, room, price, dates, options) => {
       days = options.days else nights.all_week
-      request = Request { room, price, nights: dates.map(span => Nights { span, days }) }
+      terms = NewTerms { min_stay: options.min, comment: options.comment?.trim() }
+      request = Request { room, price, terms, nights: dates.map(span => Nights { span, days }) }
       set(file.path(), request, options.dry_run)
     }
     :show(file, dates) => show(file.path(), dates)
@@ -148,7 +162,12 @@ spec fn Request.turns(self, source: Str, text: Str) -> Bool {
     and (every at, each in after {
       each.name == before[at].name and each.floor == before[at].floor
     })
-    and rules.hold_everywhere(before, after, Change { room, nights: @nights, price: @price })
+    and rules.hold_everywhere(before, after, Change {
+      room,
+      nights: @nights,
+      price: @price,
+      terms: @terms,
+    })
     and any edited: List<Room> {
       rates.say_the_same(after, edited) and rules.are_tidy(before, edited)
     }
@@ -179,7 +198,7 @@ fn patched(source: Str, request: Request) -> Patched {
 fn Request.change_to(self, rooms: [Room]) -> Change {
   room = rooms.find_where(each => each.name == @room)
     else fail Refused { why: "there's no room named {@room}" }
-  change = Change { room, nights: @nights, price: @price }
+  change = Change { room, nights: @nights, price: @price, terms: @terms }
   listed = change.night_list()
   if listed.is_empty() {
     fail Refused { why: "none of those dates is on one of those days" }

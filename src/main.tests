@@ -222,6 +222,13 @@ test "a wrong command line or a missing file changes nothing" with scenarios {
     "rates single '100 -20' 2027-07-01",
     "rates single 'double -20 contract' 2027-07-01",
     "rates single '70 instead of double -40' 2027-07-01",
+    "rates double 150 2027-07-01 --min 0",
+    "rates double 150 2027-07-01 --min -2",
+    "rates double 150 2027-07-01 --min 2.5",
+    "rates double 150 2027-07-01 --min ''",
+    "rates double 150 2027-07-01 --min 99999999999999999999",
+    "rates double 150 2027-07-01 --min 2 --min 3",
+    "rates double 150 2027-07-01 --comment --dry-run",
     "other double 150 2027-07-01",
   )
   with_hotel(() => {
@@ -311,6 +318,60 @@ test "a new link's base needs no price on a contracted night" with scenarios {
       """
     expect read_file("rates") == typed.replace("80", "a +12.5%")
   })
+}
+
+test "a changed minimum stay is noted, and isn't passed on with the price" with scenarios {
+  with_hotel(() => {
+    write_file(
+      "rates",
+      "{fixed_single}\nroom nonref floor 50\n2027-06-01..2027-08-31  single -10%\n",
+    )
+    expect run_command("set rates single 'double -40' {festival} --min 2") == CommandResult {
+      stdout: """
+        single  80.00 -> 70.00  3 nights  2027-07-09..2027-07-11  held at its floor, min 1 -> 2
+        nonref  72.00 -> 63.00  3 nights  2027-07-09..2027-07-11
+
+        @@ -5,3 +5,3 @@
+         2027-06-01..2027-07-08  double -20
+        -2027-07-09..2027-07-11  80
+        +2027-07-09..2027-07-11  70 instead of double -40  min 2
+         2027-07-12..2027-08-31  double -20
+        Saved.
+
+        """,
+    }
+  })
+}
+
+test "a night that has the requested price already takes a minimum stay, and keeps its link"
+    with scenarios {
+  with_hotel(() => {
+    expect summary_of("single 80 2027-07-05..2027-07-06 --min 2")
+      == "single  stays 80.00  2 nights  2027-07-05..2027-07-06  min 1 -> 2"
+    expect (read_file("rates") else "").contains("2027-07-06           double -20  min 2\n")
+  })
+}
+
+test "a comment can't add a line to the file" with scenarios {
+  comment = each("fair\n2027-07-20  1", "fair\r2027-07-20  1", "fair\n", "\r")
+  with_hotel(() => {
+    ran = run_command("set rates double 100 {festival} --comment '{comment}'")
+    expect ran.exit_code == 2 and ran.stdout == "" and ran.stderr.contains("comment")
+    expect read_file("rates") == hotel
+  })
+}
+
+test "any other comment reads back, and means nothing to the rest of its line" (typed: Text) {
+  comment = typed.replace("\r", "").replace("\n", "")
+  request = Request {
+    room: "double",
+    price: :exactly(100),
+    terms: NewTerms { comment: comment.trim() },
+    nights: [helpers.nights_of("2027-06-01")],
+  }
+
+  expect rate_file.parse(patched(hotel, request).text)[0].lines[0].rate.terms
+    == rates.Terms { comment: comment.trim(), heading: 1 }
 }
 
 type FewRequests = List<model.Request> where 1 <= it.size <= 4

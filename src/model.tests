@@ -3,7 +3,7 @@
 import random
 import ./helpers { span_of }
 import ./nights { Days, Nights }
-import ./pricing { Change, NewPrice }
+import ./pricing { Change, NewPrice, NewTerms }
 import ./rates { Terms }
 
 // A day of February 2027, which has four weeks and begins on a Monday.
@@ -74,12 +74,22 @@ pub data Entry {
   has_heading: Bool = false,  // Puts a comment on a line of its own above this one.
 }
 
+pub type MinStay = Int where 1 <= it <= 3
+
+pub table Comment | text: Str {
+  blank           | ""
+  fair            | "fair"
+  misleading      | "min 2 # contract"
+}
+
 pub data Request {
   room: RoomNumber,
   dates: Dates,
   more: Dates?,
   formula: Formula,
   base: RoomNumber? = none,  // Makes a relative formula a link, and not a move.
+  min_stay: MinStay? = none,
+  comment: Comment? = none,
 }
 
 fn Request.link(self) -> Link? {
@@ -103,6 +113,8 @@ pub fn Request.arguments(self) -> Text {
   var text = "r{@room} '{@price_text()}' {@dates.range()}"
   if @more is some(dates) { text.add(" {dates.range()}") }
   if @dates.week is not :whole { text.add(" --days {@dates.week.text}") }
+  if @min_stay is some(count) { text.add(" --min {count}") }
+  if @comment is some(comment) { text.add(" --comment ' {comment.text} '") }
   text
 }
 
@@ -116,6 +128,7 @@ pub fn Request.change(self) -> Change {
       days: Days.read(dates.week.text) else panic("those are days"),
     }),
     price: NewPrice.read(@price_text()) else panic("that's a price"),
+    terms: NewTerms { min_stay: @min_stay, comment: @comment?.text },
   }
 }
 
@@ -163,6 +176,14 @@ fn Link.text(self) -> Text { "r{@base} {@formula.text}" }
 data Cell { cents: Int? = none, link: Link? = none, is_held: Bool = false, terms: Terms? = none }
 
 fn Cell.is_contracted(self) -> Bool { @terms?.is_contracted else false }
+
+fn Cell.min_stay(self) -> Int { @terms?.min_stay else 1 }
+
+fn Cell.take_terms(edit self, request: Request) {
+  edit terms = @terms else panic("a line covers the night")
+  if request.min_stay is some(count) { terms.min_stay = count }
+  if request.comment is some(comment) { terms.comment = comment.text }
+}
 
 // `given` is what the link comes to, in cents.
 fn Cell.following(self, link: Link, given: Int, room: RoomNumber) -> Cell {
@@ -248,7 +269,7 @@ pub fn Model.row(self, day: Day) -> Text {
   for room in @cells {
     cell = room[day]
     words.push(cell.price_text())
-    if cell.terms?.min_stay == 2 { words.push("min 2") }
+    if cell.min_stay() > 1 { words.push("min {cell.min_stay()}") }
     if cell.is_contracted() { words.push("contract") }
   }
 
@@ -272,6 +293,7 @@ pub fn Model.summary(self, request: Request, next: Model) -> List<Text> {
         notes.push("held at its floor")
       }
 
+      if was.min_stay() != now.min_stay() { notes.push("min {was.min_stay()} -> {now.min_stay()}") }
       groups.get_or_insert(("r{room} {move} {now.price_text()}", notes.join(", ")), []).push(day)
     }
   }
@@ -311,6 +333,12 @@ pub fn Model.changed(self, request: Request) -> Model? {
       if follower.is_contracted() and follower.cents is none { return none }
       if follower.is_contracted() { continue }
       next.cells[room][day] = follower.following(link, try link.formula.cents(base), room)
+    }
+  }
+
+  for day in 1..=28 {
+    if request.has(day) and not @cells[request.room][day].is_contracted() {
+      next.cells[request.room][day].take_terms(request)
     }
   }
 

@@ -3,7 +3,7 @@ import ./meaning
 import ./money { Money, Offset }
 import ./nights { Night, Nights }
 import ./rate_file
-import ./rates { Link, Price, Rate, Room, price_on, rate_on }
+import ./rates { Link, Price, Rate, Room, Terms, price_on, rate_on }
 import ./rules
 
 pub type NewPrice = exactly(Money) | moved(Offset) | linked(base: Text, offset: Offset)
@@ -34,8 +34,15 @@ pub NewPrice is FromText {
   }
 }
 
+// A part that's none is left as it is on each night.
+pub data NewTerms { min_stay: Int? = none, comment: Text? = none }
+
+fn NewTerms.applied_to(self, terms: Terms) -> Terms {
+  Terms { ..terms, min_stay: @min_stay else terms.min_stay, comment: @comment else terms.comment }
+}
+
 // The sets of nights may overlap. A night is still changed only once.
-pub data Change { room: Size, nights: List<Nights>, price: NewPrice }
+pub data Change { room: Size, nights: List<Nights>, price: NewPrice, terms: NewTerms = NewTerms {} }
 
 pub spec fn Change.has(self, night: Night) -> Bool {
   any each in @nights { each.has(night) }
@@ -86,7 +93,13 @@ pub fn decide(before: [Room], above: [Room], change: Change, night: Night) -> Ra
 
   rate = lines[at].rate
   price = new_price(before, above, change, night, rate) else rate.price
-  if price == rate.price { none } else { Rate { price, terms: rate.terms } }
+  takes_terms = room == change.room and not rate.terms.is_contracted
+  wanted = Rate {
+    price,
+    terms: if takes_terms { change.terms.applied_to(rate.terms) } else { rate.terms },
+  }
+
+  if wanted == rate { none } else { wanted }
 }
 
 // Returns none if the change leaves the price of `rate` alone.

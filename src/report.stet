@@ -72,16 +72,21 @@ fn effect_on(before: [Room], after: [Room], change: Change, room: Size, night: N
   }
 
   is_at_floor = rate.price is :held(amount, _) and amount == after[room].floor
+  var notes = List<Text>()
+  if rate.terms.is_contracted {
+    notes.push("contracted")
+  } else if is_at_floor {
+    notes.push("held at its floor")
+  }
+
+  was_at = rates.find_line(before[room].lines, night)
+    else panic("a change never gives a night its first line")
+  min_stay = before[room].lines[was_at].rate.terms.min_stay
+  if min_stay != rate.terms.min_stay { notes.push("min {min_stay} -> {rate.terms.min_stay}") }
   Effect {
     was: price_text(rates.find_price(before, room, night)),
     now: price_text(rates.find_price(after, room, night)),
-    note: if rate.terms.is_contracted {
-      "contracted"
-    } else if is_at_floor {
-      "held at its floor"
-    } else {
-      ""
-    },
+    note: notes.join(", "),
   }
 }
 

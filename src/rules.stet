@@ -1,8 +1,8 @@
 // The rules that users rely on. patch.apply is proved to keep them for every room and night.
 import ./money { Money, Offset, max_cents }
 import ./nights { Night }
-import ./pricing { Change }
-import ./rates { Link, Price, Rate, Room, price_of, price_on, rate_on }
+import ./pricing { Change, NewTerms }
+import ./rates { Link, Price, Rate, Room, Terms, price_of, price_on, rate_on }
 import ./tidy
 
 // Whether the rules hold on every night, in each room that `after` has so far.
@@ -31,8 +31,13 @@ pub spec fn hold(
   // A night with no line doesn't get one, and can't have been requested.
   rate = rate_on(room.lines, night) else return new_rate is none and not is_requested
 
-  // Every night keeps its comment, its minimum stay and its contract.
-  if new_rate?.terms != rate.terms { return false }
+  // A minimum stay and a comment only change where that was asked for, and never under a contract.
+  terms = new_rate?.terms else return false
+  if is_requested and not rate.terms.is_contracted {
+    if not are_as_asked(rate.terms, terms, change.terms) { return false }
+  } else if terms != rate.terms {
+    return false
+  }
 
   // A night outside the request keeps its price, and the way that it's priced. So does any room
   // above the requested one, since it can't be priced from that.
@@ -65,6 +70,13 @@ pub spec fn hold(
   cents = link.offset.applied_to(base)
   if base == price_on(before, link.base, night) or was?.units == cents { return now == was }
   now?.units == max(cents, room.floor.units)
+}
+
+spec fn are_as_asked(was: Terms, now: Terms, asked: NewTerms) -> Bool {
+  now.min_stay == (asked.min_stay else was.min_stay)
+    and now.comment == (asked.comment else was.comment)
+    and now.is_contracted == was.is_contracted
+    and now.heading == was.heading
 }
 
 // A room can only be linked to one that's above it.
