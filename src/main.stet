@@ -12,8 +12,8 @@ import ./rules
 
 // Changes rates in a hotel's rate file.
 type Command =
-  // set a room's PRICE (180), move it (+20, -15%) or link it ('double -20') on DATES (2027-07-02 or
-  // FIRST..LAST)
+  // set a room's PRICE (180), move it (+20, -15%), link it ('double -20') or keep it (keep) on
+  // DATES (2027-07-02 or FIRST..LAST)
   | set(file: cli.File, room: Text, price: NewPrice, dates: Spans, SetOptions)
   | show(file: cli.File, dates: Span)  // list each night's prices
 
@@ -29,6 +29,8 @@ data SetOptions {
   comment: Comment?,  // the comment, or '' to remove it
   dry_run: Bool,      // print what would change, and leave the file alone
 }
+
+fn SetOptions.has_terms(self) -> Bool { @min is not none or @comment is not none }
 
 Command is cli.Cli
 
@@ -88,6 +90,10 @@ fn main() -> u8 {
   claim if io.update returned _ { result == 0 and Console.print never called }
 
   command = cli.read<Command>("ratepatch", reject_repeats: true) catch e { return cli.report(e) }
+  if command is :set(_, _, :kept, _, options) and not options.has_terms() {
+    return cli.report(cli.invalid("ratepatch", "keep needs --min or --comment"))
+  }
+
   run(command) catch e {
     return match e {
       Refused(refusal) => complain(refused, "{refusal.why}, so nothing was changed")

@@ -189,6 +189,8 @@ test "a refused change says why, and leaves the file alone" with scenarios {
     ("double 150 2027-07-10", "double is contracted on every one of those nights"),
     ("double 150 2027-07-01 --days fri", "none of those dates is on one of those days"),
     ("attic 150 2027-07-01", "there's no room named attic"),
+    ("double keep 2027-08-31..2027-09-01 --min 2", "double has no price on 2027-09-01"),
+    ("double keep 2027-07-10 --min 2", "double is contracted on every one of those nights"),
     (
       "double 'single +20' 2027-07-09..2027-07-11",
       "double can't follow single, which isn't a room above it",
@@ -229,6 +231,7 @@ test "a wrong command line or a missing file changes nothing" with scenarios {
     "rates double 150 2027-07-01 --min 99999999999999999999",
     "rates double 150 2027-07-01 --min 2 --min 3",
     "rates double 150 2027-07-01 --comment --dry-run",
+    "rates double keep 2027-07-01",
     "other double 150 2027-07-01",
   )
   with_hotel(() => {
@@ -352,10 +355,33 @@ test "a night that has the requested price already takes a minimum stay, and kee
   })
 }
 
+test "keep leaves a price as it's written, even if it's below the floor or missing" with scenarios {
+  price = each("60.00", "double -40", "double -101", "150 instead of double -20")
+  typed = fixed_single.replace("  80", "  {price}")
+  with_hotel(() => {
+    write_file("rates", typed)
+    _ = summary_of("single keep {festival} --min 3")
+    expect read_file("rates") == fixed_single.replace("  80", "  {price}  min 3")
+    _ = summary_of("single keep {festival} --min 1")
+    expect read_file("rates") == typed
+  })
+}
+
+test "nights with different notes get different rows" with scenarios {
+  with_hotel(() => {
+    write_file("rates", hotel.replace("120", "100"))
+    expect summary_of("double keep {festival} --min 2") == """
+      double  stays 100.00  1 night  2027-07-09
+      double  stays 95.00   1 night  2027-07-10  contracted
+      double  stays 100.00  1 night  2027-07-11  min 1 -> 2
+      """
+  })
+}
+
 test "a comment can't add a line to the file" with scenarios {
   comment = each("fair\n2027-07-20  1", "fair\r2027-07-20  1", "fair\n", "\r")
   with_hotel(() => {
-    ran = run_command("set rates double 100 {festival} --comment '{comment}'")
+    ran = run_command("set rates double keep {festival} --comment '{comment}'")
     expect ran.exit_code == 2 and ran.stdout == "" and ran.stderr.contains("comment")
     expect read_file("rates") == hotel
   })
@@ -393,7 +419,9 @@ test "typed commands change and show a drawn hotel as the model does" (
       request = drawn.with_one_week()
       before = read_file("rates")
       ran = run_command("set rates {request.arguments()}")
-      if expected.has_open_night(request) and expected.changed(request) is some(next) {
+      if request.is_mistake() {
+        expect ran.exit_code == 2 and read_file("rates") == before
+      } else if expected.has_open_night(request) and expected.changed(request) is some(next) {
         expect ran.exit_code == 0
         expect summary_in(ran.stdout) == expected.summary(request, next)
         expected = next

@@ -86,20 +86,25 @@ pub data Request {
   room: RoomNumber,
   dates: Dates,
   more: Dates?,
-  formula: Formula,
+  formula: Formula?,         // This is none for `keep`.
   base: RoomNumber? = none,  // Makes a relative formula a link, and not a move.
   min_stay: MinStay? = none,
   comment: Comment? = none,
 }
 
 fn Request.link(self) -> Link? {
-  if @formula.is_relative() { Link { base: try @base, formula: @formula } } else { none }
+  formula = try @formula
+  if formula.is_relative() { Link { base: try @base, formula } } else { none }
 }
 
-fn Request.price_text(self) -> Text { @link()?.text() else "{@formula.text}" }
+fn Request.price_text(self) -> Text { @link()?.text() else "{@formula?.text else "keep"}" }
 
 fn Request.has(self, day: Day) -> Bool {
   @dates.has(day) or (@more is some(more) and more.has(day))
+}
+
+pub fn Request.is_mistake(self) -> Bool {
+  @formula is none and @min_stay is none and @comment is none
 }
 
 // A command line has one list of days for all of its dates.
@@ -314,12 +319,13 @@ pub fn Model.changed(self, request: Request) -> Model? {
     cell = @cells[request.room][day]
     if cell.is_contracted() { continue }
     if cell.terms is none { return none }
+    formula = request.formula else continue
     if request.link() is some(link) {
       if link.base >= request.room { return none }
       given = try link.formula.cents(@cells[link.base][day].cents)
       next.cells[request.room][day] = cell.following(link, given, request.room)
     } else {
-      cents = try request.formula.cents(cell.cents)
+      cents = try formula.cents(cell.cents)
       if cents == cell.cents { continue }
       if cents < floors[request.room] * 100 { return none }
       next.cells[request.room][day] = Cell { cents, terms: cell.terms }

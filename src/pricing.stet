@@ -6,7 +6,7 @@ import ./rate_file
 import ./rates { Link, Price, Rate, Room, Terms, price_on, rate_on }
 import ./rules
 
-pub type NewPrice = exactly(Money) | moved(Offset) | linked(base: Text, offset: Offset)
+pub type NewPrice = exactly(Money) | moved(Offset) | linked(base: Text, offset: Offset) | kept
 
 pub NewPrice is Shown {
   fn text(self) -> Text {
@@ -14,18 +14,21 @@ pub NewPrice is Shown {
       :exactly(amount) => money.short(amount)
       :moved(offset) => "{offset}"
       :linked(base, offset) => "{base} {offset}"
+      :kept => "keep"
     }
   }
 }
 
 pub NewPrice is FromText {
-  misfit = "must be a price such as 180 or 99.50, a change such as +20 or -15%, or a link such as 'double -20'"
+  misfit = "must be a price such as 180 or 99.50, a change such as +20 or -15%, a link such as 'double -20', or keep"
 
   fn read(text: Str) -> NewPrice? {
     claim if result is some(:exactly(amount)) { meaning.hundredths(text) == amount.units }
     claim if result is some(:moved(offset)) { meaning.is_offset(text, offset) }
     claim if result is some(:linked(base, offset)) { meaning.is_link(text, base, offset) }
+    claim (result == :kept) == (text == "keep")
 
+    if text == "keep" { return :kept }
     if text.words().list() is [base, offset] and rate_file.is_name(base) {
       return :linked(base, try Offset.read(offset))
     }
@@ -134,6 +137,7 @@ fn requested_price(rooms: [Room], room: Size, night: Night, asked: NewPrice) -> 
       base_price = rates.find_price(rooms, base, night) else fail Reason.base_has_no_price(name)
       following_price(Link { base, offset }, base_price, was, floor)
     }
+    :kept => none
   }
 }
 

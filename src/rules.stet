@@ -43,6 +43,9 @@ pub spec fn hold(
   // above the requested one, since it can't be priced from that.
   if not change.has(night) or above.size < change.room { return now == was and new_rate == rate }
 
+  // `keep` leaves every price, link and exception as it is, in every room.
+  if change.price is :kept and (now != was or new_rate?.price != rate.price) { return false }
+
   // A contracted rate never moves.
   if rate.terms.is_contracted { return now == was }
 
@@ -60,6 +63,7 @@ pub spec fn hold(
         and new_rate is some(linked)
         and follows(linked.price, link, price_on(above, link.base, night), was, room.floor)
         and now is not none
+      :kept => true
     }
   }
 
@@ -115,7 +119,7 @@ pub spec fn is_unfair(before: [Room], above: [Room], change: Change, night: Nigh
   rate = rate_on(room.lines, night) else return above.size == change.room
   was = price_on(before, above.size, night)
   if above.size == change.room {
-    if rate.terms.is_contracted { return false }
+    if rate.terms.is_contracted or change.price is :kept { return false }
     if change.price is :linked(name, offset) {
       asked = link_to(before, above.size, name, offset) else return true
       from = price_on(above, asked.base, night) else return true
@@ -136,7 +140,7 @@ spec fn asked_cents(price: pricing.NewPrice, was: Money?) -> Int? {
   match price {
     :exactly(amount) => amount.units
     :moved(offset) => offset.applied_to(try was)
-    :linked(_, _) => none
+    :linked(_, _) | :kept => none
   }
 }
 
