@@ -27,10 +27,14 @@ data SetOptions {
   days: Days?,        // only these days of the week, such as fri,sat or sun-thu
   min: MinStay?,      // the minimum stay, or 1 to remove it
   comment: Comment?,  // the comment, or '' to remove it
+  followers: Bool,    // also give --min and --comment to the rooms that are priced from ROOM
   dry_run: Bool,      // print what would change, and leave the file alone
 }
 
-fn SetOptions.has_terms(self) -> Bool { @min is not none or @comment is not none }
+fn Command.lacks_terms(self) -> Bool {
+  :set(_, _, price, _, options) = self else return false
+  (price is :kept or options.followers) and options.min is none and options.comment is none
+}
 
 Command is cli.Cli
 
@@ -51,7 +55,7 @@ data FailedSave { failure: io.Error }
 const refused: u8 = 1
 const bad_input: u8 = 2
 
-// The change has the room, price, minimum stay, comment, dates and days that were typed.
+// The change has the room, price, dates and options that were typed.
 claim before set(_, request, _) {
   any cli.read<Command> returned command { request.is_from(command) }
 }
@@ -69,6 +73,7 @@ claim never uses io.update except [set]
 spec fn Request.is_from(self, command: Command) -> Bool {
   :set(_, room, price, dates, options) = command else return false
   if @terms.min_stay != options.min or @terms.comment != options.comment?.trim() { return false }
+  if @terms.with_followers != options.followers { return false }
   @room == room and @price == price and every night: Night {
     (any each in @nights { each.has(night) })
       == ((any span in dates { span.has(night) }) and (options.days?.has(night) else true))
@@ -90,8 +95,8 @@ fn main() -> u8 {
   claim if io.update returned _ { result == 0 and Console.print never called }
 
   command = cli.read<Command>("ratepatch", reject_repeats: true) catch e { return cli.report(e) }
-  if command is :set(_, _, :kept, _, options) and not options.has_terms() {
-    return cli.report(cli.invalid("ratepatch", "keep needs --min or --comment"))
+  if command.lacks_terms() {
+    return cli.report(cli.invalid("ratepatch", "keep and --followers need --min or --comment"))
   }
 
   run(command) catch e {
@@ -119,7 +124,12 @@ fn run(command: Command) {
   match command {
     :set(file, room, price, dates, options) => {
       days = options.days else nights.all_week
-      terms = NewTerms { min_stay: options.min, comment: options.comment?.trim() }
+      terms = NewTerms {
+        min_stay: options.min,
+        comment: options.comment?.trim(),
+        with_followers: options.followers,
+      }
+
       request = Request { room, price, terms, nights: dates.map(span => Nights { span, days }) }
       set(file.path(), request, options.dry_run)
     }

@@ -232,6 +232,7 @@ test "a wrong command line or a missing file changes nothing" with scenarios {
     "rates double 150 2027-07-01 --min 2 --min 3",
     "rates double 150 2027-07-01 --comment --dry-run",
     "rates double keep 2027-07-01",
+    "rates double 150 2027-07-01 --followers",
     "other double 150 2027-07-01",
   )
   with_hotel(() => {
@@ -398,6 +399,137 @@ test "any other comment reads back, and means nothing to the rest of its line" (
 
   expect rate_file.parse(patched(hotel, request).text)[0].lines[0].rate.terms
     == rates.Terms { comment: comment.trim(), heading: 1 }
+}
+
+const plain_summer = """
+  room double floor 80
+  2027-06-01..2027-08-31  100  # summer
+
+  room single floor 70
+  2027-06-01..2027-08-31  double -20
+
+  room crew floor 60
+  2027-06-01..2027-08-31  double -15%  contract
+
+  """
+
+const jazz = "double 180 {festival} --min 3 --comment 'jazz festival' --followers"
+
+test "followers take a festival's minimum stay and comment, unless they're contracted"
+    with scenarios {
+  with_hotel(() => {
+    write_file("rates", plain_summer)
+    expect run_command("set rates {jazz}") == CommandResult {
+      stdout: """
+        double  100.00 -> 180.00  3 nights  2027-07-09..2027-07-11  min 1 -> 3
+        single  80.00 -> 160.00   3 nights  2027-07-09..2027-07-11  min 1 -> 3
+        crew    stays 85.00       3 nights  2027-07-09..2027-07-11  contracted
+
+        @@ -1,6 +1,10 @@
+         room double floor 80
+        -2027-06-01..2027-08-31  100  # summer
+        +2027-06-01..2027-07-08  100  # summer
+        +2027-07-09..2027-07-11  180  min 3  # jazz festival
+        +2027-07-12..2027-08-31  100  # summer
+        {" "}
+         room single floor 70
+        -2027-06-01..2027-08-31  double -20
+        +2027-06-01..2027-07-08  double -20
+        +2027-07-09..2027-07-11  double -20  min 3  # jazz festival
+        +2027-07-12..2027-08-31  double -20
+        {" "}
+        @@ -8 +12,2 @@
+         2027-06-01..2027-08-31  double -15%  contract
+        +2027-07-09..2027-07-11  85 instead of double -15%  contract
+        Saved.
+
+        """,
+    }
+
+    expect run_command("show rates 2027-07-08..2027-07-09") == CommandResult {
+      stdout: """
+        night           double        single        crew
+        2027-07-08 thu  100.00        80.00         85.00 contract
+        2027-07-09 fri  180.00 min 3  160.00 min 3  85.00 contract
+
+        """,
+    }
+  })
+}
+
+test "putting a festival's old rate back rejoins every room's season" with scenarios {
+  (price, days) = (each("180", "85"), each("mon-sun", "fri,sat"))
+  with_hotel(() => {
+    write_file("rates", plain_summer)
+    _ = summary_of("{jazz.replace("180", price)} --days {days}")
+    _ = summary_of("double 100 {festival} --min 1 --comment '' --followers --days {days}")
+    _ = summary_of("double keep {festival} --comment summer")
+    expect read_file("rates") == plain_summer
+  })
+}
+
+test "a fixed price doesn't follow, and a contract passes nothing on" with scenarios {
+  typed = """
+    room double floor 80
+    2027-06-01..2027-07-08  100
+    2027-07-09..2027-07-11  100  min 3  # fair
+    2027-07-12..2027-08-31  100
+
+    room single floor 70
+    2027-07-09..2027-07-11  90  min 3
+
+    room crew floor 60
+    2027-07-09..2027-07-11  double -15%  min 3  contract
+
+    room pilot floor 60
+    2027-07-09..2027-07-11  crew +10  min 3
+
+    """
+  with_hotel(() => {
+    write_file("rates", typed)
+    ran = run_command("set rates double keep {festival} --min 1 --comment '' --followers")
+    expect ran == CommandResult {
+      stdout: """
+        double  stays 100.00  3 nights  2027-07-09..2027-07-11  min 3 -> 1
+        crew    stays 85.00   3 nights  2027-07-09..2027-07-11  contracted
+
+        @@ -1,5 +1,3 @@
+         room double floor 80
+        -2027-06-01..2027-07-08  100
+        -2027-07-09..2027-07-11  100  min 3  # fair
+        -2027-07-12..2027-08-31  100
+        +2027-06-01..2027-08-31  100
+        {" "}
+        Saved.
+
+        """,
+    }
+  })
+}
+
+test "followers are found night by night, through exceptions and other rooms" with scenarios {
+  typed = """
+    room a floor 1
+    2027-07-01..2027-07-04 100
+    2027-07-04 100 contract
+    room b floor 1
+    2027-07-01..2027-07-04 a -20
+    2027-07-02 90 instead of a -20
+    2027-07-03 80
+    room c floor 1
+    2027-07-01..2027-07-04 b -85
+    """
+  with_hotel(() => {
+    write_file("rates", typed)
+    expect summary_of("a keep 2027-07-01..2027-07-04 --min 2 --followers") == """
+      a  stays 100.00  3 nights  2027-07-01..2027-07-03  min 1 -> 2
+      a  stays 100.00  1 night   2027-07-04              contracted
+      b  stays 80.00   1 night   2027-07-01              min 1 -> 2
+      b  stays 90.00   1 night   2027-07-02              min 1 -> 2
+      c  stays -       1 night   2027-07-01              min 1 -> 2
+      c  stays 5.00    1 night   2027-07-02              min 1 -> 2
+      """
+  })
 }
 
 type FewRequests = List<model.Request> where 1 <= it.size <= 4

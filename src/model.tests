@@ -90,6 +90,7 @@ pub data Request {
   base: RoomNumber? = none,  // Makes a relative formula a link, and not a move.
   min_stay: MinStay? = none,
   comment: Comment? = none,
+  with_followers: Bool = false,
 }
 
 fn Request.link(self) -> Link? {
@@ -104,7 +105,7 @@ fn Request.has(self, day: Day) -> Bool {
 }
 
 pub fn Request.is_mistake(self) -> Bool {
-  @formula is none and @min_stay is none and @comment is none
+  (@formula is none or @with_followers) and @min_stay is none and @comment is none
 }
 
 // A command line has one list of days for all of its dates.
@@ -120,6 +121,7 @@ pub fn Request.arguments(self) -> Text {
   if @dates.week is not :whole { text.add(" --days {@dates.week.text}") }
   if @min_stay is some(count) { text.add(" --min {count}") }
   if @comment is some(comment) { text.add(" --comment ' {comment.text} '") }
+  if @with_followers { text.add(" --followers") }
   text
 }
 
@@ -133,7 +135,11 @@ pub fn Request.change(self) -> Change {
       days: Days.read(dates.week.text) else panic("those are days"),
     }),
     price: NewPrice.read(@price_text()) else panic("that's a price"),
-    terms: NewTerms { min_stay: @min_stay, comment: @comment?.text },
+    terms: NewTerms {
+      min_stay: @min_stay,
+      comment: @comment?.text,
+      with_followers: @with_followers,
+    },
   }
 }
 
@@ -281,6 +287,19 @@ pub fn Model.row(self, day: Day) -> Text {
   words.join(" ")
 }
 
+// The requested room, and those that `--followers` gets to from it.
+fn Model.reached(self, request: Request, day: Day) -> List<Int> {
+  if not request.has(day) { return [] }
+  var rooms: List<Int> = [request.room]
+  if not request.with_followers { return rooms }
+  for room in request.room + 1..room_count {
+    link = @cells[room][day].link else continue
+    if rooms.has(link.base) and not @cells[link.base][day].is_contracted() { rooms.push(room) }
+  }
+
+  rooms
+}
+
 // The summary's rows, with single spaces.
 pub fn Model.summary(self, request: Request, next: Model) -> List<Text> {
   var groups = Map<(Text, Text), List<Int>>()
@@ -289,7 +308,7 @@ pub fn Model.summary(self, request: Request, next: Model) -> List<Text> {
       (was, now) = (@cells[room][day], next.cells[room][day])
       has_base_moved =
         now.link is some(link) and @cells[link.base][day].cents != next.cells[link.base][day].cents
-      if not (request.has(day) and (room == request.room or has_base_moved)) { continue }
+      if not (has_base_moved or @reached(request, day).has(room)) { continue }
       move = if was.cents == now.cents { "stays" } else { "{was.price_text()} ->" }
       var notes = List<Text>()
       if now.is_contracted() {
@@ -343,8 +362,8 @@ pub fn Model.changed(self, request: Request) -> Model? {
   }
 
   for day in 1..=28 {
-    if request.has(day) and not @cells[request.room][day].is_contracted() {
-      next.cells[request.room][day].take_terms(request)
+    for room in @reached(request, day) {
+      if not @cells[room][day].is_contracted() { next.cells[room][day].take_terms(request) }
     }
   }
 

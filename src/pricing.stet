@@ -38,7 +38,7 @@ pub NewPrice is FromText {
 }
 
 // A part that's none is left as it is on each night.
-pub data NewTerms { min_stay: Int? = none, comment: Text? = none }
+pub data NewTerms { min_stay: Int? = none, comment: Text? = none, with_followers: Bool = false }
 
 fn NewTerms.applied_to(self, terms: Terms) -> Terms {
   Terms { ..terms, min_stay: @min_stay else terms.min_stay, comment: @comment else terms.comment }
@@ -65,6 +65,19 @@ pub fn Change.night_list(self) -> List<Night> {
   }
 
   found.keys().sorted()
+}
+
+// Whether this is the requested room, or one that its terms are passed on to that night.
+pub fn Change.reaches(self, rooms: [Room], room: Size, night: Night) -> Bool {
+  claim result == rules.is_reached(rooms, self, room, night)
+
+  if room == @room { return true }
+  if not @terms.with_followers { return false }
+  at = rates.find_line(rooms[room].lines, night) else return false
+  link = rooms[room].lines[at].rate.price.link() else return false
+  base_lines = rooms[..room][link.base].lines
+  base_at = rates.find_line(base_lines, night) else return false
+  not base_lines[base_at].rate.terms.is_contracted and @reaches(rooms, link.base, night)
 }
 
 pub type Reason =
@@ -96,7 +109,7 @@ pub fn decide(before: [Room], above: [Room], change: Change, night: Night) -> Ra
 
   rate = lines[at].rate
   price = new_price(before, above, change, night, rate) else rate.price
-  takes_terms = room == change.room and not rate.terms.is_contracted
+  takes_terms = not rate.terms.is_contracted and change.reaches(before, room, night)
   wanted = Rate {
     price,
     terms: if takes_terms { change.terms.applied_to(rate.terms) } else { rate.terms },

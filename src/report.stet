@@ -62,11 +62,11 @@ pub fn summary(before: [Room], after: [Room], change: Change) -> Text {
   unicode.format_table(rows, [])
 }
 
-// Returns none if the change didn't reach the room that night, either directly or through its base.
+// Returns none if the change didn't reach the room that night, and didn't move its base either.
 fn effect_on(before: [Room], after: [Room], change: Change, room: Size, night: Night) -> Effect? {
   lines = after[room].lines
   rate = lines[try rates.find_line(lines, night)].rate
-  if room != change.room {
+  if not change.reaches(before, room, night) {
     base = (try rate.price.link()).base
     if rates.find_price(before, base, night) == rates.find_price(after, base, night) { return none }
   }

@@ -33,7 +33,9 @@ pub spec fn hold(
 
   // A minimum stay and a comment only change where that was asked for, and never under a contract.
   terms = new_rate?.terms else return false
-  if is_requested and not rate.terms.is_contracted {
+  if change.has(night)
+      and is_reached(before, change, above.size, night)
+      and not rate.terms.is_contracted {
     if not are_as_asked(rate.terms, terms, change.terms) { return false }
   } else if terms != rate.terms {
     return false
@@ -74,6 +76,23 @@ pub spec fn hold(
   cents = link.offset.applied_to(base)
   if base == price_on(before, link.base, night) or was?.units == cents { return now == was }
   now?.units == max(cents, room.floor.units)
+}
+
+pub spec fn is_reached(rooms: [Room], change: Change, room: Int, night: Night) -> Bool {
+  room == change.room
+    or (change.terms.with_followers and is_follower(rooms, room, change.room, night))
+}
+
+// Whether a room is priced from `leader` on a night, by links whose bases aren't contracted.
+spec fn is_follower(rooms: [Room], room: Int, leader: Int, night: Night) -> Bool {
+  decreases room
+
+  found = rooms.get(room) else return false
+  link = rate_on(found.lines, night)?.price.link() else return false
+  link.base < room
+    and rate_on(rooms[link.base].lines, night) is some(base)
+    and not base.terms.is_contracted
+    and (link.base == leader or is_follower(rooms, link.base, leader, night))
 }
 
 spec fn are_as_asked(was: Terms, now: Terms, asked: NewTerms) -> Bool {
