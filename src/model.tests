@@ -172,6 +172,19 @@ pub fn crowded(edit rng: random.Rng) -> (List<Entry>, Request) {
   (entries, request)
 }
 
+// Gives a crowded request some of a link, `keep`, a minimum stay, a comment and followers.
+pub fn Request.with_whole_rate(self, edit rng: random.Rng) -> Request {
+  Request {
+    ..self,
+    room: rng.below(2),
+    formula: if rng.below(3) == 0 { none } else { @formula },
+    base: 0,
+    min_stay: MinStay.of(rng.below(3)),
+    comment: Comment.all.get(rng.below(6)),
+    with_followers: rng.below(2) == 0,
+  }
+}
+
 // Returns one or more of the month's first five blocks of four days.
 fn crowded_dates(edit rng: random.Rng) -> Dates {
   (one, other) = (rng.below(5), rng.below(5))

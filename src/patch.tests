@@ -178,3 +178,12 @@ test "a change to a crowded hotel leaves just the lines that it should" (seed: u
 test "a fallback isn't joined to a line that's then removed" {
   expect_right_crowded_lines(10718234748512650293)
 }
+
+test "a whole rate in a crowded hotel leaves just the lines that it should" (seed: u64) {
+  var rng = random.new(seed)
+  for _ in 0..25 {
+    (entries, request) = model.crowded(edit rng)
+    whole = request.with_whole_rate(edit rng)
+    expect_right_lines(entries, rng.below(3) == 0, whole)
+  }
+}
