@@ -2,7 +2,7 @@
 import ./money { Money }
 import ./nights { Night }
 import ./pricing { Change }
-import ./rates { Room, rate_on }
+import ./rates { Rate, Room, rate_on }
 import ./rules
 import ./split
 import ./tidy
@@ -55,7 +55,13 @@ fn wanted_rates(before: [Room], above: [Room], change: Change) -> split.Wanted {
   claim if succeeds {
     every night: Night {
       if change.has(night) {
-        rules.hold(before, above, change, night, result.get(night) else rate_on(lines, night))
+        rules.hold(
+          before,
+          above,
+          change,
+          night,
+          result.get(night)?.value else rate_on(lines, night),
+        )
       } else {
         not result.has(night)
       }
@@ -66,11 +72,12 @@ fn wanted_rates(before: [Room], above: [Room], change: Change) -> split.Wanted {
 
   room = before[above.size]
   var wanted = split.Wanted()
+  var latest: Frozen<Rate>? = none
   listed = change.night_list()
   for done, night in listed {
     invariant every each: Night {
       if listed[..done].has(each) {
-        rules.hold(before, above, change, each, wanted.get(each) else rate_on(lines, each))
+        rules.hold(before, above, change, each, wanted.get(each)?.value else rate_on(lines, each))
       } else {
         not wanted.has(each)
       }
@@ -80,7 +87,10 @@ fn wanted_rates(before: [Room], above: [Room], change: Change) -> split.Wanted {
       fail Refusal { room: room.name, floor: room.floor, night, reason }
     }
 
-    if decision is some(rate) { wanted[night] = rate }
+    rate = decision else continue
+    stored = if latest is some(same) and same.value == rate { same } else { Frozen.of(rate) }
+    wanted[night] = stored
+    latest = stored
   }
 
   wanted

@@ -3,8 +3,8 @@
 import ./nights { Days, Night, Nights, Span }
 import ./rates { Line, Rate, is_in_force, rate_on }
 
-// The new rate of each night that's to change.
-pub type Wanted = Map<Night, Rate>
+// The new rate of each night that's to change. A run of nights can share one, and its comment.
+pub type Wanted = Map<Night, Frozen<Rate>>
 
 // Where they can, the new lines have the dates and days of the request.
 pub fn reprice(edit lines: List<Line>, wanted: Wanted, requested: [Nights]) {
@@ -13,17 +13,18 @@ pub fn reprice(edit lines: List<Line>, wanted: Wanted, requested: [Nights]) {
   }
 
   claim every night: Night {
-    rate_on(lines, night) == (wanted.get(night) else rate_on(old lines, night))
+    rate_on(lines, night) == (wanted.get(night)?.value else rate_on(old lines, night))
   }
 
   claim rates.edits_are_marked(lines, old lines)
 
-  for night, rate in wanted {
+  for night, stored in wanted {
     invariant every other: Night {
-      rate_on(lines, other) == (wanted.get(other) else rate_on(old lines, other))
+      rate_on(lines, other) == (wanted.get(other)?.value else rate_on(old lines, other))
         or (_rest.has(other) and rate_on(lines, other) == rate_on(old lines, other))
     }
 
+    rate = stored.value
     at = rates.find_line(lines, night) else panic("a wanted night has a line")
     if lines[at].rate == rate { continue }
     request = requested.first_where(each => each.has(night)) else panic("the night was requested")
@@ -109,7 +110,7 @@ type Search { lines: [Line], at: Size, wanted: read Wanted, rate: read Rate }
 type Fit = wanted | overridden | unwanted
 
 spec fn Search.allows(self, night: Night) -> Bool {
-  not is_in_force(@lines, @at, night) or @wanted.get(night) == @rate
+  not is_in_force(@lines, @at, night) or @wanted.get(night)?.value == @rate
 }
 
 fn Search.fit(self, night: Night) -> Fit {
@@ -117,7 +118,7 @@ fn Search.fit(self, night: Night) -> Fit {
   claim (result is :overridden) == not is_in_force(@lines, @at, night)
 
   if rates.find_line(@lines, night) != @at { return :overridden }
-  if @wanted.get(night) == @rate { :wanted } else { :unwanted }
+  if @wanted.get(night)?.value == @rate { :wanted } else { :unwanted }
 }
 
 // Returns a part of `area` that has the wanted night `start`, and no unwanted one. It either has

@@ -13,7 +13,7 @@ fn expect_lines(
   var lines = lines_of(before), wanted = Wanted()
   for night in moving.span.first..=moving.span.last {
     if moving.has(night) and rates.find_line(lines, night) is some(at) {
-      wanted[night] = Rate { price, terms: lines[at].rate.terms }
+      wanted[night] = Frozen.of(Rate { price, terms: lines[at].rate.terms })
     }
   }
 
