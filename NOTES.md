@@ -21,6 +21,7 @@ None.
 - A line that repeats the price beneath it is kept if its comment or minimum stay differs.
 - A line that the change leaves with no effect is removed, even if it covers no requested night. But one that the change didn't edit stays if it had no effect before, or if it's contracted and an ordinary line overrides some of its nights.
 - Two lines are neighbors if one line, over the dates of both and with the days of either or both, has just their nights. They're only joined if both have an effect and the change edited one of them. The joined line takes the place of one of them. They stay apart if both places would change some night's rate.
+- A `--comment` that isn't UTF-8 is a mistake, since the file couldn't hold it exactly.
 - An added `min 3` or `# comment` goes in its usual place after two spaces. A line whose minimum stay or comment changes is left with no spaces at its end.
 - A comment keeps its column, where it can, when a minimum stay is added or removed. But it closes up if it was within two spaces of a removed one.
 - A row of the summary gives the first and last of its nights, which needn't be consecutive.

@@ -1,6 +1,7 @@
 import cli
 import diff
 import io
+import system
 import ./nights { Days, Night, Nights, Span }
 import ./patch
 import ./pricing { Change, NewPrice, NewTerms }
@@ -20,8 +21,13 @@ type Command =
 type Spans = List<Span> where it.size > 0
 type MinStay = Int where it >= 1
 
-// The rest of a comment with a line break would be read as a line of the file.
-type Comment = Text where not it.has('\r') and not it.has('\n'), "can't have a line break in it"
+type Comment = Text where is_comment(it), "must be one line of UTF-8 text"
+
+// What follows a line break would be read as a line of the file. Bytes that aren't UTF-8 arrive
+// escaped, and would be saved as other characters.
+fn is_comment(text: Str) -> Bool {
+  not text.has('\r') and not text.has('\n') and system.raw_name_bytes(text) == text.bytes
+}
 
 data SetOptions {
   days: Days?,        // only these days of the week, such as fri,sat or sun-thu

@@ -388,6 +388,16 @@ test "a comment can't add a line to the file" with scenarios {
   })
 }
 
+test "a comment that isn't UTF-8 is a mistake" with scenarios {
+  with_hotel(() => {
+    latin_1 = system.decode_file_name(['f', 0xEA, 't', 'e'])
+    expect run_command("set rates double keep {festival} --comment {latin_1}").exit_code == 2
+    expect read_file("rates") == hotel
+    _ = summary_of("double keep {festival} --comment fête")
+    expect (read_file("rates") else "").contains(" # fête\n")
+  })
+}
+
 test "any other comment reads back, and means nothing to the rest of its line" (typed: Text) {
   comment = typed.replace("\r", "").replace("\n", "")
   request = Request {
