@@ -478,6 +478,26 @@ test "putting a festival's old rate back rejoins every room's season" with scena
   })
 }
 
+test "a season rejoins after a festival that was at the floor on just some nights" with scenarios {
+  (change, undo) = each(
+    ("single 'double -40'", "single 'double -20'"),
+    ("double -20 --min 3 --followers", "double +20 --min 1 --followers"),
+  )
+  double = """
+    room double floor 50
+    2027-06-01..2027-08-31  100
+    2027-06-01..2027-08-31  fri,sat  120
+    2027-07-15..2027-07-18  130
+    """
+  single = "room single floor 70\n2027-06-01..2027-08-31  double -20\n"
+  with_hotel(() => {
+    write_file("rates", "{double}\n{single}")
+    _ = summary_of("{change} 2027-07-13..2027-07-23")
+    _ = summary_of("{undo} 2027-07-13..2027-07-23")
+    expect (read_file("rates") else "").ends_with(single)
+  })
+}
+
 test "a fixed price doesn't follow, and a contract passes nothing on" with scenarios {
   typed = """
     room double floor 80

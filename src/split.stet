@@ -8,6 +8,38 @@ pub type Wanted = Map<Night, Frozen<Rate>>
 
 // Where they can, the new lines have the dates and days of the request.
 pub fn reprice(edit lines: List<Line>, wanted: Wanted, requested: [Nights]) {
+  claim every night: Night {
+    rate_on(lines, night) == (wanted.get(night)?.value else rate_on(old lines, night))
+  }
+
+  claim rates.edits_are_marked(lines, old lines)
+
+  // A new link goes in whole, before its exceptions. If it were cut up around them, its pieces
+  // might not rejoin once they're lifted. If there are only exceptions, they need no line beneath.
+  if wanted.any((_, rate) => rate.price is :linked(_)) {
+    write_rates(edit lines, new_links(lines, wanted), requested)
+  }
+
+  write_rates(edit lines, wanted, requested)
+}
+
+// The nights that get a new link, or new terms on their link, as if none needed an exception.
+fn new_links(lines: [Line], wanted: Wanted) -> Wanted {
+  claim every night, _ in result { wanted.has(night) }
+
+  var links = Wanted()
+  for night, rate in wanted {
+    link = rate.price.link() else continue
+    was = lines[rates.find_line(lines, night) else panic("a wanted night has a line")].rate
+    if was.price.link() != link or was.terms != rate.terms {
+      links[night] = Frozen.of(Rate { price: :linked(link), terms: rate.terms })
+    }
+  }
+
+  links
+}
+
+fn write_rates(edit lines: List<Line>, wanted: Wanted, requested: [Nights]) {
   require every night, _ in wanted {
     rates.find_line(lines, night) is not none and requested.any(each => each.has(night))
   }
