@@ -22,6 +22,15 @@ grep -q ' 80 instead of base -19$' rates
 "$PROGRAM" set rates base +20 2027-01-01..2036-12-31 > out
 cmp rates original
 
+decade=2027-01-01..2036-12-31
+"$PROGRAM" set rates base keep $decade --min 3 --comment fair --followers > out
+grep -q "^$decade base -19  min 3  # fair$" rates
+"$PROGRAM" set rates r1 'base -25' $decade > out
+grep -q ' 80 instead of base -25  min 3  # fair$' rates
+"$PROGRAM" set rates r1 'base -1' $decade > out
+"$PROGRAM" set rates base keep $decade --min 1 --comment '' --followers > out
+cmp rates original
+
 always=0000-01-01..9999-12-31
 printf '%s\n' 'room a floor 50' "$always 100" 'room b floor 70' "$always a -20" > rates
 "$PROGRAM" set rates a 60 $always --days fri > out
