@@ -90,8 +90,10 @@ pub type Reason =
 // Returns the room's new rate on a night of the change, or none if it stays as it's written.
 // `before` is every room as it was, and `above` is those above this one, already changed.
 pub fn decide(before: [Room], above: [Room], change: Change, night: Night) -> Rate? {
-  proved require every room in 0..min(above.size, change.room) {
-    price_on(above, room, night) == price_on(before, room, night)
+  proved require every room in 0..above.size {
+    if room < change.room or change.price is :kept {
+      price_on(above, room, night) == price_on(before, room, night)
+    }
   }
 
   claim if succeeds and change.has(night) {

@@ -86,6 +86,7 @@ pub spec fn is_reached(rooms: [Room], change: Change, room: Int, night: Night) -
 // Whether a room is priced from `leader` on a night, by links whose bases aren't contracted.
 spec fn is_follower(rooms: [Room], room: Int, leader: Int, night: Night) -> Bool {
   decreases room
+  claim if result { leader < room }
 
   found = rooms.get(room) else return false
   link = rate_on(found.lines, night)?.price.link() else return false
