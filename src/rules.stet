@@ -48,8 +48,10 @@ pub spec fn hold(
   // `keep` leaves every price, link and exception as it is, in every room.
   if change.price is :kept and (now != was or new_rate?.price != rate.price) { return false }
 
-  // A contracted rate never moves.
-  if rate.terms.is_contracted { return now == was }
+  // A contracted rate never moves, and keeps any link.
+  if rate.terms.is_contracted {
+    return now == was and new_rate?.price.link() == rate.price.link()
+  }
 
   // No changed rate is below its floor.
   if now != was and not (now is some(amount) and amount >= room.floor) { return false }
@@ -175,6 +177,39 @@ pub spec fn is_tidy(was: Room, now: Room) -> Bool {
     and now.floor == was.floor
     and rates.edits_are_marked(now.lines, was.lines)
     and (now.lines == was.lines or tidy.is_done(now.lines, was.lines))
+}
+
+// The harm that a change must never do, whatever the rules above say.
+pub proof fn do_no_harm(before: [Room], after: [Room], change: Change, room: Size, night: Night) {
+  require room < after.size and after.size == before.size and hold_everywhere(before, after, change)
+
+  spec was = rate_on(before[room].lines, night)
+  spec now = rate_on(after[room].lines, night)
+  spec price = price_on(after, room, night)
+  spec has_moved = price != price_on(before, room, night)
+
+  // No contract is broken, lost or made up, and nothing happens on another night.
+  claim now?.terms.is_contracted == was?.terms.is_contracted
+  claim if was?.terms.is_contracted == true or not change.has(night) {
+    not has_moved and now?.terms == was?.terms
+  }
+
+  // No night is taken off sale or sold too cheaply, and `keep` moves no price.
+  claim if has_moved {
+    change.price is not :kept and price is some(amount) and amount >= before[room].floor
+  }
+
+  // No night gets a minimum stay or a comment that wasn't asked for.
+  claim now?.terms.min_stay == was?.terms.min_stay or now?.terms.min_stay == change.terms.min_stay
+  claim now?.terms.comment == was?.terms.comment or now?.terms.comment == change.terms.comment
+
+  // Another room never loses its link, and only takes new terms by way of one, with --followers.
+  claim if room != change.room { now?.price.link() == was?.price.link() }
+  claim if room != change.room and now?.terms != was?.terms {
+    change.terms.with_followers and was?.price.link() is not none
+  }
+
+  prove hold(before, after[..room], change, night, now)
 }
 
 // The rules don't look at where a line came from, so they survive being saved and read back.
