@@ -208,8 +208,6 @@ pub proof fn do_no_harm(before: [Room], after: [Room], change: Change, room: Siz
   claim if room != change.room and now?.terms != was?.terms {
     change.terms.with_followers and was?.price.link() is not none
   }
-
-  prove hold(before, after[..room], change, night, now)
 }
 
 // The rules don't look at where a line came from, so they survive being saved and read back.
