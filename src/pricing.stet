@@ -112,6 +112,7 @@ pub fn decide(before: [Room], above: [Room], change: Change, night: Night) -> Ra
   rate = lines[at].rate
   price = new_price(before, above, change, night, rate) else rate.price
   takes_terms = not rate.terms.is_contracted and change.reaches(before, room, night)
+  if price == rate.price and not takes_terms { return none }
   wanted = Rate {
     price,
     terms: if takes_terms { change.terms.applied_to(rate.terms) } else { rate.terms },

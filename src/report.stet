@@ -79,10 +79,13 @@ fn effect_on(before: [Room], after: [Room], change: Change, room: Size, night: N
     notes.push("held at its floor")
   }
 
-  was_at = rates.find_line(before[room].lines, night)
-    else panic("a change never gives a night its first line")
-  min_stay = before[room].lines[was_at].rate.terms.min_stay
-  if min_stay != rate.terms.min_stay { notes.push("min {min_stay} -> {rate.terms.min_stay}") }
+  if change.terms.min_stay is not none {
+    was_at = rates.find_line(before[room].lines, night)
+      else panic("a change never gives a night its first line")
+    min_stay = before[room].lines[was_at].rate.terms.min_stay
+    if min_stay != rate.terms.min_stay { notes.push("min {min_stay} -> {rate.terms.min_stay}") }
+  }
+
   Effect {
     was: price_text(rates.find_price(before, room, night)),
     now: price_text(rates.find_price(after, room, night)),
