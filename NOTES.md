@@ -14,6 +14,7 @@ None.
 ## Other rules
 - Contracted nights in a request are skipped and listed. A request that has only those, or no nights at all, is refused.
 - Setting or moving a linked room's own price gives it a fixed price on those nights, so it stops following its base there. A night that already has the requested amount keeps its price as it's written.
+- A new link, or a link's new minimum stay or comment, is written over its whole run of nights, and any exceptions override it. If all of a room's changed nights are exceptions, a link that was there stays whole beneath them.
 - `keep` and `--followers` also apply to a night whose link gives no price. A requested night with no line is refused, even with `keep`.
 - A percentage is rounded to the cent, and half a cent goes up. Amounts are below 100 billion, and percentages go from -100 to +9000.
 - A link gives no price if its base has none, or if the result is negative or too large. `show` prints `-` for that. A change is refused if it would move such a price by an offset, or move the base of a contracted one.

@@ -1,13 +1,13 @@
 # ratepatch
 
-Edits a price change into a hotel's hand-kept rate file. It splits lines, removes those left with no effect, and joins neighbors that now agree. Rooms that are priced from the changed one follow along, as far as their floors and contracts let them.
+Edits a new price, link, minimum stay or comment into a hotel's hand-kept rate file. It splits lines, removes those left with no effect, and joins neighbors that now agree. Rooms that are priced from the changed one follow along, as far as their floors and contracts let them.
 
 Build it with `stet release -o out/ratepatch`, and put out/ on your PATH.
 
-    ratepatch set FILE ROOM PRICE DATES... [--days DAYS] [--dry-run]
+    ratepatch set FILE ROOM PRICE DATES... [--days DAYS] [--min NIGHTS] [--comment TEXT] [--followers] [--dry-run]
     ratepatch show FILE DATES
 
-PRICE is a new price (`180`) or a move (`+20`, `-15%`). The exit code is 1 if the change is refused, and 2 for a mistake in the command or trouble with the file. A change that's saved exits with 0, even if its summary can't be printed. If the save itself reports an error, the file may be the old one or the new one, so check it before you repeat a move.
+PRICE is a new price (`180`), a move (`+20`, `-15%`), a link (`"double -20"`) or `keep`. The exit code is 1 if the change is refused, and 2 for a mistake in the command or trouble with the file. A change that's saved exits with 0, even if its summary can't be printed. If the save itself reports an error, the file may be the old one or the new one, so check it before you repeat a move.
 
 A change takes time for each requested night and each line. Ten years on 3,400 lines takes a few seconds, but a request that runs to 9999 can take minutes.
 
@@ -54,12 +54,25 @@ room crew floor 60
 
 `ratepatch show rates.txt 2027-07-01..2027-07-04` lists each night's prices. Setting those weekends back to 120 rejoins the lines and lifts both exceptions.
 
+## Links, minimum stays and comments
+
+    ratepatch set rates.txt double 180 2027-07-09..2027-07-11 --min 3 --comment "jazz festival" --followers
+    ratepatch set rates.txt single "double -20" 2027-07-09..2027-07-11
+
+- **A link** is one argument. The requested nights follow it from then on, in place of any fixed price, link or exception. Where it gives less than the floor, and that isn't the night's price already, the night is held at the floor by an exception. It's refused if its base isn't a room above ROOM, if the base has no price on a requested night that isn't contracted, or if a price would be too large.
+- **`keep`** leaves every price, link and exception as it is, even one below its floor.
+- **`--min NIGHTS`** sets the minimum stay, and `--min 1` removes it.
+- **`--comment TEXT`** replaces the comment, without the spaces at its ends, and an empty one removes it. It has to be one line. If it looks like an option, write `--comment=TEXT`. Comments on lines of their own stay.
+- **`--followers`** also gives that minimum stay and comment to each room that's priced from ROOM on that night, directly or through others, whether or not its price moves. An exception follows its base, and a fixed price doesn't. A contracted night takes nothing and passes nothing on.
+
+An option that's left out leaves that part of each night alone. `keep` and `--followers` need `--min` or `--comment`.
+
 ## The rate file
 This is the only format that's read. It's UTF-8 text, whose lines end with LF or CR LF. `room NAME floor AMOUNT` begins a room, and each line below it is
 
     DATES  [DAYS]  PRICE  [min NIGHTS]  [contract]  [# comment]
 
-A night takes its price, minimum stay and contract from the last line that covers it. So a later ordinary line beats a contract, which is how blackout dates are written: such a night isn't contracted, and can be changed.
+A night takes its price, minimum stay, contract and comment from the last line that covers it. So a later ordinary line beats a contract, which is how blackout dates are written: such a night isn't contracted, and can be changed.
 
 | Part | Written as |
 |-|-|
@@ -80,29 +93,30 @@ An exception that you wrote by hand is worked out again too, so `150 instead of 
 
 ## What's proved, and what isn't
 **The saved file.** Between what the file held and what's saved, each as the program reads it, these are proved for every room and night (src/rules.stet):
-- Every night outside the request keeps exactly the same price.
-- A night whose rate is contracted keeps its price.
+- Every night outside the request keeps exactly the same price, minimum stay, comment and contract. So does a night whose rate is contracted.
 - No changed rate is below its floor.
-- Every other requested night gets the price that was asked for. Another room moves only if its base does, and then follows it as far as its floor.
-- Every night keeps its comment, minimum stay and contract, so no join can lose one.
+- Every other requested night gets the price that was asked for, or follows the new link as far as its floor. Another room moves only if its base does, and then follows it as far as its floor.
+- `keep` changes no price, link or exception in any room.
+- The requested nights that aren't contracted get exactly the minimum stay and comment that were asked for, and with `--followers` so do the nights that follow them. No other minimum stay, comment or contract changes, so no join can lose one.
 
 One step of that is checked on every run, and not proved: that the edited lines are written out correctly. The new text is read back and compared with them. If they differ, the program stops and leaves the file alone.
 
-**The command** (src/main.stet). Once the command line is sorted into its parts, it's proved that the change has that room, price, dates and days. Only the named file is saved, at most once, and never in a dry run. Any other change exits with 0 just when its save has succeeded.
+**The command** (src/main.stet). Once the command line is sorted into its parts, it's proved that the change has that room, price, dates, days, minimum stay, comment and choice of followers. Only the named file is saved, at most once, and never in a dry run. Any other change exits with 0 just when its save has succeeded.
 
-**What's typed** (src/meaning.stet). It's proved that dates and days stand for just those nights of the calendar, and that an amount or an offset is read as that number. Each rate line of the file is read once, in order, into the room above it. It covers the nights that it names, and is contracted just when it says so. Each room has the floor that's typed with its name.
+**What's typed** (src/meaning.stet). It's proved that dates and days stand for just those nights of the calendar, and that an amount or an offset is read as that number. A PRICE that's read as a link has the typed room and offset, and only `keep` is read as keep. Each rate line of the file is read once, in order, into the room above it. It covers the nights that it names, and is contracted just when it says so. Each room has the floor that's typed with its name.
 
 **Removing and joining** (src/tidy.stet). Of the saved lines of a room whose lines changed, it's proved that:
 - No line is left with no effect, apart from an unedited one that had none before, or that's contracted and is overridden by an ordinary line on some night.
 - No edited line is left apart from a neighbor that has an effect and agrees with it, unless joining them in either one's place would change some night's rate. NOTES.md says what a neighbor is.
 
-**Refusing.** It's proved that a room only refuses a change if a requested night has no line, an offset or a contract needs a price that's missing, the requested price is below that room's own floor, or a price would reach 100 billion.
+**Refusing.** It's proved that a room only refuses a change if a requested night has no line, an offset or a contract needs a price that's missing, a new link's base isn't above the room or has no price, a requested price or move is below that room's own floor, or a price would reach 100 billion.
 
 **Only tested:**
-- Which argument of the command line is which.
+- Which argument of the command line is which, and which command lines are mistakes.
 - Reading a line's price, link, minimum stay and comment, apart from the numbers themselves, and which name goes with which room's lines. Also that a valid file or offset is accepted, and that a mistaken file is refused.
 - Refusing an unknown room, or a request that has no nights or only contracted ones.
 - That a run finishes, without a crash, and isn't slowed by lines that reach far beyond the request.
 - That the lines which a change doesn't need stay as they were typed, including those two kinds that have no effect.
+- The spacing of an edited line, and that putting a festival's old rate back leaves its season as one line.
 - What's printed, including all of `show`.
 - That a save is all or nothing, even in a crash or beside another run.
