@@ -498,6 +498,93 @@ test "a season rejoins after a festival that was at the floor on just some night
   })
 }
 
+const weekend_summer = """
+  2027-06-01..2027-08-31           100
+  2027-06-01..2027-08-31  fri,sat  120
+  """
+
+const long_weekend = "2027-07-08..2027-07-11"
+
+// Makes some changes to a room that has these lines, and returns its new lines.
+fn lines_after(lines: Str, changes: [Str]) -> Text {
+  top = "room double floor 80\n"
+  write_file("rates", "{top}{lines}")
+  for change in changes { _ = summary_of("double {change}") }
+  "{(read_file("rates") else "").trim_prefix(top)}"
+}
+
+test "a festival splits a season and its weekend line" with scenarios {
+  with_hotel(() => {
+    expect lines_after(weekend_summer, ["180 {long_weekend}"]) == """
+      2027-06-01..2027-07-07           100
+      2027-07-08..2027-07-11           180
+      2027-07-12..2027-08-31           100
+      2027-06-01..2027-07-07  fri,sat  120
+      2027-07-12..2027-08-31  fri,sat  120
+      """
+  })
+}
+
+test "a season with a weekend line rejoins, whichever days are put back first" with scenarios {
+  (midweek, weekend) = ("100 {long_weekend} --days sun-thu", "120 {long_weekend} --days fri,sat")
+  with_hotel(() => {
+    split = lines_after(weekend_summer, ["180 {long_weekend}"])
+    expect lines_after(split, [midweek, weekend]) == weekend_summer
+    expect lines_after(split, [weekend, midweek]) == weekend_summer
+  })
+}
+
+test "a season rejoins across its weekday lines, but not across a closed night" with scenarios {
+  pieces = """
+    2027-06-01..2027-07-08           100
+    2027-07-11                       180
+    2027-07-12..2027-08-31           100
+    """
+  fridays = "2027-06-01..2027-08-31  fri      110"
+  saturdays = "2027-06-01..2027-08-31  sat      130"
+  with_hotel(() => {
+    expect lines_after("{pieces}\n{fridays}\n{saturdays}", ["100 2027-07-11"])
+      == "2027-06-01..2027-08-31           100\n{fridays}\n{saturdays}"
+    expect lines_after("{pieces}\n{saturdays}", ["100 2027-07-11"]) == """
+      2027-06-01..2027-07-08           100
+      2027-07-11..2027-08-31           100
+      {saturdays}
+      """
+  })
+}
+
+test "a season stays in pieces while one has another minimum stay" with scenarios {
+  pieces = """
+    2027-06-01..2027-07-07           100
+    2027-07-08..2027-07-11           180
+    2027-07-08..2027-07-11  sun-thu  100  min 3
+    2027-07-12..2027-08-31           100
+    2027-06-01..2027-07-07  fri,sat  120
+    2027-07-12..2027-08-31  fri,sat  120
+    """
+  with_hotel(() => {
+    expect lines_after(pieces, ["120 {long_weekend} --days fri,sat"]) == """
+      2027-06-01..2027-07-07           100
+      2027-07-08..2027-07-11  sun-thu  100  min 3
+      2027-07-12..2027-08-31           100
+      2027-06-01..2027-08-31  fri,sat  120
+      """
+  })
+}
+
+test "pieces of a season that could already have been joined stay as typed" with scenarios {
+  pieces = """
+    2027-06-01..2027-07-07           100
+    2027-07-08..2027-07-11  sun-thu  100
+    2027-07-12..2027-08-31           100
+    2027-06-01..2027-08-31  fri,sat  120
+    2027-12-31                       240
+    """
+  with_hotel(() => {
+    expect lines_after(pieces, ["250 2027-12-31"]) == pieces.replace("240", "250")
+  })
+}
+
 test "a fixed price doesn't follow, and a contract passes nothing on" with scenarios {
   typed = """
     room double floor 80
