@@ -38,6 +38,15 @@ pub data Span { first: Night, last: Night } where first <= last
 
 pub fn Span.has(self, night: Night) -> Bool { @first <= night <= @last }
 
+// From the first night of either span to the last.
+pub fn Span.hull(self, other: Span) -> Span {
+  Span { first: min(@first, other.first), last: max(@last, other.last) }
+}
+
+pub fn Span.nights_between(self, other: Span) -> Int {
+  max(max(@first, other.first) - min(@last, other.last) - 1, 0)
+}
+
 pub Span is Shown {
   fn text(self) -> Text {
     if @first == @last { "{date(@first)}" } else { "{date(@first)}..{date(@last)}" }
@@ -221,7 +230,7 @@ pub fn Nights.union(self, other: Nights) -> Nights? {
     every night: Night { both.has(night) == (@has(night) or other.has(night)) }
   }
 
-  span = Span { first: min(@span.first, other.span.first), last: max(@span.last, other.span.last) }
+  span = @span.hull(other.span)
   for days in [@days, other.days, @days.plus(other.days)] {
     both = Nights { span, days }
     if both.is_union_of(self, other) { return both }

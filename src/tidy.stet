@@ -1,6 +1,7 @@
 // Cleans up a room's lines after an edit, without changing any night's rate.
-import ./nights { Night }
+import ./nights { Night, Nights }
 import ./rates { Line, is_in_force, rate_on }
+import ./rejoin
 
 // A rate includes its comment and its minimum stay, so lines that differ in those can't be merged.
 pub spec fn same_rates(one: [Line], other: [Line]) -> Bool {
@@ -15,7 +16,9 @@ spec fn is_fair_step(lines: [Line], was: [Line]) -> Bool {
 // edit.
 pub spec fn is_done(lines: [Line], before: [Line]) -> Bool {
   (every at in 0..lines.size { may_stay(lines, at, before) }) and every lower in 0..lines.size {
-    every upper in 0..lower { not should_join(lines, upper, lower) }
+    every upper in 0..lower {
+      every way: Join { not should_join(lines, upper, lower, way, before) }
+    }
   }
 }
 
@@ -34,20 +37,44 @@ spec fn may_stay(lines: [Line], at: Int, before: [Line]) -> Bool {
   is_needed(lines, at) or (not line.is_edited and (is_fallback or is_overridden_contract))
 }
 
-spec fn should_join(lines: [Line], upper: Int, lower: Int) -> Bool {
+// The ways in which two lines can become one.
+type Join = neighbors | season
+
+spec fn Join.nights_of(self, lines: [Line], kept: Int, moved: Int) -> Nights? {
+  match self {
+    :neighbors => (try lines.get(kept)).nights.union((try lines.get(moved)).nights)
+    :season => rejoin.season_of(lines, kept, moved)
+  }
+}
+
+spec fn should_join(lines: [Line], upper: Int, lower: Int, way: Join, before: [Line]) -> Bool {
   0 <= upper < lower < lines.size
-    and (lines[upper].is_edited or lines[lower].is_edited)
-    and lines[upper].rate == lines[lower].rate
-    and is_needed(lines, upper)
-    and is_needed(lines, lower)
-    and (can_join(lines, upper, lower) or can_join(lines, lower, upper))
+    and can_join(lines, upper, lower, way)
+    and not stay_as_typed(lines[upper], lines[lower], way, before)
+}
+
+// Unedited lines are only joined if the change made that possible, and never just as neighbors.
+spec fn stay_as_typed(one: Line, other: Line, way: Join, before: [Line]) -> Bool {
+  if one.is_edited or other.is_edited { return false }
+  if way is :neighbors { return true }
+  before.find(one) is some(at)
+    and before.find(other) is some(other_at)
+    and (can_join(before, at, other_at, :neighbors) or can_join(before, at, other_at, way))
+}
+
+spec fn can_join(lines: [Line], one: Int, other: Int, way: Join) -> Bool {
+  one != other
+    and is_needed(lines, one)
+    and is_needed(lines, other)
+    and lines[one].rate == lines[other].rate
+    and (can_join_at(lines, one, other, way) or can_join_at(lines, other, one, way))
 }
 
 // Whether one line in the place of `kept` can stand for both, and leave every night its rate.
-spec fn can_join(lines: [Line], kept: Int, moved: Int) -> Bool {
+spec fn can_join_at(lines: [Line], kept: Int, moved: Int, way: Join) -> Bool {
   0 <= kept < lines.size
     and 0 <= moved < lines.size
-    and lines[kept].nights.union(lines[moved].nights) is some(both)
+    and way.nights_of(lines, kept, moved) is some(both)
     and same_rates(lines.with_item_at(kept, lines[kept].moved_to(both)).without(moved), lines)
 }
 
@@ -120,7 +147,7 @@ fn join_neighbors(edit lines: List<Line>) -> Bool {
   claim is_fair_step(lines, old lines)
   claim if not result {
     lines == old lines and every lower in 0..lines.size {
-      every upper in 0..lower { not should_join(lines, upper, lower) }
+      every upper in 0..lower { not should_join(lines, upper, lower, :neighbors, []) }
     }
   }
 
@@ -130,7 +157,7 @@ fn join_neighbors(edit lines: List<Line>) -> Bool {
     invariant lines.size <= count
     invariant if lines.size == count {
       lines == old lines and every done in 0..lower {
-        every upper in 0..done { not should_join(lines, upper, done) }
+        every upper in 0..done { not should_join(lines, upper, done, :neighbors, []) }
       }
     }
 
@@ -148,12 +175,13 @@ fn join_with_one_above(edit lines: List<Line>, lower: Size) -> Bool {
   claim if result {
     lines.size < (old lines).size
   } else {
-    lines == old lines and every upper in 0..lower { not should_join(lines, upper, lower) }
+    lines == old lines
+      and every upper in 0..lower { not should_join(lines, upper, lower, :neighbors, []) }
   }
 
   for upper in reverse 0..lower {
     invariant lines == old lines
-      and every done in upper..lower { not should_join(lines, done, lower) }
+      and every done in upper..lower { not should_join(lines, done, lower, :neighbors, []) }
 
     if not (lines[upper].is_edited or lines[lower].is_edited) { continue }
     if lines[upper].rate != lines[lower].rate { continue }
@@ -177,7 +205,7 @@ fn join(edit lines: List<Line>, kept: Size, moved: Size) -> Bool {
   proved require lines[kept].rate == lines[moved].rate
   claim if result { is_fair_step(lines, old lines) } else { lines == old lines }
   claim if result { lines.size < (old lines).size }
-  claim result == can_join(old lines, kept, moved)
+  claim result == can_join_at(old lines, kept, moved, :neighbors)
 
   moving = lines[moved].nights
   both = lines[kept].nights.union(moving) else return false

@@ -1,0 +1,110 @@
+import random
+import ./helpers { night_of }
+import ./nights { Span }
+import ./patch
+import ./pricing { Change, NewTerms }
+import ./rate_file
+import ./rewrite
+
+fn changed(text: Str, change: Change) -> Text {
+  file = rate_file.RateFile(text)
+  rewrite.text(file, patch.apply(file.rooms, change))
+}
+
+// A season with weekday lines, and a room that a cheap festival takes to its floor.
+fn drawn_hotel(season: Span, edit rng: random.Rng) -> Text {
+  weekday_lines = match rng.below(4) {
+    0 => "{season}  fri,sat  120"
+    1 => "{season}  fri,sat  120  min 2  # weekends"
+    2 => "{season}  fri      110\n{season}  sat      130"
+    else => "{season}  sat      130"
+  }
+
+  """
+    room double floor 50
+    {season}           100
+    {weekday_lines}
+    room single floor 70
+    {season}           double -20
+    """
+}
+
+// How the nights that had one rate are put back.
+type Way = by_days | day_by_day | night_by_night | run_by_run
+
+fn Way.requests(self, all: Nights) -> List<Nights> {
+  if self is :by_days { return [all] }
+  var requests = List<Nights>()
+  for night in all.span.first..=all.span.last {
+    if not all.has(night) { continue }
+    if self is :day_by_day {
+      var days = nights.no_days
+      days.chosen[nights.weekday(night)] = true
+      requests.push_unique(Nights { span: all.span, days })
+    } else if self is :run_by_run and all.has(night - 1) {
+      requests[requests.size - 1].span.last = night
+    } else {
+      requests.push(Nights { span: Span { first: night, last: night }, days: all_week })
+    }
+  }
+
+  requests
+}
+
+// Gives some nights the rate of a line.
+fn restoring(line: Line, request: Nights) -> Change {
+  :fixed(amount) = line.rate.price else panic("the first room has no links")
+  terms = NewTerms { min_stay: line.rate.terms.min_stay, comment: line.rate.terms.comment }
+  Change { room: 0, nights: [request], price: :exactly(amount), terms }
+}
+
+// Holds a festival with so many nights of its season before and after it, and puts its nights back
+// in a drawn order. Returns the file as it began and as it ends.
+fn call_off_festival(before: Int, after: Int, edit rng: random.Rng) -> (Text, Text) {
+  first = night_of("2027-07-01") + rng.below(7)
+  festival = Nights { span: Span { first, last: first + rng.below(24) }, days: all_week }
+  season = Span { first: first - before, last: festival.span.last + after }
+  original = drawn_hotel(season, edit rng)
+  lines = rate_file.parse(original)[0].lines
+  way = Way.all[rng.below(4)]
+  var changes = List<Change>(), days_left = all_week
+  for at, line in reverse lines {
+    days = if at == 0 { days_left } else { line.nights.days }
+    days_left = days_left.without(days)
+    for request in way.requests(Nights { ..festival, days }) {
+      changes.push(restoring(line, request))
+    }
+  }
+
+  rng.shuffle(edit changes)
+  var text = changed(original, Change {
+    room: 0,
+    nights: [festival],
+    price: if rng.below(2) == 0 { :exactly(180) } else { :exactly(60) },
+    terms: NewTerms { min_stay: if rng.below(2) == 0 { 3 } else { none } },
+  })
+
+  for change in changes { text = changed(text, change) }
+
+  (original, text)
+}
+
+// Separate weekday lines may come back in another order, which means the same.
+test "calling off a festival gives its season's lines back, in any order" (seed: u64) {
+  var rng = random.new(seed)
+  for _ in 0..10 {
+    (original, text) = call_off_festival(7 + rng.below(7), 7 + rng.below(7), edit rng)
+    expect text.lines().sorted() == original.lines().sorted()
+  }
+}
+
+// There a line may come back without the dates on which it was never in force.
+test "a festival in a season's first or last week leaves no more lines either" (seed: u64) {
+  var rng = random.new(seed)
+  for _ in 0..10 {
+    var margins = [rng.below(7), 7 + rng.below(7)]
+    rng.shuffle(edit margins)
+    (original, text) = call_off_festival(margins[0], margins[1], edit rng)
+    expect text.lines().size == original.lines().size
+  }
+}
