@@ -303,6 +303,20 @@ pub fn Nights.overlaps(self, other: Nights) -> Bool {
   false
 }
 
+// Whether these nights include all of the span's that fall on their days.
+pub fn Nights.runs_through(self, span: Span) -> Bool {
+  claim result == every night: Night {
+    if span.has(night) and @days.has(night) { @has(night) }
+  }
+
+  all = Nights { span, days: @days }
+  starts_late = span.first < @span.first
+    and all.overlaps(Nights { ..all, span: Span { ..span, last: @span.first - 1 } })
+  ends_early = @span.last < span.last
+    and all.overlaps(Nights { ..all, span: Span { ..span, first: @span.last + 1 } })
+  not starts_late and not ends_early
+}
+
 pub fn Nights.add_to(self, edit set: Set<Night>) {
   claim every night: Night { set.has(night) == ((old set).has(night) or @has(night)) }
 

@@ -1,6 +1,6 @@
 import random
 import ./helpers { night_of }
-import ./nights { Span }
+import ./model
 import ./patch
 import ./pricing { Change, NewTerms }
 import ./rate_file
@@ -106,5 +106,15 @@ test "a festival in a season's first or last week leaves no more lines either" (
     rng.shuffle(edit margins)
     (original, text) = call_off_festival(margins[0], margins[1], edit rng)
     expect text.lines().size == original.lines().size
+  }
+}
+
+test "a change elsewhere in the calendar joins none of a crowded room's lines" (seed: u64) {
+  var rng = random.new(seed)
+  for _ in 0..25 {
+    text = model.Model.new(model.crowded(edit rng).0, has_gaps: rng.below(2) == 0).first_text
+      .replace("room r1", "2027-12-31 240\nroom r1")
+    change = Change { room: 0, nights: [helpers.nights_of("2027-12-31")], price: :exactly(250) }
+    expect changed(text, change) == text.replace("240", "250")
   }
 }

@@ -83,10 +83,11 @@ pub fn after_edit(edit lines: List<Line>, before: [Line]) {
   claim is_done(lines, before)
 
   // Each step can clear the way for another. Joins wait until there's nothing to remove, or a line
-  // that's about to go could take its neighbor with it.
+  // that's about to go could take its neighbor with it. Neighbors go first, and so keep their days.
   loop {
     if remove_ineffective(edit lines, before) { continue }
-    if join_neighbors(edit lines) { continue }
+    if join_all(edit lines, :neighbors, before) { continue }
+    if join_all(edit lines, :season, before) { continue }
     if not sort_exceptions(edit lines) { return }
   }
 }
@@ -143,11 +144,11 @@ fn has_effect(lines: [Line], at: Size) -> Bool {
   })
 }
 
-fn join_neighbors(edit lines: List<Line>) -> Bool {
+fn join_all(edit lines: List<Line>, way: Join, before: [Line]) -> Bool {
   claim is_fair_step(lines, old lines)
   claim if not result {
     lines == old lines and every lower in 0..lines.size {
-      every upper in 0..lower { not should_join(lines, upper, lower, :neighbors, []) }
+      every upper in 0..lower { not should_join(lines, upper, lower, way, before) }
     }
   }
 
@@ -157,83 +158,119 @@ fn join_neighbors(edit lines: List<Line>) -> Bool {
     invariant lines.size <= count
     invariant if lines.size == count {
       lines == old lines and every done in 0..lower {
-        every upper in 0..done { not should_join(lines, upper, done, :neighbors, []) }
+        every upper in 0..done { not should_join(lines, upper, done, way, before) }
       }
     }
 
-    if not join_with_one_above(edit lines, lower) { lower += 1 }
+    if not join_with_one_above(edit lines, lower, way, before) { lower += 1 }
   }
 
   lines.size < count
 }
 
-// Neighbors in the calendar needn't be next to each other in the file. The joined line takes the
-// upper one's place if it can, and otherwise the lower one's.
-fn join_with_one_above(edit lines: List<Line>, lower: Size) -> Bool {
+// Neighbors in the calendar needn't be next to each other in the file.
+fn join_with_one_above(edit lines: List<Line>, lower: Size, way: Join, before: [Line]) -> Bool {
   require lower < lines.size
   claim is_fair_step(lines, old lines)
   claim if result {
     lines.size < (old lines).size
+      and any upper in 0..lower { should_join(old lines, upper, lower, way, before) }
   } else {
     lines == old lines
-      and every upper in 0..lower { not should_join(lines, upper, lower, :neighbors, []) }
+      and every upper in 0..lower { not should_join(lines, upper, lower, way, before) }
   }
 
   for upper in reverse 0..lower {
     invariant lines == old lines
-      and every done in upper..lower { not should_join(lines, done, lower, :neighbors, []) }
+      and every done in upper..lower { not should_join(lines, done, lower, way, before) }
 
-    if not (lines[upper].is_edited or lines[lower].is_edited) { continue }
+    is_edited = lines[upper].is_edited or lines[lower].is_edited
+    if way is :neighbors and not is_edited { continue }
     if lines[upper].rate != lines[lower].rate { continue }
 
-    // Most pairs aren't neighbors, and this saves finding that out in both directions.
-    if lines[upper].nights.union(lines[lower].nights) is none { continue }
-
-    // A line that's spared despite having no effect stays as it was typed.
-    if not (has_effect(lines, upper) and has_effect(lines, lower)) { continue }
-    if join(edit lines, kept: upper, moved: lower) or join(edit lines, kept: lower, moved: upper) {
-      return true
-    }
+    // Most pairs don't belong together, and this saves finding that out in both directions.
+    if way.find_nights(lines, upper, lower) is none { continue }
+    plan = plan_join(lines, upper, lower, way) else continue
+    if not is_edited and could_have_joined(lines[upper], lines[lower], way, before) { continue }
+    lines[plan.kept] = lines[plan.kept].moved_to(plan.nights)
+    _ = lines.remove(plan.moved)
+    return true
   }
 
   false
 }
 
-// Gives the nights of one line to another, if one line can cover them and no rate changes.
-fn join(edit lines: List<Line>, kept: Size, moved: Size) -> Bool {
-  proved require kept < lines.size and moved < lines.size and kept != moved
-  proved require lines[kept].rate == lines[moved].rate
-  claim if result { is_fair_step(lines, old lines) } else { lines == old lines }
-  claim if result { lines.size < (old lines).size }
-  claim result == can_join_at(old lines, kept, moved, :neighbors)
+fn could_have_joined(one: Line, other: Line, way: Join, before: [Line]) -> Bool {
+  proved require one.rate == other.rate
 
-  moving = lines[moved].nights
-  both = lines[kept].nights.union(moving) else return false
-  var joined = copy lines
-  joined[kept] = lines[kept].moved_to(both)
-  _ = joined.remove(moved)
-
-  prove every night: Night {
-    if not moving.has(night) { rate_on(joined, night) == rate_on(lines, night) }
-  } by {
-    join_keeps_other_rates(lines, kept, moved, lines[kept].moved_to(both), night)
-  }
-
-  if rates.any_night(lines, moving.span, night => not give_same_rate(joined, lines, night)) {
-    return false
-  }
-
-  lines = joined
-  true
+  at = before.find(one) else return false
+  other_at = before.find(other) else return false
+  plan_join(before, at, other_at, way) is not none
+    or plan_join(before, at, other_at, :neighbors) is not none
 }
 
-fn give_same_rate(one: [Line], other: [Line], night: Night) -> Bool {
-  claim result == (rate_on(one, night) == rate_on(other, night))
+// The line at `kept` is to have these nights, and the one at `moved` is to go.
+data Plan { kept: Size, moved: Size, nights: Nights }
 
-  match (rates.find_line(one, night), rates.find_line(other, night)) {
-    (some(at), some(other_at)) => one[at].rate == other[other_at].rate
-    (none, none) => true
-    else => false
+spec fn Plan.keeps_rates(self, lines: [Line]) -> Bool {
+  @kept < lines.size
+    and @moved < lines.size
+    and same_rates(lines.with_item_at(@kept, lines[@kept].moved_to(@nights)).without(@moved), lines)
+}
+
+// The joined line takes the upper one's place if it can, and otherwise the lower one's.
+fn plan_join(lines: [Line], upper: Size, lower: Size, way: Join) -> Plan? {
+  proved require upper < lines.size and lower < lines.size
+  proved require lines[upper].rate == lines[lower].rate
+  claim if result is some(plan) { plan.keeps_rates(lines) }
+  claim (result is not none) == can_join(lines, upper, lower, way)
+
+  if upper == lower { return none }
+  plan = try (plan_join_at(lines, upper, lower, way) else plan_join_at(lines, lower, upper, way))
+
+  // A line that's spared despite having no effect stays as it was typed.
+  if has_effect(lines, upper) and has_effect(lines, lower) { plan } else { none }
+}
+
+fn plan_join_at(lines: [Line], kept: Size, moved: Size, way: Join) -> Plan? {
+  proved require kept < lines.size and moved < lines.size and kept != moved
+  proved require lines[kept].rate == lines[moved].rate
+  claim if result is some(plan) { plan.keeps_rates(lines) }
+  claim (result is not none) == can_join_at(lines, kept, moved, way)
+
+  both = try way.find_nights(lines, kept, moved)
+  spec joined = lines[kept].moved_to(both)
+  prove every night: Night {
+    (rate_on(lines.with_item_at(kept, joined).without(moved), night) != rate_on(lines, night))
+      == move_changes_rate(lines, kept, moved, night)
+  } by {
+    rate_after_join(lines, kept, moved, joined, night)
+  }
+
+  span = lines[moved].nights.span
+  if rates.any_night(lines, span, night => move_changes_rate(lines, kept, moved, night)) {
+    return none
+  }
+
+  Plan { kept, moved, nights: both }
+}
+
+// Whether a night of the moved line gets another rate, from passing a line between the two places.
+fn move_changes_rate(lines: [Line], kept: Size, moved: Size, night: Night) -> Bool {
+  if not lines[moved].nights.has(night) { return false }
+  at = rates.find_line(lines, night) else panic("the moved line has the night")
+  if at != moved { return at < kept and lines[at].rate != lines[moved].rate }
+  beneath = rates.find_line(lines[..moved], night) else return false
+  beneath > kept and lines[beneath].rate != lines[moved].rate
+}
+
+fn Join.find_nights(self, lines: [Line], kept: Size, moved: Size) -> Nights? {
+  require kept < lines.size and moved < lines.size
+  claim result == @nights_of(lines, kept, moved)
+
+  match self {
+    :neighbors => lines[kept].nights.union(lines[moved].nights)
+    :season => rejoin.find_season(lines, kept, moved)
   }
 }
 
@@ -274,17 +311,25 @@ fn swap_with_next(edit lines: List<Line>, at: Size) {
   }
 }
 
-proof fn join_keeps_other_rates(lines: [Line], kept: Int, moved: Int, joined: Line, night: Night) {
-  require 0 <= kept < lines.size and 0 <= moved < lines.size and kept != moved
-  require joined.rate == lines[kept].rate and not lines[moved].nights.has(night)
-  require joined.nights.has(night) == lines[kept].nights.has(night)
+proof fn rate_after_join(lines: [Line], kept: Size, moved: Size, joined: Line, night: Night) {
+  require kept < lines.size and moved < lines.size and kept != moved
+  require joined.rate == lines[kept].rate and joined.rate == lines[moved].rate
+  require if lines[kept].nights.has(night) or lines[moved].nights.has(night) {
+    joined.nights.has(night)
+  } else {
+    not joined.nights.has(night) or any at in kept + 1..lines.size { is_in_force(lines, at, night) }
+  }
 
   spec after = lines.with_item_at(kept, joined).without(moved)
-  claim rate_on(after, night) == rate_on(lines, night)
+  claim (rate_on(after, night) != rate_on(lines, night))
+    == move_changes_rate(lines, kept, moved, night)
 
   if lines.find_last_where(line => line.nights.has(night)) is some(at) {
     rates.line_in_force_gives_rate(lines, at, night)
-    rates.line_in_force_gives_rate(after, if at > moved { at - 1 } else { at }, night)
+  }
+
+  if after.find_last_where(line => line.nights.has(night)) is some(at) {
+    rates.line_in_force_gives_rate(after, at, night)
   }
 }
 

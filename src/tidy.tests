@@ -131,3 +131,53 @@ test "a line that's removed doesn't take an untouched neighbor with it" {
   kept = "{summer} 100\n2027-07-01 100\n"
   expect set_to_100("{kept}2027-07-02 120\n", "2027-07-02", "fri") == kept
 }
+
+test "a season rejoins across six nights of weekday lines, but not seven" {
+  (first_piece, others) = ("2027-06-01..2027-07-04 100", "2027-07-05..2027-07-10 mon-sat 130")
+  expect set_to_100("{first_piece}\n2027-07-11..2027-08-31 90\n{others}", "2027-07-11..2027-08-31")
+    == "{summer} 100\n{others}"
+
+  apart = "{first_piece}\n2027-07-12..2027-08-31 90\n{others}\n2027-07-11 sun 140"
+  expect set_to_100(apart, "2027-07-12..2027-08-31") == apart.replace("90", "100")
+}
+
+const up_to_thursday = "2027-06-01..2027-07-08"
+const sunday = "2027-07-11"
+
+test "a season doesn't rejoin across a line that isn't later than both pieces, or has no days" {
+  dates = "{sunday}..2027-07-16"
+  (first, second) = ("{up_to_thursday} 100", "{dates} 90")
+  lines = each(
+    "{summer} fri,sat 120\n{first}\n{second}",
+    "{summer} fri,sat 100\n{first}\n{second}",
+    "{first}\n2027-07-09..2027-07-10 fri,sat 120\n{second}",
+    "{first}\n2027-06-01..2027-07-10 fri,sat 120\n{second}",
+    "{first}\n{second}\n2027-07-09..2027-07-10 120",
+  )
+  expect set_to_100(lines, dates) == lines.replace("90", "100")
+}
+
+test "two lines with days don't become a season" {
+  lines = "{june} sun-thu 100\n{july} sun-fri 90\n{june} fri 110\n{summer} sat 120"
+  expect set_to_100(lines, july, "sun-fri") == lines.replace("90", "100")
+}
+
+test "a season rejoins above a whole weekday line that's between its pieces" {
+  weekends = "2027-06-01..2027-07-10 fri,sat 120{each("", " contract")}"
+  expect set_to_100("{up_to_thursday} 100\n{weekends}\n{sunday} 90", sunday)
+    == "2027-06-01..{sunday} 100\n{weekends}"
+}
+
+test "neighbors keep their days, although they could also become a season" {
+  weekends = "{summer} fri,sat 120"
+  expect set_to_100("{up_to_thursday} sun-thu 100\n{sunday} 90\n{weekends}", sunday)
+    == "2027-06-01..{sunday} sun-thu 100\n{weekends}"
+}
+
+test "a contract isn't stretched over the nights that it leaves out" {
+  top = "room a floor 0\n{sunday} 90\nroom b floor 0\n{up_to_thursday} a -15 contract\n"
+  file = rate_file.RateFile("{top}{sunday} 85 instead of a -15 contract\n{summer} fri,sat 120")
+  change = Change { room: 0, nights: [nights_of(sunday)], price: :exactly(100) }
+  expect rewrite.text(file, patch.apply(file.rooms, change))
+    == file.source.replace("90", "100").replace("85 instead of ", "")
+}
