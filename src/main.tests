@@ -534,6 +534,28 @@ test "a season with a weekend line rejoins, whichever days are put back first" w
   })
 }
 
+test "a season rejoins although no two pieces of its weekend line are neighbors" with scenarios {
+  fortnight = "2027-07-08..2027-07-21"
+  (held, midweek) = ("180 {fortnight}", "100 {fortnight} --days sun-thu")
+  fridays = "120 {fortnight} --days fri"
+  with_hotel(() => {
+    expect lines_after(weekend_summer, [held, "120 {fortnight}", midweek]) == weekend_summer
+    expect lines_after(weekend_summer, [held, fridays, midweek, "120 2027-07-17", "120 2027-07-10"])
+      == weekend_summer
+  })
+}
+
+test "a season rejoins although one of its pieces has ended up above the others" with scenarios {
+  with_hotel(() => {
+    expect lines_after(weekend_summer, [
+      "180 2027-07-05..2027-07-08",
+      "100 2027-07-05..2027-07-06 --days sun-tue",
+      "100 2027-07-05..2027-07-08 --days sun,tue,wed",
+      "100 2027-07-08",
+    ]) == weekend_summer
+  })
+}
+
 test "a season rejoins across its weekday lines, but not across a closed night" with scenarios {
   pieces = """
     2027-06-01..2027-07-08           100
