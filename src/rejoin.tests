@@ -30,9 +30,9 @@ fn drawn_hotel(season: Span, edit rng: random.Rng) -> Text {
 }
 
 // How the nights that had one rate are put back.
-type Way = by_days | day_by_day | night_by_night | run_by_run
+type Way = by_days | day_by_day | night_by_night | run_by_run | haphazardly
 
-fn Way.requests(self, all: Nights) -> List<Nights> {
+fn Way.requests(self, all: Nights, edit rng: random.Rng) -> List<Nights> {
   if self is :by_days { return [all] }
   var requests = List<Nights>()
   for night in all.span.first..=all.span.last {
@@ -48,7 +48,19 @@ fn Way.requests(self, all: Nights) -> List<Nights> {
     }
   }
 
+  if self is :haphazardly {
+    for _ in 0..6 { requests.push(drawn_part(all, edit rng)) }
+  }
+
   requests
+}
+
+fn drawn_part(all: Nights, edit rng: random.Rng) -> Nights {
+  var part = all
+  part.span.last -= rng.below(part.span.last - part.span.first + 1)
+  part.span.first += rng.below(part.span.last - part.span.first + 1)
+  for _ in 0..3 { part.days.chosen[rng.below(7)] = false }
+  part
 }
 
 // Gives some nights the rate of a line.
@@ -58,25 +70,37 @@ fn restoring(line: Line, request: Nights) -> Change {
   Change { room: 0, nights: [request], price: :exactly(amount), terms }
 }
 
-// Holds a festival with so many nights of its season before and after it, and puts its nights back
-// in a drawn order. Returns the file as it began and as it ends.
-fn call_off_festival(before: Int, after: Int, edit rng: random.Rng) -> (Text, Text) {
+data Festival {
+  before: Int,  // How many of the season's nights come before it.
+  length: Int,
+  after: Int,
+  ways: List<Way>,           // Each rate is put back in one of these.
+  is_leveled: Bool = false,  // Whether all of its nights are first given one of the old rates.
+}
+
+// Holds the festival, and puts its nights back in a drawn order. Returns the file as it began and
+// as it ends.
+fn Festival.call_off(self, edit rng: random.Rng) -> (Text, Text) {
   first = night_of("2027-07-01") + rng.below(7)
-  festival = Nights { span: Span { first, last: first + rng.below(24) }, days: all_week }
-  season = Span { first: first - before, last: festival.span.last + after }
+  festival = Nights { span: Span { first, last: first + @length - 1 }, days: all_week }
+  season = Span { first: first - @before, last: festival.span.last + @after }
   original = drawn_hotel(season, edit rng)
   lines = rate_file.parse(original)[0].lines
-  way = Way.all[rng.below(4)]
   var changes = List<Change>(), days_left = all_week
   for at, line in reverse lines {
     days = if at == 0 { days_left } else { line.nights.days }
     days_left = days_left.without(days)
-    for request in way.requests(Nights { ..festival, days }) {
+    way = @ways[rng.below(@ways.size)]
+    for request in way.requests(Nights { ..festival, days }, edit rng) {
       changes.push(restoring(line, request))
     }
   }
 
   rng.shuffle(edit changes)
+  if @is_leveled {
+    changes.insert(0, restoring(lines[rng.below(lines.size)], festival))
+  }
+
   var text = changed(original, Change {
     room: 0,
     nights: [festival],
@@ -93,18 +117,38 @@ fn call_off_festival(before: Int, after: Int, edit rng: random.Rng) -> (Text, Te
 test "calling off a festival gives its season's lines back, in any order" (seed: u64) {
   var rng = random.new(seed)
   for _ in 0..10 {
-    (original, text) = call_off_festival(7 + rng.below(7), 7 + rng.below(7), edit rng)
+    // Haphazard pieces can be seven nights apart in a longer festival, which is past the limit.
+    length = 1 + rng.below(if rng.below(2) == 0 { 6 } else { 24 })
+    festival = Festival {
+      before: 7 + rng.below(7),
+      length,
+      after: 7 + rng.below(7),
+      ways: Way.all.filter(way => length < 7 or way is not :haphazardly),
+      is_leveled: rng.below(3) == 0,
+    }
+
+    (original, text) = festival.call_off(edit rng)
     expect text.lines().sorted() == original.lines().sorted()
   }
 }
 
 // There a line may come back without the dates on which it was never in force.
-test "a festival in a season's first or last week leaves no more lines either" (seed: u64) {
+test "a festival in a season's first or last week leaves no more lines, if it's put back in one way" (
+  seed: u64,
+) {
   var rng = random.new(seed)
   for _ in 0..10 {
     var margins = [rng.below(7), 7 + rng.below(7)]
     rng.shuffle(edit margins)
-    (original, text) = call_off_festival(margins[0], margins[1], edit rng)
+    way = [Way.by_days, :day_by_day, :night_by_night, :run_by_run][rng.below(4)]
+    festival = Festival {
+      before: margins[0],
+      length: 1 + rng.below(24),
+      after: margins[1],
+      ways: [way],
+    }
+
+    (original, text) = festival.call_off(edit rng)
     expect text.lines().size == original.lines().size
   }
 }
