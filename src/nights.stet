@@ -43,8 +43,14 @@ pub fn Span.hull(self, other: Span) -> Span {
   Span { first: min(@first, other.first), last: max(@last, other.last) }
 }
 
+pub fn Span.gap(self, other: Span) -> Span? {
+  (first, last) = (min(@last, other.last) + 1, max(@first, other.first) - 1)
+  if first <= last { Span { first, last } } else { none }
+}
+
 pub fn Span.nights_between(self, other: Span) -> Int {
-  max(max(@first, other.first) - min(@last, other.last) - 1, 0)
+  gap = @gap(other) else return 0
+  gap.last - gap.first + 1
 }
 
 pub Span is Shown {
@@ -302,6 +308,8 @@ pub fn Nights.overlaps(self, other: Nights) -> Bool {
 
   false
 }
+
+pub fn Nights.is_empty(self) -> Bool { not @overlaps(self) }
 
 // Whether these nights include all of the span's that fall on their days.
 pub fn Nights.runs_through(self, span: Span) -> Bool {

@@ -125,9 +125,10 @@ pub fn find_price(rooms: [Room], room: Size, night: Night) -> Money? {
   }
 }
 
-// Whether each line covers both nights or neither.
+// Whether the nights fall on the same day of the week, and each line covers both or neither.
 pub spec fn are_alike(lines: [Line], one: Night, other: Night) -> Bool {
-  every line in lines { line.nights.has(one) == line.nights.has(other) }
+  nights.weekday(one) == nights.weekday(other)
+    and every line in lines { line.nights.has(one) == line.nights.has(other) }
 }
 
 // Whether any night of the span passes a test. Every week is like the last until a line begins or

@@ -1,7 +1,7 @@
 // Finds lines that belong together although they aren't neighbors, as a festival that's called off
 // leaves them. The line that replaces two of them also covers the nights that they leave out.
 import ./nights { Night, Nights, Span, all_week }
-import ./rates { Line, is_in_force }
+import ./rates { Line, Rate, is_in_force }
 
 // The nights of the season, if the two lines are pieces of one that would lie in `kept`'s place.
 pub spec fn season_of(lines: [Line], kept: Int, moved: Int) -> Nights? {
@@ -15,8 +15,9 @@ pub spec fn season_of(lines: [Line], kept: Int, moved: Int) -> Nights? {
         any at, line in lines {
           is_in_force(lines, at, night)
             and line.nights.days != all_week
-            and at > kept
-            and (at > moved or line.nights.runs_through(span))
+            and (at > max(kept, moved)
+              or (at > kept and line.nights.runs_through(span))
+              or (line.rate == one.rate and line.nights.span.first > span.first))
         }
       }
     }
@@ -56,7 +57,91 @@ fn belongs_to_season(lines: [Line], at: Size, kept: Size, moved: Size, season: S
   line = lines[at]
   if line.nights.days == all_week { return false }
 
+  // Earlier joins can leave another piece of the season above these two.
+  if line.rate == lines[kept].rate and line.nights.span.first > season.first { return true }
+
   // After a festival at the end of its season, a weekday line can be whole but above the last
   // piece.
   at > kept and (at > moved or line.nights.runs_through(season))
+}
+
+// The nights of the weekday line, if the two lines are successive pieces of one, and the nights
+// between them have had its rate put back by lines that do nothing else.
+pub spec fn weekday_line_of(lines: [Line], kept: Int, moved: Int) -> Nights? {
+  (one, other) = (try lines.get(kept), try lines.get(moved))
+  days = one.nights.days
+  between = Nights { span: try one.nights.span.gap(other.nights.span), days }
+  is_weekday_line = not one.rate.terms.is_contracted
+    and days != all_week
+    and days == other.nights.days
+    and (any night: Night { between.has(night) })
+    and (every line in lines { not is_piece_in(between, one.rate, line) })
+    and (every night: Night {
+      if between.has(night) { rates.rate_on(lines, night) == one.rate }
+    })
+    and every at in 0..lines.size {
+      (every night: Night {
+        if is_in_force(lines, at, night) { not between.has(night) }
+      })
+        or every night: Night {
+          if is_in_force(lines, at, night) { days.has(night) }
+        }
+    }
+
+  if is_weekday_line {
+    Nights { span: one.nights.span.hull(other.nights.span), days }
+  } else {
+    none
+  }
+}
+
+pub fn find_weekday_line(lines: [Line], kept: Size, moved: Size) -> Nights? {
+  require kept < lines.size and moved < lines.size
+  claim result == weekday_line_of(lines, kept, moved)
+
+  (one, other) = (lines[kept].nights, lines[moved].nights)
+  rate = lines[kept].rate
+  days = one.days
+  if days == all_week or days != other.days or rate.terms.is_contracted { return none }
+  between = Nights { span: try one.span.gap(other.span), days }
+
+  // Most pairs have another piece between them, which is usually soon after the upper one.
+  if lines[kept..].any(line => is_piece_in(between, rate, line))
+      or lines[..kept].any(line => is_piece_in(between, rate, line)) {
+    return none
+  }
+
+  if between.is_empty() { return none }
+  has_other_rate = rates.any_night(lines, between.span, night => {
+    days.has(night) and not (rates.find_line(lines, night) is some(at) and lines[at].rate == rate)
+  })
+
+  if has_other_rate { return none }
+  for at, line in lines {
+    if is_in_force_on_any(lines, at, between)
+        and is_in_force_on_any(lines, at, Nights { ..line.nights, days: all_week.without(days) }) {
+      return none
+    }
+  }
+
+  Nights { span: one.span.hull(other.span), days }
+}
+
+fn is_piece_in(area: Nights, rate: Rate, line: Line) -> Bool {
+  area.span.has(line.nights.span.first)
+    and area.span.has(line.nights.span.last)
+    and line.nights.days == area.days
+    and line.rate == rate
+}
+
+fn is_in_force_on_any(lines: [Line], at: Size, area: Nights) -> Bool {
+  require at < lines.size
+  claim result == any night: Night { area.has(night) and is_in_force(lines, at, night) }
+
+  shared = lines[at].nights.intersection(area) else return false
+  rates.any_night(
+    lines,
+    shared.span,
+    night => area.days.has(night) and rates.find_line(lines, night) == at,
+  )
 }

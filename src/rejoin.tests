@@ -113,6 +113,10 @@ fn Festival.call_off(self, edit rng: random.Rng) -> (Text, Text) {
   (original, text)
 }
 
+fn single_spaced(text: Str) -> List<Text> {
+  text.lines().map(line => line.words().list().join(" "))
+}
+
 // Separate weekday lines may come back in another order, which means the same.
 test "calling off a festival gives its season's lines back, in any order" (seed: u64) {
   var rng = random.new(seed)
@@ -128,7 +132,12 @@ test "calling off a festival gives its season's lines back, in any order" (seed:
     }
 
     (original, text) = festival.call_off(edit rng)
-    expect text.lines().sorted() == original.lines().sorted()
+    if festival.ways.has(:haphazardly) {
+      // A long list of days pushes a piece's price along, and a joined line keeps that column.
+      expect single_spaced(text).sorted() == single_spaced(original).sorted()
+    } else {
+      expect text.lines().sorted() == original.lines().sorted()
+    }
   }
 }
 

@@ -38,12 +38,13 @@ spec fn may_stay(lines: [Line], at: Int, before: [Line]) -> Bool {
 }
 
 // The ways in which two lines can become one.
-type Join = neighbors | season
+type Join = neighbors | season | weekday_line
 
 spec fn Join.nights_of(self, lines: [Line], kept: Int, moved: Int) -> Nights? {
   match self {
     :neighbors => (try lines.get(kept)).nights.union((try lines.get(moved)).nights)
     :season => rejoin.season_of(lines, kept, moved)
+    :weekday_line => rejoin.weekday_line_of(lines, kept, moved)
   }
 }
 
@@ -88,6 +89,7 @@ pub fn after_edit(edit lines: List<Line>, before: [Line]) {
     if remove_ineffective(edit lines, before) { continue }
     if join_all(edit lines, :neighbors, before) { continue }
     if join_all(edit lines, :season, before) { continue }
+    if join_all(edit lines, :weekday_line, before) { continue }
     if not sort_exceptions(edit lines) { return }
   }
 }
@@ -271,6 +273,7 @@ fn Join.find_nights(self, lines: [Line], kept: Size, moved: Size) -> Nights? {
   match self {
     :neighbors => lines[kept].nights.union(lines[moved].nights)
     :season => rejoin.find_season(lines, kept, moved)
+    :weekday_line => rejoin.find_weekday_line(lines, kept, moved)
   }
 }
 
@@ -317,7 +320,9 @@ proof fn rate_after_join(lines: [Line], kept: Size, moved: Size, joined: Line, n
   require if lines[kept].nights.has(night) or lines[moved].nights.has(night) {
     joined.nights.has(night)
   } else {
-    not joined.nights.has(night) or any at in kept + 1..lines.size { is_in_force(lines, at, night) }
+    not joined.nights.has(night)
+      or rate_on(lines, night) == joined.rate
+      or any at in kept + 1..lines.size { is_in_force(lines, at, night) }
   }
 
   spec after = lines.with_item_at(kept, joined).without(moved)

@@ -181,3 +181,19 @@ test "a contract isn't stretched over the nights that it leaves out" {
   expect rewrite.text(file, patch.apply(file.rooms, change))
     == file.source.replace("90", "100").replace("85 instead of ", "")
 }
+
+test "a weekend line doesn't rejoin across a season that just has the same rate" {
+  lines = "{june} fri,sat 100\n{july} 90\n{august} fri,sat 100"
+  expect set_to_100(lines, july) == lines.replace("90", "100")
+}
+
+test "a weekend line rejoins across pieces with other days, unless a night is closed or differs" {
+  (first, last) = ("{june} fri,sat 100", "2027-07-12..2027-08-31 fri,sat 100")
+  lines = "{first}\n2027-07-01..2027-07-11 fri 90\n2027-07-03 100\n2027-07-10 100\n{last}"
+  fridays = "2027-07-02..2027-07-09"
+  expect set_to_100(lines, fridays, "fri") == "{summer} fri,sat 100"
+
+  apart = lines.replace("2027-07-03 100", each("", "2027-07-03 100 min 2"))
+  expect set_to_100(apart, fridays, "fri")
+    == apart.replace("2027-07-01..2027-07-11 fri 90", "{fridays} fri 100")
+}

@@ -37,3 +37,16 @@ printf '%s\n' 'room a floor 50' "$always 100" 'room b floor 70' "$always a -20" 
 printf '%s\n' 'room a floor 50' "$always 100" "$always fri 60" \
   'room b floor 70' "$always a -20" "$always fri 70 instead of a -20" | cmp rates -
 test "$("$PROGRAM" show rates $always | tail -n 1)" = '9999-12-31 fri  60.00   70.00'
+
+# A season and its weekend line, cut up by 500 years of holidays that one change puts back.
+awk 'BEGIN {
+  print "room a floor 50"
+  for (year = 2001; year <= 2500; year++)
+    print year "-01-01.." year "-12-24 100\n" year "-12-25.." year "-12-31 120"
+  print "2501-01-01..2501-12-24 100"
+  for (year = 2001; year <= 2501; year++) print year "-01-01.." year "-12-24 fri,sat 120"
+}' > rates
+holidays=$(awk '$2 == 120 { print $1 }' rates)
+"$PROGRAM" set rates a 100 $holidays --days sun-thu > out
+season=2001-01-01..2501-12-24
+printf '%s\n' 'room a floor 50' "$season 100" "$season fri,sat 120" | cmp rates -
