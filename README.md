@@ -89,7 +89,18 @@ An exception that you wrote by hand is worked out again too, so `150 instead of 
 - A requested night that no line covers refuses the whole change, so that a wrong year or a closed season isn't put on sale.
 - So does a new price or a move that would take the requested room below its own floor.
 - A linked rate that's already below its floor goes up to the floor when its base moves, even if the base goes down. So does a link that came out negative, which puts that night on sale.
-- Two lines that the change didn't edit are never joined. An unedited line stays if it already had no effect, or if it's a contract under an ordinary line.
+- An unedited line stays if it already had no effect, or if it's a contract under an ordinary line.
+
+## What rejoins
+Once every night of a festival has its old rate back, its season is one line again, with its weekday lines, in whatever order you put them back. Two lines that agree and have an effect are joined in three ways:
+
+1. **Neighbors**, whose nights one line can cover exactly, if the change edited either.
+2. **Pieces of a season** become one line without DAYS. At least one must have no DAYS, **fewer than seven nights** may lie between their dates, and every night that they leave out must take its rate from a later line that has DAYS.
+3. **Successive pieces of a weekday line**, which have the same DAYS, once every such night between them has their rate, from lines that are only in force on those days.
+
+The last two never join contracted lines. They do join lines that the change didn't edit, if it made the join possible. Unedited lines that could already have been joined stay as typed.
+
+Pieces can be left where a festival took all of a weekday line's nights, so that nothing recalls its days. If it was in the season's first or last week, put it back all by `--days` or all by date, and give each night its own old rate straight away.
 
 ## What's proved, and what isn't
 **The saved file.** Between what the file held and what's saved, each as the program reads it, these are proved for every room and night (src/rules.stet):
@@ -108,6 +119,8 @@ One step of that is checked on every run, and not proved: that the edited lines 
 **Removing and joining** (src/tidy.stet). Of the saved lines of a room whose lines changed, it's proved that:
 - No line is left with no effect, apart from an unedited one that had none before, or that's contracted and is overridden by an ordinary line on some night.
 - No edited line is left apart from a neighbor that has an effect and agrees with it, unless joining them in either one's place would change some night's rate. NOTES.md says what a neighbor is.
+- Nor are two pieces of a season or of a weekday line left apart, unless the change edited neither and they could already have been joined.
+- No join changes any night's price, minimum stay, comment or contract, or puts a closed night on sale.
 
 **Refusing.** It's proved that a room only refuses a change if a requested night has no line, an offset or a contract needs a price that's missing, a new link's base isn't above the room or has no price, a requested price or move is below that room's own floor, or a price would reach 100 billion.
 
@@ -117,6 +130,6 @@ One step of that is checked on every run, and not proved: that the edited lines 
 - Refusing an unknown room, or a request that has no nights or only contracted ones.
 - That a run finishes, without a crash, and isn't slowed by lines that reach far beyond the request.
 - That the lines which a change doesn't need stay as they were typed, including those two kinds that have no effect.
-- The spacing of an edited line, and that putting a festival's old rate back leaves its season as one line.
+- The spacing of an edited line, and that those joins are enough to give a season its lines back after a festival.
 - What's printed, including all of `show`.
 - That a save is all or nothing, even in a crash or beside another run.
