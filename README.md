@@ -100,7 +100,7 @@ Once every night of a festival has its old rate back, its season is one line aga
 
 The last two never join contracted lines. They do join lines that the change didn't edit, if it made the join possible. Unedited lines that could already have been joined stay as typed.
 
-Pieces can be left where a festival took all of a weekday line's nights, so that nothing recalls its days. If it was in the season's first or last week, put it back all by `--days` or all by date, and give each night its own old rate straight away.
+Pieces can be left where a festival took all of a weekday line's nights, so that nothing recalls its days, or where a later line without DAYS, such as a contracted night, falls in it. If it was in the season's first or last week, put it back all by `--days` or all by date, and give each night its own old rate straight away.
 
 ## What's proved, and what isn't
 **The saved file.** Between what the file held and what's saved, each as the program reads it, these are proved for every room and night (src/rules.stet):
@@ -119,7 +119,7 @@ One step of that is checked on every run, and not proved: that the edited lines 
 **Removing and joining** (src/tidy.stet). Of the saved lines of a room whose lines changed, it's proved that:
 - No line is left with no effect, apart from an unedited one that had none before, or that's contracted and is overridden by an ordinary line on some night.
 - No edited line is left apart from a neighbor that has an effect and agrees with it, unless joining them in either one's place would change some night's rate. NOTES.md says what a neighbor is.
-- Nor are two pieces of a season or of a weekday line left apart, unless the change edited neither and they could already have been joined.
+- Two pieces of a season or of a weekday line are only left apart for that same reason, or if the change edited neither and they could already have been joined.
 - No join changes any night's price, minimum stay, comment or contract, or puts a closed night on sale.
 
 **Refusing.** It's proved that a room only refuses a change if a requested night has no line, an offset or a contract needs a price that's missing, a new link's base isn't above the room or has no price, a requested price or move is below that room's own floor, or a price would reach 100 billion.

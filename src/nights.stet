@@ -44,6 +44,11 @@ pub fn Span.hull(self, other: Span) -> Span {
 }
 
 pub fn Span.gap(self, other: Span) -> Span? {
+  claim every night: Night {
+    (result is some(gap) and gap.has(night))
+      == (@last < night < other.first or other.last < night < @first)
+  }
+
   (first, last) = (min(@last, other.last) + 1, max(@first, other.first) - 1)
   if first <= last { Span { first, last } } else { none }
 }

@@ -9,7 +9,8 @@ pub spec fn season_of(lines: [Line], kept: Int, moved: Int) -> Nights? {
   span = one.nights.span.hull(other.nights.span)
   is_season = not one.rate.terms.is_contracted
     and (one.nights.days == all_week or other.nights.days == all_week)
-    and one.nights.span.nights_between(other.nights.span) < 7
+    and other.nights.span.first <= one.nights.span.last + 7
+    and one.nights.span.first <= other.nights.span.last + 7
     and every night: Night {
       if span.has(night) and not one.nights.has(night) and not other.nights.has(night) {
         any at, line in lines {
@@ -75,17 +76,15 @@ pub spec fn weekday_line_of(lines: [Line], kept: Int, moved: Int) -> Nights? {
     and days != all_week
     and days == other.nights.days
     and (any night: Night { between.has(night) })
-    and (every line in lines { not is_piece_in(between, one.rate, line) })
+    and (every line in lines {
+      if line.rate == one.rate and line.nights.days == days { not line.nights.is_within(between) }
+    })
     and (every night: Night {
       if between.has(night) { rates.rate_on(lines, night) == one.rate }
     })
-    and every at in 0..lines.size {
-      (every night: Night {
-        if is_in_force(lines, at, night) { not between.has(night) }
-      })
-        or every night: Night {
-          if is_in_force(lines, at, night) { days.has(night) }
-        }
+    and every at, line in lines {
+      other_days = Nights { ..line.nights, days: all_week.without(days) }
+      not (is_in_force_in(lines, at, between) and is_in_force_in(lines, at, other_days))
     }
 
   if is_weekday_line {
@@ -93,6 +92,10 @@ pub spec fn weekday_line_of(lines: [Line], kept: Int, moved: Int) -> Nights? {
   } else {
     none
   }
+}
+
+spec fn is_in_force_in(lines: [Line], at: Int, area: Nights) -> Bool {
+  any night: Night { area.has(night) and is_in_force(lines, at, night) }
 }
 
 pub fn find_weekday_line(lines: [Line], kept: Size, moved: Size) -> Nights? {
@@ -136,7 +139,7 @@ fn is_piece_in(area: Nights, rate: Rate, line: Line) -> Bool {
 
 fn is_in_force_on_any(lines: [Line], at: Size, area: Nights) -> Bool {
   require at < lines.size
-  claim result == any night: Night { area.has(night) and is_in_force(lines, at, night) }
+  claim result == is_in_force_in(lines, at, area)
 
   shared = lines[at].nights.intersection(area) else return false
   rates.any_night(
