@@ -1,9 +1,7 @@
 # Notes
 
 ## Open questions
-1. Is it right to join a little more than the ticket on rejoining lists? Rule 7 fails in some orders without the third join in README.md, and without the two kinds of line that count as "later" below.
-2. Rule 7 can still fail for a festival that takes a weekday line's first or last nights, if it's put back partly by `--days` and partly by date, or by way of the other old rate. What's left can't be told from two seasons that were typed that way, so it stays. Very rarely, overlapping `--days` requests also leave pieces seven nights apart. Should either be joined anyway?
-3. Where two lines are both neighbors and pieces of a season, should they lose their DAYS? They keep them, so that a season typed as `sun-thu` and `fri,sat` comes back that way.
+None.
 
 ## Rules that must always hold
 1. Every night that I didn't ask about keeps its price, minimum stay, comment and contract, in every room.
@@ -12,7 +10,7 @@
 4. Every night that I asked about gets the price or follows the link that I asked for, unless it's contracted, and the rooms priced from it follow along. `keep` changes no price in any room.
 5. A night's minimum stay and comment change only where I asked, and then to exactly what I asked. Nights that differ in either are never joined.
 6. My file is changed completely or not at all, and the lines that the change doesn't need stay as I typed them.
-7. Once every night of a festival has its old rate back, a season with weekday lines is one line again, with those lines, in whatever order I put them back.
+7. Once every night of a festival has its old rate back, a season with weekday lines is one line again, with those lines, in whatever order I put them back. The limits are that pieces stay apart if they can't be told from seasons that I typed that way, or if seven or more nights lie between them.
 8. No join changes any night's price, minimum stay, comment or contract, or puts a closed night on sale.
 
 ## Other rules
@@ -26,6 +24,7 @@
 - A line that repeats the price beneath it is kept if its comment or minimum stay differs.
 - A line that the change leaves with no effect is removed, even if it covers no requested night. But one that the change didn't edit stays if it had no effect before, or if it's contracted and an ordinary line overrides some of its nights.
 - Two lines are neighbors if one line, over the dates of both and with the days of either or both, has just their nights.
+- Two lines that are both neighbors and pieces of a season are joined as neighbors, and keep their DAYS. So a season typed as `sun-thu` and `fri,sat` comes back that way.
 - A joined line takes the upper line's place and spacing, or else the lower one's. The two stay apart if both places would change some night's rate.
 - For pieces of a season, a "later" line is below both. A line between them also counts if it's below the joined line and covers all of its days over their dates. So does a line anywhere that agrees with them and begins after their first date.
 - In a join, `mon-sun` counts as having no DAYS.

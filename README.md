@@ -92,15 +92,17 @@ An exception that you wrote by hand is worked out again too, so `150 instead of 
 - An unedited line stays if it already had no effect, or if it's a contract under an ordinary line.
 
 ## What rejoins
-Once every night of a festival has its old rate back, its season is one line again, with its weekday lines, in whatever order you put them back. Two lines that agree and have an effect are joined in three ways:
+Once every night of a festival has its old rate back, its season is one line again, with its weekday lines, in whatever order you put them back. There are two limits: pieces stay apart if they can't be told from seasons that you typed that way, or if seven or more nights lie between them.
 
-1. **Neighbors**, whose nights one line can cover exactly, if the change edited either.
+Two lines that agree and have an effect are joined in three ways:
+
+1. **Neighbors**, whose nights one line can cover exactly, if the change edited either. This comes first, so neighbors keep their DAYS.
 2. **Pieces of a season** become one line without DAYS. At least one must have no DAYS, **fewer than seven nights** may lie between their dates, and every night that they leave out must take its rate from a later line that has DAYS.
 3. **Successive pieces of a weekday line**, which have the same DAYS, once every such night between them has their rate, from lines that are only in force on those days.
 
 The last two never join contracted lines. They do join lines that the change didn't edit, if it made the join possible. Unedited lines that could already have been joined stay as typed.
 
-Pieces can be left where a festival took all of a weekday line's nights, so that nothing recalls its days, or where a later line without DAYS, such as a contracted night, falls in it. If it was in the season's first or last week, put it back all by `--days` or all by date, and give each night its own old rate straight away.
+Pieces can be left where a festival took all of a weekday line's nights, so that nothing recalls its days, or where a later line without DAYS, such as a contracted night, falls in it. If it was in the season's first or last week, put it back all by `--days` or all by date, and give each night its own old rate straight away. Very rarely, overlapping `--days` requests leave pieces seven nights apart.
 
 ## What's proved, and what isn't
 **The saved file.** Between what the file held and what's saved, each as the program reads it, these are proved for every room and night (src/rules.stet):
