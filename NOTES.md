@@ -1,17 +1,19 @@
 # Notes
 
 ## Open questions
-None.
+1. What should `--round` do at a floor that isn't a multiple of STEP? The nearest multiple can break rule 3, and the floor itself would break rule 9. So with a floor of 72 and `--round 5`, a new link or a follower stops at 75, and a new price or a move that rounds to 70 is refused, like any other that's below the floor.
+2. Should that 75 be noted as `held at its floor`? It isn't, since that note has always meant that the price is the floor.
 
 ## Rules that must always hold
 1. Every night that I didn't ask about keeps its price, minimum stay, comment and contract, in every room.
 2. So does a contracted night, even if it's relative to a room that moves.
 3. No rate that changes ends up below its room's floor.
-4. Every night that I asked about gets the price or follows the link that I asked for, unless it's contracted, and the rooms priced from it follow along. `keep` changes no price in any room.
+4. Every night that I asked about gets the price or follows the link that I asked for, rounded if I asked for that, unless it's contracted, and the rooms priced from it follow along. `keep` changes no price in any room.
 5. A night's minimum stay and comment change only where I asked, and then to exactly what I asked. Nights that differ in either are never joined.
 6. My file is changed completely or not at all, and the lines that the change doesn't need stay as I typed them.
 7. Once every night of a festival has its old rate back, a season with weekday lines is one line again, with those lines, in whatever order I put them back. The limits are that pieces stay apart if they can't be told from seasons that I typed that way, or if seven or more nights lie between them.
 8. No join changes any night's price, minimum stay, comment or contract, or puts a closed night on sale.
+9. With `--round`, every price that the change moves ends on a multiple of STEP, in every room.
 
 ## Other rules
 - Contracted nights in a request are skipped and listed. A request that has only those, or no nights at all, is refused.
@@ -19,6 +21,9 @@ None.
 - A new link, or a link's new minimum stay or comment, is written over its whole run of nights, and any exceptions override it. If all of a room's changed nights are exceptions, a link that was there stays whole beneath them.
 - `keep` and `--followers` also apply to a night whose link gives no price. A requested night with no line is refused, even with `keep`.
 - A percentage is rounded to the cent, and half a cent goes up. Amounts are below 100 billion, and percentages go from -100 to +9000.
+- STEP is written like a price, with no sign and at most two decimal places.
+- With `--round`, it's the rounded price that's compared with the floor, with the limit of 100 billion, and with the night's old price. So one that rounds back to the old price hasn't moved, and may stay below its floor.
+- A linked price that's only rounded down to its floor isn't noted as `held at its floor`.
 - A link gives no price if its base has none, or if the result is negative or too large. `show` prints `-` for that. A change is refused if it would move such a price by an offset, or move the base of a contracted one.
 - A comment on a line of its own counts as a comment on the lines below it, so lines on either side of it are never joined.
 - A line that repeats the price beneath it is kept if its comment or minimum stay differs.
