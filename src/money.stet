@@ -1,4 +1,4 @@
-// Amounts of money, and offsets from them such as +20 or -12.5%.
+// Amounts of money, offsets from them such as +20 or -12.5%, and steps to round them to.
 import ./meaning
 
 pub type Hundredths = Decimal(2)
@@ -69,5 +69,41 @@ pub Offset is FromText {
     size = try read(unsigned.trim_suffix("%"))
     number: Difference = if text.starts_with("-") { -size } else { size }
     if text.ends_with("%") { :percent(try Percent.of(number)) } else { :amount(number) }
+  }
+}
+
+// Prices are rounded to a multiple of this.
+pub data Step { cents: StepCents }
+pub type StepCents = Int where 1 <= it <= max_cents
+
+// Rounding to this changes nothing.
+pub const one_cent = Step { cents: 1 }
+
+pub fn Step.nearest(self, cents: Int) -> Int {
+  // No multiple is nearer, and halfway goes up.
+  claim result % @cents == 0 and -@cents < 2 * (result - cents) <= @cents
+  claim if self == one_cent { result == cents }
+
+  (cents + @cents / 2).floor_div(@cents) * @cents
+}
+
+// Returns the lowest multiple that isn't below `floor`, in cents, since it may be too large.
+pub fn Step.at_least(self, floor: Money) -> Int {
+  claim result % @cents == 0 and floor.units <= result < floor.units + @cents
+
+  floor.units.round_up(@cents)
+}
+
+pub Step is Shown {
+  fn text(self) -> Text { short(Money.units(@cents)) }
+}
+
+pub Step is FromText {
+  misfit = "must be an amount above zero, such as 1, 5 or 0.50"
+
+  fn read(text: Str) -> Step? {
+    claim every step: Step { (result == step) == (meaning.hundredths(text) == step.cents) }
+
+    Step { cents: try StepCents.of((try read(text)).units) }
   }
 }

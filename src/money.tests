@@ -26,3 +26,27 @@ test "an amount is read as the standard library reads it" {
 test "a number that would overflow is refused" {
   expect read(each("92233720368547759", "18446744073709551615", "18446744073709551616.5")) is none
 }
+
+test "a step reads back as it's written" (step: Step) { expect Step.read("{step}") == step }
+
+test "what isn't an amount above zero isn't a step" {
+  expect Step.read(each("", "0", "0.00", "-5", "+5", "5%", ".5", "0.005", "100000000000")) is none
+}
+
+test "an amount goes to the nearest multiple, and halfway goes up" {
+  (step, cents, rounded) = each(
+    (100, 10_165, 10_200),
+    (50, 10_125, 10_150),
+    (500, 18_249, 18_000),
+    (500, 18_250, 18_500),
+    (500, 18_500, 18_500),
+    (5, 102, 100),
+    (5, 103, 105),
+    (500, -250, 0),
+    (500, -251, -500),
+  )
+  expect Step { cents: step }.nearest(cents) == rounded
+}
+
+expect Step { cents: 500 }.at_least(70) == 7000
+expect Step { cents: 500 }.at_least(70.01) == 7500
