@@ -2,6 +2,7 @@ import cli
 import diff
 import io
 import system
+import ./money { Step }
 import ./nights { Days, Night, Nights, Span }
 import ./patch
 import ./pricing { Change, NewPrice, NewTerms }
@@ -31,27 +32,35 @@ fn is_comment(text: Str) -> Bool {
 
 data SetOptions {
   days: Days?,        // only these days of the week, such as fri,sat or sun-thu
+  round: Step?,       // round ROOM and the rooms that follow it to a multiple, such as 5 or 0.50
   min: MinStay?,      // the minimum stay, or 1 to remove it
   comment: Comment?,  // the comment, or '' to remove it
   followers: Bool,    // also give --min and --comment to the rooms that are priced from ROOM
   dry_run: Bool,      // print what would change, and leave the file alone
 }
 
-fn Command.lacks_terms(self) -> Bool {
-  :set(_, _, price, _, options) = self else return false
-  (price is :kept or options.followers) and options.min is none and options.comment is none
+// Says what's wrong with options that don't go together.
+fn Command.mistake(self) -> LogLine? {
+  :set(_, _, price, _, options) = self else return none
+  if price is :kept and options.round is not none { return "--round can't be used with keep" }
+  if (price is :kept or options.followers) and options.min is none and options.comment is none {
+    return "keep and --followers need --min or --comment"
+  }
+
+  none
 }
 
 Command is cli.Cli
 
 SetOptions is cli.Cli {
   days as "--days DAYS",
+  round as "--round STEP",
   min as "--min NIGHTS",
   comment as "--comment TEXT",
   dry_run as "-n --dry-run"
 }
 
-data Request { room: Text, price: NewPrice, terms: NewTerms, nights: List<Nights> }
+data Request { room: Text, price: NewPrice, step: Step, terms: NewTerms, nights: List<Nights> }
 data Refused { why: Text }
 data Patched { text: Text, report: Text }
 
@@ -80,6 +89,7 @@ spec fn Request.is_from(self, command: Command) -> Bool {
   :set(_, room, price, dates, options) = command else return false
   if @terms.min_stay != options.min or @terms.comment != options.comment?.trim() { return false }
   if @terms.with_followers != options.followers { return false }
+  if @step.cents != (options.round?.cents else 1) { return false }
   @room == room and @price == price and every night: Night {
     (any each in @nights { each.has(night) })
       == ((any span in dates { span.has(night) }) and (options.days?.has(night) else true))
@@ -101,9 +111,7 @@ fn main() -> u8 {
   claim if io.update returned _ { result == 0 and Console.print never called }
 
   command = cli.read<Command>("ratepatch", reject_repeats: true) catch e { return cli.report(e) }
-  if command.lacks_terms() {
-    return cli.report(cli.invalid("ratepatch", "keep and --followers need --min or --comment"))
-  }
+  if command.mistake() is some(message) { return cli.report(cli.invalid("ratepatch", message)) }
 
   run(command) catch e {
     return match e {
@@ -136,7 +144,14 @@ fn run(command: Command) {
         with_followers: options.followers,
       }
 
-      request = Request { room, price, terms, nights: dates.map(span => Nights { span, days }) }
+      request = Request {
+        room,
+        price,
+        step: options.round else money.one_cent,
+        terms,
+        nights: dates.map(span => Nights { span, days }),
+      }
+
       set(file.path(), request, options.dry_run)
     }
     :show(file, dates) => show(file.path(), dates)
@@ -188,6 +203,7 @@ spec fn Request.turns(self, source: Str, text: Str) -> Bool {
       room,
       nights: @nights,
       price: @price,
+      step: @step,
       terms: @terms,
     })
     and any edited: List<Room> {
@@ -220,7 +236,7 @@ fn patched(source: Str, request: Request) -> Patched {
 fn Request.change_to(self, rooms: [Room]) -> Change {
   room = rooms.find_where(each => each.name == @room)
     else fail Refused { why: "there's no room named {@room}" }
-  change = Change { room, nights: @nights, price: @price, terms: @terms }
+  change = Change { room, nights: @nights, price: @price, step: @step, terms: @terms }
   listed = change.night_list()
   if listed.is_empty() {
     fail Refused { why: "none of those dates is on one of those days" }

@@ -2,6 +2,7 @@
 // nothing about editing lines, and shares no arithmetic with the program.
 import random
 import ./helpers { span_of }
+import ./money
 import ./nights { Days, Nights }
 import ./pricing { Change, NewPrice, NewTerms }
 import ./rates { Terms }
@@ -82,12 +83,22 @@ pub table Comment | text: Str {
   misleading      | "min 2 # contract"
 }
 
+// Some floors are multiples of these, and some aren't.
+pub table Step | text: Str | cents: Int {
+  five         | "5"       | 500
+  half         | "0.50"    | 50
+  eight        | "8"       | 800
+  forty        | "40"      | 4000
+  odd          | "0.03"    | 3
+}
+
 pub data Request {
   room: RoomNumber,
   dates: Dates,
   more: Dates?,
   formula: Formula?,         // This is none for `keep`.
   base: RoomNumber? = none,  // Makes a relative formula a link, and not a move.
+  step: Step? = none,
   min_stay: MinStay? = none,
   comment: Comment? = none,
   with_followers: Bool = false,
@@ -104,7 +115,15 @@ fn Request.has(self, day: Day) -> Bool {
   @dates.has(day) or (@more is some(more) and more.has(day))
 }
 
+fn Request.rounded(self, cents: Int) -> Int {
+  step = @step?.cents else return cents
+  below = cents - cents.floor_mod(step)
+  above = below + step
+  if cents - below < above - cents { below } else { above }
+}
+
 pub fn Request.is_mistake(self) -> Bool {
+  if @formula is none and @step is not none { return true }
   (@formula is none or @with_followers) and @min_stay is none and @comment is none
 }
 
@@ -119,6 +138,7 @@ pub fn Request.arguments(self) -> Text {
   var text = "r{@room} '{@price_text()}' {@dates.range()}"
   if @more is some(dates) { text.add(" {dates.range()}") }
   if @dates.week is not :whole { text.add(" --days {@dates.week.text}") }
+  if @step is some(step) { text.add(" --round {step.text}") }
   if @min_stay is some(count) { text.add(" --min {count}") }
   if @comment is some(comment) { text.add(" --comment ' {comment.text} '") }
   if @with_followers { text.add(" --followers") }
@@ -135,6 +155,7 @@ pub fn Request.change(self) -> Change {
       days: Days.read(dates.week.text) else panic("those are days"),
     }),
     price: NewPrice.read(@price_text()) else panic("that's a price"),
+    step: money.Step { cents: @step?.cents else 1 },
     terms: NewTerms {
       min_stay: @min_stay,
       comment: @comment?.text,
@@ -172,13 +193,14 @@ pub fn crowded(edit rng: random.Rng) -> (List<Entry>, Request) {
   (entries, request)
 }
 
-// Gives a crowded request some of a link, `keep`, a minimum stay, a comment and followers.
+// Gives a crowded request some of a link, `keep`, a step, a minimum stay, a comment and followers.
 pub fn Request.with_whole_rate(self, edit rng: random.Rng) -> Request {
   Request {
     ..self,
     room: rng.below(2),
     formula: if rng.below(3) == 0 { none } else { @formula },
     base: 0,
+    step: Step.all.get(rng.below(15)),
     min_stay: MinStay.of(rng.below(3)),
     comment: Comment.all.get(rng.below(6)),
     with_followers: rng.below(2) == 0,
@@ -210,8 +232,12 @@ fn Cell.take_terms(edit self, request: Request) {
 }
 
 // `given` is what the link comes to, in cents.
-fn Cell.following(self, link: Link, given: Int, room: RoomNumber) -> Cell {
-  cents = if given == @cents { given } else { max(given, floors[room] * 100) }
+fn Cell.following(self, link: Link, given: Int, room: RoomNumber, request: Request) -> Cell {
+  var cents = request.rounded(given)
+  if cents != @cents {
+    while cents < floors[room] * 100 { cents += request.step?.cents else 1 }
+  }
+
   Cell { cents, link, is_held: cents != given, terms: @terms }
 }
 
@@ -355,9 +381,9 @@ pub fn Model.changed(self, request: Request) -> Model? {
     if request.link() is some(link) {
       if link.base >= request.room { return none }
       given = try link.formula.cents(@cells[link.base][day].cents)
-      next.cells[request.room][day] = cell.following(link, given, request.room)
+      next.cells[request.room][day] = cell.following(link, given, request.room, request)
     } else {
-      cents = try formula.cents(cell.cents)
+      cents = request.rounded(try formula.cents(cell.cents))
       if cents == cell.cents { continue }
       if cents < floors[request.room] * 100 { return none }
       next.cells[request.room][day] = Cell { cents, terms: cell.terms }
@@ -370,7 +396,7 @@ pub fn Model.changed(self, request: Request) -> Model? {
       if base == @cells[link.base][day].cents { continue }
       if follower.is_contracted() and follower.cents is none { return none }
       if follower.is_contracted() { continue }
-      next.cells[room][day] = follower.following(link, try link.formula.cents(base), room)
+      next.cells[room][day] = follower.following(link, try link.formula.cents(base), room, request)
     }
   }
 

@@ -1,6 +1,6 @@
 // Decides what a change does to one room's rate on one night. It doesn't edit any lines.
 import ./meaning
-import ./money { Money, Offset }
+import ./money { Money, Offset, Step }
 import ./nights { Night, Nights }
 import ./rate_file
 import ./rates { Link, Price, Rate, Room, Terms, price_on, rate_on }
@@ -45,7 +45,13 @@ fn NewTerms.applied_to(self, terms: Terms) -> Terms {
 }
 
 // The sets of nights may overlap. A night is still changed only once.
-pub data Change { room: Size, nights: List<Nights>, price: NewPrice, terms: NewTerms = NewTerms {} }
+pub data Change {
+  room: Size,
+  nights: List<Nights>,
+  price: NewPrice,
+  step: Step = money.one_cent,
+  terms: NewTerms = NewTerms {},
+}
 
 pub spec fn Change.has(self, night: Night) -> Bool {
   any each in @nights { each.has(night) }
@@ -126,7 +132,7 @@ fn new_price(before: [Room], above: [Room], change: Change, night: Night, rate: 
   room = above.size
   if room == change.room {
     if rate.terms.is_contracted { return none }
-    return requested_price(before, room, night, change.price)
+    return requested_price(before, room, night, change.price, change.step)
   }
 
   link = try rate.price.link()
@@ -137,21 +143,24 @@ fn new_price(before: [Room], above: [Room], change: Change, night: Night, rate: 
   if rate.terms.is_contracted {
     contracted_price(link, base, was else fail Reason.no_price)
   } else {
-    following_price(link, base, was, before[room].floor)
+    following_price(link, base, was, before[room].floor, change.step)
   }
 }
 
-fn requested_price(rooms: [Room], room: Size, night: Night, asked: NewPrice) -> Price? {
+fn requested_price(rooms: [Room], room: Size, night: Night, asked: NewPrice, step: Step) -> Price? {
   was = rates.find_price(rooms, room, night)
   floor = rooms[room].floor
   match asked {
-    :exactly(amount) => fixed_price(amount.units, was, floor)
-    :moved(offset) => fixed_price(offset.applied_to(was else fail Reason.no_price), was, floor)
+    :exactly(amount) => fixed_price(step.nearest(amount.units), was, floor)
+    :moved(offset) => {
+      cents = offset.applied_to(was else fail Reason.no_price)
+      fixed_price(step.nearest(cents), was, floor)
+    }
     :linked(name, offset) => {
       base =
         rooms[..room].find_where(each => each.name == name) else fail Reason.base_not_above(name)
       base_price = rates.find_price(rooms, base, night) else fail Reason.base_has_no_price(name)
-      following_price(Link { base, offset }, base_price, was, floor)
+      following_price(Link { base, offset }, base_price, was, floor, step)
     }
     :kept => none
   }
@@ -167,11 +176,13 @@ fn contracted_price(link: Link, base: Money, agreed: Money) -> Price {
   if link.offset.applied_to(base) == agreed.units { :linked(link) } else { :held(agreed, link) }
 }
 
-fn following_price(link: Link, base: Money, was: Money?, floor: Money) -> Price {
-  cents = link.offset.applied_to(base)
-  if cents > money.max_cents { fail Reason.too_large }
+fn following_price(link: Link, base: Money, was: Money?, floor: Money, step: Step) -> Price {
+  given = link.offset.applied_to(base)
+  rounded = step.nearest(given)
 
   // Rounding can leave a price where it was, and the floor only applies to one that moves.
-  stays = was is some(amount) and amount.units == cents
-  if stays or cents >= floor.units { :linked(link) } else { :held(floor, link) }
+  stays = was is some(amount) and amount.units == rounded
+  cents = if stays or rounded >= floor.units { rounded } else { step.at_least(floor) }
+  price = money.from_cents(cents) else fail Reason.too_large
+  if cents == given { :linked(link) } else { :held(price, link) }
 }
