@@ -875,6 +875,24 @@ test "a contract isn't rounded, and nor is a room whose base doesn't move" with 
   })
 }
 
+test "a rounded follower is only said to be held at its floor if the floor put it there"
+    with scenarios {
+  (offset, floor, moved, note) = each(
+    (-40, 70, "80.00 -> 70.00", "  held at its floor"),
+    (-31, 70, "89.00 -> 70.00", "  held at its floor"),
+    (-29, 70, "91.00 -> 70.00", ""),
+    (-40, 72, "80.00 -> 75.00", ""),
+  )
+  with_hotel(() => {
+    follower = "room b floor {floor}\n2027-07-01 a {offset}\n"
+    write_file("rates", "room a floor 1\n2027-07-01 120\n{follower}")
+    expect summary_of("a 101 2027-07-01 --round 5") == """
+      a  120.00 -> 100.00  1 night  2027-07-01
+      b  {moved}    1 night  2027-07-01{note}
+      """
+  })
+}
+
 type FewRequests = List<model.Request> where 1 <= it.size <= 4
 
 fn summary_in(printed: Str) -> List<Text> {

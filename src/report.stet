@@ -1,10 +1,10 @@
 // What the commands print.
 import unicode
-import ./money { Money }
+import ./money { Money, Step }
 import ./nights { Night, Span }
 import ./patch { Refusal }
 import ./pricing { Change }
-import ./rates { Room }
+import ./rates { Link, Room }
 
 // Lists each night's prices, with a column for each room.
 pub fn calendar(rooms: [Room], span: Span) -> Text {
@@ -71,7 +71,9 @@ fn effect_on(before: [Room], after: [Room], change: Change, room: Size, night: N
     if rates.find_price(before, base, night) == rates.find_price(after, base, night) { return none }
   }
 
-  is_at_floor = rate.price is :held(amount, _) and amount == after[room].floor
+  is_at_floor = rate.price is :held(amount, link)
+    and amount == after[room].floor
+    and not is_rounded_down(amount, link, after, night, change.step)
   var notes = List<Text>()
   if rate.terms.is_contracted {
     notes.push("contracted")
@@ -91,6 +93,13 @@ fn effect_on(before: [Room], after: [Room], change: Change, room: Size, night: N
     now: price_text(rates.find_price(after, room, night)),
     note: notes.join(", "),
   }
+}
+
+// Whether the link gives more than `amount`, and only comes to that by rounding.
+fn is_rounded_down(amount: Money, link: Link, rooms: [Room], night: Night, step: Step) -> Bool {
+  base = rates.find_price(rooms, link.base, night) else return false
+  given = link.offset.applied_to(base)
+  given > amount.units and step.nearest(given) == amount.units
 }
 
 pub fn refusal(refused: Refusal) -> Text {
