@@ -1,5 +1,5 @@
 // The rules that users rely on. patch.apply is proved to keep them for every room and night.
-import ./money { Money, Offset, max_cents }
+import ./money { Money, Offset, Step, max_cents }
 import ./nights { Night }
 import ./pricing { Change, NewTerms }
 import ./rates { Link, Price, Rate, Room, Terms, price_of, price_on, rate_on }
@@ -57,15 +57,16 @@ pub spec fn hold(
   if now != was and not (now is some(amount) and amount >= room.floor) { return false }
 
   // A requested night gets the price that was asked for, or follows its new link as far as the
-  // floor.
+  // floor. Either is rounded to the step.
+  step = change.step
   if is_requested {
     return match change.price {
-      :exactly(amount) => now == amount
+      :exactly(amount) => now?.units == step.nearest(amount.units)
       :moved(offset) =>
-        was is some(from) and now is some(to) and to.units == offset.applied_to(from)
+        was is some(from) and now is some(to) and to.units == step.nearest(offset.applied_to(from))
       :linked(name, offset) => link_to(before, above.size, name, offset) is some(link)
         and new_rate is some(linked)
-        and follows(linked.price, link, price_on(above, link.base, night), was, room.floor)
+        and follows(linked.price, link, price_on(above, link.base, night), was, room.floor, step)
         and now is not none
       :kept => true
     }
@@ -73,11 +74,12 @@ pub spec fn hold(
 
   // Another room only moves if its base does. It keeps its link, and follows as far as the floor.
   link = rate.price.link() else return new_rate == rate and now == was
-  if not (new_rate is some(kept) and kept.price.link() == link) { return false }
+  kept = new_rate else return false
+  if kept.price.link() != link { return false }
   base = price_on(above, link.base, night) else return now == was
-  cents = link.offset.applied_to(base)
-  if base == price_on(before, link.base, night) or was?.units == cents { return now == was }
-  now?.units == max(cents, room.floor.units)
+  if base == price_on(before, link.base, night) { return now == was }
+  follows(kept.price, link, base, was, room.floor, step)
+    and now?.units == linked_cents(link.offset, base, was, room.floor, step)
 }
 
 pub spec fn is_reached(rooms: [Room], change: Change, room: Int, night: Night) -> Bool {
@@ -110,15 +112,29 @@ spec fn link_to(rooms: [Room], room: Size, name: Str, offset: Offset) -> Link? {
   Link { base: try rooms.first_items(room).find_where(each => each.name == name), offset }
 }
 
-// A new link needs a base with a price. It only gets an exception if it would move below the floor.
-spec fn follows(price: Price, link: Link, base: Money?, was: Money?, floor: Money) -> Bool {
+// A link needs a base with a price. It only gets an exception if the step or the floor changes what
+// it gives.
+spec fn follows(
+  price: Price,
+  link: Link,
+  base: Money?,
+  was: Money?,
+  floor: Money,
+  step: Step,
+) -> Bool {
   from = base else return false
-  cents = link.offset.applied_to(from)
-  if cents >= floor.units or was?.units == cents {
+  cents = linked_cents(link.offset, from, was, floor, step)
+  if cents == link.offset.applied_to(from) {
     price == :linked(link)
   } else {
-    price == :held(floor, link)
+    price is :held(amount, kept) and amount.units == cents and kept == link
   }
+}
+
+// A linked price is rounded. If that would move it below the floor, it stops at the last multiple.
+spec fn linked_cents(offset: Offset, base: Money, was: Money?, floor: Money, step: Step) -> Int {
+  cents = step.nearest(offset.applied_to(base))
+  if cents >= floor.units or was?.units == cents { cents } else { step.at_least(floor) }
 }
 
 // Whether some room has a reason to refuse the change, once those above it have kept the rules.
@@ -145,23 +161,24 @@ pub spec fn is_unfair(before: [Room], above: [Room], change: Change, night: Nigh
     if change.price is :linked(name, offset) {
       asked = link_to(before, above.size, name, offset) else return true
       from = price_on(above, asked.base, night) else return true
-      return offset.applied_to(from) > max_cents
+      return linked_cents(offset, from, was, room.floor, change.step) > max_cents
     }
 
-    cents = asked_cents(change.price, was) else return true
+    cents = asked_cents(change.price, was, change.step) else return true
     return was?.units != cents and not (room.floor.units <= cents <= max_cents)
   }
 
   link = rate.price.link() else return false
   base = price_on(above, link.base, night) else return false
   if base == price_on(before, link.base, night) { return false }
-  if rate.terms.is_contracted { was is none } else { link.offset.applied_to(base) > max_cents }
+  if rate.terms.is_contracted { return was is none }
+  linked_cents(link.offset, base, was, room.floor, change.step) > max_cents
 }
 
-spec fn asked_cents(price: pricing.NewPrice, was: Money?) -> Int? {
+spec fn asked_cents(price: pricing.NewPrice, was: Money?, step: Step) -> Int? {
   match price {
-    :exactly(amount) => amount.units
-    :moved(offset) => offset.applied_to(try was)
+    :exactly(amount) => step.nearest(amount.units)
+    :moved(offset) => step.nearest(offset.applied_to(try was))
     :linked(_, _) | :kept => none
   }
 }
@@ -197,6 +214,11 @@ pub proof fn do_no_harm(before: [Room], after: [Room], change: Change, room: Siz
   // No night is taken off sale or sold too cheaply, and `keep` moves no price.
   claim if has_moved {
     change.price is not :kept and price is some(amount) and amount >= before[room].floor
+  }
+
+  // No price moves to an amount that can't be advertised, whatever the room's floor.
+  claim if has_moved {
+    price is some(amount) and amount.units % change.step.cents == 0
   }
 
   // No night gets a minimum stay or a comment that wasn't asked for.
