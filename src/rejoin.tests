@@ -1,6 +1,7 @@
 import random
 import ./helpers { night_of }
 import ./model
+import ./money
 import ./patch
 import ./pricing { Change, NewTerms }
 import ./rate_file
@@ -105,6 +106,7 @@ fn Festival.call_off(self, edit rng: random.Rng) -> (Text, Text) {
     room: 0,
     nights: [festival],
     price: if rng.below(2) == 0 { :exactly(180) } else { :exactly(60) },
+    step: if rng.below(3) == 0 { money.Step { cents: 800 } } else { money.one_cent },
     terms: NewTerms { min_stay: if rng.below(2) == 0 { 3 } else { none } },
   })
 

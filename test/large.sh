@@ -31,12 +31,24 @@ grep -q ' 80 instead of base -25  min 3  # fair$' rates
 "$PROGRAM" set rates base keep $decade --min 1 --comment '' --followers > out
 cmp rates original
 
+# Rounding gives the followers some 45,000 exceptions. Every fifth follower is contracted.
+"$PROGRAM" set rates base +7% $decade --round 5 > out
+"$PROGRAM" show rates $decade | sed 's/contract//g' | awk 'NR > 1 {
+  for (room = 0; room < 20; room++)
+    if ((room == 0 || room % 5) && $(room + 3) ~ /[05]\.00$/) rounded++
+} END { exit rounded != 3653 * 17 }'
+"$PROGRAM" set rates base 101 $decade > out
+test "$(grep -v contract rates | grep -c 'instead of')" = 0
+
 always=0000-01-01..9999-12-31
 printf '%s\n' 'room a floor 50' "$always 100" 'room b floor 70' "$always a -20" > rates
 "$PROGRAM" set rates a 60 $always --days fri > out
 printf '%s\n' 'room a floor 50' "$always 100" "$always fri 60" \
   'room b floor 70' "$always a -20" "$always fri 70 instead of a -20" | cmp rates -
 test "$("$PROGRAM" show rates $always | tail -n 1)" = '9999-12-31 fri  60.00   70.00'
+"$PROGRAM" set rates a +0 $always --days fri --round 8 > out
+printf '%s\n' 'room a floor 50' "$always 100" "$always fri 64" \
+  'room b floor 70' "$always a -20" "$always fri 72 instead of a -20" | cmp rates -
 
 # A season and its weekend line, cut up by 500 years of holidays that one change puts back.
 awk 'BEGIN {
