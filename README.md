@@ -4,7 +4,7 @@ Edits a new price, link, minimum stay or comment into a hotel's hand-kept rate f
 
 Build it with `stet release -o out/ratepatch`, and put out/ on your PATH.
 
-    ratepatch set FILE ROOM PRICE DATES... [--days DAYS] [--min NIGHTS] [--comment TEXT] [--followers] [--dry-run]
+    ratepatch set FILE ROOM PRICE DATES... [--days DAYS] [--round STEP] [--min NIGHTS] [--comment TEXT] [--followers] [--dry-run]
     ratepatch show FILE DATES
 
 PRICE is a new price (`180`), a move (`+20`, `-15%`), a link (`"double -20"`) or `keep`. The exit code is 1 if the change is refused, and 2 for a mistake in the command or trouble with the file. A change that's saved exits with 0, even if its summary can't be printed. If the save itself reports an error, the file may be the old one or the new one, so check it before you repeat a move.
@@ -67,6 +67,19 @@ room crew floor 60
 
 An option that's left out leaves that part of each night alone. `keep` and `--followers` need `--min` or `--comment`.
 
+## Rounding
+
+    ratepatch set rates.txt double +7% 2027-06-01..2027-08-31 --round 5
+
+`--round STEP` takes an amount above zero, such as `1`, `5` or `0.50`, and can't be used with `keep`. A price is worked out to the cent, and then goes to the nearest multiple of STEP. Halfway goes up.
+
+- **ROOM** is rounded on the requested nights, whether PRICE is a new price, a move or a link. So `+0 --round 1` just rounds what's there. Like any move, that gives a linked night a fixed price if it changes it. To keep the link, give the link as PRICE.
+- **Rooms that follow** are rounded on the nights when their base moves, each from its base's rounded price. That doesn't need `--followers`.
+- **A new link or a follower stays linked.** Where rounding changes what the link gives, the night gets an exception, such as `105 instead of double -10%`. That's worked out afresh when its base next moves. The file doesn't remember STEP, so give `--round` again then.
+- **Floors and contracts still hold.** With a floor of 72 and `--round 5`, a new link or a follower stops at 75, and a new price or a move that rounds to 70 is refused. A contracted night is never rounded.
+
+The summary shows the rounded prices, with no note for rounding.
+
 ## The rate file
 This is the only format that's read. It's UTF-8 text, whose lines end with LF or CR LF. `room NAME floor AMOUNT` begins a room, and each line below it is
 
@@ -108,15 +121,17 @@ Pieces can be left where a festival took all of a weekday line's nights, so that
 **The saved file.** Between what the file held and what's saved, each as the program reads it, these are proved for every room and night (src/rules.stet):
 - Every night outside the request keeps exactly the same price, minimum stay, comment and contract. So does a night whose rate is contracted.
 - No changed rate is below its floor.
+- With `--round`, every price that moves ends on a multiple of STEP.
 - Every other requested night gets the price that was asked for, or follows the new link as far as its floor. Another room moves only if its base does, and then follows it as far as its floor.
+- With `--round`, each of those prices is the nearest multiple, with halfway going up, or for a link that this would move below its floor, the lowest multiple that the floor allows. Without it, none is rounded beyond the cent. A new link, or a follower whose base moves, gets an exception just where rounding or its floor changes what the link gives.
 - `keep` changes no price, link or exception in any room.
 - The requested nights that aren't contracted get exactly the minimum stay and comment that were asked for, and with `--followers` so do the nights that follow them. No other minimum stay, comment or contract changes, so no join can lose one.
 
 One step of that is checked on every run, and not proved: that the edited lines are written out correctly. The new text is read back and compared with them. If they differ, the program stops and leaves the file alone.
 
-**The command** (src/main.stet). Once the command line is sorted into its parts, it's proved that the change has that room, price, dates, days, minimum stay, comment and choice of followers. Only the named file is saved, at most once, and never in a dry run. Any other change exits with 0 just when its save has succeeded.
+**The command** (src/main.stet). Once the command line is sorted into its parts, it's proved that the change has that room, price, step, dates, days, minimum stay, comment and choice of followers. Only the named file is saved, at most once, and never in a dry run. Any other change exits with 0 just when its save has succeeded.
 
-**What's typed** (src/meaning.stet). It's proved that dates and days stand for just those nights of the calendar, and that an amount or an offset is read as that number. A PRICE that's read as a link has the typed room and offset, and only `keep` is read as keep. Each rate line of the file is read once, in order, into the room above it. It covers the nights that it names, and is contracted just when it says so. Each room has the floor that's typed with its name.
+**What's typed** (src/meaning.stet). It's proved that dates and days stand for just those nights of the calendar, and that an amount, a step or an offset is read as that number. A PRICE that's read as a link has the typed room and offset, and only `keep` is read as keep. Each rate line of the file is read once, in order, into the room above it. It covers the nights that it names, and is contracted just when it says so. Each room has the floor that's typed with its name.
 
 **Removing and joining** (src/tidy.stet). Of the saved lines of a room whose lines changed, it's proved that:
 - No line is left with no effect, apart from an unedited one that had none before, or that's contracted and is overridden by an ordinary line on some night.
@@ -124,7 +139,7 @@ One step of that is checked on every run, and not proved: that the edited lines 
 - Two pieces of a season or of a weekday line are only left apart for that same reason, or if the change edited neither and they could already have been joined.
 - No join changes any night's price, minimum stay, comment or contract, or puts a closed night on sale.
 
-**Refusing.** It's proved that a room only refuses a change if a requested night has no line, an offset or a contract needs a price that's missing, a new link's base isn't above the room or has no price, a requested price or move is below that room's own floor, or a price would reach 100 billion.
+**Refusing.** It's proved that a room only refuses a change if a requested night has no line, an offset or a contract needs a price that's missing, a new link's base isn't above the room or has no price, a requested price or move is below that room's own floor, or a price would reach 100 billion. The last two go by the rounded price.
 
 **Only tested:**
 - Which argument of the command line is which, and which command lines are mistakes.
