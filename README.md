@@ -101,7 +101,7 @@ An exception that you wrote by hand is worked out again too, so `150 instead of 
 ## Rules of a change
 - A requested night that no line covers refuses the whole change, so that a wrong year or a closed season isn't put on sale.
 - So does a new price or a move that would take the requested room below its own floor.
-- A linked rate that's already below its floor goes up to the floor when its base moves, even if the base goes down. So does a link that came out negative, which puts that night on sale.
+- A linked rate that's already below its floor goes up to the floor when its base moves, even if the base goes down, unless it rounds to the price that it had. So does a link that came out negative, which puts that night on sale.
 - An unedited line stays if it already had no effect, or if it's a contract under an ordinary line.
 
 ## What rejoins
@@ -123,7 +123,7 @@ Pieces can be left where a festival took all of a weekday line's nights, so that
 - No changed rate is below its floor.
 - With `--round`, every price that moves ends on a multiple of STEP.
 - Every other requested night gets the price that was asked for, or follows the new link as far as its floor. Another room moves only if its base does, and then follows it as far as its floor.
-- With `--round`, each of those prices is the nearest multiple, with halfway going up, or for a link that this would move below its floor, the lowest multiple that the floor allows. Without it, none is rounded beyond the cent. A new link, or a follower whose base moves, gets an exception just where rounding or its floor changes what the link gives.
+- With `--round`, each of those prices is the nearest multiple, with halfway going up, or for a link that this would move below its floor, the lowest multiple that the floor allows. Without it, none is rounded beyond the cent. Unless it's contracted, a new link or a follower whose base moves gets an exception just where rounding or its floor changes what the link gives.
 - `keep` changes no price, link or exception in any room.
 - The requested nights that aren't contracted get exactly the minimum stay and comment that were asked for, and with `--followers` so do the nights that follow them. No other minimum stay, comment or contract changes, so no join can lose one.
 
