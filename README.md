@@ -122,8 +122,9 @@ Pieces can be left where a festival took all of a weekday line's nights, so that
 - Every night outside the request keeps exactly the same price, minimum stay, comment and contract. So does a night whose rate is contracted.
 - No changed rate is below its floor.
 - With `--round`, every price that moves ends on a multiple of STEP.
-- Every other requested night gets the price that was asked for, or follows the new link as far as its floor. Another room moves only if its base does, and then follows it as far as its floor.
-- With `--round`, each of those prices is the nearest multiple, with halfway going up, or for a link that this would move below its floor, the lowest multiple that the floor allows. Without it, none is rounded beyond the cent. Unless it's contracted, a new link or a follower whose base moves gets an exception just where rounding or its floor changes what the link gives.
+- A requested night that isn't contracted gets the price that was asked for, or follows the new link as far as its floor. Another room moves only if its base does, and then follows it as far as its floor.
+- With `--round`, those prices go to the nearest multiple, and halfway goes up. A linked price that would move below its floor gets the lowest multiple that the floor allows. Without `--round`, prices are only rounded to the cent.
+- A new link, or a follower whose base moves, gets an exception just where rounding or its floor changes what the link gives, unless it's contracted.
 - `keep` changes no price, link or exception in any room.
 - The requested nights that aren't contracted get exactly the minimum stay and comment that were asked for, and with `--followers` so do the nights that follow them. No other minimum stay, comment or contract changes, so no join can lose one.
 
@@ -136,17 +137,25 @@ One step of that is checked on every run, and not proved: that the edited lines 
 **Removing and joining** (src/tidy.stet). Of the saved lines of a room whose lines changed, it's proved that:
 - No line is left with no effect, apart from an unedited one that had none before, or that's contracted and is overridden by an ordinary line on some night.
 - No edited line is left apart from a neighbor that has an effect and agrees with it, unless joining them in either one's place would change some night's rate. NOTES.md says what a neighbor is.
-- Two pieces of a season or of a weekday line are only left apart for that same reason, or if the change edited neither and they could already have been joined.
+- Two lines that qualify for the second or third join under "What rejoins" are only left apart for that same reason, or if the change edited neither and they could already have been joined.
 - No join changes any night's price, minimum stay, comment or contract, or puts a closed night on sale.
 
-**Refusing.** It's proved that a room only refuses a change if a requested night has no line, an offset or a contract needs a price that's missing, a new link's base isn't above the room or has no price, a requested price or move is below that room's own floor, or a price would reach 100 billion. The last two go by the rounded price.
+It isn't proved that those joins give a season its lines back after a festival. That's only tested, and REVIEWS.md has three cases where they don't.
+
+**Refusing.** It's proved that a room only refuses a change for one of these reasons:
+- A requested night has no line.
+- A move or a contract needs a price that's missing.
+- A new link's base isn't above the room, or has no price.
+- A new price or a move, after any rounding, is below the requested room's own floor.
+- A price, after any rounding, would reach 100 billion.
 
 **Only tested:**
 - Which argument of the command line is which, and which command lines are mistakes.
 - Reading a line's price, link, minimum stay and comment, apart from the numbers themselves, and which name goes with which room's lines. Also that a valid file or offset is accepted, and that a mistaken file is refused.
 - Refusing an unknown room, or a request that has no nights or only contracted ones.
 - That a run finishes, without a crash, and isn't slowed by lines that reach far beyond the request.
-- That the lines which a change doesn't need stay as they were typed, including those two kinds that have no effect.
-- The spacing of an edited line, and that those joins are enough to give a season its lines back after a festival.
+- That a new price or a move ends a requested night's link if it changes the price, and keeps the link if it doesn't.
+- That the lines which a change doesn't need stay as they were typed. Those include comments on lines of their own, lines that already had no effect, and overridden contracts.
+- The spacing of an edited line.
 - What's printed, including all of `show`.
 - That a save is all or nothing, even in a crash or beside another run.
