@@ -49,3 +49,67 @@ These aren't bugs, and most are in README.md or NOTES.md, but each could hurt. I
 - **A file that's cut short within its last line can still be read.** `double -15% contract`, cut to `double -15`, is an ordinary link, and moves.
 - **A save parts a hard link.** The file's other name keeps the old prices, with no warning. A symbolic link works.
 - **A request that runs to 9999 is slow.** On 2,900 lines in 20 rooms, I stopped it after 200 s.
+
+## 2027-01-08, a second look
+I found four more bugs. The first two lose nights from a line that a later one overrides, which only shows once that later line is deleted by hand. I found no wrong price in force after a command, and no panic. The three bugs above are still open.
+
+### What I tried
+The first review compared each night's rate, so I looked at the text, and at what lies beneath the lines in force.
+
+- 60,000 drawn commands on layered files, with contracts, blackouts and comments on lines of their own. The printed edits, given to `patch`, always made the saved file. A dry run printed the same and saved nothing. Repeating a new price, a link or `keep` changed nothing. CR LF endings and those comments stayed.
+- About 33,000 changes that were called off: over a year's base price, under blackouts, across two seasons, two at once, and with `--min`, `--comment` and `--followers`.
+- Some 30 odd command lines, extreme offsets, Unicode spaces and names, a leap day, and the calendar's first and last nights.
+- A file that's empty, doubled, Latin-1 or UTF-16, a folder as FILE, and a save that fails partway. A save keeps the file's permissions and extended attributes.
+- Ten years typed by week, by night, out of order, and by month and weekday, with followers that have weekday lines. No run took over 2 s.
+
+### Bugs
+As above, `S` stands for `2027-06-01..2027-08-31`, the file begins with `room double floor 50`, and each change follows `ratepatch set rates.txt double`.
+
+**1. A contract loses its blackout dates when its base goes up and comes back.** The file is:
+
+    S 100
+    room crew floor 60
+    S double -15% contract
+    2027-07-09..2027-07-11 150 # blackout
+
+Run `120 S`, `100 2027-06-01..2027-07-08 2027-07-12..2027-08-31` and `100 S`. The right answer is the file as it began: no command named crew, double is back at 100, and that line is the only record of what was agreed. But from the second command on, crew has:
+
+    2027-06-01..2027-07-08 double -15% contract
+    2027-07-12..2027-08-31 double -15% contract
+    2027-07-09..2027-07-11 150 # blackout
+
+The summary only says that crew `stays 85.00`. Delete the blackout, and `show` gives `-` for those nights, in place of `85.00 contract`. NOTES.md only promises to keep a contract that the change didn't edit, but I count this as lost data.
+
+Two overlapping moves do it too. With the blackout `2027-07-01..2027-08-31 double +0`, run `+20 S`, `+10 2027-06-01..2027-07-31`, `-20 S` and `-10 2027-06-01..2027-07-31`. The contract now ends on 2027-07-31, a month early.
+
+**2. A discount that's called off leaves a hole in the year's base price.** The file is `2027-01-01..2027-12-31 90` and `S 100`. Run `-10 2027-07-09..2027-07-11`, and then the same with `+10`. The right answer is those two lines, by rules 6 and 7: every night has its old rate back, and neither change needed the year's line. It leaves:
+
+    2027-01-01..2027-07-08 90
+    2027-07-12..2027-12-31 90
+    2027-06-01..2027-08-31 100
+
+Delete the summer's line, and those three nights have no price, in place of 90. Setting `90` and then `100` does the same.
+
+**3. A price that the floor doesn't hold is noted as `held at its floor`.** The file is `S 100`, `room single floor 70` and `S double -10%`. Run `80 2027-07-09..2027-07-11 --round 5`, which rounds single from 72 to 70, rightly with no note. Then `keep 2027-07-09..2027-07-11 --min 3 --followers` prints:
+
+    single  stays 70.00  3 nights  2027-07-09..2027-07-11  held at its floor, min 1 -> 3
+
+The note should be just `min 1 -> 3`, since NOTES.md says that a price that's only rounded down to its floor isn't noted so. A hand-written `70 instead of double -20` gets that note from `keep` too, with double at 200.
+
+**4. Two overlapping moves that are undone leave two seasons tangled.** The file is `2027-06-01..2027-07-15 100`, `2027-07-16..2027-08-31 110` and `S fri,sat 150`. Run `-10 2027-07-14`, `+10 2027-07-14..2027-07-19 --days sun-thu`, the same with `-10`, and `+10 2027-07-14`. The right answer is those three lines, by rule 7. Every rate is right, but both seasons have other dates:
+
+    2027-07-15..2027-08-31 110
+    2027-06-01..2027-07-19         100
+    2027-07-16..2027-07-19 sun-thu 110
+    2027-06-01..2027-08-31 fri,sat 150
+
+It's rare: just four of my draws across two seasons left an extra line.
+
+### For the owner to decide
+I saw each of these.
+
+- **A contract's price can change beneath a blackout.** In bug 1's file, give double the line `2027-07-09..2027-07-11 180`, so that the contract gives 153 on those nights. `+10 S` rewrites all of it as `85 instead of double -15% contract`. Delete the blackout, and they're contracted at 85. Should a contract keep its price on nights when it isn't in force?
+- **An exception can outlast its cause beneath a blackout.** With the blackout `S fri,sat 150` in that file, run `+20 S`, and then `-20 S` by `--days sun-thu` and by `--days fri,sat`. Crew keeps `S 85 instead of double -15% contract`, above a `sun-thu` line with the plain link.
+- **A line that covers no night is accepted without a word.** `2027-07-08 fri 90 contract` names a Thursday, so it protects neither night, and both go to 150 when that's asked for.
+- **A line that had no effect can be joined away.** With `2027-07-01..2027-08-31 100` above `S 100`, setting `180 2027-07-09..2027-07-11` leaves just one line at 100, though README.md says that an unedited line with no effect stays.
+- **A forgotten `..` is easy to miss.** `120 2027-07-01 2027-07-05` changes two nights, and the summary says `2 nights  2027-07-01..2027-07-05`.
