@@ -893,6 +893,133 @@ test "a rounded follower is only said to be held at its floor if the floor put i
   })
 }
 
+test "a contract keeps its blacked-out nights as its base is put back in parts" with scenarios {
+  typed = """
+    room double floor 50
+    2027-06-01..2027-08-31 120
+    room crew floor 60
+    2027-06-01..2027-08-31 85 instead of double -15% contract
+    2027-07-09..2027-07-11 150 # blackout
+
+    """
+  with_hotel(() => {
+    write_file("rates", typed)
+    expect output_of("double 100 2027-06-01..2027-07-08 2027-07-12..2027-08-31") == """
+      double  120.00 -> 100.00  89 nights  2027-06-01..2027-08-31
+      crew    stays 85.00       89 nights  2027-06-01..2027-08-31  contracted
+
+      @@ -1,5 +1,9 @@
+       room double floor 50
+      -2027-06-01..2027-08-31 120
+      +2027-06-01..2027-07-08 100
+      +2027-07-09..2027-07-11 120
+      +2027-07-12..2027-08-31 100
+       room crew floor 60
+      -2027-06-01..2027-08-31 85 instead of double -15% contract
+      +2027-06-01..2027-07-08 double -15% contract
+      +2027-07-09..2027-07-11 85 instead of double -15% contract
+      +2027-07-12..2027-08-31 double -15% contract
+       2027-07-09..2027-07-11 150 # blackout
+      Saved.
+
+      """
+    expect output_of("double 100 2027-06-01..2027-08-31") == """
+      double  stays 100.00      89 nights  2027-06-01..2027-08-31
+      double  120.00 -> 100.00  3 nights   2027-07-09..2027-07-11
+
+      @@ -1,9 +1,5 @@
+       room double floor 50
+      -2027-06-01..2027-07-08 100
+      -2027-07-09..2027-07-11 120
+      -2027-07-12..2027-08-31 100
+      +2027-06-01..2027-08-31 100
+       room crew floor 60
+      -2027-06-01..2027-07-08 double -15% contract
+      -2027-07-09..2027-07-11 85 instead of double -15% contract
+      -2027-07-12..2027-08-31 double -15% contract
+      +2027-06-01..2027-08-31 double -15% contract
+       2027-07-09..2027-07-11 150 # blackout
+      Saved.
+
+      """
+  })
+}
+
+test "a contract keeps each night's price beneath a blackout" with scenarios {
+  typed = """
+    room double floor 50
+    2027-06-01..2027-08-31 100
+    2027-07-09..2027-07-11 180
+    room crew floor 60
+    2027-06-01..2027-08-31 double -15% contract
+    2027-07-09..2027-07-11 150 # blackout
+
+    """
+  with_hotel(() => {
+    write_file("rates", typed)
+    expect output_of("double +10 2027-07-01..2027-07-31") == """
+      double  100.00 -> 110.00  28 nights  2027-07-01..2027-07-31
+      double  180.00 -> 190.00  3 nights   2027-07-09..2027-07-11
+      crew    stays 85.00       28 nights  2027-07-01..2027-07-31  contracted
+
+      @@ -1,6 +1,11 @@
+       room double floor 50
+      -2027-06-01..2027-08-31 100
+      -2027-07-09..2027-07-11 180
+      +2027-06-01..2027-06-30 100
+      +2027-07-01..2027-07-31 110
+      +2027-08-01..2027-08-31 100
+      +2027-07-09..2027-07-11 190
+       room crew floor 60
+       2027-06-01..2027-08-31 double -15% contract
+      +2027-07-01..2027-07-08 85 instead of double -15% contract
+      +2027-07-09..2027-07-11 153 instead of double -15% contract
+      +2027-07-12..2027-07-31 85 instead of double -15% contract
+       2027-07-09..2027-07-11 150 # blackout
+      Saved.
+
+      """
+  })
+}
+
+test "a contract is held, and isn't listed, if only blacked-out nights are requested"
+    with scenarios {
+  typed = """
+    room double floor 50
+    2027-06-01..2027-08-31 100
+    room crew floor 60
+    2027-06-01..2027-08-31 double -15% contract
+    2027-07-09..2027-07-11 150 # blackout
+
+    """
+  with_hotel(() => {
+    write_file("rates", typed)
+    expect output_of("double 180 2027-07-09..2027-07-11") == """
+      double  100.00 -> 180.00  3 nights  2027-07-09..2027-07-11
+
+      @@ -1,5 +1,8 @@
+       room double floor 50
+      -2027-06-01..2027-08-31 100
+      +2027-06-01..2027-07-08 100
+      +2027-07-09..2027-07-11 180
+      +2027-07-12..2027-08-31 100
+       room crew floor 60
+       2027-06-01..2027-08-31 double -15% contract
+      +2027-07-09..2027-07-11 85 instead of double -15% contract
+       2027-07-09..2027-07-11 150 # blackout
+      Saved.
+
+      """
+  })
+}
+
+test "a contract's exception is lifted beneath a weekly blackout" with scenarios {
+  summer = "2027-06-01..2027-08-31"
+  typed = "{summer} 100\nroom crew floor 60\n{summer} double -15% contract\n{summer} fri,sat 150"
+  changes = ["+20 {summer}", "-20 {summer} --days sun-thu", "-20 {summer} --days fri,sat"]
+  with_hotel(() => { expect lines_after(typed, changes) == typed })
+}
+
 type FewRequests = List<model.Request> where 1 <= it.size <= 4
 
 fn summary_in(printed: Str) -> List<Text> {
