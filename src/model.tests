@@ -34,6 +34,8 @@ fn Dates.range(self) -> Text {
   "2027-02-{min(@one, @other).zero_pad(2)}..2027-02-{max(@one, @other).zero_pad(2)}"
 }
 
+pub fn Dates.text(self) -> Text { "{@range()} {@week.text}" }
+
 pub table Formula | text: Str {
   usual           | "100"
   low             | "55"
@@ -208,7 +210,7 @@ pub fn Request.with_whole_rate(self, edit rng: random.Rng) -> Request {
 }
 
 // Returns one or more of the month's first five blocks of four days.
-fn crowded_dates(edit rng: random.Rng) -> Dates {
+pub fn crowded_dates(edit rng: random.Rng) -> Dates {
   (one, other) = (rng.below(5), rng.below(5))
   week = Week.all.get(rng.below(8)) else :whole
   Dates { one: 4 * min(one, other) + 1, other: 4 * max(one, other) + 4, week }
@@ -245,11 +247,17 @@ fn Cell.price_text(self) -> Text {
   if @cents is some(cents) { "{cents / 100}.{(cents % 100).zero_pad(2)}" } else { "-" }
 }
 
-pub type Model { pub readonly first_text: Text, cells: List<List<Cell>>, headings: Size = 0 }
+pub type Model {
+  pub readonly first_text: Text,
+  cells: List<List<Cell>>,
+  contracts: List<List<Cell>>,  // What each night's last contracted line says.
+  headings: Size = 0,
+}
 
 // The entries go over a line for the whole month in each room, unless there are to be gaps.
 pub fn Model.new(entries: [Entry], has_gaps: Bool) -> Model {
-  var model = Model { first_text: "", cells: List.filled(room_count, List.filled(29, Cell {})) }
+  cells = List.filled(room_count, List.filled(29, Cell {}))
+  var model = Model { first_text: "", cells, contracts: cells }
   for room in 0..room_count {
     model.first_text.add("room r{room} floor {floors[room]}\n")
     month = Dates { one: 1, other: 28, week: :whole }
@@ -275,7 +283,7 @@ fn Model.add(edit self, entry: Entry) {
 
   link: Link? = if formula.is_relative() { Link { base: entry.base % room, formula } } else { none }
   is_held = entry.is_held and link is not none
-  @first_text.add("{dates.range()} {dates.week.text} ")
+  @first_text.add("{dates.text()} ")
   if is_held { @first_text.add("70 instead of ") }
   if link is some(found) { @first_text.add("r{found.base} ") }
   @first_text.add("{formula.text}{ending.text}\n")
@@ -297,7 +305,16 @@ fn Model.add(edit self, entry: Entry) {
       is_held,
       terms,
     }
+
+    if terms.is_contracted { @contracts[room][day] = @cells[room][day] }
   }
+}
+
+// The hotel with just the contracted lines of one room. The rooms that follow it aren't updated.
+pub fn Model.without_blackouts(self, room: RoomNumber) -> Model {
+  var model = self
+  model.cells[room] = @contracts[room]
+  model
 }
 
 pub fn Model.cents(self, room: RoomNumber, day: Day) -> Int? { @cells[room][day].cents }
@@ -394,6 +411,13 @@ pub fn Model.changed(self, request: Request) -> Model? {
     }
 
     for room in request.room + 1..room_count {
+      // No contract changes, but one that has no price to keep gives whatever its link comes to.
+      if @contracts[room][day] is Cell { cents: none, link: some(unpriced), .. }
+          and unpriced.formula.cents(next.cells[unpriced.base][day].cents) is some(cents)
+          and cents >= 0 {
+        next.contracts[room][day].cents = cents
+      }
+
       follower = @cells[room][day]
       link = follower.link else continue
       base = next.cells[link.base][day].cents

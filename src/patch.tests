@@ -23,15 +23,22 @@ test "a series of changes gives the model's prices, and is refused just when the
     text = rewrite.text(rate_file.RateFile(text), apply(rooms, request.change()))
     rooms = rate_file.parse(text)
     for room in 0..model.room_count {
-      for day in 1..=28 {
-        night = night_of("2027-02-{day.zero_pad(2)}")
-        expect rates.find_price(rooms, room, night)?.units == expected.cents(room, day)
-        rate = rooms[room].lines.last_where(line => line.nights.has(night))?.rate
-        expect rate?.terms == expected.terms(room, day)
-        link = rate?.price.link()
-        expect link.map(found => "r{found.base} {found.offset}") == expected.link(room, day)
-      }
+      expect_room(rooms, room, expected)
+      var uncovered = copy rooms
+      uncovered[room].lines.retain(line => line.rate.terms.is_contracted)
+      expect_room(uncovered, room, expected.without_blackouts(room))
     }
+  }
+}
+
+fn expect_room(rooms: [Room], room: model.RoomNumber, expected: Model) {
+  for day in 1..=28 {
+    night = night_of("2027-02-{day.zero_pad(2)}")
+    expect rates.find_price(rooms, room, night)?.units == expected.cents(room, day)
+    rate = rooms[room].lines.last_where(line => line.nights.has(night))?.rate
+    expect rate?.terms == expected.terms(room, day)
+    link = rate?.price.link()
+    expect link.map(found => "r{found.base} {found.offset}") == expected.link(room, day)
   }
 }
 
@@ -185,5 +192,38 @@ test "a whole rate in a crowded hotel leaves just the lines that it should" (see
     (entries, request) = model.crowded(edit rng)
     whole = request.with_whole_rate(edit rng)
     expect_right_lines(entries, rng.below(3) == 0, whole)
+  }
+}
+
+// Returns none if the change is refused.
+fn changed(text: Str, request: Request) -> Text? {
+  file = rate_file.RateFile(text)
+  after = apply(file.rooms, request.change()) catch Refusal(_) { return none }
+  rewrite.text(file, after)
+}
+
+test "a contract's lines are edited as if its blackouts weren't there, and stay above them" (
+  seed: u64,
+) {
+  var rng = random.new(seed)
+  prices = ["r0 -20", "r0 +20", "r0 -110", "r0 -20 min 2", "80 instead of r0 -20", "90"]
+  for _ in 0..10 {
+    var plain = "room r0 floor 0\n{february} 100\nroom r1 floor 70\n{february} r0 -20 contract\n"
+    for _ in 0..rng.below(3) {
+      plain.add("{model.crowded_dates(edit rng).text()} {prices[rng.below(6)]} contract\n")
+    }
+
+    var blacked_out = copy plain
+    for _ in 0..1 + rng.below(3) {
+      blacked_out.add("{model.crowded_dates(edit rng).text()} {prices[rng.below(6)]}\n")
+    }
+
+    for _ in 0..4 {
+      request = Request { ..model.crowded(edit rng).1, room: 0 }
+      plain = changed(plain, request) else continue
+      blacked_out = changed(blacked_out, request) else panic("a blackout refuses nothing")
+      expect blacked_out.first_bytes(plain.size) == plain
+      expect blacked_out.count("contract") == plain.count("contract")
+    }
   }
 }

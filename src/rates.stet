@@ -67,10 +67,24 @@ spec fn lines_say_the_same(one: [Line], other: [Line]) -> Bool {
   }
 }
 
+// Which of a room's lines count. All of them give a night its rate, and the contracted ones alone
+// give it its contract, which lasts beneath a blackout.
+pub type Layer = all_lines | contracts
+
+pub fn Line.covers(self, night: Night, layer: Layer) -> Bool {
+  @nights.has(night) and (layer is :all_lines or @rate.terms.is_contracted)
+}
+
 // Later lines override earlier ones.
-pub spec fn rate_on(lines: [Line], night: Night) -> Rate? {
+pub spec fn Layer.rate_on(self, lines: [Line], night: Night) -> Rate? {
   last = lines.last() else return none
-  if last.nights.has(night) { last.rate } else { rate_on(lines[..lines.size - 1], night) }
+  if last.covers(night, self) { last.rate } else { @rate_on(lines[..lines.size - 1], night) }
+}
+
+pub spec fn rate_on(lines: [Line], night: Night) -> Rate? { Layer.all_lines.rate_on(lines, night) }
+
+pub spec fn contract_on(lines: [Line], night: Night) -> Rate? {
+  Layer.contracts.rate_on(lines, night)
 }
 
 pub spec fn price_on(rooms: [Room], room: Int, night: Night) -> Money? {
@@ -217,6 +231,7 @@ pub proof fn rate_around(lines: [Line], at: Int, pieces: [Line], night: Night) {
 proof fn same_lines_give_same_rate(one: [Line], other: [Line], night: Night) {
   require lines_say_the_same(one, other)
   claim rate_on(one, night) == rate_on(other, night)
+  claim contract_on(one, night) == contract_on(other, night)
 
   if one.size > 0 {
     same_lines_give_same_rate(one[..one.size - 1], other[..other.size - 1], night)
@@ -227,6 +242,7 @@ pub proof fn same_rooms_give_same_rates(one: [Room], other: [Room], night: Night
   require say_the_same(one, other)
   claim every at in 0..one.size {
     rate_on(one[at].lines, night) == rate_on(other[at].lines, night)
+      and contract_on(one[at].lines, night) == contract_on(other[at].lines, night)
   } by {
     same_lines_give_same_rate(one[at].lines, other[at].lines, night)
   }

@@ -2,7 +2,7 @@
 import ./money { Money, Offset, Step, max_cents }
 import ./nights { Night }
 import ./pricing { Change, NewTerms }
-import ./rates { Link, Price, Rate, Room, Terms, price_of, price_on, rate_on }
+import ./rates { Link, Price, Rate, Room, Terms, contract_on, price_of, price_on, rate_on }
 import ./tidy
 
 // Whether the rules hold on every night, in each room that `after` has so far.
@@ -10,6 +10,7 @@ pub spec fn hold_everywhere(before: [Room], after: [Room], change: Change) -> Bo
   every room in 0..after.size {
     every night: Night {
       hold(before, after[..room], change, night, rate_on(after[room].lines, night))
+        and keep_contract(before, after[..room], night, contract_on(after[room].lines, night))
     }
   }
 }
@@ -80,6 +81,22 @@ pub spec fn hold(
   if base == price_on(before, link.base, night) { return now == was }
   follows(kept.price, link, base, was, room.floor, step)
     and now?.units == linked_cents(link.offset, base, was, room.floor, step)
+}
+
+// Whether a change may leave one room with the contract `now` on a night, blacked out or not.
+pub spec fn keep_contract(before: [Room], above: [Room], night: Night, now: Rate?) -> Bool {
+  room = before.get(above.size) else return false
+  was = contract_on(room.lines, night)
+
+  // It stays as it's written if it has no price to keep, or no base that has moved.
+  agreed = price_of(was, before[..above.size], night) else return now == was
+  link = was?.price.link() else return now == was
+  if price_on(above, link.base, night) == price_on(before, link.base, night) { return now == was }
+
+  // Otherwise it has an exception just where its link no longer gives that price.
+  is_given = price_of(Rate { price: :linked(link), terms: Terms {} }, above, night) == agreed
+  now?.terms == was?.terms
+    and now?.price == if is_given { Price.linked(link) } else { Price.held(agreed, link) }
 }
 
 pub spec fn is_reached(rooms: [Room], change: Change, room: Int, night: Night) -> Bool {
@@ -211,6 +228,14 @@ pub proof fn do_no_harm(before: [Room], after: [Room], change: Change, room: Siz
     not has_moved and now?.terms == was?.terms
   }
 
+  // Deleting a blackout would bring back the same contract as before, at any price that it had.
+  spec contract = contract_on(before[room].lines, night)
+  spec kept = contract_on(after[room].lines, night)
+  claim kept?.terms == contract?.terms and kept?.price.link() == contract?.price.link()
+  claim if price_of(contract, before[..room], night) is some(agreed) {
+    price_of(kept, after[..room], night) == agreed
+  }
+
   // No night is taken off sale or sold too cheaply, and `keep` moves no price.
   claim if has_moved {
     change.price is not :kept and price is some(amount) and amount >= before[room].floor
@@ -240,6 +265,7 @@ pub proof fn hold_of_same_rooms(before: [Room], after: [Room], saved: [Room], ch
   prove every room in 0..saved.size {
     every night: Night {
       hold(before, saved[..room], change, night, rate_on(saved[room].lines, night))
+        and keep_contract(before, saved[..room], night, contract_on(saved[room].lines, night))
     }
   } by {
     rates.same_rooms_give_same_rates(saved, after, night)
@@ -250,6 +276,7 @@ pub proof fn hold_of_same_rooms(before: [Room], after: [Room], saved: [Room], ch
       change,
       night,
       rate_on(after[room].lines, night),
+      contract_on(after[room].lines, night),
     )
   }
 }
@@ -261,9 +288,11 @@ proof fn hold_below_same_rooms(
   change: Change,
   night: Night,
   rate: Rate?,
+  contract: Rate?,
 ) {
   require rates.say_the_same(one, other)
   claim hold(before, one, change, night, rate) == hold(before, other, change, night, rate)
+  claim keep_contract(before, one, night, contract) == keep_contract(before, other, night, contract)
 
   rates.same_rooms_give_same_rates(one, other, night)
   prove every base in 0..one.size { price_on(one, base, night) == price_on(other, base, night) }
