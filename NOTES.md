@@ -6,7 +6,7 @@
 
 ## Rules that must always hold
 1. Every night that I didn't ask about keeps its price, minimum stay, comment and contract, in every room.
-2. So does a contracted night, even if it's relative to a room that moves.
+2. No change takes a night from a contract, gives it one, or alters its price, link, minimum stay or comment, even if it's relative to a room that moves, and even beneath a blackout.
 3. No rate that changes ends up below its room's floor.
 4. Every night that I asked about gets the price or follows the link that I asked for, rounded if I asked for that, unless it's contracted, and the rooms priced from it follow along. `keep` changes no price in any room.
 5. A night's minimum stay and comment change only where I asked, and then to exactly what I asked. Nights that differ in either are never joined.
@@ -18,19 +18,19 @@
 ## Other rules
 - Contracted nights in a request are skipped and listed. A request that has only those, or no nights at all, is refused.
 - Setting or moving a linked room's own price gives it a fixed price on those nights, so it stops following its base there. A night that already has the requested amount keeps its price as it's written.
-- A new link, or a link's new minimum stay or comment, is written over its whole run of nights, and any exceptions override it. If all of a room's changed nights are exceptions, a link that was there stays whole beneath them.
+- A new link, or a link's new minimum stay or comment, is written over its whole run of nights, and any exceptions override it. If all of a room's changed nights that aren't contracted are exceptions, a link that was there stays whole beneath them.
 - `keep` and `--followers` also apply to a night whose link gives no price. A requested night with no line is refused, even with `keep`.
 - A percentage is rounded to the cent, and half a cent goes up. Amounts are below 100 billion, and percentages go from -100 to +9000.
 - STEP is written like a price, with no sign and at most two decimal places.
 - With `--round`, it's the rounded price that's compared with the floor, with the limit of 100 billion, and with the night's old price. So one that rounds back to the old price hasn't moved, and may stay below its floor.
 - A linked price that's only rounded down to its floor isn't noted as `held at its floor`.
-- A link gives no price if its base has none, or if the result is negative or too large. `show` prints `-` for that. A change is refused if it would move such a price by an offset, or move the base of a contracted one.
+- A link gives no price if its base has none, or if the result is negative or too large. `show` prints `-` for that. A change is refused if it would move such a price by an offset, or move the base of a contracted one that isn't blacked out.
 - A comment on a line of its own counts as a comment on the lines below it, so lines on either side of it are never joined.
 - A line that repeats the price beneath it is kept if its comment or minimum stay differs.
-- A line that the change leaves with no effect is removed, even if it covers no requested night. But one that the change didn't edit stays if it had no effect before, or if it's contracted and an ordinary line overrides some of its nights.
+- A line that the change leaves with no effect is removed, even if it covers no requested night. But one that the change didn't edit stays if it had no effect before. A line has an effect if some night's rate or contract depends on it.
 - Two lines are neighbors if one line, over the dates of both and with the days of either or both, has just their nights.
 - Two lines that are both neighbors and pieces of a season are joined as neighbors, and keep their DAYS. So a season typed as `sun-thu` and `fri,sat` comes back that way.
-- A joined line takes the upper line's place and spacing, or else the lower one's. The two stay apart if both places would change some night's rate.
+- A joined line takes the upper line's place and spacing, or else the lower one's. The two stay apart if both places would change some night's rate or contract.
 - For pieces of a season, a "later" line is below both. A line between them also counts if it's below the joined line and covers all of its days over their dates. So does a line anywhere that agrees with them and begins after their first date.
 - In a join, `mon-sun` counts as having no DAYS.
 - A `--comment` that isn't UTF-8 is a mistake, since the file couldn't hold it exactly.

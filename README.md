@@ -85,7 +85,9 @@ This is the only format that's read. It's UTF-8 text, whose lines end with LF or
 
     DATES  [DAYS]  PRICE  [min NIGHTS]  [contract]  [# comment]
 
-A night takes its price, minimum stay, contract and comment from the last line that covers it. So a later ordinary line beats a contract, which is how blackout dates are written: such a night isn't contracted, and can be changed.
+A night takes its price, minimum stay, contract and comment from the last line that covers it. So a later ordinary line beats a contract, which is how blackout dates are written: such a night's rate isn't contracted, and can be changed.
+
+The contract lasts beneath the blackout, as the last contracted line that covers the night. Its exceptions are added, lifted and joined as if the blackout weren't there, and go above it, so deleting the blackout brings back the agreed price. The summary doesn't list it on those nights. If it gives no price there, there's none to keep, and nothing is refused.
 
 | Part | Written as |
 |-|-|
@@ -102,7 +104,7 @@ An exception that you wrote by hand is worked out again too, so `150 instead of 
 - A requested night that no line covers refuses the whole change, so that a wrong year or a closed season isn't put on sale.
 - So does a new price or a move that would take the requested room below its own floor.
 - A linked rate that's already below its floor goes up to the floor when its base moves, even if the base goes down, unless it rounds to the price that it had. So does a link that came out negative, which puts that night on sale.
-- An unedited line stays if it already had no effect, or if it's a contract under an ordinary line.
+- An unedited line stays if it already had no effect.
 
 ## What rejoins
 Once every night of a festival has its old rate back, its season is one line again, with its weekday lines, in whatever order you put them back. There are two limits: pieces stay apart if they can't be told from seasons that you typed that way, or if seven or more nights lie between them.
@@ -120,6 +122,7 @@ Pieces can be left where a festival took all of a weekday line's nights, so that
 ## What's proved, and what isn't
 **The saved file.** Between what the file held and what's saved, each as the program reads it, these are proved for every room and night (src/rules.stet):
 - Every night outside the request keeps exactly the same price, minimum stay, comment and contract. So does a night whose rate is contracted.
+- No night gains or loses a contract, even beneath a blackout. A contract keeps its link, minimum stay and comment, and its price if it had one. When its base moves, it has an exception just where its link no longer gives that price.
 - No changed rate is below its floor.
 - With `--round`, every price that moves ends on a multiple of STEP.
 - A requested night that isn't contracted gets the price that was asked for, or follows the new link as far as its floor. Another room moves only if its base does, and then follows it as far as its floor.
@@ -135,8 +138,8 @@ One step of that is checked on every run, and not proved: that the edited lines 
 **What's typed** (src/meaning.stet). It's proved that dates and days stand for just those nights of the calendar, and that an amount, a step or an offset is read as that number. A PRICE that's read as a link has the typed room and offset, and only `keep` is read as keep. Each rate line of the file is read once, in order, into the room above it. It covers the nights that it names, and is contracted just when it says so. Each room has the floor that's typed with its name.
 
 **Removing and joining** (src/tidy.stet). Of the saved lines of a room whose lines changed, it's proved that:
-- No line is left with no effect, apart from an unedited one that had none before, or that's contracted and is overridden by an ordinary line on some night.
-- No edited line is left apart from a neighbor that has an effect and agrees with it, unless joining them in either one's place would change some night's rate. NOTES.md says what a neighbor is.
+- No line is left with no effect on any night's rate or contract, apart from an unedited one that had none before.
+- No edited line is left apart from a neighbor that has an effect and agrees with it, unless joining them in either one's place would change some night's rate or contract. NOTES.md says what a neighbor is.
 - Two lines that qualify for the second or third join under "What rejoins" are only left apart for that same reason, or if the change edited neither and they could already have been joined.
 - No join changes any night's price, minimum stay, comment or contract, or puts a closed night on sale.
 
@@ -144,7 +147,7 @@ It isn't proved that those joins give a season its lines back after a festival. 
 
 **Refusing.** It's proved that a room only refuses a change for one of these reasons:
 - A requested night has no line.
-- A move or a contract needs a price that's missing.
+- A move, or a contract that isn't blacked out, needs a price that's missing.
 - A new link's base isn't above the room, or has no price.
 - A new price or a move, after any rounding, is below the requested room's own floor.
 - A price, after any rounding, would reach 100 billion.
@@ -155,7 +158,8 @@ It isn't proved that those joins give a season its lines back after a festival. 
 - Refusing an unknown room, or a request that has no nights or only contracted ones.
 - That a run finishes, without a crash, and isn't slowed by lines that reach far beyond the request.
 - That a new price or a move ends a requested night's link if it changes the price, and keeps the link if it doesn't.
-- That the lines which a change doesn't need stay as they were typed. Those include comments on lines of their own, lines that already had no effect, and overridden contracts.
+- That the lines which a change doesn't need stay as they were typed. Those include comments on lines of their own, and lines that already had no effect.
+- That a contract's lines come out the same with or without its blackouts, and stay above them.
 - The spacing of an edited line.
 - What's printed, including all of `show`.
 - That a save is all or nothing, even in a crash or beside another run.

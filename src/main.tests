@@ -1020,6 +1020,21 @@ test "a contract's exception is lifted beneath a weekly blackout" with scenarios
   with_hotel(() => { expect lines_after(typed, changes) == typed })
 }
 
+test "a blackout can be changed, and leaves the contract beneath it alone" with scenarios {
+  typed = "2027-06-01..2027-08-31 90 contract\n{festival} 150"
+  with_hotel(() => {
+    expect lines_after(typed, ["160 2027-07-01..2027-07-31 --min 2"])
+      == typed.replace("150", "160  min 2")
+  })
+}
+
+test "a contract that gives no price refuses nothing beneath a blackout" with scenarios {
+  typed = "{festival} 100\nroom crew floor 60\n{festival} double -120 contract\n{festival} 150"
+  with_hotel(() => {
+    expect lines_after(typed, ["200 {festival}"]) == typed.replace("100", "200")
+  })
+}
+
 type FewRequests = List<model.Request> where 1 <= it.size <= 4
 
 fn summary_in(printed: Str) -> List<Text> {

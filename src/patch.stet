@@ -2,7 +2,7 @@
 import ./money { Money }
 import ./nights { Night }
 import ./pricing { Change }
-import ./rates { Rate, Room, rate_on }
+import ./rates { Layer, Rate, Room, contract_on, rate_on }
 import ./rules
 import ./split
 import ./tidy
@@ -35,6 +35,7 @@ fn next_room(before: [Room], above: [Room], change: Change) -> Room {
   claim if succeeds {
     every night: Night {
       rules.hold(before, above, change, night, rate_on(result.lines, night))
+        and rules.keep_contract(before, above, night, contract_on(result.lines, night))
     }
   }
 
@@ -42,26 +43,22 @@ fn next_room(before: [Room], above: [Room], change: Change) -> Room {
   claim if fails { rules.room_may_refuse(before, above, change) }
 
   var room = copy before[above.size]
-  wanted = wanted_rates(before, above, change)
-  if wanted.is_empty() { return room }
-  split.reprice(edit room.lines, wanted, change.nights)
+  proof rates.contracted_rate_is_contract(room.lines)
+  ordinary = wanted_rates(before, above, change, :all_lines)
+  contracts = wanted_rates(before, above, change, :contracts)
+  if ordinary.is_empty() and contracts.is_empty() { return room }
+  split.reprice(edit room.lines, ordinary, change.nights)
+  split.reprice(edit room.lines, contracts, change.nights)
   tidy.after_edit(edit room.lines, before[above.size].lines)
   room
 }
 
-fn wanted_rates(before: [Room], above: [Room], change: Change) -> split.Wanted {
+fn wanted_rates(before: [Room], above: [Room], change: Change, layer: Layer) -> split.Wanted {
   proved require above.size < before.size and rules.hold_everywhere(before, above, change)
-  spec lines = before[above.size].lines
   claim if succeeds {
     every night: Night {
       if change.has(night) {
-        rules.hold(
-          before,
-          above,
-          change,
-          night,
-          result.get(night)?.value else rate_on(lines, night),
-        )
+        rules.allow(before, above, change, night, layer, result.get(night)?.value)
       } else {
         not result.has(night)
       }
@@ -72,19 +69,26 @@ fn wanted_rates(before: [Room], above: [Room], change: Change) -> split.Wanted {
 
   room = before[above.size]
   var wanted = split.Wanted()
+  if layer is :contracts and room.lines.all(line => not line.rate.terms.is_contracted) {
+    return wanted
+  }
+
   var latest: Frozen<Rate>? = none
   listed = change.night_list()
   for done, night in listed {
     invariant every each: Night {
       if listed[..done].has(each) {
-        rules.hold(before, above, change, each, wanted.get(each)?.value else rate_on(lines, each))
+        rules.allow(before, above, change, each, layer, wanted.get(each)?.value)
       } else {
         not wanted.has(each)
       }
     }
 
-    decision = pricing.decide(before, above, change, night) catch reason {
-      fail Refusal { room: room.name, floor: room.floor, night, reason }
+    decision = match layer {
+      :all_lines => pricing.decide(before, above, change, night) catch reason {
+        fail Refusal { room: room.name, floor: room.floor, night, reason }
+      }
+      :contracts => pricing.decide_contract(before, above, night)
     }
 
     rate = decision else continue

@@ -25,7 +25,7 @@ test "a series of changes gives the model's prices, and is refused just when the
     for room in 0..model.room_count {
       expect_room(rooms, room, expected)
       var uncovered = copy rooms
-      uncovered[room].lines.retain(line => line.rate.terms.is_contracted)
+      uncovered[room].lines = contracts_in(rooms[room].lines)
       expect_room(uncovered, room, expected.without_blackouts(room))
     }
   }
@@ -48,8 +48,15 @@ fn nightly_rates(lines: [Line]) -> List<rates.Rate?> {
   List.filled_by(28, day => lines.last_where(line => line.nights.has(february.first + day))?.rate)
 }
 
+fn contracts_in(lines: [Line]) -> List<Line> { lines.filter(line => line.rate.terms.is_contracted) }
+
+fn mean_the_same(one: [Line], other: [Line]) -> Bool {
+  nightly_rates(one) == nightly_rates(other)
+    and nightly_rates(contracts_in(one)) == nightly_rates(contracts_in(other))
+}
+
 fn is_needed(lines: [Line], at: Size) -> Bool {
-  nightly_rates(lines[..at] + lines[at + 1..]) != nightly_rates(lines)
+  not mean_the_same(lines[..at] + lines[at + 1..], lines)
 }
 
 fn nights_in(covered: Nights) -> Set<Int> {
@@ -73,12 +80,12 @@ fn shares_a_night(line: Line, others: [Line]) -> Bool {
   others.any(other => nights_in(other.nights).has_any(nights_in(line.nights)))
 }
 
-// Whether either line can move next to the other, and leave every night its rate.
+// Whether either line can move next to the other, and leave every night its rate and contract.
 fn can_meet(lines: [Line], upper: Size, lower: Size) -> Bool {
   pair: List<Line> = [lines[upper], lines[lower]]
   between = lines[upper + 1..lower]
   [pair + between, between + pair].any(middle => {
-    nightly_rates(lines[..upper] + middle + lines[lower + 1..]) == nightly_rates(lines)
+    mean_the_same(lines[..upper] + middle + lines[lower + 1..], lines)
   })
 }
 
@@ -87,19 +94,20 @@ data Edit { before: [Line], after: [Line] }
 
 fn Edit.wrote(self, line: Line) -> Bool { not @before.has(line) }
 
-// A fallback isn't removed for having no effect, and nor is a contract under an ordinary line.
+// A fallback isn't removed for having no effect.
 fn Edit.spares(self, line: Line) -> Bool {
-  was_at = @before.find(line) else return false
-  if not is_needed(@before, was_at) { return true }
-  at = @after.find(line) else return false
-  ordinary = @after[at + 1..].filter(later => not later.rate.terms.is_contracted)
-  line.rate.terms.is_contracted and shares_a_night(line, ordinary)
+  @before.find(line) is some(at) and not is_needed(@before, at)
+}
+
+// Whether `later` takes a night from `line`. A contract lasts beneath an ordinary line.
+fn takes_night(later: Line, line: Line, night: nights.Night) -> Bool {
+  later.nights.has(night) and (later.rate.terms.is_contracted or not line.rate.terms.is_contracted)
 }
 
 fn Edit.reprices(self, line: Line) -> Bool {
   nights_in(line.nights).any(night => {
-    @before.last_where(each => each.nights.has(night))?.origin == line.origin
-      and @after.last_where(each => each.nights.has(night))?.rate != line.rate
+    @before.last_where(each => takes_night(each, line, night))?.origin == line.origin
+      and @after.last_where(each => takes_night(each, line, night))?.rate != line.rate
   })
 }
 
@@ -127,7 +135,8 @@ fn Edit.fault(self) -> Text? {
   // A line is never needed if others that stay override all of it.
   for at, line in @before {
     staying = @before[at + 1..].filter(later => @after.has(later))
-    is_buried = nights_in(line.nights).all(night => staying.any(later => later.nights.has(night)))
+    is_buried =
+      nights_in(line.nights).all(night => staying.any(later => takes_night(later, line, night)))
     if is_buried and not @after.has(line) { return "line {line.origin + 1} was a fallback" }
   }
 

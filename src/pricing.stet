@@ -3,7 +3,7 @@ import ./meaning
 import ./money { Money, Offset, Step }
 import ./nights { Night, Nights }
 import ./rate_file
-import ./rates { Link, Price, Rate, Room, Terms, price_on, rate_on }
+import ./rates { Link, Price, Rate, Room, Terms, price_on }
 import ./rules
 
 pub type NewPrice = exactly(Money) | moved(Offset) | linked(base: Text, offset: Offset) | kept
@@ -93,8 +93,8 @@ pub type Reason =
   | base_not_above(Text)
   | base_has_no_price(Text)
 
-// Returns the room's new rate on a night of the change, or none if it stays as it's written.
-// `before` is every room as it was, and `above` is those above this one, already changed.
+// Returns the room's new rate on a night of the change, or none if it stays as it's written or is
+// contracted. `before` is every room as it was, and `above` is those above it, already changed.
 pub fn decide(before: [Room], above: [Room], change: Change, night: Night) -> Rate? {
   proved require every room in 0..above.size {
     if room < change.room or change.price is :kept {
@@ -103,7 +103,7 @@ pub fn decide(before: [Room], above: [Room], change: Change, night: Night) -> Ra
   }
 
   claim if succeeds and change.has(night) {
-    rules.hold(before, above, change, night, result else rate_on(before[above.size].lines, night))
+    rules.allow(before, above, change, night, :all_lines, result)
   }
 
   claim if fails { rules.is_unfair(before, above, change, night) }
@@ -127,6 +127,30 @@ pub fn decide(before: [Room], above: [Room], change: Change, night: Night) -> Ra
   if wanted == rate { none } else { wanted }
 }
 
+// Returns the room's contract on a night, blacked out or not, if it has to be written another way.
+pub fn decide_contract(before: [Room], above: [Room], night: Night) -> Rate? {
+  claim rules.keep_contract(
+    before,
+    above,
+    night,
+    result else rates.contract_on(before[above.size].lines, night),
+  )
+
+  lines = before[above.size].lines
+  contract = lines[try rates.find_line(lines, night, :contracts)].rate
+  link = try contract.price.link()
+  base = try moved_base(before, above, link, night)
+  price = contracted_price(link, base, try rates.find_price(before, above.size, night, :contracts))
+  if price == contract.price { none } else { Rate { ..contract, price } }
+}
+
+// Returns the new price of a link's base, or none if it hasn't moved.
+fn moved_base(before: [Room], above: [Room], link: Link, night: Night) -> Money? {
+  now = rates.find_price(above, link.base, night)
+  if now == rates.find_price(before, link.base, night) { return none }
+  now else panic("a change never takes a night's price away")
+}
+
 // Returns none if the change leaves the price of `rate` alone.
 fn new_price(before: [Room], above: [Room], change: Change, night: Night, rate: Rate) -> Price? {
   room = above.size
@@ -136,15 +160,14 @@ fn new_price(before: [Room], above: [Room], change: Change, night: Night, rate: 
   }
 
   link = try rate.price.link()
-  new_base = rates.find_price(above, link.base, night)
-  if new_base == rates.find_price(before, link.base, night) { return none }
-  base = new_base else panic("a change never takes a night's price away")
+  base = try moved_base(before, above, link, night)
   was = rates.find_price(before, room, night)
   if rate.terms.is_contracted {
-    contracted_price(link, base, was else fail Reason.no_price)
-  } else {
-    following_price(link, base, was, before[room].floor, change.step)
+    if was is none { fail Reason.no_price }
+    return none
   }
+
+  following_price(link, base, was, before[room].floor, change.step)
 }
 
 fn requested_price(rooms: [Room], room: Size, night: Night, asked: NewPrice, step: Step) -> Price? {

@@ -75,6 +75,11 @@ pub fn Line.covers(self, night: Night, layer: Layer) -> Bool {
   @nights.has(night) and (layer is :all_lines or @rate.terms.is_contracted)
 }
 
+// The layer in which a line with this rate has to be overridden before it stops mattering.
+pub fn Rate.layer(self) -> Layer {
+  if @terms.is_contracted { :contracts } else { :all_lines }
+}
+
 // Later lines override earlier ones.
 pub spec fn Layer.rate_on(self, lines: [Line], night: Night) -> Rate? {
   last = lines.last() else return none
@@ -105,32 +110,36 @@ pub spec fn price_of(rate: Rate?, above: [Room], night: Night) -> Money? {
   }
 }
 
-pub spec fn is_in_force(lines: [Line], at: Int, night: Night) -> Bool {
+pub spec fn Layer.is_in_force(self, lines: [Line], at: Int, night: Night) -> Bool {
   0 <= at < lines.size
-    and lines[at].nights.has(night)
-    and every later in at + 1..lines.size { not lines[later].nights.has(night) }
+    and lines[at].covers(night, self)
+    and every later in at + 1..lines.size { not lines[later].covers(night, self) }
+}
+
+pub spec fn is_in_force(lines: [Line], at: Int, night: Night) -> Bool {
+  Layer.all_lines.is_in_force(lines, at, night)
 }
 
 // Returns the position of the line that's in force on a night.
-pub fn find_line(lines: [Line], night: Night) -> Size? {
+pub fn find_line(lines: [Line], night: Night, layer: Layer = :all_lines) -> Size? {
   claim if result is some(at) {
-    is_in_force(lines, at, night) and rate_on(lines, night) == lines[at].rate
+    layer.is_in_force(lines, at, night) and layer.rate_on(lines, night) == lines[at].rate
   } else {
-    rate_on(lines, night) is none
+    layer.rate_on(lines, night) is none
   }
 
   claim every at in 0..lines.size {
-    if is_in_force(lines, at, night) { result == at }
+    if layer.is_in_force(lines, at, night) { result == at }
   }
 
-  lines.find_last_where(line => line.nights.has(night))
+  lines.find_last_where(line => line.covers(night, layer))
 }
 
-pub fn find_price(rooms: [Room], room: Size, night: Night) -> Money? {
-  claim result == price_on(rooms, room, night)
+pub fn find_price(rooms: [Room], room: Size, night: Night, layer: Layer = :all_lines) -> Money? {
+  claim result == price_of(layer.rate_on(rooms[room].lines, night), rooms[..room], night)
 
   lines = rooms[room].lines
-  match lines[try find_line(lines, night)].rate.price {
+  match lines[try find_line(lines, night, layer)].rate.price {
     :fixed(amount) | :held(amount, _) => amount
     :linked(link) => {
       base = try find_price(rooms[..room], link.base, night)
@@ -210,22 +219,43 @@ pub fn replace_line(edit lines: List<Line>, at: Size, take pieces: List<Line>) {
   lines.append(later)
 }
 
-pub proof fn line_in_force_gives_rate(lines: [Line], at: Int, night: Night) {
-  require is_in_force(lines, at, night)
-  claim rate_on(lines, night) == lines[at].rate
+pub proof fn line_in_force_gives_rate(lines: [Line], at: Int, night: Night, layer: Layer) {
+  require layer.is_in_force(lines, at, night)
+  claim layer.rate_on(lines, night) == lines[at].rate
+}
+
+pub proof fn contracted_rate_is_contract(lines: [Line]) {
+  claim every night: Night {
+    contract_on(lines, night)?.layer() != Layer.all_lines
+      and (rate_on(lines, night)?.layer() == Layer.all_lines
+        or rate_on(lines, night) == contract_on(lines, night))
+  }
+}
+
+// A line is in force in any layer if it is in its own, and no line of the other kind overrides it.
+pub proof fn own_layer_decides(lines: [Line], at: Int, night: Night, layer: Layer) {
+  require 0 <= at < lines.size
+
+  spec own = lines[at].rate.layer()
+  claim layer.is_in_force(lines, at, night)
+    == (own.is_in_force(lines, at, night) and layer.rate_on(lines, night)?.layer() == own)
+
+  if lines.find_last_where(line => line.covers(night, layer)) is some(last) {
+    line_in_force_gives_rate(lines, last, night, layer)
+  }
 }
 
 // What a night's rate is made of, before and after one line is replaced by others.
-pub proof fn rate_around(lines: [Line], at: Int, pieces: [Line], night: Night) {
+pub proof fn rate_around(lines: [Line], at: Int, pieces: [Line], night: Night, layer: Layer) {
   require 0 <= at < lines.size
 
-  spec earlier = rate_on(lines[..at], night)
-  spec later = rate_on(lines[at + 1..], night)
-  claim rate_on(lines, night)
-    == (later else if lines[at].nights.has(night) { lines[at].rate } else { earlier })
-  claim rate_on(lines[..at] + pieces + lines[at + 1..], night)
-    == (later else rate_on(pieces, night) else earlier)
-  claim is_in_force(lines, at, night) == (lines[at].nights.has(night) and later is none)
+  spec earlier = layer.rate_on(lines[..at], night)
+  spec later = layer.rate_on(lines[at + 1..], night)
+  claim layer.rate_on(lines, night)
+    == (later else if lines[at].covers(night, layer) { lines[at].rate } else { earlier })
+  claim layer.rate_on(lines[..at] + pieces + lines[at + 1..], night)
+    == (later else layer.rate_on(pieces, night) else earlier)
+  claim layer.is_in_force(lines, at, night) == (lines[at].covers(night, layer) and later is none)
 }
 
 proof fn same_lines_give_same_rate(one: [Line], other: [Line], night: Night) {

@@ -2,7 +2,7 @@
 import ./money { Money, Offset, Step, max_cents }
 import ./nights { Night }
 import ./pricing { Change, NewTerms }
-import ./rates { Link, Price, Rate, Room, Terms, contract_on, price_of, price_on, rate_on }
+import ./rates { Layer, Link, Price, Rate, Room, Terms, contract_on, price_of, price_on, rate_on }
 import ./tidy
 
 // Whether the rules hold on every night, in each room that `after` has so far.
@@ -97,6 +97,31 @@ pub spec fn keep_contract(before: [Room], above: [Room], night: Night, now: Rate
   is_given = price_of(Rate { price: :linked(link), terms: Terms {} }, above, night) == agreed
   now?.terms == was?.terms
     and now?.price == if is_given { Price.linked(link) } else { Price.held(agreed, link) }
+}
+
+// Whether the rules allow a decision for one layer on a night, which is none to leave it alone. A
+// contracted rate is left to the contracts' layer, so keeping the contract has to be enough.
+pub spec fn allow(
+  before: [Room],
+  above: [Room],
+  change: Change,
+  night: Night,
+  layer: Layer,
+  decision: Rate?,
+) -> Bool {
+  room = before.get(above.size) else return false
+  was = layer.rate_on(room.lines, night)
+  if layer is :contracts {
+    return keep_contract(before, above, night, decision else was)
+  }
+
+  if was?.layer() != Layer.contracts {
+    return hold(before, above, change, night, decision else was)
+  }
+
+  decision is none and every now: Rate? {
+    if keep_contract(before, above, night, now) { hold(before, above, change, night, now) }
+  }
 }
 
 pub spec fn is_reached(rooms: [Room], change: Change, room: Int, night: Night) -> Bool {

@@ -1,15 +1,26 @@
 // Edits new rates into a room's lines, by splitting them or adding exceptions. The pieces take
 // their line's place, so whatever overrode it overrides them too.
 import ./nights { Days, Night, Nights, Span }
-import ./rates { Line, Rate, is_in_force, rate_on }
+import ./rates { Layer, Line, Rate }
 
 // The new rate of each night that's to change. A run of nights can share one, and its comment.
 pub type Wanted = Map<Night, Frozen<Rate>>
 
+// A contract only takes the place of a contract, and an ordinary rate of an ordinary one.
+pub spec fn replaced(was: Rate?, new: Rate?) -> Rate? {
+  if was?.layer() == new?.layer() { new } else { was }
+}
+
+spec fn is_repriced_on(lines: [Line], was: [Line], night: Night, new: Rate?) -> Bool {
+  every layer: Layer {
+    layer.rate_on(lines, night) == replaced(layer.rate_on(was, night), new)
+  }
+}
+
 // Where they can, the new lines have the dates and days of the request.
 pub fn reprice(edit lines: List<Line>, wanted: Wanted, requested: [Nights]) {
   claim every night: Night {
-    rate_on(lines, night) == (wanted.get(night)?.value else rate_on(old lines, night))
+    is_repriced_on(lines, old lines, night, wanted.get(night)?.value)
   }
 
   claim rates.edits_are_marked(lines, old lines)
@@ -25,12 +36,12 @@ pub fn reprice(edit lines: List<Line>, wanted: Wanted, requested: [Nights]) {
 
 // The nights that get a new link, or new terms on their link, as if none needed an exception.
 fn new_links(lines: [Line], wanted: Wanted) -> Wanted {
-  claim every night, _ in result { wanted.has(night) }
+  claim every night, rate in result { wanted.get(night)?.value.layer() == rate.value.layer() }
 
   var links = Wanted()
   for night, rate in wanted {
     link = rate.price.link() else continue
-    was = lines[rates.find_line(lines, night) else panic("a wanted night has a line")].rate
+    was = lines[line_to_reprice(lines, night, rate.value)].rate
     if was.price.link() != link or was.terms != rate.terms {
       links[night] = Frozen.of(Rate { price: :linked(link), terms: rate.terms })
     }
@@ -39,25 +50,32 @@ fn new_links(lines: [Line], wanted: Wanted) -> Wanted {
   links
 }
 
+fn line_to_reprice(lines: [Line], night: Night, rate: Rate) -> Size {
+  at = rates.find_line(lines, night, rate.layer()) else panic("a wanted night has a line")
+  if lines[at].rate.layer() != rate.layer() { panic("a contracted night stays contracted") }
+  at
+}
+
 fn write_rates(edit lines: List<Line>, wanted: Wanted, requested: [Nights]) {
   require every night, _ in wanted {
     rates.find_line(lines, night) is not none and requested.any(each => each.has(night))
   }
 
   claim every night: Night {
-    rate_on(lines, night) == (wanted.get(night)?.value else rate_on(old lines, night))
+    is_repriced_on(lines, old lines, night, wanted.get(night)?.value)
   }
 
   claim rates.edits_are_marked(lines, old lines)
 
   for night, stored in wanted {
     invariant every other: Night {
-      rate_on(lines, other) == (wanted.get(other)?.value else rate_on(old lines, other))
-        or (_rest.has(other) and rate_on(lines, other) == rate_on(old lines, other))
+      is_repriced_on(lines, old lines, other, wanted.get(other)?.value)
+        or (_rest.has(other) and is_repriced_on(lines, old lines, other, none))
     }
 
+    proof rates.contracted_rate_is_contract(lines)
     rate = stored.value
-    at = rates.find_line(lines, night) else panic("a wanted night has a line")
+    at = line_to_reprice(lines, night, rate)
     if lines[at].rate == rate { continue }
     request = requested.first_where(each => each.has(night)) else panic("the night was requested")
     area = lines[at].nights.intersection(request) else panic("both have the night")
@@ -68,23 +86,23 @@ fn write_rates(edit lines: List<Line>, wanted: Wanted, requested: [Nights]) {
 
 fn reprice_line(edit lines: List<Line>, at: Size, chosen: Nights, rate: Rate) {
   proved require at < lines.size and chosen.is_within(lines[at].nights)
+  proved require lines[at].rate.layer() == rate.layer()
   claim rates.edits_are_marked(lines, old lines)
   claim every night: Night {
-    rate_on(lines, night)
-      == if chosen.has(night) and is_in_force(old lines, at, night) {
-        rate
-      } else {
-        rate_on(old lines, night)
-      }
+    is_chosen = chosen.has(night) and rate.layer().is_in_force(old lines, at, night)
+    is_repriced_on(lines, old lines, night, if is_chosen { rate } else { none })
   }
 
   parts = pieces(lines[at], chosen, rate)
   prove every night: Night {
-    rate_on(lines[..at] + parts + lines[at + 1..], night)
-        == if is_in_force(lines, at, night) { rate_on(parts, night) } else { rate_on(lines, night) }
-      and if is_in_force(lines, at, night) { rate_on(lines, night) == lines[at].rate }
+    every layer: Layer {
+      is_chosen = chosen.has(night) and rate.layer().is_in_force(lines, at, night)
+      layer.rate_on(lines[..at] + parts + lines[at + 1..], night)
+        == replaced(layer.rate_on(lines, night), if is_chosen { rate } else { none })
+    }
   } by {
-    rates.rate_around(lines, at, parts, night)
+    rates.rate_around(lines, at, parts, night, layer)
+    rates.own_layer_decides(lines, at, night, layer)
   }
 
   rates.replace_line(edit lines, at, parts)
@@ -92,11 +110,19 @@ fn reprice_line(edit lines: List<Line>, at: Size, chosen: Nights, rate: Rate) {
 
 // Returns the lines that take a line's place, when the chosen ones of its nights get a new rate.
 fn pieces(line: Line, chosen: Nights, rate: Rate) -> List<Line> {
-  proved require chosen.is_within(line.nights)
+  proved require chosen.is_within(line.nights) and line.rate.layer() == rate.layer()
   claim every piece in result { piece.is_edited or piece == line }
   claim every night: Night {
-    rate_on(result, night)
-      == if chosen.has(night) { rate } else if line.nights.has(night) { line.rate } else { none }
+    every layer: Layer {
+      layer.rate_on(result, night)
+        == if not line.covers(night, layer) {
+          none
+        } else if chosen.has(night) {
+          rate
+        } else {
+          line.rate
+        }
+    }
   }
 
   span = line.nights.span
@@ -141,22 +167,26 @@ type Search { lines: [Line], at: Size, wanted: read Wanted, rate: read Rate }
 // An overridden night may be among them, since it makes no difference what they say of it.
 type Fit = wanted | overridden | unwanted
 
+spec fn Search.is_in_force(self, night: Night) -> Bool {
+  @rate.layer().is_in_force(@lines, @at, night)
+}
+
 spec fn Search.allows(self, night: Night) -> Bool {
-  not is_in_force(@lines, @at, night) or @wanted.get(night)?.value == @rate
+  not @is_in_force(night) or @wanted.get(night)?.value == @rate
 }
 
 fn Search.fit(self, night: Night) -> Fit {
   claim (result is not :unwanted) == @allows(night)
-  claim (result is :overridden) == not is_in_force(@lines, @at, night)
+  claim (result is :overridden) == not @is_in_force(night)
 
-  if rates.find_line(@lines, night) != @at { return :overridden }
+  if rates.find_line(@lines, night, @rate.layer()) != @at { return :overridden }
   if @wanted.get(night)?.value == @rate { :wanted } else { :unwanted }
 }
 
 // Returns a part of `area` that has the wanted night `start`, and no unwanted one. It either has
 // all of the area's days, or just those that are wanted in the first week, if that gets further.
 fn Search.widest(self, start: Night, area: Nights) -> Nights {
-  proved require area.has(start) and is_in_force(@lines, @at, start) and @allows(start)
+  proved require area.has(start) and @is_in_force(start) and @allows(start)
   claim result.has(start) and result.is_within(area)
   claim every night: Night {
     if result.has(night) { @allows(night) }
@@ -208,13 +238,13 @@ fn Search.stretch(self, start: Night, area: Nights) -> (Nights, Int) {
 fn Search.is_first_in(self, area: Nights, start: Night) -> Bool {
   claim if result {
     every night: Night {
-      if night < start and area.has(night) { not is_in_force(@lines, @at, night) }
+      if night < start and area.has(night) { not @is_in_force(night) }
     }
   }
 
   for night in reverse area.span.first..start {
     if area.has(night)
-        and rates.find_line(@lines, night) is some(other)
+        and rates.find_line(@lines, night, @rate.layer()) is some(other)
         and @lines[other].origin == @lines[@at].origin {
       return false
     }

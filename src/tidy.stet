@@ -1,11 +1,13 @@
-// Cleans up a room's lines after an edit, without changing any night's rate.
+// Cleans up a room's lines after an edit, without changing any night's rate or contract.
 import ./nights { Night, Nights }
-import ./rates { Line, is_in_force, rate_on }
+import ./rates { Layer, Line }
 import ./rejoin
 
 // A rate includes its comment and its minimum stay, so lines that differ in those can't be merged.
 pub spec fn same_rates(one: [Line], other: [Line]) -> Bool {
-  every night: Night { rate_on(one, night) == rate_on(other, night) }
+  every night: Night {
+    every layer: Layer { layer.rate_on(one, night) == layer.rate_on(other, night) }
+  }
 }
 
 spec fn is_fair_step(lines: [Line], was: [Line]) -> Bool {
@@ -26,15 +28,11 @@ spec fn is_needed(lines: [Line], at: Int) -> Bool {
   0 <= at < lines.size and not same_rates(lines.without(at), lines)
 }
 
-// A line that isn't needed may only stay if it's an unedited fallback or overridden contract.
+// A line that isn't needed may only stay if it's an unedited fallback.
 spec fn may_stay(lines: [Line], at: Int, before: [Line]) -> Bool {
   line = lines.get(at) else return false
   is_fallback = before.find(line) is some(was_at) and not is_needed(before, was_at)
-  is_overridden_contract = line.rate.terms.is_contracted and any later in lines[at + 1..] {
-    not later.rate.terms.is_contracted and later.nights.overlaps(line.nights)
-  }
-
-  is_needed(lines, at) or (not line.is_edited and (is_fallback or is_overridden_contract))
+  is_needed(lines, at) or (not line.is_edited and is_fallback)
 }
 
 // The ways in which two lines can become one.
@@ -95,14 +93,9 @@ pub fn after_edit(edit lines: List<Line>, before: [Line]) {
 }
 
 // Whether a line stays even if it has no effect. One that already had none may be there on purpose,
-// as a fallback. A contract that an ordinary line overrides is the only record of what was agreed.
-fn is_spared(line: Line, later: [Line], before: [Line]) -> Bool {
-  if line.is_edited { return false }
-  if before.find(line) is some(at) and not has_effect(before, at) { return true }
-  line.rate.terms.is_contracted
-    and later.any(
-      other => not other.rate.terms.is_contracted and other.nights.overlaps(line.nights)
-    )
+// as a fallback.
+fn is_spared(line: Line, before: [Line]) -> Bool {
+  not line.is_edited and before.find(line) is some(at) and not has_effect(before, at)
 }
 
 // Any line can lose its effect, even one that's far from the request, when a line beneath it is
@@ -118,30 +111,33 @@ fn remove_ineffective(edit lines: List<Line>, before: [Line]) -> Bool {
   var at = count
   while at > 0 {
     at -= 1
-    if not has_effect(lines, at) and not is_spared(lines[at], lines[at + 1..], before) {
-      _ = lines.remove(at)
-    }
+    if not has_effect(lines, at) and not is_spared(lines[at], before) { _ = lines.remove(at) }
   }
 
   lines.size < count
 }
 
-// A line has an effect if it's in force on a night for which the lines above it say something else.
 fn has_effect(lines: [Line], at: Size) -> Bool {
   require at < lines.size
   claim result == not same_rates(lines.without(at), lines)
 
-  line = lines[at]
-  prove every night: Night {
-    (rate_on(lines.without(at), night) != rate_on(lines, night))
-      == (is_in_force(lines, at, night) and rate_on(lines[..at], night) != line.rate)
-  } by {
-    rates.rate_around(lines, at, [], night)
+  proof rate_without(lines, at, :contracts)
+  (lines[at].rate.terms.is_contracted and has_effect_in(lines, at, :contracts))
+    or has_effect_in(lines, at, :all_lines)
+}
+
+// A line has an effect if it's in force on a night for which the lines above it say something else.
+fn has_effect_in(lines: [Line], at: Size, layer: Layer) -> Bool {
+  proved require at < lines.size
+  claim result == any night: Night {
+    layer.rate_on(lines.without(at), night) != layer.rate_on(lines, night)
   }
 
+  line = lines[at]
+  proof rate_without(lines, at, layer)
   rates.any_night(lines, line.nights.span, night => {
-    if not line.nights.has(night) or rates.find_line(lines, night) != at { return false }
-    beneath = rates.find_line(lines[..at], night) else return true
+    if not line.nights.has(night) or rates.find_line(lines, night, layer) != at { return false }
+    beneath = rates.find_line(lines[..at], night, layer) else return true
     lines[beneath].rate != line.rate
   })
 }
@@ -243,26 +239,29 @@ fn plan_join_at(lines: [Line], kept: Size, moved: Size, way: Join) -> Plan? {
   both = try way.find_nights(lines, kept, moved)
   spec joined = lines[kept].moved_to(both)
   prove every night: Night {
-    (rate_on(lines.with_item_at(kept, joined).without(moved), night) != rate_on(lines, night))
-      == move_changes_rate(lines, kept, moved, night)
+    every layer: Layer {
+      (layer.rate_on(lines.with_item_at(kept, joined).without(moved), night)
+          != layer.rate_on(lines, night))
+        == move_changes_rate(lines, kept, moved, night, layer)
+    }
   } by {
-    rate_after_join(lines, kept, moved, joined, night)
+    rate_after_join(lines, kept, moved, joined, night, layer)
   }
 
-  span = lines[moved].nights.span
-  if rates.any_night(lines, span, night => move_changes_rate(lines, kept, moved, night)) {
-    return none
-  }
+  changes_a_night = rates.any_night(lines, lines[moved].nights.span, night => {
+    move_changes_rate(lines, kept, moved, night, :all_lines)
+      or move_changes_rate(lines, kept, moved, night, :contracts)
+  })
 
-  Plan { kept, moved, nights: both }
+  if changes_a_night { none } else { Plan { kept, moved, nights: both } }
 }
 
 // Whether a night of the moved line gets another rate, from passing a line between the two places.
-fn move_changes_rate(lines: [Line], kept: Size, moved: Size, night: Night) -> Bool {
-  if not lines[moved].nights.has(night) { return false }
-  at = rates.find_line(lines, night) else panic("the moved line has the night")
+fn move_changes_rate(lines: [Line], kept: Size, moved: Size, night: Night, layer: Layer) -> Bool {
+  if not lines[moved].covers(night, layer) { return false }
+  at = rates.find_line(lines, night, layer) else panic("the moved line has the night")
   if at != moved { return at < kept and lines[at].rate != lines[moved].rate }
-  beneath = rates.find_line(lines[..moved], night) else return false
+  beneath = rates.find_line(lines[..moved], night, layer) else return false
   beneath > kept and lines[beneath].rate != lines[moved].rate
 }
 
@@ -286,6 +285,8 @@ fn sort_exceptions(edit lines: List<Line>) -> Bool {
   for next in 1..lines.size {
     var at: Size = next
     while at > 0 and should_swap(lines[at - 1], lines[at]) {
+      // A blackout can be an exception too, and a contract's stay above it.
+      if lines[at - 1].rate.terms.is_contracted and is_blackout(lines[at], lines[..at]) { break }
       at -= 1
       swap_with_next(edit lines, at)
       has_swapped = true
@@ -304,44 +305,71 @@ fn should_swap(upper: Line, lower: Line) -> Bool {
     and not upper.nights.overlaps(lower.nights)
 }
 
+fn is_blackout(line: Line, earlier: [Line]) -> Bool {
+  not line.rate.terms.is_contracted
+    and earlier.any(other => other.rate.terms.is_contracted and other.nights.overlaps(line.nights))
+}
+
 fn swap_with_next(edit lines: List<Line>, at: Size) {
   proved require at + 1 < lines.size and not lines[at].nights.overlaps(lines[at + 1].nights)
   claim is_fair_step(lines, old lines)
 
   lines.swap(at, at + 1)
-  prove every night: Night { rate_on(lines, night) == rate_on(old lines, night) } by {
-    swap_keeps_rate(old lines, at, night)
+  prove every night: Night {
+    every layer: Layer {
+      layer.rate_on(lines, night) == layer.rate_on(old lines, night)
+    }
+  } by {
+    swap_keeps_rate(old lines, at, night, layer)
   }
 }
 
-proof fn rate_after_join(lines: [Line], kept: Size, moved: Size, joined: Line, night: Night) {
+proof fn rate_without(lines: [Line], at: Size, layer: Layer) {
+  require at < lines.size
+  claim every night: Night {
+    (layer.rate_on(lines.without(at), night) != layer.rate_on(lines, night))
+      == (layer.is_in_force(lines, at, night)
+        and layer.rate_on(lines[..at], night) != lines[at].rate)
+  } by {
+    rates.rate_around(lines, at, [], night, layer)
+  }
+}
+
+proof fn rate_after_join(
+  lines: [Line],
+  kept: Size,
+  moved: Size,
+  joined: Line,
+  night: Night,
+  layer: Layer,
+) {
   require kept < lines.size and moved < lines.size and kept != moved
   require joined.rate == lines[kept].rate and joined.rate == lines[moved].rate
-  require if lines[kept].nights.has(night) or lines[moved].nights.has(night) {
-    joined.nights.has(night)
+  require if lines[kept].covers(night, layer) or lines[moved].covers(night, layer) {
+    joined.covers(night, layer)
   } else {
-    not joined.nights.has(night)
-      or rate_on(lines, night) == joined.rate
-      or any at in kept + 1..lines.size { is_in_force(lines, at, night) }
+    not joined.covers(night, layer)
+      or layer.rate_on(lines, night) == joined.rate
+      or any at in kept + 1..lines.size { layer.is_in_force(lines, at, night) }
   }
 
   spec after = lines.with_item_at(kept, joined).without(moved)
-  claim (rate_on(after, night) != rate_on(lines, night))
-    == move_changes_rate(lines, kept, moved, night)
+  claim (layer.rate_on(after, night) != layer.rate_on(lines, night))
+    == move_changes_rate(lines, kept, moved, night, layer)
 
-  if lines.find_last_where(line => line.nights.has(night)) is some(at) {
-    rates.line_in_force_gives_rate(lines, at, night)
+  if lines.find_last_where(line => line.covers(night, layer)) is some(at) {
+    rates.line_in_force_gives_rate(lines, at, night, layer)
   }
 
-  if after.find_last_where(line => line.nights.has(night)) is some(at) {
-    rates.line_in_force_gives_rate(after, at, night)
+  if after.find_last_where(line => line.covers(night, layer)) is some(at) {
+    rates.line_in_force_gives_rate(after, at, night, layer)
   }
 }
 
-proof fn swap_keeps_rate(lines: [Line], upper: Int, night: Night) {
+proof fn swap_keeps_rate(lines: [Line], upper: Int, night: Night, layer: Layer) {
   require 0 <= upper < lines.size - 1
   require not (lines[upper].nights.has(night) and lines[upper + 1].nights.has(night))
 
   spec after = lines.with_item_at(upper, lines[upper + 1]).with_item_at(upper + 1, lines[upper])
-  claim rate_on(after, night) == rate_on(lines, night)
+  claim layer.rate_on(after, night) == layer.rate_on(lines, night)
 }

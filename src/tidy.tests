@@ -50,7 +50,7 @@ const june = "2027-06-01..2027-06-30"
 const july = "2027-07-01..2027-07-31"
 const august = "2027-08-01..2027-08-31"
 
-test "a contract that loses its effect only stays if an ordinary line overrides it" {
+test "a contract that gives no night its rate only stays if it lies beneath a blackout" {
   contract = "{july} a -15 contract\n"
   ending = each("", " contract")
   file = rate_file.RateFile(
