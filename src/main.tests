@@ -1035,6 +1035,52 @@ test "a contract that gives no price refuses nothing beneath a blackout" with sc
   })
 }
 
+test "nights that go back to their season leave the year's line whole" with scenarios {
+  typed = """
+    room double floor 50
+    2027-01-01..2027-12-31 90
+    2027-06-01..2027-07-08 100
+    2027-07-12..2027-08-31 100
+
+    """
+  with_hotel(() => {
+    write_file("rates", typed)
+    expect output_of("double +10 2027-07-09..2027-07-11") == """
+      double  90.00 -> 100.00  3 nights  2027-07-09..2027-07-11
+
+      @@ -2,3 +2,2 @@
+       2027-01-01..2027-12-31 90
+      -2027-06-01..2027-07-08 100
+      -2027-07-12..2027-08-31 100
+      +2027-06-01..2027-08-31 100
+      Saved.
+
+      """
+  })
+}
+
+test "lengthening a season leaves the year's line whole" with scenarios {
+  typed = """
+    room double floor 50
+    2027-01-01..2027-12-31 90
+    2027-06-01..2027-08-31 100
+
+    """
+  with_hotel(() => {
+    write_file("rates", typed)
+    expect output_of("double 100 2027-09-01..2027-09-07") == """
+      double  90.00 -> 100.00  7 nights  2027-09-01..2027-09-07
+
+      @@ -2,2 +2,2 @@
+       2027-01-01..2027-12-31 90
+      -2027-06-01..2027-08-31 100
+      +2027-06-01..2027-09-07 100
+      Saved.
+
+      """
+  })
+}
+
 type FewRequests = List<model.Request> where 1 <= it.size <= 4
 
 fn summary_in(printed: Str) -> List<Text> {
