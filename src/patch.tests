@@ -111,6 +111,35 @@ fn Edit.reprices(self, line: Line) -> Bool {
   })
 }
 
+// Whether a night's new line is one that was typed below `line`, made longer.
+fn Edit.joins_later_line(self, line: Line, night: nights.Night) -> Bool {
+  now = @after.last_where(each => takes_night(each, line, night)) else return false
+  @wrote(now) and @before.any(later => {
+    later.origin > line.origin
+      and later.rate == now.rate
+      and later.nights.days == now.nights.days
+      and not @after.has(later)
+      and not @reprices(later)
+      and nights_in(now.nights).has_all(nights_in(later.nights))
+  })
+}
+
+// Whether a line has lost a night to a later one, from between two of its pieces.
+fn Edit.leaves_hole_in(self, line: Line) -> Bool {
+  var left = Set<Int>()
+  for each in @after {
+    if each.rate == line.rate { left.add_all(nights_in(each.nights)) }
+  }
+
+  pieces = @after.filter(each => each.origin == line.origin and each.rate == line.rate)
+  nights_in(line.nights).difference(left).any(night => {
+    @joins_later_line(line, night)
+      and @before.last_where(each => takes_night(each, line, night)) == line
+      and pieces.any(piece => piece.nights.span.last < night)
+      and pieces.any(piece => piece.nights.span.first > night)
+  })
+}
+
 // Returns what's wrong with the choice of lines, given that every night has the right rate.
 fn Edit.fault(self) -> Text? {
   for at, line in @after {
@@ -130,6 +159,10 @@ fn Edit.fault(self) -> Text? {
         return "lines {first.origin + 1} and {second.origin + 1} weren't joined"
       }
     }
+  }
+
+  for line in @before {
+    if @leaves_hole_in(line) { return "line {line.origin + 1} was left with a hole" }
   }
 
   // A line is never needed if others that stay override all of it.
@@ -231,8 +264,15 @@ test "a contract's lines are edited as if its blackouts weren't there, and stay 
       request = Request { ..model.crowded(edit rng).1, room: 0 }
       plain = changed(plain, request) else continue
       blacked_out = changed(blacked_out, request) else panic("a blackout refuses nothing")
-      expect blacked_out.first_bytes(plain.size) == plain
-      expect blacked_out.count("contract") == plain.count("contract")
+      expect blacked_out.lines().filter(line => line.contains("contract"))
+        == plain.lines().filter(line => line.contains("contract"))
+
+      // A line that has no nights is no blackout.
+      lines = rate_file.parse(blacked_out)[1].lines
+      for at, line in lines {
+        is_blackout = not line.rate.terms.is_contracted and not nights_in(line.nights).is_empty()
+        if is_blackout { expect contracts_in(lines[at..]) == [] }
+      }
     }
   }
 }

@@ -173,3 +173,44 @@ test "a change elsewhere in the calendar joins none of a crowded room's lines" (
     expect changed(text, change) == text.replace("240", "250")
   }
 }
+
+// A season over a year's lines, each with its own spacing.
+fn layered_hotel(year: Span, between: Str, season: Span) -> Text {
+  "room double floor 50\n{year}   90\n{between}\n{season}  100\n"
+}
+
+test "lengthening a season, or calling off its discount, leaves the lines beneath it as typed" (
+  seed: u64,
+) {
+  var rng = random.new(seed)
+  for _ in 0..10 {
+    first = night_of("2027-07-01") + rng.below(7)
+    season = Span { first, last: first + 7 + rng.below(20) }
+    longer = Span { first: first - rng.below(9), last: season.last + 1 + rng.below(9) }
+    year = Span { first: longer.first - 7 - rng.below(9), last: longer.last + 7 + rng.below(9) }
+    between = ["", "{year} fri,sat 95", "{nights.date(year.first)} 80"][rng.below(3)]
+    typed = layered_hotel(year, between, season)
+
+    // The new nights are asked for in two ranges, which may take in some or all of the season.
+    ends = [
+      Span { first: longer.first, last: max(longer.first, first - 1) + rng.below(3) },
+      Span {
+        first: max(longer.first, season.last + 1 - rng.below(2) * rng.below(40)),
+        last: longer.last,
+      },
+    ]
+    added = ends.map(span => Nights { span, days: all_week })
+    expect changed(typed, Change { room: 0, nights: added, price: :exactly(100) })
+      == layered_hotel(year, between, longer)
+
+    sale = Nights {
+      ..drawn_part(Nights { span: season, days: all_week }, edit rng),
+      days: all_week,
+    }
+
+    if sale.span == season { continue }  // That would leave no season to go back to.
+    discounted = changed(typed, Change { room: 0, nights: [sale], price: :moved(:amount(-10)) })
+    expect changed(discounted, Change { room: 0, nights: [sale], price: :moved(:amount(10)) })
+      == typed
+  }
+}
