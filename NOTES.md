@@ -30,7 +30,8 @@
 - A line that the change leaves with no effect is removed, even if it covers no requested night. But one that the change didn't edit stays if it had no effect before. A line has an effect if some night's rate or contract depends on it.
 - Two lines are neighbors if one line, over the dates of both and with the days of either or both, has just their nights.
 - Two lines that are both neighbors and pieces of a season are joined as neighbors, and keep their DAYS. So a season typed as `sun-thu` and `fri,sat` comes back that way.
-- A joined line takes the upper line's place and spacing, or else the lower one's. The two stay apart if both places would change some night's rate or contract.
+- Nights count as joined to a later line if it ends up as one line with them, even if the request named all of its dates. That leaves out a line within the requested dates that's repriced too, or has other DAYS.
+- A joined line takes the upper line's place and spacing, or else the lower one's. But a later line that takes nights from the middle of another keeps its own, where it can. The two stay apart if both places would change some night's rate or contract.
 - For pieces of a season, a "later" line is below both. A line between them also counts if it's below the joined line and covers all of its days over their dates. So does a line anywhere that agrees with them and begins after their first date.
 - In a join, `mon-sun` counts as having no DAYS.
 - A `--comment` that isn't UTF-8 is a mistake, since the file couldn't hold it exactly.

@@ -105,6 +105,7 @@ An exception that you wrote by hand is worked out again too, so `150 instead of 
 - So does a new price or a move that would take the requested room below its own floor.
 - A linked rate that's already below its floor goes up to the floor when its base moves, even if the base goes down, unless it rounds to the price that it had. So does a link that came out negative, which puts that night on sale.
 - An unedited line stays if it already had no effect.
+- Nights that are joined to a later line leave no hole in the middle of the line that they came from. So lengthening a summer leaves the year's line whole beneath it. A line's first or last nights are trimmed.
 
 ## What rejoins
 Once every night of a festival has its old rate back, its season is one line again, with its weekday lines, in whatever order you put them back. There are two limits: pieces stay apart if they can't be told from seasons that you typed that way, or if seven or more nights lie between them.
@@ -159,6 +160,7 @@ It isn't proved that those joins give a season its lines back after a festival. 
 - That a run finishes, without a crash, and isn't slowed by lines that reach far beyond the request.
 - That a new price or a move ends a requested night's link if it changes the price, and keeps the link if it doesn't.
 - That the lines which a change doesn't need stay as they were typed. Those include comments on lines of their own, and lines that already had no effect.
+- That nights which are joined to a later line leave no hole in their own.
 - That a contract's lines come out the same with or without its blackouts, and stay above them.
 - The spacing of an edited line.
 - What's printed, including all of `show`.

@@ -1081,6 +1081,18 @@ test "lengthening a season leaves the year's line whole" with scenarios {
   })
 }
 
+test "a festival that's given night by night still splits its season" with scenarios {
+  with_hotel(() => {
+    expect lines_after(weekend_summer, ["180 2027-07-08 2027-07-09 2027-07-10 2027-07-11"]) == """
+      2027-06-01..2027-07-07           100
+      2027-07-08..2027-07-11           180
+      2027-07-12..2027-08-31           100
+      2027-06-01..2027-07-08  fri,sat  120
+      2027-07-11..2027-08-31  fri,sat  120
+      """
+  })
+}
+
 type FewRequests = List<model.Request> where 1 <= it.size <= 4
 
 fn summary_in(printed: Str) -> List<Text> {

@@ -316,6 +316,14 @@ pub fn Nights.overlaps(self, other: Nights) -> Bool {
 
 pub fn Nights.is_empty(self) -> Bool { not @overlaps(self) }
 
+pub fn Nights.falls_on(self, days: Days) -> Bool {
+  claim result == every night: Night {
+    if @has(night) { days.has(night) }
+  }
+
+  Nights { ..self, days: @days.without(days) }.is_empty()
+}
+
 // Whether these nights include all of the span's that fall on their days.
 pub fn Nights.runs_through(self, span: Span) -> Bool {
   claim result == every night: Night {

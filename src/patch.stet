@@ -1,8 +1,9 @@
 // Applies a change to every room.
+import ./holes { Hole }
 import ./money { Money }
 import ./nights { Night }
 import ./pricing { Change }
-import ./rates { Layer, Rate, Room, contract_on, rate_on }
+import ./rates { Layer, Line, Rate, Room, contract_on, rate_on }
 import ./rules
 import ./split
 import ./tidy
@@ -47,10 +48,32 @@ fn next_room(before: [Room], above: [Room], change: Change) -> Room {
   ordinary = wanted_rates(before, above, change, :all_lines)
   contracts = wanted_rates(before, above, change, :contracts)
   if ordinary.is_empty() and contracts.is_empty() { return room }
-  split.reprice(edit room.lines, ordinary, change.nights)
-  split.reprice(edit room.lines, contracts, change.nights)
-  tidy.after_edit(edit room.lines, before[above.size].lines)
+
+  typed = before[above.size].lines
+  cut = repriced(typed, ordinary, contracts, change, [])
+  room.lines = cut
+  tidy.after_edit(edit room.lines, typed)
+
+  // Only now is it known which nights end up in a later line, and so shouldn't have been cut out.
+  found = holes.find(typed, cut, room.lines)
+  if found.is_empty() { return room }
+  room.lines = repriced(typed, ordinary, contracts, change, found)
+  tidy.join_to_later_lines(edit room.lines, found)
+  tidy.after_edit(edit room.lines, typed)
   room
+}
+
+fn repriced(
+  typed: [Line],
+  ordinary: split.Wanted,
+  contracts: split.Wanted,
+  change: Change,
+  avoided: [Hole],
+) -> List<Line> {
+  var lines = copy typed
+  split.reprice(edit lines, ordinary, change.nights, avoided)
+  split.reprice(edit lines, contracts, change.nights, avoided)
+  lines
 }
 
 fn wanted_rates(before: [Room], above: [Room], change: Change, layer: Layer) -> split.Wanted {

@@ -124,6 +124,12 @@ fn Edit.joins_later_line(self, line: Line, night: nights.Night) -> Bool {
   })
 }
 
+// Whether a piece of a line still covers a night, at any rate, beneath the line that's in force.
+fn Edit.has_piece_beneath(self, line: Line, night: nights.Night) -> Bool {
+  at = @after.find_last_where(each => takes_night(each, line, night)) else return false
+  @after[..at].any(each => each.origin == line.origin and each.nights.has(night))
+}
+
 // Whether a line has lost a night to a later one, from between two of its pieces.
 fn Edit.leaves_hole_in(self, line: Line) -> Bool {
   var left = Set<Int>()
@@ -135,6 +141,7 @@ fn Edit.leaves_hole_in(self, line: Line) -> Bool {
   nights_in(line.nights).difference(left).any(night => {
     @joins_later_line(line, night)
       and @before.last_where(each => takes_night(each, line, night)) == line
+      and not @has_piece_beneath(line, night)
       and pieces.any(piece => piece.nights.span.last < night)
       and pieces.any(piece => piece.nights.span.first > night)
   })

@@ -1,5 +1,6 @@
 // Edits new rates into a room's lines, by splitting them or adding exceptions. The pieces take
 // their line's place, so whatever overrode it overrides them too.
+import ./holes { Hole }
 import ./nights { Days, Night, Nights, Span }
 import ./rates { Layer, Line, Rate }
 
@@ -17,8 +18,9 @@ spec fn is_repriced_on(lines: [Line], was: [Line], night: Night, new: Rate?) -> 
   }
 }
 
-// Where they can, the new lines have the dates and days of the request.
-pub fn reprice(edit lines: List<Line>, wanted: Wanted, requested: [Nights]) {
+// Where they can, the new lines have the dates and days of the request. A line stays whole beneath
+// the nights of a hole that's to be avoided.
+pub fn reprice(edit lines: List<Line>, wanted: Wanted, requested: [Nights], avoided: [Hole]) {
   claim every night: Night {
     is_repriced_on(lines, old lines, night, wanted.get(night)?.value)
   }
@@ -28,10 +30,10 @@ pub fn reprice(edit lines: List<Line>, wanted: Wanted, requested: [Nights]) {
   // A new link goes in whole, before its exceptions. If it were cut up around them, its pieces
   // might not rejoin once they're lifted. If there are only exceptions, they need no line beneath.
   if wanted.any((_, rate) => rate.price is :linked(_)) {
-    write_rates(edit lines, new_links(lines, wanted), requested)
+    write_rates(edit lines, new_links(lines, wanted), requested, avoided)
   }
 
-  write_rates(edit lines, wanted, requested)
+  write_rates(edit lines, wanted, requested, avoided)
 }
 
 // The nights that get a new link, or new terms on their link, as if none needed an exception.
@@ -56,7 +58,7 @@ fn line_to_reprice(lines: [Line], night: Night, rate: Rate) -> Size {
   at
 }
 
-fn write_rates(edit lines: List<Line>, wanted: Wanted, requested: [Nights]) {
+fn write_rates(edit lines: List<Line>, wanted: Wanted, requested: [Nights], avoided: [Hole]) {
   require every night, _ in wanted {
     rates.find_line(lines, night) is not none and requested.any(each => each.has(night))
   }
@@ -77,14 +79,17 @@ fn write_rates(edit lines: List<Line>, wanted: Wanted, requested: [Nights]) {
     rate = stored.value
     at = line_to_reprice(lines, night, rate)
     if lines[at].rate == rate { continue }
-    request = requested.first_where(each => each.has(night)) else panic("the night was requested")
+    hole = avoided.first_where(each => each.is_in(lines[at], night))
+    request = hole?.piece.nights
+      else requested.first_where(each => each.has(night))
+      else panic("the night was requested")
     area = lines[at].nights.intersection(request) else panic("both have the night")
     chosen = Search { lines, at, wanted, rate }.widest(night, area)
-    reprice_line(edit lines, at, chosen, rate)
+    reprice_line(edit lines, at, chosen, rate, stays_whole: hole is not none)
   }
 }
 
-fn reprice_line(edit lines: List<Line>, at: Size, chosen: Nights, rate: Rate) {
+fn reprice_line(edit lines: List<Line>, at: Size, chosen: Nights, rate: Rate, stays_whole: Bool) {
   proved require at < lines.size and chosen.is_within(lines[at].nights)
   proved require lines[at].rate.layer() == rate.layer()
   claim rates.edits_are_marked(lines, old lines)
@@ -93,7 +98,7 @@ fn reprice_line(edit lines: List<Line>, at: Size, chosen: Nights, rate: Rate) {
     is_repriced_on(lines, old lines, night, if is_chosen { rate } else { none })
   }
 
-  parts = pieces(lines[at], chosen, rate)
+  parts = pieces(lines[at], chosen, rate, stays_whole)
   prove every night: Night {
     every layer: Layer {
       is_chosen = chosen.has(night) and rate.layer().is_in_force(lines, at, night)
@@ -109,7 +114,7 @@ fn reprice_line(edit lines: List<Line>, at: Size, chosen: Nights, rate: Rate) {
 }
 
 // Returns the lines that take a line's place, when the chosen ones of its nights get a new rate.
-fn pieces(line: Line, chosen: Nights, rate: Rate) -> List<Line> {
+fn pieces(line: Line, chosen: Nights, rate: Rate, stays_whole: Bool) -> List<Line> {
   proved require chosen.is_within(line.nights) and line.rate.layer() == rate.layer()
   claim every piece in result { piece.is_edited or piece == line }
   claim every night: Night {
@@ -129,6 +134,7 @@ fn pieces(line: Line, chosen: Nights, rate: Rate) -> List<Line> {
   days = line.nights.days
   changed = Line { ..line.moved_to(chosen), rate }
   if chosen == line.nights { return [changed] }
+  if stays_whole { return [line, changed] }
 
   // A link is left whole beneath its exceptions.
   if rate.price is :held(_, _) and line.rate.price is :linked(_) { return [line, changed] }

@@ -1,4 +1,5 @@
 // Cleans up a room's lines after an edit, without changing any night's rate or contract.
+import ./holes { Hole }
 import ./nights { Night, Nights }
 import ./rates { Layer, Line }
 import ./rejoin
@@ -190,8 +191,7 @@ fn join_with_one_above(edit lines: List<Line>, lower: Size, way: Join, before: [
     if way.find_nights(lines, upper, lower) is none { continue }
     plan = plan_join(lines, upper, lower, way) else continue
     if not is_edited and could_have_joined(lines[upper], lines[lower], way, before) { continue }
-    lines[plan.kept] = lines[plan.kept].moved_to(plan.nights)
-    _ = lines.remove(plan.moved)
+    plan.carry_out(edit lines)
     return true
   }
 
@@ -214,6 +214,11 @@ spec fn Plan.keeps_rates(self, lines: [Line]) -> Bool {
   @kept < lines.size
     and @moved < lines.size
     and same_rates(lines.with_item_at(@kept, lines[@kept].moved_to(@nights)).without(@moved), lines)
+}
+
+fn Plan.carry_out(self, edit lines: List<Line>) {
+  lines[@kept] = lines[@kept].moved_to(@nights)
+  _ = lines.remove(@moved)
 }
 
 // The joined line takes the upper one's place if it can, and otherwise the lower one's.
@@ -273,6 +278,30 @@ fn Join.find_nights(self, lines: [Line], kept: Size, moved: Size) -> Nights? {
     :neighbors => lines[kept].nights.union(lines[moved].nights)
     :season => rejoin.find_season(lines, kept, moved)
     :weekday_line => rejoin.find_weekday_line(lines, kept, moved)
+  }
+}
+
+// Has each hole's later line take in its nights, so that line keeps its place and its spacing.
+pub fn join_to_later_lines(edit lines: List<Line>, avoided: [Hole]) {
+  claim is_fair_step(lines, old lines)
+
+  // A piece may only be a neighbor once another has been taken in.
+  loop {
+    count = lines.size
+    for hole in avoided { join_to_later_line(edit lines, hole) }
+    if lines.size == count { return }
+  }
+}
+
+fn join_to_later_line(edit lines: List<Line>, hole: Hole) {
+  claim is_fair_step(lines, old lines)
+
+  moved = lines.find_where(line => hole.is_filled_by(line)) else return
+  for kept in moved + 1..lines.size {
+    if lines[kept].origin != hole.later or lines[kept].rate != lines[moved].rate { continue }
+    for way in Join.all {
+      if plan_join_at(lines, kept, moved, way) is some(plan) { return plan.carry_out(edit lines) }
+    }
   }
 }
 
