@@ -1093,6 +1093,50 @@ test "a festival that's given night by night still splits its season" with scena
   })
 }
 
+test "a weekday line rejoins across a day that a later one overrides" with scenarios {
+  typed = """
+    room double floor 50
+    2027-06-01..2027-08-31 100
+    2027-06-01..2027-07-09 fri-sun 110
+    2027-07-11             fri-sun 180
+    2027-07-12..2027-08-31 fri-sun 110
+    2027-06-01..2027-08-31 sat 130
+
+    """
+  with_hotel(() => {
+    write_file("rates", typed)
+    expect output_of("double 110 2027-07-11") == """
+      double  180.00 -> 110.00  1 night  2027-07-11
+
+      @@ -2,5 +2,3 @@
+       2027-06-01..2027-08-31 100
+      -2027-06-01..2027-07-09 fri-sun 110
+      -2027-07-11             fri-sun 180
+      -2027-07-12..2027-08-31 fri-sun 110
+      +2027-06-01..2027-08-31 fri-sun 110
+       2027-06-01..2027-08-31 sat 130
+      Saved.
+
+      """
+  })
+}
+
+test "overlapping weekday lines come back by date or by days" with scenarios {
+  summer = "2027-06-01..2027-08-31"
+  typed = "{summer} 100\n{summer} fri-sun 110\n{summer} sat 130"
+  by_date = ["180 2027-07-10..2027-07-11", "130 2027-07-10", "110 2027-07-11"]
+  by_days = [
+    "180 {long_weekend}",
+    "130 {long_weekend} --days sat",
+    "110 {long_weekend} --days fri,sun",
+    "100 {long_weekend} --days mon-thu",
+  ]
+  with_hotel(() => {
+    expect lines_after(typed, by_days) == typed
+    expect lines_after(typed, by_date) == typed
+  })
+}
+
 type FewRequests = List<model.Request> where 1 <= it.size <= 4
 
 fn summary_in(printed: Str) -> List<Text> {
