@@ -13,12 +13,15 @@ fn changed(text: Str, change: Change) -> Text {
 }
 
 // A season with weekday lines, and a room that a cheap festival takes to its floor.
-fn drawn_hotel(season: Span, edit rng: random.Rng) -> Text {
-  weekday_lines = match rng.below(4) {
+fn drawn_hotel(season: Span, may_share_days: Bool, edit rng: random.Rng) -> Text {
+  weekday_lines = match rng.below(if may_share_days { 7 } else { 4 }) {
     0 => "{season}  fri,sat  120"
     1 => "{season}  fri,sat  120  min 2  # weekends"
     2 => "{season}  fri      110\n{season}  sat      130"
-    else => "{season}  sat      130"
+    3 => "{season}  sat      130"
+    4 => "{season}  fri-sun  110\n{season}  sat      130"
+    5 => "{season}  fri,sat  110\n{season}  sat      130"
+    else => "{season}  thu-sun  110\n{season}  fri,sat  130"
   }
 
   """
@@ -75,8 +78,9 @@ data Festival {
   before: Int,  // How many of the season's nights come before it.
   length: Int,
   after: Int,
-  ways: List<Way>,           // Each rate is put back in one of these.
-  is_leveled: Bool = false,  // Whether all of its nights are first given one of the old rates.
+  ways: List<Way>,              // Each rate is put back in one of these.
+  is_leveled: Bool = false,     // Whether all of its nights are first given one of the old rates.
+  may_share_days: Bool = true,  // Whether one weekday line may override some days of another.
 }
 
 // Holds the festival, and puts its nights back in a drawn order. Returns the file as it began and
@@ -85,11 +89,11 @@ fn Festival.call_off(self, edit rng: random.Rng) -> (Text, Text) {
   first = night_of("2027-07-01") + rng.below(7)
   festival = Nights { span: Span { first, last: first + @length - 1 }, days: all_week }
   season = Span { first: first - @before, last: festival.span.last + @after }
-  original = drawn_hotel(season, edit rng)
+  original = drawn_hotel(season, @may_share_days, edit rng)
   lines = rate_file.parse(original)[0].lines
   var changes = List<Change>(), days_left = all_week
-  for at, line in reverse lines {
-    days = if at == 0 { days_left } else { line.nights.days }
+  for line in reverse lines {
+    days = days_left.without(all_week.without(line.nights.days))
     days_left = days_left.without(days)
     way = @ways[rng.below(@ways.size)]
     for request in way.requests(Nights { ..festival, days }, edit rng) {
@@ -157,6 +161,8 @@ test "a festival in a season's first or last week leaves no more lines, if it's 
       length: 1 + rng.below(24),
       after: margins[1],
       ways: [way],
+      // Going back by date can leave such lines looking like two typed seasons, which is a limit.
+      may_share_days: way is :by_days,
     }
 
     (original, text) = festival.call_off(edit rng)
