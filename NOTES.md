@@ -11,7 +11,7 @@
 4. Every night that I asked about gets the price or follows the link that I asked for, rounded if I asked for that, unless it's contracted, and the rooms priced from it follow along. `keep` changes no price in any room.
 5. A night's minimum stay and comment change only where I asked, and then to exactly what I asked. Nights that differ in either are never joined.
 6. My file is changed completely or not at all, and the lines that the change doesn't need stay as I typed them.
-7. Once every night of a festival has its old rate back, a season with weekday lines is one line again, with those lines, in whatever order I put them back. The limits are that pieces stay apart if they can't be told from seasons that I typed that way, or if seven or more nights lie between them.
+7. Once every night of a festival has its old rate back, a season with weekday lines is one line again, with those lines, in whatever order I put them back. The limits are that pieces stay apart if they can't be told from seasons that I typed that way, or if seven or more nights lie between them, and that extra lines can remain when a changed price equals another line's.
 8. No join changes any night's price, minimum stay, comment or contract, or puts a closed night on sale.
 9. With `--round`, every price that the change moves ends on a multiple of STEP, in every room.
 
@@ -32,7 +32,8 @@
 - Two lines that are both neighbors and pieces of a season are joined as neighbors, and keep their DAYS. So a season typed as `sun-thu` and `fri,sat` comes back that way.
 - Nights count as joined to a later line if it ends up as one line with them, even if the request named all of its dates. That leaves out a line within the requested dates that's repriced too, or has other DAYS.
 - A joined line takes the upper line's place and spacing, or else the lower one's. But a later line that takes nights from the middle of another keeps its own, where it can. The two stay apart if both places would change some night's rate or contract.
-- For pieces of a season, a "later" line is below both. A line between them also counts if it's below the joined line and covers all of its days over their dates. So does a line anywhere that agrees with them and begins after their first date.
+- For pieces of a season, or a line with DAYS and its piece, a "later" line is below both. A line between them also counts if it's below the joined line and covers all of its days over their dates. So does a line anywhere that agrees with them and begins after their first date.
+- A line with DAYS doesn't take in a weekday line that has other DAYS and goes on at both sides of it, whole or in pieces. So a festival's leftover `fri,sat` doesn't turn a `fri` line into `fri,sat`.
 - In a join, `mon-sun` counts as having no DAYS.
 - A `--comment` that isn't UTF-8 is a mistake, since the file couldn't hold it exactly.
 - An added `min 3` or `# comment` goes in its usual place after two spaces. A line whose minimum stay or comment changes is left with no spaces at its end.

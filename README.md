@@ -108,17 +108,18 @@ An exception that you wrote by hand is worked out again too, so `150 instead of 
 - Nights that are joined to a later line leave no hole in the middle of the line that they came from. So lengthening a summer leaves the year's line whole beneath it. A line's first or last nights are trimmed.
 
 ## What rejoins
-Once every night of a festival has its old rate back, its season is one line again, with its weekday lines, in whatever order you put them back. There are two limits: pieces stay apart if they can't be told from seasons that you typed that way, or if seven or more nights lie between them.
+Once every night of a festival has its old rate back, its season is one line again, with its weekday lines, in whatever order you put them back. There are three limits. Pieces stay apart if they can't be told from seasons that you typed that way, or if seven or more nights lie between them. Extra lines can also remain when a changed price equals another line's, as with a `+20` festival beside weekends that cost 20 more. The rates are right either way.
 
-Two lines that agree and have an effect are joined in three ways:
+Two lines that agree and have an effect are joined in four ways:
 
 1. **Neighbors**, whose nights one line can cover exactly, if the change edited either. This comes first, so neighbors keep their DAYS.
 2. **Pieces of a season** become one line without DAYS. At least one must have no DAYS, **fewer than seven nights** may lie between their dates, and every night that they leave out must take its rate from a later line that has DAYS.
-3. **Successive pieces of a weekday line**, which have the same DAYS, once every such night between them has their rate, from lines that are only in force on those days.
+3. **Successive pieces of a weekday line**, which have the same DAYS, once every such night between them has their rate, from lines that are only in force on those days, or is overridden by a later line with DAYS that runs through the dates of both.
+4. **A line with DAYS and a piece that falls on its days** become one line with those DAYS. **Fewer than seven nights** may lie between their dates, and every night on those days that they leave out must take its rate from a later line that has DAYS.
 
-The last two never join contracted lines. They do join lines that the change didn't edit, if it made the join possible. Unedited lines that could already have been joined stay as typed.
+The last three never join contracted lines. They do join lines that the change didn't edit, if it made the join possible. Unedited lines that could already have been joined stay as typed.
 
-Pieces can be left where a festival took all of a weekday line's nights, so that nothing recalls its days, or where a later line without DAYS, such as a contracted night, falls in it. If it was in the season's first or last week, put it back all by `--days` or all by date, and give each night its own old rate straight away. Very rarely, overlapping `--days` requests leave pieces seven nights apart.
+Pieces can be left where a festival took all of a weekday line's nights, so that nothing recalls its days, or where a later line without DAYS, such as a contracted night, falls in it. If it was in the season's first or last week, put it back all by `--days` or all by date, and give each night its own old rate straight away. Use `--days` there if one weekday line overrides another. Very rarely, overlapping `--days` requests leave pieces seven nights apart.
 
 ## What's proved, and what isn't
 **The saved file.** Between what the file held and what's saved, each as the program reads it, these are proved for every room and night (src/rules.stet):
@@ -141,10 +142,10 @@ One step of that is checked on every run, and not proved: that the edited lines 
 **Removing and joining** (src/tidy.stet). Of the saved lines of a room whose lines changed, it's proved that:
 - No line is left with no effect on any night's rate or contract, apart from an unedited one that had none before.
 - No edited line is left apart from a neighbor that has an effect and agrees with it, unless joining them in either one's place would change some night's rate or contract. NOTES.md says what a neighbor is.
-- Two lines that qualify for the second or third join under "What rejoins" are only left apart for that same reason, or if the change edited neither and they could already have been joined.
+- Two lines that qualify for one of the last three joins under "What rejoins", with the details in NOTES.md, are only left apart for that same reason, or if the change edited neither and they could already have been joined.
 - No join changes any night's price, minimum stay, comment or contract, or puts a closed night on sale.
 
-It isn't proved that those joins give a season its lines back after a festival. That's only tested, and REVIEWS.md has three cases where they don't.
+It isn't proved that those joins give a season its lines back after a festival. That's only tested, within the limits under "What rejoins".
 
 **Refusing.** It's proved that a room only refuses a change for one of these reasons:
 - A requested night has no line.

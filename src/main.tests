@@ -1137,6 +1137,14 @@ test "overlapping weekday lines come back by date or by days" with scenarios {
   })
 }
 
+test "a festival's remnant doesn't give a weekday line more days" with scenarios {
+  (summer, weekend) = ("2027-06-01..2027-08-31", "2027-07-09..2027-07-10")
+  typed = "{summer}         100\n{summer} fri     110\n{summer} sat     130"
+  with_hotel(() => {
+    expect lines_after(typed, ["180 {weekend}", "110 {weekend}", "130 2027-07-10"]) == typed
+  })
+}
+
 type FewRequests = List<model.Request> where 1 <= it.size <= 4
 
 fn summary_in(printed: Str) -> List<Text> {

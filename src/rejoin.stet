@@ -1,18 +1,25 @@
 // Finds lines that belong together although they aren't neighbors, as a festival that's called off
 // leaves them. The line that replaces two of them also covers the nights that they leave out.
-import ./nights { Night, Nights, Span, all_week }
+import ./nights { Days, Night, Nights, Span, all_week }
 import ./rates { Line, Rate, is_in_force }
 
-// The nights of the season, if the two lines are pieces of one that would lie in `kept`'s place.
-pub spec fn season_of(lines: [Line], kept: Int, moved: Int) -> Nights? {
+// The nights of a line with these days, if the two are pieces of one that would lie in `kept`'s
+// place. A season has all the days of the week.
+pub spec fn whole_of(lines: [Line], kept: Int, moved: Int, days: Days) -> Nights? {
   (one, other) = (try lines.get(kept), try lines.get(moved))
   span = one.nights.span.hull(other.nights.span)
-  is_season = not one.rate.terms.is_contracted
-    and (one.nights.days == all_week or other.nights.days == all_week)
+  whole = Nights { span, days }
+  are_pieces = not one.rate.terms.is_contracted
+    and (one.nights.days == days or other.nights.days == days)
+    and (days == all_week
+      or not (interrupts(one, other, days, lines) or interrupts(other, one, days, lines)))
     and other.nights.span.first <= one.nights.span.last + 7
     and one.nights.span.first <= other.nights.span.last + 7
+    and (every night: Night {
+      if one.nights.has(night) or other.nights.has(night) { days.has(night) }
+    })
     and every night: Night {
-      if span.has(night) and not one.nights.has(night) and not other.nights.has(night) {
+      if whole.has(night) and not one.nights.has(night) and not other.nights.has(night) {
         any at, line in lines {
           is_in_force(lines, at, night)
             and line.nights.days != all_week
@@ -23,37 +30,74 @@ pub spec fn season_of(lines: [Line], kept: Int, moved: Int) -> Nights? {
       }
     }
 
-  if is_season { Nights { span, days: all_week } } else { none }
+  if are_pieces { whole } else { none }
 }
 
-pub fn find_season(lines: [Line], kept: Size, moved: Size) -> Nights? {
+pub fn find_whole(lines: [Line], kept: Size, moved: Size, days: Days) -> Nights? {
   require kept < lines.size and moved < lines.size
-  claim result == season_of(lines, kept, moved)
+  claim result == whole_of(lines, kept, moved, days)
 
   (one, other) = (lines[kept].nights, lines[moved].nights)
   if one.span.nights_between(other.span) >= 7 { return none }
-  if one.days != all_week and other.days != all_week { return none }
+  if one.days != days and other.days != days { return none }
   if lines[kept].rate.terms.is_contracted { return none }
+  if not one.falls_on(days) or not other.falls_on(days) { return none }
+  if days != all_week
+      and (is_interrupted(lines[kept], other.span, days, lines)
+        or is_interrupted(lines[moved], one.span, days, lines)) {
+    return none
+  }
 
-  // A line without days leaves none of its dates out, and may be too long to search for every pair.
+  // A line with those days leaves none of them out, and may be too long to search for every pair.
   span = one.span.hull(other.span)
   var first: Night = span.first, last: Night = span.last
   for piece in [one, other] {
-    if piece.days != all_week { continue }
+    if piece.days != days { continue }
     if piece.span.first == span.first { first = max(first, piece.span.last) }
     if piece.span.last == span.last { last = min(last, piece.span.first) }
   }
 
   has_hole = first <= last and rates.any_night(lines, Span { first, last }, night => {
-    if one.has(night) or other.has(night) { return false }
+    if not days.has(night) or one.has(night) or other.has(night) { return false }
     at = rates.find_line(lines, night) else return true
     not belongs_to_season(lines, at, kept, moved, span)
   })
 
-  if has_hole { none } else { Nights { span, days: all_week } }
+  if has_hole { none } else { Nights { span, days } }
 }
 
-// Whether the line at `at` may give its rate to a night that two pieces of a season leave out.
+// Whether `inner` lies in the middle of a weekday line that doesn't have these days, or between its
+// pieces. It's then a festival's remnant, and mustn't give that line days that it never had.
+spec fn interrupts(inner: Line, piece: Line, days: Days, lines: [Line]) -> Bool {
+  own = piece.nights.days
+  own != days
+    and own != all_week
+    and (any line in lines {
+      line.rate == piece.rate
+        and line.nights.days == own
+        and line.nights.span.first < inner.nights.span.first
+    })
+    and any line in lines {
+      line.rate == piece.rate
+        and line.nights.days == own
+        and line.nights.span.last > inner.nights.span.last
+    }
+}
+
+fn is_interrupted(piece: Line, inner: Span, days: Days, lines: [Line]) -> Bool {
+  if piece.nights.days == days or piece.nights.days == all_week { return false }
+  spans = lines.filter_map(line => {
+    if line.nights.days == piece.nights.days and line.rate == piece.rate {
+      line.nights.span
+    } else {
+      none
+    }
+  })
+
+  spans.any(span => span.first < inner.first) and spans.any(span => span.last > inner.last)
+}
+
+// Whether the line at `at` may give its rate to a night that two pieces leave out.
 fn belongs_to_season(lines: [Line], at: Size, kept: Size, moved: Size, season: Span) -> Bool {
   line = lines[at]
   if line.nights.days == all_week { return false }
@@ -67,11 +111,13 @@ fn belongs_to_season(lines: [Line], at: Size, kept: Size, moved: Size, season: S
 }
 
 // The nights of the weekday line, if the two lines are successive pieces of one, and the nights
-// between them have had its rate put back by lines that do nothing else.
+// between them have had its rate put back by lines that do nothing else, apart from those that a
+// later weekday line overrides throughout.
 pub spec fn weekday_line_of(lines: [Line], kept: Int, moved: Int) -> Nights? {
   (one, other) = (try lines.get(kept), try lines.get(moved))
   days = one.nights.days
   between = Nights { span: try one.nights.span.gap(other.nights.span), days }
+  span = one.nights.span.hull(other.nights.span)
   is_weekday_line = not one.rate.terms.is_contracted
     and days != all_week
     and days == other.nights.days
@@ -80,18 +126,22 @@ pub spec fn weekday_line_of(lines: [Line], kept: Int, moved: Int) -> Nights? {
       if line.rate == one.rate and line.nights.days == days { not line.nights.is_within(between) }
     })
     and (every night: Night {
-      if between.has(night) { rates.rate_on(lines, night) == one.rate }
+      if between.has(night) {
+        rates.rate_on(lines, night) == one.rate or any at, line in lines {
+          is_in_force(lines, at, night)
+            and at > max(kept, moved)
+            and line.nights.days != all_week
+            and line.nights.runs_through(span)
+        }
+      }
     })
     and every at, line in lines {
       other_days = Nights { ..line.nights, days: all_week.without(days) }
-      not (is_in_force_in(lines, at, between) and is_in_force_in(lines, at, other_days))
+      line.rate != one.rate
+        or not (is_in_force_in(lines, at, between) and is_in_force_in(lines, at, other_days))
     }
 
-  if is_weekday_line {
-    Nights { span: one.nights.span.hull(other.nights.span), days }
-  } else {
-    none
-  }
+  if is_weekday_line { Nights { span, days } } else { none }
 }
 
 spec fn is_in_force_in(lines: [Line], at: Int, area: Nights) -> Bool {
@@ -115,19 +165,25 @@ pub fn find_weekday_line(lines: [Line], kept: Size, moved: Size) -> Nights? {
   }
 
   if between.is_empty() { return none }
+  span = one.span.hull(other.span)
   has_other_rate = rates.any_night(lines, between.span, night => {
-    days.has(night) and not (rates.find_line(lines, night) is some(at) and lines[at].rate == rate)
+    if not days.has(night) { return false }
+    at = rates.find_line(lines, night) else return true
+    covered = lines[at].nights
+    lines[at].rate != rate
+      and not (at > max(kept, moved) and covered.days != all_week and covered.runs_through(span))
   })
 
   if has_other_rate { return none }
   for at, line in lines {
-    if is_in_force_on_any(lines, at, between)
+    if line.rate == rate
+        and is_in_force_on_any(lines, at, between)
         and is_in_force_on_any(lines, at, Nights { ..line.nights, days: all_week.without(days) }) {
       return none
     }
   }
 
-  Nights { span: one.span.hull(other.span), days }
+  Nights { span, days }
 }
 
 fn is_piece_in(area: Nights, rate: Rate, line: Line) -> Bool {

@@ -1,6 +1,6 @@
 // Cleans up a room's lines after an edit, without changing any night's rate or contract.
 import ./holes { Hole }
-import ./nights { Night, Nights }
+import ./nights { Night, Nights, all_week }
 import ./rates { Layer, Line }
 import ./rejoin
 
@@ -37,13 +37,15 @@ spec fn may_stay(lines: [Line], at: Int, before: [Line]) -> Bool {
 }
 
 // The ways in which two lines can become one.
-type Join = neighbors | season | weekday_line
+type Join = neighbors | season | weekday_line | weekday_piece
 
 spec fn Join.nights_of(self, lines: [Line], kept: Int, moved: Int) -> Nights? {
   match self {
     :neighbors => (try lines.get(kept)).nights.union((try lines.get(moved)).nights)
-    :season => rejoin.season_of(lines, kept, moved)
+    :season => rejoin.whole_of(lines, kept, moved, all_week)
     :weekday_line => rejoin.weekday_line_of(lines, kept, moved)
+    :weekday_piece => rejoin.whole_of(lines, kept, moved, (try lines.get(kept)).nights.days)
+      else rejoin.whole_of(lines, kept, moved, (try lines.get(moved)).nights.days)
   }
 }
 
@@ -89,6 +91,7 @@ pub fn after_edit(edit lines: List<Line>, before: [Line]) {
     if join_all(edit lines, :neighbors, before) { continue }
     if join_all(edit lines, :season, before) { continue }
     if join_all(edit lines, :weekday_line, before) { continue }
+    if join_all(edit lines, :weekday_piece, before) { continue }
     if not sort_exceptions(edit lines) { return }
   }
 }
@@ -276,8 +279,10 @@ fn Join.find_nights(self, lines: [Line], kept: Size, moved: Size) -> Nights? {
 
   match self {
     :neighbors => lines[kept].nights.union(lines[moved].nights)
-    :season => rejoin.find_season(lines, kept, moved)
+    :season => rejoin.find_whole(lines, kept, moved, all_week)
     :weekday_line => rejoin.find_weekday_line(lines, kept, moved)
+    :weekday_piece => rejoin.find_whole(lines, kept, moved, lines[kept].nights.days)
+      else rejoin.find_whole(lines, kept, moved, lines[moved].nights.days)
   }
 }
 

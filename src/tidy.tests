@@ -159,7 +159,8 @@ test "a season doesn't rejoin across a line that isn't later than both pieces, o
 
 test "two lines with days don't become a season" {
   lines = "{june} sun-thu 100\n{july} sun-fri 90\n{june} fri 110\n{summer} sat 120"
-  expect set_to_100(lines, july, "sun-fri") == lines.replace("90", "100")
+  expect set_to_100(lines, july, "sun-fri")
+    == "2027-06-01..2027-07-31 sun-fri 100\n{june} fri 110\n{summer} sat 120"
 }
 
 test "a season rejoins above a whole weekday line that's between its pieces" {
@@ -196,6 +197,26 @@ test "a weekend line rejoins across pieces with other days, unless a night is cl
   apart = lines.replace("2027-07-03 100", each("", "2027-07-03 100 min 2"))
   expect set_to_100(apart, fridays, "fri")
     == apart.replace("2027-07-01..2027-07-11 fri 90", "{fridays} fri 100")
+}
+
+test "a weekday line takes in a piece across six nights, but not seven" {
+  (line, others) = ("2027-06-01..2027-07-04 fri-sun 100", "{july} fri,sat 130")
+  expect set_to_100("{line}\n{sunday} 90\n{others}", sunday)
+    == "2027-06-01..{sunday} fri-sun 100\n{others}"
+
+  apart = "2027-06-01..2027-07-03 fri-sun 100\n{sunday} 90\n{others}\n2027-07-04 sun 140"
+  expect set_to_100(apart, sunday) == apart.replace("90", "100")
+}
+
+test "a weekday line only takes in a piece on its days, and across later lines with days" {
+  (line, saturdays) = ("2027-06-01..2027-07-09 fri-sun 100", "{summer} sat 130")
+  (lines, dates) = each(
+    ("{line}\n{sunday}..2027-07-12 90\n{saturdays}", "{sunday}..2027-07-12"),
+    ("{line}\n{sunday} 90", "{sunday}"),
+    ("{line}\n{sunday} 90\n2027-07-10 130", "{sunday}"),
+    ("{saturdays}\n{line}\n{sunday} 90", "{sunday}"),
+  )
+  expect set_to_100(lines, dates) == lines.replace("90", "100")
 }
 
 const first_week = "2027-09-01..2027-09-07"
