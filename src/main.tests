@@ -1145,6 +1145,38 @@ test "a festival's remnant doesn't give a weekday line more days" with scenarios
   })
 }
 
+test "keep doesn't say that a price which was only rounded is held at its floor" with scenarios {
+  typed = """
+    room double floor 50
+    2027-06-01..2027-07-08 100
+    2027-07-09..2027-07-11 80
+    2027-07-12..2027-08-31 100
+    room single floor 70
+    2027-06-01..2027-08-31 double -10%
+    2027-07-09..2027-07-11 70 instead of double -10%
+
+    """
+  with_hotel(() => {
+    write_file("rates", typed)
+    expect output_of("double keep 2027-07-09..2027-07-11 --min 3 --followers") == """
+      double  stays 80.00  3 nights  2027-07-09..2027-07-11  min 1 -> 3
+      single  stays 70.00  3 nights  2027-07-09..2027-07-11  min 1 -> 3
+
+      @@ -2,3 +2,3 @@
+       2027-06-01..2027-07-08 100
+      -2027-07-09..2027-07-11 80
+      +2027-07-09..2027-07-11 80  min 3
+       2027-07-12..2027-08-31 100
+      @@ -6,2 +6,2 @@
+       2027-06-01..2027-08-31 double -10%
+      -2027-07-09..2027-07-11 70 instead of double -10%
+      +2027-07-09..2027-07-11 70 instead of double -10%  min 3
+      Saved.
+
+      """
+  })
+}
+
 type FewRequests = List<model.Request> where 1 <= it.size <= 4
 
 fn summary_in(printed: Str) -> List<Text> {
