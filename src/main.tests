@@ -1177,6 +1177,21 @@ test "keep doesn't say that a price which was only rounded is held at its floor"
   })
 }
 
+test "an exception at the floor is noted just where its link gives less, whatever the command"
+    with scenarios {
+  (base, gives_less) =
+    each(("", false), ("10", true), ("89.99", true), ("90", false), ("200", false))
+  asked = each("keep --min 2", "70", "+0", "+1 --round 5")
+  base_line = if base == "" { "" } else { "2027-07-01 {base}" }
+  with_hotel(() => {
+    write_file(
+      "rates",
+      "room a floor 1\n{base_line}\nroom b floor 70\n2027-07-01 70 instead of a -20",
+    )
+    expect summary_of("b {asked} 2027-07-01").contains("held at its floor") == gives_less
+  })
+}
+
 type FewRequests = List<model.Request> where 1 <= it.size <= 4
 
 fn summary_in(printed: Str) -> List<Text> {

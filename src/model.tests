@@ -366,14 +366,13 @@ pub fn Model.summary(self, request: Request, next: Model) -> List<Text> {
         now.link is some(link) and @cells[link.base][day].cents != next.cells[link.base][day].cents
       if not (has_base_moved or @reached(request, day).has(room)) { continue }
       move = if was.cents == now.cents { "stays" } else { "{was.price_text()} ->" }
-      is_just_rounded = now.link is some(link)
+      gives_less = now.link is some(link)
         and link.formula.cents(next.cells[link.base][day].cents) is some(given)
-        and given > floors[room] * 100
-        and request.rounded(given) == now.cents
+        and given < floors[room] * 100
       var notes = List<Text>()
       if now.is_contracted() {
         notes.push("contracted")
-      } else if now.is_held and now.cents == floors[room] * 100 and not is_just_rounded {
+      } else if now.is_held and now.cents == floors[room] * 100 and gives_less {
         notes.push("held at its floor")
       }
 
