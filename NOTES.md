@@ -14,6 +14,7 @@
 7. Once every night of a festival has its old rate back, a season with weekday lines is one line again, with those lines, in whatever order I put them back. The limits are that pieces stay apart if they can't be told from seasons that I typed that way, or if seven or more nights lie between them, and that extra lines can remain when a changed price equals another line's.
 8. No join changes any night's price, minimum stay, comment or contract, or puts a closed night on sale.
 9. With `--round`, every price that the change moves ends on a multiple of STEP, in every room.
+10. `held at its floor` is only said where the link gives less than the floor.
 
 ## Other rules
 - Contracted nights in a request are skipped and listed. A request that has only those, or no nights at all, is refused.
@@ -23,7 +24,7 @@
 - A percentage is rounded to the cent, and half a cent goes up. Amounts are below 100 billion, and percentages go from -100 to +9000.
 - STEP is written like a price, with no sign and at most two decimal places.
 - With `--round`, it's the rounded price that's compared with the floor, with the limit of 100 billion, and with the night's old price. So one that rounds back to the old price hasn't moved, and may stay below its floor.
-- A linked price that's only rounded down to its floor isn't noted as `held at its floor`.
+- `held at its floor` is noted for an exception at the floor whose link comes to less, even a negative amount. It isn't if the base has no price.
 - A link gives no price if its base has none, or if the result is negative or too large. `show` prints `-` for that. A change is refused if it would move such a price by an offset, or move the base of a contracted one that isn't blacked out.
 - A comment on a line of its own counts as a comment on the lines below it, so lines on either side of it are never joined.
 - A line that repeats the price beneath it is kept if its comment or minimum stay differs.

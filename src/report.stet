@@ -1,6 +1,6 @@
 // What the commands print.
 import unicode
-import ./money { Money, Step }
+import ./money { Money }
 import ./nights { Night, Span }
 import ./patch { Refusal }
 import ./pricing { Change }
@@ -73,7 +73,7 @@ fn effect_on(before: [Room], after: [Room], change: Change, room: Size, night: N
 
   is_at_floor = rate.price is :held(amount, link)
     and amount == after[room].floor
-    and not is_rounded_down(amount, link, after, night, change.step)
+    and gives_less(link, amount, after, night)
   var notes = List<Text>()
   if rate.terms.is_contracted {
     notes.push("contracted")
@@ -95,11 +95,9 @@ fn effect_on(before: [Room], after: [Room], change: Change, room: Size, night: N
   }
 }
 
-// Whether the link gives more than `amount`, and only comes to that by rounding.
-fn is_rounded_down(amount: Money, link: Link, rooms: [Room], night: Night, step: Step) -> Bool {
+fn gives_less(link: Link, amount: Money, rooms: [Room], night: Night) -> Bool {
   base = rates.find_price(rooms, link.base, night) else return false
-  given = link.offset.applied_to(base)
-  given > amount.units and step.nearest(given) == amount.units
+  link.offset.applied_to(base) < amount.units
 }
 
 pub fn refusal(refused: Refusal) -> Text {
