@@ -1,9 +1,5 @@
 # Notes
 
-## Open questions
-1. What should `--round` do at a floor that isn't a multiple of STEP? The nearest multiple can break rule 3, and the floor itself would break rule 9. So with a floor of 72 and `--round 5`, a new link or a follower stops at 75, and a new price or a move that rounds to 70 is refused, like any other that's below the floor.
-2. Should that 75 be noted as `held at its floor`? It isn't, since that note has always meant that the price is the floor.
-
 ## Rules that must always hold
 1. Every night that I didn't ask about keeps its price, minimum stay, comment and contract, in every room.
 2. No change takes a night from a contract, gives it one, or alters its price, link, minimum stay or comment, even if it's relative to a room that moves, and even beneath a blackout.

@@ -76,7 +76,7 @@ An option that's left out leaves that part of each night alone. `keep` and `--fo
 - **ROOM** is rounded on the requested nights, whether PRICE is a new price, a move or a link. So `+0 --round 1` just rounds what's there. Like any move, that gives a linked night a fixed price if it changes it. To keep the link, give the link as PRICE.
 - **Rooms that follow** are rounded on the nights when their base moves, each from its base's rounded price. That doesn't need `--followers`.
 - **A new link or a follower stays linked.** Where rounding changes what the link gives, the night gets an exception, such as `105 instead of double -10%`. That's worked out afresh when its base next moves. The file doesn't remember STEP, so give `--round` again then.
-- **Floors and contracts still hold.** With a floor of 72 and `--round 5`, a new link or a follower stops at 75, and a new price or a move that rounds to 70 is refused. A contracted night is never rounded.
+- **Floors and contracts still hold.** With a floor of 72 and `--round 5`, a new link or a follower stops at 75 with no note, and a new price or a move that rounds to 70 is refused. A contracted night is never rounded.
 
 The summary shows the rounded prices, with no note for rounding.
 
