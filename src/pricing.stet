@@ -160,13 +160,14 @@ fn new_price(before: [Room], above: [Room], change: Change, night: Night, rate: 
   }
 
   link = try rate.price.link()
-  base = try moved_base(before, above, link, night)
-  was = rates.find_price(before, room, night)
   if rate.terms.is_contracted {
-    if was is none { fail Reason.no_price }
+    has_price = rates.find_price(before, room, night) is not none
+    if not has_price and moved_base(before, above, link, night) is not none { fail Reason.no_price }
     return none
   }
 
+  base = try moved_base(before, above, link, night)
+  was = rates.find_price(before, room, night)
   following_price(link, base, was, before[room].floor, change.step)
 }
 

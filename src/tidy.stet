@@ -290,12 +290,9 @@ fn Join.find_nights(self, lines: [Line], kept: Size, moved: Size) -> Nights? {
 pub fn join_to_later_lines(edit lines: List<Line>, avoided: [Hole]) {
   claim is_fair_step(lines, old lines)
 
-  // A piece may only be a neighbor once another has been taken in.
-  loop {
-    count = lines.size
-    for hole in avoided { join_to_later_line(edit lines, hole) }
-    if lines.size == count { return }
-  }
+  // A piece may only be a neighbor once the one before it or the one after it has been taken in.
+  for hole in avoided { join_to_later_line(edit lines, hole) }
+  for hole in reverse avoided { join_to_later_line(edit lines, hole) }
 }
 
 fn join_to_later_line(edit lines: List<Line>, hole: Hole) {

@@ -62,3 +62,24 @@ holidays=$(awk '$2 == 120 { print $1 }' rates)
 "$PROGRAM" set rates a 100 $holidays --days sun-thu > out
 season=2001-01-01..2501-12-24
 printf '%s\n' 'room a floor 50' "$season 100" "$season fri,sat 120" | cmp rates -
+
+# A contract that's blacked out for ten years gets an exception for nearly every night.
+sed '/^room r1 /,$d' original > rates
+printf '%s\n' 'room crew floor 50' "$decade base -15% contract" "$decade 150" >> rates
+cp rates original
+"$PROGRAM" set rates base +20 $decade > out
+test "$(grep -c 'instead of' rates)" -gt 3000
+"$PROGRAM" set rates base -20 $decade > out
+cmp rates original
+
+# One change lengthens 500 summers, and the line beneath them stays whole.
+summers() {
+  printf '%s\n' 'room a floor 50' "$always 90"
+  awk -v last="$1" 'BEGIN {
+    for (year = 2001; year <= 2500; year++) print year "-06-01.." year "-" last " 100"
+  }'
+}
+summers 08-31 > rates
+weeks=$(awk 'BEGIN { for (year = 2001; year <= 2500; year++) print year "-09-01.." year "-09-07" }')
+"$PROGRAM" set rates a 100 $weeks > out
+summers 09-07 | cmp rates -
