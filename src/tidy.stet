@@ -182,6 +182,10 @@ fn join_with_one_above(edit lines: List<Line>, lower: Size, way: Join, before: [
       and every upper in 0..lower { not should_join(lines, upper, lower, way, before) }
   }
 
+  // These save searching a long file for a line that can't be joined in this way.
+  if way is not :neighbors and lines[lower].rate.terms.is_contracted { return false }
+  if way is :weekday_line and lines[lower].nights.days == all_week { return false }
+
   for upper in reverse 0..lower {
     invariant lines == old lines
       and every done in upper..lower { not should_join(lines, done, lower, way, before) }
