@@ -365,8 +365,6 @@ proof fn rate_without(lines: [Line], at: Size, layer: Layer) {
     (layer.rate_on(lines.without(at), night) != layer.rate_on(lines, night))
       == (layer.is_in_force(lines, at, night)
         and layer.rate_on(lines[..at], night) != lines[at].rate)
-  } by {
-    rates.rate_around(lines, at, [], night, layer)
   }
 }
 
