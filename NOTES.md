@@ -1,5 +1,9 @@
 # Notes
 
+## Open questions
+1. Should a festival's leftover `fri,sat 110` take in the `fri 110` line on both sides of it, when a later line prices Saturdays? By the words of the fourth join in README.md it would, but the `fri` line would then never come back, against rule 7. So it doesn't.
+2. Should a weekday line's pieces rejoin when they're seven or more nights apart, if every night between them has their rate back or is overridden by a later, whole weekday line? They do, since a long festival otherwise left pieces.
+
 ## Rules that must always hold
 1. Every night that I didn't ask about keeps its price, minimum stay, comment and contract, in every room.
 2. No change takes a night from a contract, gives it one, or alters its price, link, minimum stay or comment, even if it's relative to a room that moves, and even beneath a blackout.
@@ -27,8 +31,8 @@
 - A line that the change leaves with no effect is removed, even if it covers no requested night. But one that the change didn't edit stays if it had no effect before. A line has an effect if some night's rate or contract depends on it.
 - Two lines are neighbors if one line, over the dates of both and with the days of either or both, has just their nights.
 - Two lines that are both neighbors and pieces of a season are joined as neighbors, and keep their DAYS. So a season typed as `sun-thu` and `fri,sat` comes back that way.
-- Nights count as joined to a later line if it ends up as one line with them, even if the request named all of its dates. That leaves out a line within the requested dates that's repriced too, or has other DAYS.
-- A joined line takes the upper line's place and spacing, or else the lower one's. But a later line that takes nights from the middle of another keeps its own, where it can. The two stay apart if both places would change some night's rate or contract.
+- Nights count as joined to a later line, and so leave no hole, if it ends up as one line with them, even if the request named all of its dates. A line within the requested dates doesn't count if it's repriced too or has other DAYS, so a festival still splits its season.
+- A joined line takes the upper line's place and spacing, or else the lower one's. The two stay apart if both places would change some night's rate or contract. But a later line that takes nights from the middle of another keeps its own place and spacing, where it can.
 - For pieces of a season, or a line with DAYS and its piece, a "later" line is below both. A line between them also counts if it's below the joined line and covers all of its days over their dates. So does a line anywhere that agrees with them and begins after their first date.
 - A line with DAYS doesn't take in a weekday line that has other DAYS and goes on at both sides of it, whole or in pieces. So a festival's leftover `fri,sat` doesn't turn a `fri` line into `fri,sat`.
 - In a join, `mon-sun` counts as having no DAYS.

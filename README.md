@@ -105,7 +105,7 @@ An exception that you wrote by hand is worked out again too, so `150 instead of 
 - So does a new price or a move that would take the requested room below its own floor.
 - A linked rate that's already below its floor goes up to the floor when its base moves, even if the base goes down, unless it rounds to the price that it had. So does a link that came out negative, which puts that night on sale.
 - An unedited line stays if it already had no effect.
-- Nights that are joined to a later line leave no hole in the middle of the line that they came from. So lengthening a summer leaves the year's line whole beneath it. A line's first or last nights are trimmed.
+- Nights that are joined to a later line leave no hole in the middle of the line that they came from. So lengthening a summer leaves the year's line whole beneath it. A line's first or last nights are trimmed, so one that an earlier change has cut in two isn't mended.
 
 ## What rejoins
 Once every night of a festival has its old rate back, its season is one line again, with its weekday lines, in whatever order you put them back. There are three limits. Pieces stay apart if they can't be told from seasons that you typed that way, or if seven or more nights lie between them. Extra lines can also remain when a changed price equals another line's, as with a `+20` festival beside weekends that cost 20 more. The rates are right either way.
