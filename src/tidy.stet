@@ -196,7 +196,12 @@ fn join_with_one_above(edit lines: List<Line>, lower: Size, way: Join, before: [
 
     // Most pairs don't belong together, and this saves finding that out in both directions.
     if way.find_nights(lines, upper, lower) is none { continue }
-    plan = plan_join(lines, upper, lower, way) else continue
+    plan = plan_join(lines, upper, lower, way) else {
+      // A line with no effect joins nothing, however many copies of it are above.
+      if not has_effect(lines, lower) { return false }
+      continue
+    }
+
     if not is_edited and could_have_joined(lines[upper], lines[lower], way, before) { continue }
     plan.carry_out(edit lines)
     return true
