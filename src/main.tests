@@ -4,12 +4,13 @@ import server/scenarios {
 import ./helpers { hotel }
 import ./model { Entry, Model }
 
-fn with_hotel(scene: fn()) {
-  scenarios.run(main, autostart: false, files: [("rates", hotel)], scene)
+// Runs a scene on a simulated machine, whose file `rates` has this text.
+fn with_rates(text: Str, scene: fn()) {
+  scenarios.run(main, autostart: false, files: [("rates", text)], scene)
 }
 
 test "show lists each night's prices" with scenarios {
-  with_hotel(() => {
+  with_rates(hotel, () => {
     expect run_command("show rates 2027-07-08..2027-07-10") == CommandResult {
       stdout: """
         night           double          single  crew
@@ -25,7 +26,7 @@ test "show lists each night's prices" with scenarios {
 }
 
 test "a file that's missing or mistaken is reported" with scenarios {
-  with_hotel(() => {
+  with_rates(hotel, () => {
     expect run_command("show other 2027-07-08")
       == CommandResult { exit_code: 2, stderr: "ratepatch: other: no such file or folder\n" }
     write_file("other", "room a floor 1\n2027-07-08 100 min x\n")
@@ -39,7 +40,7 @@ test "a file that's missing or mistaken is reported" with scenarios {
 const sale = "set rates double 85 2027-07-09..2027-07-17 --days fri,sat"
 
 test "set edits the file, and says what it did" with scenarios {
-  with_hotel(() => {
+  with_rates(hotel, () => {
     ran = run_command(sale)
     expect ran.exit_code == 0 and ran.stdout.ends_with("\nSaved.\n")
     expect ran.stdout.cut_text("\n\n@@").0 == """
@@ -72,7 +73,7 @@ test "set edits the file, and says what it did" with scenarios {
 }
 
 test "setting the old price back rejoins the season and lifts the exceptions" with scenarios {
-  with_hotel(() => {
+  with_rates(hotel, () => {
     expect run_command(sale).exit_code == 0
     expect run_command(sale.replace("85", "120")).exit_code == 0
     expect read_file("rates") == hotel
@@ -87,8 +88,7 @@ test "undoing a change in two runs leaves no contracted line behind" with scenar
     room crew floor 60
     2027-06-01..2027-08-31 double -15 contract
     """
-  with_hotel(() => {
-    write_file("rates", original)
+  with_rates(original, () => {
     for change in ["120 {july}", "100 {july} --days fri,sat", "100 {july}"] {
       expect run_command("set rates double {change}").exit_code == 0
     }
@@ -98,7 +98,7 @@ test "undoing a change in two runs leaves no contracted line behind" with scenar
 }
 
 test "exceptions from separate runs are in order of date" with scenarios {
-  with_hotel(() => {
+  with_rates(hotel, () => {
     for date in ["2027-07-05", "2027-07-19", "2027-07-12"] {
       expect run_command("set rates double 85 {date}").exit_code == 0
     }
@@ -113,22 +113,19 @@ test "exceptions from separate runs are in order of date" with scenarios {
 }
 
 test "rooms follow whichever base they have on each night" with scenarios {
-  with_hotel(() => {
-    write_file(
-      "rates",
-      """
-        room double floor 80
-        2027-07-01..2027-07-02 100
-        room suite floor 80
-        2027-07-01..2027-07-02 200
-        room single floor 70
-        2027-07-01..2027-07-02 double -20
-        room family floor 80
-        2027-07-01..2027-07-02 double +50
-        # festival
-        2027-07-02 suite -10
-        """,
-    )
+  typed = """
+    room double floor 80
+    2027-07-01..2027-07-02 100
+    room suite floor 80
+    2027-07-01..2027-07-02 200
+    room single floor 70
+    2027-07-01..2027-07-02 double -20
+    room family floor 80
+    2027-07-01..2027-07-02 double +50
+    # festival
+    2027-07-02 suite -10
+    """
+  with_rates(typed, () => {
     ran = run_command("set rates double 85 2027-07-01..2027-07-02")
     expect ran.exit_code == 0
     expect ran.stdout.cut_text("\n\n@@").0 == """
@@ -147,15 +144,15 @@ test "rooms follow whichever base they have on each night" with scenarios {
 
 test "a hand-written exception is only said to be held at its floor if it's there" with scenarios {
   (price, note) = each((75, ""), (70, "  held at its floor"), (65, ""))
-  with_hotel(() => {
-    write_file("rates", "{hotel}room attic floor 70\n2027-07-01 {price} instead of double -40\n")
+  typed = "{hotel}room attic floor 70\n2027-07-01 {price} instead of double -40\n"
+  with_rates(typed, () => {
     expect run_command("set rates attic {price} 2027-07-01").stdout
       == "attic  stays {price}.00  1 night  2027-07-01{note}\n\nNothing to change.\n"
   })
 }
 
 test "a dry run prints the same, and saves nothing" with scenarios {
-  with_hotel(() => {
+  with_rates(hotel, () => {
     preview = run_command("{sale} --dry-run").stdout
     expect read_file("rates") == hotel
     expect preview == run_command(sale).stdout.replace("Saved.", "Dry run: nothing was saved.")
@@ -163,7 +160,7 @@ test "a dry run prints the same, and saves nothing" with scenarios {
 }
 
 test "setting a price again changes nothing" with scenarios {
-  with_hotel(() => {
+  with_rates(hotel, () => {
     expect run_command(sale).exit_code == 0
     once = read_file("rates")
     expect run_command(sale).stdout.ends_with("\nNothing to change.\n")
@@ -172,7 +169,7 @@ test "setting a price again changes nothing" with scenarios {
 }
 
 test "a night that's named twice moves once" with scenarios {
-  with_hotel(() => {
+  with_rates(hotel, () => {
     expect run_command("set rates double -10% 2027-07-05..2027-07-06 2027-07-06").stdout
       .starts_with("double  100.00 -> 90.00  2 nights")
   })
@@ -206,7 +203,7 @@ test "a refused change says why, and leaves the file alone" with scenarios {
       "single would cost 100 billion or more on 2027-07-01",
     ),
   )
-  with_hotel(() => {
+  with_rates(hotel, () => {
     expect run_command("set rates {arguments}")
       == CommandResult { exit_code: 1, stderr: "ratepatch: {why}, so nothing was changed\n" }
     expect read_file("rates") == hotel
@@ -235,7 +232,7 @@ test "a wrong command line or a missing file changes nothing" with scenarios {
     "rates double 150 2027-07-01 --followers",
     "other double 150 2027-07-01",
   )
-  with_hotel(() => {
+  with_rates(hotel, () => {
     expect run_command("set {arguments}").exit_code == 2
     expect read_file("rates") == hotel and read_file("other") is none
   })
@@ -243,8 +240,7 @@ test "a wrong command line or a missing file changes nothing" with scenarios {
 
 test "a contract isn't lost in the comment above it, if that ends with a bare CR" with scenarios {
   typed = "room a floor 1\n2027-07-01..2027-07-03 100 # summer\r2027-07-02 90 contract\n"
-  with_hotel(() => {
-    write_file("rates", typed)
+  with_rates(typed, () => {
     ran = run_command("set rates a 150 2027-07-01..2027-07-02")
     expect ran.exit_code == 2 and ran.stderr.starts_with("ratepatch: line 2: ")
     expect read_file("rates") == typed
@@ -275,8 +271,7 @@ const fixed_single = """
 
 test "a link replaces a fixed price that comes out the same, and rejoins its season"
     with scenarios {
-  with_hotel(() => {
-    write_file("rates", fixed_single)
+  with_rates(fixed_single, () => {
     expect run_command("set rates single 'double -20' {festival}") == CommandResult {
       stdout: """
         single  stays 80.00  3 nights  2027-07-09..2027-07-11
@@ -295,8 +290,7 @@ test "a link replaces a fixed price that comes out the same, and rejoins its sea
 }
 
 test "a new link is held at the floor, until its base lifts it" with scenarios {
-  with_hotel(() => {
-    write_file("rates", fixed_single)
+  with_rates(fixed_single, () => {
     expect summary_of("single 'double -40' {festival}")
       == "single  80.00 -> 70.00  3 nights  {festival}  held at its floor"
     expect read_file("rates") == fixed_single.replace("  80", "  70 instead of double -40")
@@ -306,8 +300,8 @@ test "a new link is held at the floor, until its base lifts it" with scenarios {
 }
 
 test "a new link may give less than the floor if that's the price already" with scenarios {
-  with_hotel(() => {
-    write_file("rates", fixed_single.replace("  80", "  {each("60", "60 instead of double -5")}"))
+  typed = fixed_single.replace("  80", "  {each("60", "60 instead of double -5")}")
+  with_rates(typed, () => {
     expect summary_of("single 'double -40%' {festival}")
       == "single  stays 60.00  3 nights  {festival}"
     expect read_file("rates") == fixed_single.replace("  80", "  double -40%")
@@ -316,8 +310,7 @@ test "a new link may give less than the floor if that's the price already" with 
 
 test "a new link's base needs no price on a contracted night" with scenarios {
   typed = "room a floor 1\n2027-07-01 100\nroom b floor 1\n2027-07-01 80\n2027-07-02 90 contract\n"
-  with_hotel(() => {
-    write_file("rates", typed)
+  with_rates(typed, () => {
     expect summary_of("b 'a +12.5%' 2027-07-01..2027-07-02") == """
       b  80.00 -> 112.50  1 night  2027-07-01
       b  stays 90.00      1 night  2027-07-02  contracted
@@ -327,11 +320,8 @@ test "a new link's base needs no price on a contracted night" with scenarios {
 }
 
 test "a changed minimum stay is noted, and isn't passed on with the price" with scenarios {
-  with_hotel(() => {
-    write_file(
-      "rates",
-      "{fixed_single}\nroom nonref floor 50\n2027-06-01..2027-08-31  single -10%\n",
-    )
+  typed = "{fixed_single}\nroom nonref floor 50\n2027-06-01..2027-08-31  single -10%\n"
+  with_rates(typed, () => {
     expect run_command("set rates single 'double -40' {festival} --min 2") == CommandResult {
       stdout: """
         single  80.00 -> 70.00  3 nights  2027-07-09..2027-07-11  held at its floor, min 1 -> 2
@@ -351,7 +341,7 @@ test "a changed minimum stay is noted, and isn't passed on with the price" with 
 
 test "a night that has the requested price already takes a minimum stay, and keeps its link"
     with scenarios {
-  with_hotel(() => {
+  with_rates(hotel, () => {
     expect summary_of("single 80 2027-07-05..2027-07-06 --min 2")
       == "single  stays 80.00  2 nights  2027-07-05..2027-07-06  min 1 -> 2"
     expect (read_file("rates") else "").contains("2027-07-06           double -20  min 2\n")
@@ -361,8 +351,7 @@ test "a night that has the requested price already takes a minimum stay, and kee
 test "keep leaves a price as it's written, even if it's below the floor or missing" with scenarios {
   price = each("60.00", "double -40", "double -101", "150 instead of double -20")
   typed = fixed_single.replace("  80", "  {price}")
-  with_hotel(() => {
-    write_file("rates", typed)
+  with_rates(typed, () => {
     _ = summary_of("single keep {festival} --min 3")
     expect read_file("rates") == fixed_single.replace("  80", "  {price}  min 3")
     _ = summary_of("single keep {festival} --min 1")
@@ -371,8 +360,7 @@ test "keep leaves a price as it's written, even if it's below the floor or missi
 }
 
 test "nights with different notes get different rows" with scenarios {
-  with_hotel(() => {
-    write_file("rates", hotel.replace("120", "100"))
+  with_rates(hotel.replace("120", "100"), () => {
     expect summary_of("double keep {festival} --min 2") == """
       double  stays 100.00  1 night  2027-07-09
       double  stays 95.00   1 night  2027-07-10  contracted
@@ -383,7 +371,7 @@ test "nights with different notes get different rows" with scenarios {
 
 test "a comment can't add a line to the file" with scenarios {
   comment = each("fair\n2027-07-20  1", "fair\r2027-07-20  1", "fair\n", "\r")
-  with_hotel(() => {
+  with_rates(hotel, () => {
     ran = run_command("set rates double keep {festival} --comment '{comment}'")
     expect ran.exit_code == 2 and ran.stdout == "" and ran.stderr.contains("comment")
     expect read_file("rates") == hotel
@@ -391,7 +379,7 @@ test "a comment can't add a line to the file" with scenarios {
 }
 
 test "a comment that isn't UTF-8 is a mistake" with scenarios {
-  with_hotel(() => {
+  with_rates(hotel, () => {
     latin_1 = system.decode_file_name(['f', 0xEA, 't', 'e'])
     expect run_command("set rates double keep {festival} --comment {latin_1}").exit_code == 2
     expect read_file("rates") == hotel
@@ -430,8 +418,7 @@ const jazz = "double 180 {festival} --min 3 --comment 'jazz festival' --follower
 
 test "followers take a festival's minimum stay and comment, unless they're contracted"
     with scenarios {
-  with_hotel(() => {
-    write_file("rates", plain_summer)
+  with_rates(plain_summer, () => {
     expect run_command("set rates {jazz}") == CommandResult {
       stdout: """
         double  100.00 -> 180.00  3 nights  2027-07-09..2027-07-11  min 1 -> 3
@@ -472,8 +459,7 @@ test "followers take a festival's minimum stay and comment, unless they're contr
 
 test "putting a festival's old rate back rejoins every room's season" with scenarios {
   (price, days) = (each("180", "85"), each("mon-sun", "fri,sat"))
-  with_hotel(() => {
-    write_file("rates", plain_summer)
+  with_rates(plain_summer, () => {
     _ = summary_of("{jazz.replace("180", price)} --days {days}")
     _ = summary_of("double 100 {festival} --min 1 --comment '' --followers --days {days}")
     _ = summary_of("double keep {festival} --comment summer")
@@ -493,8 +479,7 @@ test "a season rejoins after a festival that was at the floor on just some night
     2027-07-15..2027-07-18  130
     """
   single = "room single floor 70\n2027-06-01..2027-08-31  double -20\n"
-  with_hotel(() => {
-    write_file("rates", "{double}\n{single}")
+  with_rates("{double}\n{single}", () => {
     _ = summary_of("{change} 2027-07-13..2027-07-23")
     _ = summary_of("{undo} 2027-07-13..2027-07-23")
     expect (read_file("rates") else "").ends_with(single)
@@ -511,52 +496,48 @@ const long_weekend = "2027-07-08..2027-07-11"
 // Makes some changes to a room that has these lines, and returns its new lines.
 fn lines_after(lines: Str, changes: [Str]) -> Text {
   top = "room double floor 80\n"
-  write_file("rates", "{top}{lines}")
-  for change in changes { _ = summary_of("double {change}") }
-  "{(read_file("rates") else "").trim_prefix(top)}"
+  var saved = ""
+  with_rates("{top}{lines}", () => {
+    for change in changes { _ = summary_of("double {change}") }
+    saved = read_file("rates") else panic("the file is still there")
+  })
+
+  "{saved.trim_prefix(top)}"
 }
 
 test "a festival splits a season and its weekend line" with scenarios {
-  with_hotel(() => {
-    expect lines_after(weekend_summer, ["180 {long_weekend}"]) == """
-      2027-06-01..2027-07-07           100
-      2027-07-08..2027-07-11           180
-      2027-07-12..2027-08-31           100
-      2027-06-01..2027-07-07  fri,sat  120
-      2027-07-12..2027-08-31  fri,sat  120
-      """
-  })
+  expect lines_after(weekend_summer, ["180 {long_weekend}"]) == """
+    2027-06-01..2027-07-07           100
+    2027-07-08..2027-07-11           180
+    2027-07-12..2027-08-31           100
+    2027-06-01..2027-07-07  fri,sat  120
+    2027-07-12..2027-08-31  fri,sat  120
+    """
 }
 
 test "a season with a weekend line rejoins, whichever days are put back first" with scenarios {
   (midweek, weekend) = ("100 {long_weekend} --days sun-thu", "120 {long_weekend} --days fri,sat")
-  with_hotel(() => {
-    split = lines_after(weekend_summer, ["180 {long_weekend}"])
-    expect lines_after(split, [midweek, weekend]) == weekend_summer
-    expect lines_after(split, [weekend, midweek]) == weekend_summer
-  })
+  split = lines_after(weekend_summer, ["180 {long_weekend}"])
+  expect lines_after(split, [midweek, weekend]) == weekend_summer
+  expect lines_after(split, [weekend, midweek]) == weekend_summer
 }
 
 test "a season rejoins although no two pieces of its weekend line are neighbors" with scenarios {
   fortnight = "2027-07-08..2027-07-21"
   (held, midweek) = ("180 {fortnight}", "100 {fortnight} --days sun-thu")
   fridays = "120 {fortnight} --days fri"
-  with_hotel(() => {
-    expect lines_after(weekend_summer, [held, "120 {fortnight}", midweek]) == weekend_summer
-    expect lines_after(weekend_summer, [held, fridays, midweek, "120 2027-07-17", "120 2027-07-10"])
-      == weekend_summer
-  })
+  expect lines_after(weekend_summer, [held, "120 {fortnight}", midweek]) == weekend_summer
+  expect lines_after(weekend_summer, [held, fridays, midweek, "120 2027-07-17", "120 2027-07-10"])
+    == weekend_summer
 }
 
 test "a season rejoins although one of its pieces has ended up above the others" with scenarios {
-  with_hotel(() => {
-    expect lines_after(weekend_summer, [
-      "180 2027-07-05..2027-07-08",
-      "100 2027-07-05..2027-07-06 --days sun-tue",
-      "100 2027-07-05..2027-07-08 --days sun,tue,wed",
-      "100 2027-07-08",
-    ]) == weekend_summer
-  })
+  expect lines_after(weekend_summer, [
+    "180 2027-07-05..2027-07-08",
+    "100 2027-07-05..2027-07-06 --days sun-tue",
+    "100 2027-07-05..2027-07-08 --days sun,tue,wed",
+    "100 2027-07-08",
+  ]) == weekend_summer
 }
 
 test "a season rejoins across its weekday lines, but not across a closed night" with scenarios {
@@ -567,15 +548,13 @@ test "a season rejoins across its weekday lines, but not across a closed night" 
     """
   fridays = "2027-06-01..2027-08-31  fri      110"
   saturdays = "2027-06-01..2027-08-31  sat      130"
-  with_hotel(() => {
-    expect lines_after("{pieces}\n{fridays}\n{saturdays}", ["100 2027-07-11"])
-      == "2027-06-01..2027-08-31           100\n{fridays}\n{saturdays}"
-    expect lines_after("{pieces}\n{saturdays}", ["100 2027-07-11"]) == """
-      2027-06-01..2027-07-08           100
-      2027-07-11..2027-08-31           100
-      {saturdays}
-      """
-  })
+  expect lines_after("{pieces}\n{fridays}\n{saturdays}", ["100 2027-07-11"])
+    == "2027-06-01..2027-08-31           100\n{fridays}\n{saturdays}"
+  expect lines_after("{pieces}\n{saturdays}", ["100 2027-07-11"]) == """
+    2027-06-01..2027-07-08           100
+    2027-07-11..2027-08-31           100
+    {saturdays}
+    """
 }
 
 test "a season stays in pieces while one has another minimum stay" with scenarios {
@@ -587,14 +566,12 @@ test "a season stays in pieces while one has another minimum stay" with scenario
     2027-06-01..2027-07-07  fri,sat  120
     2027-07-12..2027-08-31  fri,sat  120
     """
-  with_hotel(() => {
-    expect lines_after(pieces, ["120 {long_weekend} --days fri,sat"]) == """
-      2027-06-01..2027-07-07           100
-      2027-07-08..2027-07-11  sun-thu  100  min 3
-      2027-07-12..2027-08-31           100
-      2027-06-01..2027-08-31  fri,sat  120
-      """
-  })
+  expect lines_after(pieces, ["120 {long_weekend} --days fri,sat"]) == """
+    2027-06-01..2027-07-07           100
+    2027-07-08..2027-07-11  sun-thu  100  min 3
+    2027-07-12..2027-08-31           100
+    2027-06-01..2027-08-31  fri,sat  120
+    """
 }
 
 test "pieces of a season that could already have been joined stay as typed" with scenarios {
@@ -605,9 +582,7 @@ test "pieces of a season that could already have been joined stay as typed" with
     2027-06-01..2027-08-31  fri,sat  120
     2027-12-31                       240
     """
-  with_hotel(() => {
-    expect lines_after(pieces, ["250 2027-12-31"]) == pieces.replace("240", "250")
-  })
+  expect lines_after(pieces, ["250 2027-12-31"]) == pieces.replace("240", "250")
 }
 
 test "a fixed price doesn't follow, and a contract passes nothing on" with scenarios {
@@ -627,8 +602,7 @@ test "a fixed price doesn't follow, and a contract passes nothing on" with scena
     2027-07-09..2027-07-11  crew +10  min 3
 
     """
-  with_hotel(() => {
-    write_file("rates", typed)
+  with_rates(typed, () => {
     ran = run_command("set rates double keep {festival} --min 1 --comment '' --followers")
     expect ran == CommandResult {
       stdout: """
@@ -661,8 +635,7 @@ test "followers are found night by night, through exceptions and other rooms" wi
     room c floor 1
     2027-07-01..2027-07-04 b -85
     """
-  with_hotel(() => {
-    write_file("rates", typed)
+  with_rates(typed, () => {
     expect summary_of("a keep 2027-07-01..2027-07-04 --min 2 --followers") == """
       a  stays 100.00  3 nights  2027-07-01..2027-07-03  min 1 -> 2
       a  stays 100.00  1 night   2027-07-04              contracted
@@ -684,8 +657,7 @@ test "a move is rounded, and a follower that lands on the step needs no exceptio
     2027-05-01..2027-06-30  double -20
 
     """
-  with_hotel(() => {
-    write_file("rates", typed)
+  with_rates(typed, () => {
     expect output_of("double +7% 2027-05-01..2027-06-30 --round 1") == """
       double  95.00 -> 102.00   31 nights  2027-05-01..2027-05-31
       double  175.00 -> 187.00  30 nights  2027-06-01..2027-06-30
@@ -717,8 +689,7 @@ test "a follower is rounded by an exception, until its base next moves" with sce
     2027-06-01..2027-08-31  nonref -5
 
     """
-  with_hotel(() => {
-    write_file("rates", typed)
+  with_rates(typed, () => {
     expect output_of("double +13% 2027-07-09..2027-07-11 --round 5") == """
       double  100.00 -> 115.00  3 nights  2027-07-09..2027-07-11
       nonref  90.00 -> 105.00   3 nights  2027-07-09..2027-07-11
@@ -768,8 +739,7 @@ test "a new link only gets an exception where rounding changes it" with scenario
     2027-06-01..2027-08-31  80
 
     """
-  with_hotel(() => {
-    write_file("rates", typed)
+  with_rates(typed, () => {
     expect output_of("single 'double -15%' 2027-07-01..2027-08-31 --round 1") == """
       single  80.00 -> 102.00  31 nights  2027-07-01..2027-07-31
       single  80.00 -> 94.00   31 nights  2027-08-01..2027-08-31
@@ -795,8 +765,7 @@ const odd_prices = """
   """
 
 test "a move of nothing rounds what's there" with scenarios {
-  with_hotel(() => {
-    write_file("rates", odd_prices)
+  with_rates(odd_prices, () => {
     expect output_of("double +0 2027-06-01..2027-07-31 --round 0.50") == """
       double  101.65 -> 101.50  30 nights  2027-06-01..2027-06-30
       double  101.25 -> 101.50  31 nights  2027-07-01..2027-07-31
@@ -814,8 +783,7 @@ test "a move of nothing rounds what's there" with scenarios {
 }
 
 test "a new price is rounded" with scenarios {
-  with_hotel(() => {
-    write_file("rates", odd_prices)
+  with_rates(odd_prices, () => {
     expect output_of("double 182.49 2027-08-01..2027-08-31 --round 5 --dry-run") == """
       double  128.40 -> 180.00  31 nights  2027-08-01..2027-08-31
 
@@ -843,8 +811,7 @@ test "a step that isn't an amount above zero, or comes with keep, is a mistake" 
     ("+7%", "--round --dry-run"),
     ("+7%", "--round 1 --round 5"),
   )
-  with_hotel(() => {
-    write_file("rates", odd_prices)
+  with_rates(odd_prices, () => {
     ran = run_command("set rates double {price} 2027-07-09 {options}")
     expect ran.exit_code == 2 and ran.stdout == "" and ran.stderr.lines()[0].contains("--round")
     expect read_file("rates") == odd_prices
@@ -863,8 +830,7 @@ test "a contract isn't rounded, and nor is a room whose base doesn't move" with 
     room pilot floor 40
     2027-07-01..2027-07-02 crew +1
     """
-  with_hotel(() => {
-    write_file("rates", typed)
+  with_rates(typed, () => {
     _ = summary_of("double +1 2027-07-01..2027-07-02 --round 5 --comment fair --followers")
     expect run_command("show rates 2027-07-01..2027-07-02").stdout == """
       night           double  nonref  crew            pilot
@@ -883,9 +849,8 @@ test "a rounded follower is only said to be held at its floor if the floor put i
     (-29, 70, "91.00 -> 70.00", ""),
     (-40, 72, "80.00 -> 75.00", ""),
   )
-  with_hotel(() => {
-    follower = "room b floor {floor}\n2027-07-01 a {offset}\n"
-    write_file("rates", "room a floor 1\n2027-07-01 120\n{follower}")
+  follower = "room b floor {floor}\n2027-07-01 a {offset}\n"
+  with_rates("room a floor 1\n2027-07-01 120\n{follower}", () => {
     expect summary_of("a 101 2027-07-01 --round 5") == """
       a  120.00 -> 100.00  1 night  2027-07-01
       b  {moved}    1 night  2027-07-01{note}
@@ -902,8 +867,7 @@ test "a contract keeps its blacked-out nights as its base is put back in parts" 
     2027-07-09..2027-07-11 150 # blackout
 
     """
-  with_hotel(() => {
-    write_file("rates", typed)
+  with_rates(typed, () => {
     expect output_of("double 100 2027-06-01..2027-07-08 2027-07-12..2027-08-31") == """
       double  120.00 -> 100.00  89 nights  2027-06-01..2027-08-31
       crew    stays 85.00       89 nights  2027-06-01..2027-08-31  contracted
@@ -955,8 +919,7 @@ test "a contract keeps each night's price beneath a blackout" with scenarios {
     2027-07-09..2027-07-11 150 # blackout
 
     """
-  with_hotel(() => {
-    write_file("rates", typed)
+  with_rates(typed, () => {
     expect output_of("double +10 2027-07-01..2027-07-31") == """
       double  100.00 -> 110.00  28 nights  2027-07-01..2027-07-31
       double  180.00 -> 190.00  3 nights   2027-07-09..2027-07-11
@@ -992,8 +955,7 @@ test "a contract is held, and isn't listed, if only blacked-out nights are reque
     2027-07-09..2027-07-11 150 # blackout
 
     """
-  with_hotel(() => {
-    write_file("rates", typed)
+  with_rates(typed, () => {
     expect output_of("double 180 2027-07-09..2027-07-11") == """
       double  100.00 -> 180.00  3 nights  2027-07-09..2027-07-11
 
@@ -1017,22 +979,18 @@ test "a contract's exception is lifted beneath a weekly blackout" with scenarios
   summer = "2027-06-01..2027-08-31"
   typed = "{summer} 100\nroom crew floor 60\n{summer} double -15% contract\n{summer} fri,sat 150"
   changes = ["+20 {summer}", "-20 {summer} --days sun-thu", "-20 {summer} --days fri,sat"]
-  with_hotel(() => { expect lines_after(typed, changes) == typed })
+  expect lines_after(typed, changes) == typed
 }
 
 test "a blackout can be changed, and leaves the contract beneath it alone" with scenarios {
   typed = "2027-06-01..2027-08-31 90 contract\n{festival} 150"
-  with_hotel(() => {
-    expect lines_after(typed, ["160 2027-07-01..2027-07-31 --min 2"])
-      == typed.replace("150", "160  min 2")
-  })
+  expect lines_after(typed, ["160 2027-07-01..2027-07-31 --min 2"])
+    == typed.replace("150", "160  min 2")
 }
 
 test "a contract that gives no price refuses nothing beneath a blackout" with scenarios {
   typed = "{festival} 100\nroom crew floor 60\n{festival} double -120 contract\n{festival} 150"
-  with_hotel(() => {
-    expect lines_after(typed, ["200 {festival}"]) == typed.replace("100", "200")
-  })
+  expect lines_after(typed, ["200 {festival}"]) == typed.replace("100", "200")
 }
 
 test "nights that go back to their season leave the year's line whole" with scenarios {
@@ -1043,8 +1001,7 @@ test "nights that go back to their season leave the year's line whole" with scen
     2027-07-12..2027-08-31 100
 
     """
-  with_hotel(() => {
-    write_file("rates", typed)
+  with_rates(typed, () => {
     expect output_of("double +10 2027-07-09..2027-07-11") == """
       double  90.00 -> 100.00  3 nights  2027-07-09..2027-07-11
 
@@ -1066,8 +1023,7 @@ test "lengthening a season leaves the year's line whole" with scenarios {
     2027-06-01..2027-08-31 100
 
     """
-  with_hotel(() => {
-    write_file("rates", typed)
+  with_rates(typed, () => {
     expect output_of("double 100 2027-09-01..2027-09-07") == """
       double  90.00 -> 100.00  7 nights  2027-09-01..2027-09-07
 
@@ -1082,15 +1038,13 @@ test "lengthening a season leaves the year's line whole" with scenarios {
 }
 
 test "a festival that's given night by night still splits its season" with scenarios {
-  with_hotel(() => {
-    expect lines_after(weekend_summer, ["180 2027-07-08 2027-07-09 2027-07-10 2027-07-11"]) == """
-      2027-06-01..2027-07-07           100
-      2027-07-08..2027-07-11           180
-      2027-07-12..2027-08-31           100
-      2027-06-01..2027-07-08  fri,sat  120
-      2027-07-11..2027-08-31  fri,sat  120
-      """
-  })
+  expect lines_after(weekend_summer, ["180 2027-07-08 2027-07-09 2027-07-10 2027-07-11"]) == """
+    2027-06-01..2027-07-07           100
+    2027-07-08..2027-07-11           180
+    2027-07-12..2027-08-31           100
+    2027-06-01..2027-07-08  fri,sat  120
+    2027-07-11..2027-08-31  fri,sat  120
+    """
 }
 
 test "a weekday line rejoins across a day that a later one overrides" with scenarios {
@@ -1103,8 +1057,7 @@ test "a weekday line rejoins across a day that a later one overrides" with scena
     2027-06-01..2027-08-31 sat 130
 
     """
-  with_hotel(() => {
-    write_file("rates", typed)
+  with_rates(typed, () => {
     expect output_of("double 110 2027-07-11") == """
       double  180.00 -> 110.00  1 night  2027-07-11
 
@@ -1131,18 +1084,14 @@ test "overlapping weekday lines come back by date or by days" with scenarios {
     "110 {long_weekend} --days fri,sun",
     "100 {long_weekend} --days mon-thu",
   ]
-  with_hotel(() => {
-    expect lines_after(typed, by_days) == typed
-    expect lines_after(typed, by_date) == typed
-  })
+  expect lines_after(typed, by_days) == typed
+  expect lines_after(typed, by_date) == typed
 }
 
 test "a festival's remnant doesn't give a weekday line more days" with scenarios {
   (summer, weekend) = ("2027-06-01..2027-08-31", "2027-07-09..2027-07-10")
   typed = "{summer}         100\n{summer} fri     110\n{summer} sat     130"
-  with_hotel(() => {
-    expect lines_after(typed, ["180 {weekend}", "110 {weekend}", "130 2027-07-10"]) == typed
-  })
+  expect lines_after(typed, ["180 {weekend}", "110 {weekend}", "130 2027-07-10"]) == typed
 }
 
 test "keep doesn't say that a price which was only rounded is held at its floor" with scenarios {
@@ -1156,8 +1105,7 @@ test "keep doesn't say that a price which was only rounded is held at its floor"
     2027-07-09..2027-07-11 70 instead of double -10%
 
     """
-  with_hotel(() => {
-    write_file("rates", typed)
+  with_rates(typed, () => {
     expect output_of("double keep 2027-07-09..2027-07-11 --min 3 --followers") == """
       double  stays 80.00  3 nights  2027-07-09..2027-07-11  min 1 -> 3
       single  stays 70.00  3 nights  2027-07-09..2027-07-11  min 1 -> 3
@@ -1183,11 +1131,8 @@ test "an exception at the floor is noted just where its link gives less, whateve
     each(("", false), ("10", true), ("89.99", true), ("90", false), ("200", false))
   asked = each("keep --min 2", "70", "+0", "+1 --round 5")
   base_line = if base == "" { "" } else { "2027-07-01 {base}" }
-  with_hotel(() => {
-    write_file(
-      "rates",
-      "room a floor 1\n{base_line}\nroom b floor 70\n2027-07-01 70 instead of a -20",
-    )
+  typed = "room a floor 1\n{base_line}\nroom b floor 70\n2027-07-01 70 instead of a -20"
+  with_rates(typed, () => {
     expect summary_of("b {asked} 2027-07-01").contains("held at its floor") == gives_less
   })
 }
@@ -1205,8 +1150,7 @@ test "typed commands change and show a drawn hotel as the model does" (
   requests: FewRequests,
 ) with scenarios {
   var expected = Model.new(entries, has_gaps)
-  with_hotel(() => {
-    write_file("rates", expected.first_text)
+  with_rates(copy expected.first_text, () => {
     for drawn in requests {
       request = drawn.with_one_week()
       before = read_file("rates")
@@ -1230,12 +1174,12 @@ test "typed commands change and show a drawn hotel as the model does" (
 }
 
 test "whatever fails, the file is the old one or the new one" with scenarios {
-  with_hotel(() => check_all_or_nothing(sale))
+  with_rates(hotel, () => check_all_or_nothing(sale))
 }
 
 test "a failure that comes after the file has changed says so" with scenarios {
   failing = each(0..12)
-  with_hotel(() => {
+  with_rates(hotel, () => {
     scenarios.main_host().edit_disk(disk => disk.failing_changes = [failing])
     ran = run_command(sale)
     if ran.exit_code != 0 and read_file("rates") != hotel {
@@ -1246,5 +1190,5 @@ test "a failure that comes after the file has changed says so" with scenarios {
 
 test "two commands at once act as if one ran after the other" with scenarios {
   other = each("set rates double +10 2027-07-01..2027-07-12", "show rates 2027-07-09")
-  with_hotel(() => check_concurrent(sale, other))
+  with_rates(hotel, () => check_concurrent(sale, other))
 }
