@@ -210,6 +210,53 @@ test "a refused change says why, and leaves the file alone" with scenarios {
   })
 }
 
+const one_contracted_night = """
+  room double floor 80
+  2027-06-01..2027-08-31 100
+  2027-07-10 95 contract
+
+  """
+
+test "a floor, a contract or a mistyped line stops a change" with scenarios {
+  (word, change, exit_code, why) = each(
+    ("contract", "-21 2027-07-05..2027-07-06", 1, "floor"),
+    ("contract", "150 2027-07-10", 1, "contracted"),
+    ("contarct", "150 2027-07-05", 2, "line 3"),
+  )
+  typed = one_contracted_night.replace("contract", word)
+  with_rates(typed, () => {
+    ran = run_command("set rates double {change}")
+    expect ran.exit_code == exit_code and ran.stdout == "" and ran.stderr.contains(why)
+    expect read_file("rates") == typed
+  })
+}
+
+test "a contracted night is listed, even if there's nothing to change" with scenarios {
+  with_rates(one_contracted_night, () => {
+    expect output_of("double 100 2027-07-09..2027-07-11") == """
+      double  stays 100.00  2 nights  2027-07-09..2027-07-11
+      double  stays 95.00   1 night   2027-07-10              contracted
+
+      Nothing to change.
+
+      """
+    expect read_file("rates") == one_contracted_night
+  })
+}
+
+test "a refusal names a room's first bad night, whether or not that's contracted" with scenarios {
+  (unpriced, huge) = ("a -120 contract", "a +99999999800")
+  (first, second, why) =
+    each((unpriced, huge, "has no price"), (huge, unpriced, "would cost 100 billion or more"))
+  base = "room a floor 1\n2027-07-01..2027-07-02 100"
+  with_rates("{base}\nroom b floor 1\n2027-07-01 {first}\n2027-07-02 {second}\n", () => {
+    expect run_command("set rates a 200 2027-07-01..2027-07-02") == CommandResult {
+      exit_code: 1,
+      stderr: "ratepatch: b {why} on 2027-07-01, so nothing was changed\n",
+    }
+  })
+}
+
 test "a wrong command line or a missing file changes nothing" with scenarios {
   arguments = each(
     "rates double 150",
@@ -858,6 +905,41 @@ test "a rounded follower is only said to be held at its floor if the floor put i
   })
 }
 
+test "a rounded follower stops at the lowest multiple that its floor allows" with scenarios {
+  typed = """
+    room double floor 50
+    2027-06-01..2027-08-31 100
+    room single floor 72
+    2027-06-01..2027-09-30 double -20
+
+    """
+  with_rates(typed, () => {
+    expect output_of("double -14% 2027-08-01..2027-08-31 --round 5") == """
+      double  100.00 -> 85.00  31 nights  2027-08-01..2027-08-31
+      single  80.00 -> 75.00   31 nights  2027-08-01..2027-08-31
+
+      @@ -1,4 +1,6 @@
+       room double floor 50
+      -2027-06-01..2027-08-31 100
+      +2027-06-01..2027-07-31 100
+      +2027-08-01..2027-08-31 85
+       room single floor 72
+       2027-06-01..2027-09-30 double -20
+      +2027-08-01..2027-08-31 75 instead of double -20
+      Saved.
+
+      """
+    expect run_command("show rates 2027-08-31..2027-09-01") == CommandResult {
+      stdout: """
+        night           double  single
+        2027-08-31 tue  85.00   75.00
+        2027-09-01 wed  -       -
+
+        """,
+    }
+  })
+}
+
 test "a contract keeps its blacked-out nights as its base is put back in parts" with scenarios {
   typed = """
     room double floor 50
@@ -1031,6 +1113,48 @@ test "lengthening a season leaves the year's line whole" with scenarios {
        2027-01-01..2027-12-31 90
       -2027-06-01..2027-08-31 100
       +2027-06-01..2027-09-07 100
+      Saved.
+
+      """
+  })
+}
+
+test "a season that's lengthened to the year's end trims the year's line" with scenarios {
+  with_rates(
+    "room double floor 80\n2027-01-01..2027-12-31 90\n2027-06-01..2027-08-31 100\n",
+    () => {
+      expect output_of("double 100 2027-09-01..2027-12-31") == """
+        double  90.00 -> 100.00  122 nights  2027-09-01..2027-12-31
+
+        @@ -1,3 +1,3 @@
+         room double floor 80
+        -2027-01-01..2027-12-31 90
+        -2027-06-01..2027-08-31 100
+        +2027-01-01..2027-08-31 90
+        +2027-06-01..2027-12-31 100
+        Saved.
+
+        """
+    },
+  )
+}
+
+test "a comment on a line of its own stays between two months that now agree" with scenarios {
+  typed = """
+    room double floor 80
+    2027-06-01..2027-06-30 100
+    # trade fair
+    2027-07-01..2027-07-31 120
+
+    """
+  with_rates(typed, () => {
+    expect output_of("double 100 2027-07-01..2027-07-31") == """
+      double  120.00 -> 100.00  31 nights  2027-07-01..2027-07-31
+
+      @@ -3,2 +3,2 @@
+       # trade fair
+      -2027-07-01..2027-07-31 120
+      +2027-07-01..2027-07-31 100
       Saved.
 
       """
