@@ -92,6 +92,18 @@ pub spec fn contract_on(lines: [Line], night: Night) -> Rate? {
   Layer.contracts.rate_on(lines, night)
 }
 
+// A rate includes its comment and its minimum stay, so lines that differ in those can't be merged.
+pub spec fn same_rates(one: [Line], other: [Line]) -> Bool {
+  every night: Night {
+    every layer: Layer { layer.rate_on(one, night) == layer.rate_on(other, night) }
+  }
+}
+
+// What each step of tidying has to do: keep every night's rate and contract, and mark its edits.
+pub spec fn is_safe_edit(lines: [Line], was: [Line]) -> Bool {
+  same_rates(lines, was) and edits_are_marked(lines, was)
+}
+
 pub spec fn price_on(rooms: [Room], room: Int, night: Night) -> Money? {
   found = rooms.get(room) else return none
   price_of(rate_on(found.lines, night), rooms[..room], night)

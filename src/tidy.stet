@@ -3,37 +3,18 @@ import ./holes { Hole }
 import ./nights { Night, Nights, all_week }
 import ./rates { Layer, Line }
 import ./rejoin
-
-// A rate includes its comment and its minimum stay, so lines that differ in those can't be merged.
-pub spec fn same_rates(one: [Line], other: [Line]) -> Bool {
-  every night: Night {
-    every layer: Layer { layer.rate_on(one, night) == layer.rate_on(other, night) }
-  }
-}
-
-spec fn is_fair_step(lines: [Line], was: [Line]) -> Bool {
-  same_rates(lines, was) and rates.edits_are_marked(lines, was)
-}
+import ./effect
+import ./exceptions
 
 // Whether there's nothing left to remove or join. `before` is the lines as they were before the
 // edit.
 pub spec fn is_done(lines: [Line], before: [Line]) -> Bool {
-  (every at in 0..lines.size { may_stay(lines, at, before) }) and every lower in 0..lines.size {
-    every upper in 0..lower {
-      every way: Join { not should_join(lines, upper, lower, way, before) }
+  (every at in 0..lines.size { effect.may_stay(lines, at, before) })
+    and every lower in 0..lines.size {
+      every upper in 0..lower {
+        every way: Join { not should_join(lines, upper, lower, way, before) }
+      }
     }
-  }
-}
-
-spec fn is_needed(lines: [Line], at: Int) -> Bool {
-  0 <= at < lines.size and not same_rates(lines.without(at), lines)
-}
-
-// A line that isn't needed may only stay if it's an unedited fallback.
-spec fn may_stay(lines: [Line], at: Int, before: [Line]) -> Bool {
-  line = lines.get(at) else return false
-  is_fallback = before.find(line) is some(was_at) and not is_needed(before, was_at)
-  is_needed(lines, at) or (not line.is_edited and is_fallback)
 }
 
 // The ways in which two lines can become one.
@@ -66,8 +47,8 @@ spec fn stay_as_typed(one: Line, other: Line, way: Join, before: [Line]) -> Bool
 
 spec fn can_join(lines: [Line], one: Int, other: Int, way: Join) -> Bool {
   one != other
-    and is_needed(lines, one)
-    and is_needed(lines, other)
+    and effect.is_needed(lines, one)
+    and effect.is_needed(lines, other)
     and lines[one].rate == lines[other].rate
     and (can_join_at(lines, one, other, way) or can_join_at(lines, other, one, way))
 }
@@ -77,77 +58,27 @@ spec fn can_join_at(lines: [Line], kept: Int, moved: Int, way: Join) -> Bool {
   0 <= kept < lines.size
     and 0 <= moved < lines.size
     and way.nights_of(lines, kept, moved) is some(both)
-    and same_rates(lines.with_item_at(kept, lines[kept].moved_to(both)).without(moved), lines)
+    and rates.same_rates(lines.with_item_at(kept, lines[kept].moved_to(both)).without(moved), lines)
 }
 
 pub fn after_edit(edit lines: List<Line>, before: [Line]) {
-  claim is_fair_step(lines, old lines)
+  claim rates.is_safe_edit(lines, old lines)
   claim is_done(lines, before)
 
   // Each step can clear the way for another. Joins wait until there's nothing to remove, or a line
   // that's about to go could take its neighbor with it. Neighbors go first, and so keep their days.
   loop {
-    if remove_ineffective(edit lines, before) { continue }
+    if effect.remove_ineffective(edit lines, before) { continue }
     if join_all(edit lines, :neighbors, before) { continue }
     if join_all(edit lines, :season, before) { continue }
     if join_all(edit lines, :weekday_line, before) { continue }
     if join_all(edit lines, :weekday_piece, before) { continue }
-    if not sort_exceptions(edit lines) { return }
+    if not exceptions.sort(edit lines) { return }
   }
-}
-
-// Whether a line stays even if it has no effect. One that already had none may be there on purpose,
-// as a fallback.
-fn is_spared(line: Line, before: [Line]) -> Bool {
-  not line.is_edited and before.find(line) is some(at) and not has_effect(before, at)
-}
-
-// Any line can lose its effect, even one that's far from the request, when a line beneath it is
-// edited or removed. Like the other two steps, this returns whether it did anything.
-fn remove_ineffective(edit lines: List<Line>, before: [Line]) -> Bool {
-  claim is_fair_step(lines, old lines)
-  claim if not result {
-    every at in 0..lines.size { may_stay(lines, at, before) }
-  }
-
-  // Going upward removes an exception that repeats its season, and keeps the season.
-  count = lines.size
-  var at = count
-  while at > 0 {
-    at -= 1
-    if not has_effect(lines, at) and not is_spared(lines[at], before) { _ = lines.remove(at) }
-  }
-
-  lines.size < count
-}
-
-fn has_effect(lines: [Line], at: Size) -> Bool {
-  require at < lines.size
-  claim result == not same_rates(lines.without(at), lines)
-
-  proof rate_without(lines, at, :contracts)
-  (lines[at].rate.terms.is_contracted and has_effect_in(lines, at, :contracts))
-    or has_effect_in(lines, at, :all_lines)
-}
-
-// A line has an effect if it's in force on a night for which the lines above it say something else.
-fn has_effect_in(lines: [Line], at: Size, layer: Layer) -> Bool {
-  proved require at < lines.size
-  claim result == any night: Night {
-    layer.rate_on(lines.without(at), night) != layer.rate_on(lines, night)
-  }
-
-  line = lines[at]
-  proof rate_without(lines, at, layer)
-  rates.any_night(lines, line.nights.span, night => {
-    if not line.nights.has(night) or rates.find_line(lines, night, layer) != at { return false }
-    beneath = rates.find_line(lines[..at], night, layer) else return true
-    lines[beneath].rate != line.rate
-  })
 }
 
 fn join_all(edit lines: List<Line>, way: Join, before: [Line]) -> Bool {
-  claim is_fair_step(lines, old lines)
+  claim rates.is_safe_edit(lines, old lines)
   claim if not result {
     lines == old lines and every lower in 0..lines.size {
       every upper in 0..lower { not should_join(lines, upper, lower, way, before) }
@@ -173,7 +104,7 @@ fn join_all(edit lines: List<Line>, way: Join, before: [Line]) -> Bool {
 // Neighbors in the calendar needn't be next to each other in the file.
 fn join_with_one_above(edit lines: List<Line>, lower: Size, way: Join, before: [Line]) -> Bool {
   require lower < lines.size
-  claim is_fair_step(lines, old lines)
+  claim rates.is_safe_edit(lines, old lines)
   claim if result {
     lines.size < (old lines).size
       and any upper in 0..lower { should_join(old lines, upper, lower, way, before) }
@@ -198,7 +129,7 @@ fn join_with_one_above(edit lines: List<Line>, lower: Size, way: Join, before: [
     if way.find_nights(lines, upper, lower) is none { continue }
     plan = plan_join(lines, upper, lower, way) else {
       // A line with no effect joins nothing, however many copies of it are above.
-      if not has_effect(lines, lower) { return false }
+      if not effect.has_effect(lines, lower) { return false }
       continue
     }
 
@@ -225,7 +156,10 @@ data Plan { kept: Size, moved: Size, nights: Nights }
 spec fn Plan.keeps_rates(self, lines: [Line]) -> Bool {
   @kept < lines.size
     and @moved < lines.size
-    and same_rates(lines.with_item_at(@kept, lines[@kept].moved_to(@nights)).without(@moved), lines)
+    and rates.same_rates(
+      lines.with_item_at(@kept, lines[@kept].moved_to(@nights)).without(@moved),
+      lines,
+    )
 }
 
 fn Plan.carry_out(self, edit lines: List<Line>) {
@@ -244,7 +178,7 @@ fn plan_join(lines: [Line], upper: Size, lower: Size, way: Join) -> Plan? {
   plan = try (plan_join_at(lines, upper, lower, way) else plan_join_at(lines, lower, upper, way))
 
   // A line that's spared despite having no effect stays as it was typed.
-  if has_effect(lines, upper) and has_effect(lines, lower) { plan } else { none }
+  if effect.has_effect(lines, upper) and effect.has_effect(lines, lower) { plan } else { none }
 }
 
 fn plan_join_at(lines: [Line], kept: Size, moved: Size, way: Join) -> Plan? {
@@ -297,7 +231,7 @@ fn Join.find_nights(self, lines: [Line], kept: Size, moved: Size) -> Nights? {
 
 // Has each hole's later line take in its nights, so that line keeps its place and its spacing.
 pub fn join_to_later_lines(edit lines: List<Line>, avoided: [Hole]) {
-  claim is_fair_step(lines, old lines)
+  claim rates.is_safe_edit(lines, old lines)
 
   // A piece may only be a neighbor once the one before it or the one after it has been taken in.
   for hole in avoided { join_to_later_line(edit lines, hole) }
@@ -305,7 +239,7 @@ pub fn join_to_later_lines(edit lines: List<Line>, avoided: [Hole]) {
 }
 
 fn join_to_later_line(edit lines: List<Line>, hole: Hole) {
-  claim is_fair_step(lines, old lines)
+  claim rates.is_safe_edit(lines, old lines)
 
   moved = lines.find_where(line => hole.is_filled_by(line)) else return
   for kept in moved + 1..lines.size {
@@ -313,63 +247,6 @@ fn join_to_later_line(edit lines: List<Line>, hole: Hole) {
     for way in Join.all {
       if plan_join_at(lines, kept, moved, way) is some(plan) { return plan.carry_out(edit lines) }
     }
-  }
-}
-
-// Puts a link's new exceptions in order of date among the others.
-fn sort_exceptions(edit lines: List<Line>) -> Bool {
-  claim is_fair_step(lines, old lines)
-  claim result or lines == old lines
-
-  var has_swapped = false
-  for next in 1..lines.size {
-    var at: Size = next
-    while at > 0 and should_swap(lines[at - 1], lines[at]) {
-      // A blackout can be an exception too, and a contract's stay above it.
-      if lines[at - 1].rate.terms.is_contracted and is_blackout(lines[at], lines[..at]) { break }
-      at -= 1
-      swap_with_next(edit lines, at)
-      has_swapped = true
-    }
-  }
-
-  has_swapped
-}
-
-fn should_swap(upper: Line, lower: Line) -> Bool {
-  (upper.is_edited or lower.is_edited)
-    and upper.rate.price is :held(_, _)
-    and lower.rate.price is :held(_, _)
-    and upper.nights.span.first > lower.nights.span.first
-    and upper.rate.terms.heading == lower.rate.terms.heading
-    and not upper.nights.overlaps(lower.nights)
-}
-
-fn is_blackout(line: Line, earlier: [Line]) -> Bool {
-  not line.rate.terms.is_contracted
-    and earlier.any(other => other.rate.terms.is_contracted and other.nights.overlaps(line.nights))
-}
-
-fn swap_with_next(edit lines: List<Line>, at: Size) {
-  proved require at + 1 < lines.size and not lines[at].nights.overlaps(lines[at + 1].nights)
-  claim is_fair_step(lines, old lines)
-
-  lines.swap(at, at + 1)
-  prove every night: Night {
-    every layer: Layer {
-      layer.rate_on(lines, night) == layer.rate_on(old lines, night)
-    }
-  } by {
-    swap_keeps_rate(old lines, at, night, layer)
-  }
-}
-
-proof fn rate_without(lines: [Line], at: Size, layer: Layer) {
-  require at < lines.size
-  claim every night: Night {
-    (layer.rate_on(lines.without(at), night) != layer.rate_on(lines, night))
-      == (layer.is_in_force(lines, at, night)
-        and layer.rate_on(lines[..at], night) != lines[at].rate)
   }
 }
 
@@ -402,12 +279,4 @@ proof fn rate_after_join(
   if after.find_last_where(line => line.covers(night, layer)) is some(at) {
     rates.line_in_force_gives_rate(after, at, night, layer)
   }
-}
-
-proof fn swap_keeps_rate(lines: [Line], upper: Int, night: Night, layer: Layer) {
-  require 0 <= upper < lines.size - 1
-  require not (lines[upper].nights.has(night) and lines[upper + 1].nights.has(night))
-
-  spec after = lines.with_item_at(upper, lines[upper + 1]).with_item_at(upper + 1, lines[upper])
-  claim layer.rate_on(after, night) == layer.rate_on(lines, night)
 }
