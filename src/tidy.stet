@@ -1,10 +1,10 @@
 // Cleans up a room's lines after an edit, without changing any night's rate or contract.
-import ./holes { Hole }
-import ./nights { Night, Nights, all_week }
-import ./rates { Layer, Line }
-import ./rejoin
 import ./effect
 import ./exceptions
+import ./holes { Hole }
+import ./join_ways { Join }
+import ./nights { Night, Nights, all_week }
+import ./rates { Layer, Line }
 
 // Whether there's nothing left to remove or join. `before` is the lines as they were before the
 // edit.
@@ -15,19 +15,6 @@ pub spec fn is_done(lines: [Line], before: [Line]) -> Bool {
         every way: Join { not should_join(lines, upper, lower, way, before) }
       }
     }
-}
-
-// The ways in which two lines can become one.
-type Join = neighbors | season | weekday_line | weekday_piece
-
-spec fn Join.nights_of(self, lines: [Line], kept: Int, moved: Int) -> Nights? {
-  match self {
-    :neighbors => (try lines.get(kept)).nights.union((try lines.get(moved)).nights)
-    :season => rejoin.whole_of(lines, kept, moved, all_week)
-    :weekday_line => rejoin.weekday_line_of(lines, kept, moved)
-    :weekday_piece => rejoin.whole_of(lines, kept, moved, (try lines.get(kept)).nights.days)
-      else rejoin.whole_of(lines, kept, moved, (try lines.get(moved)).nights.days)
-  }
 }
 
 spec fn should_join(lines: [Line], upper: Int, lower: Int, way: Join, before: [Line]) -> Bool {
@@ -71,8 +58,8 @@ pub fn after_edit(edit lines: List<Line>, before: [Line]) {
     if effect.remove_ineffective(edit lines, before) { continue }
     if join_all(edit lines, :neighbors, before) { continue }
     if join_all(edit lines, :season, before) { continue }
-    if join_all(edit lines, :weekday_line, before) { continue }
-    if join_all(edit lines, :weekday_piece, before) { continue }
+    if join_all(edit lines, :same_days, before) { continue }
+    if join_all(edit lines, :piece_on_days, before) { continue }
     if not exceptions.sort(edit lines) { return }
   }
 }
@@ -115,7 +102,7 @@ fn join_with_one_above(edit lines: List<Line>, lower: Size, way: Join, before: [
 
   // These save searching a long file for a line that can't be joined in this way.
   if way is not :neighbors and lines[lower].rate.terms.is_contracted { return false }
-  if way is :weekday_line and lines[lower].nights.days == all_week { return false }
+  if way is :same_days and lines[lower].nights.days == all_week { return false }
 
   for upper in reverse 0..lower {
     invariant lines == old lines
@@ -214,19 +201,6 @@ fn move_changes_rate(lines: [Line], kept: Size, moved: Size, night: Night, layer
   if at != moved { return at < kept and lines[at].rate != lines[moved].rate }
   beneath = rates.find_line(lines[..moved], night, layer) else return false
   beneath > kept and lines[beneath].rate != lines[moved].rate
-}
-
-fn Join.find_nights(self, lines: [Line], kept: Size, moved: Size) -> Nights? {
-  require kept < lines.size and moved < lines.size
-  claim result == @nights_of(lines, kept, moved)
-
-  match self {
-    :neighbors => lines[kept].nights.union(lines[moved].nights)
-    :season => rejoin.find_whole(lines, kept, moved, all_week)
-    :weekday_line => rejoin.find_weekday_line(lines, kept, moved)
-    :weekday_piece => rejoin.find_whole(lines, kept, moved, lines[kept].nights.days)
-      else rejoin.find_whole(lines, kept, moved, lines[moved].nights.days)
-  }
 }
 
 // Has each hole's later line take in its nights, so that line keeps its place and its spacing.

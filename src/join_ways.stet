@@ -1,20 +1,63 @@
-// Finds lines that belong together although they aren't neighbors, as a festival that's called off
-// leaves them. The line that replaces two of them also covers the nights that they leave out.
+// The four ways in which two lines that agree can become one, and the nights that it then covers.
 import ./nights { Days, Night, Nights, Span, all_week }
 import ./rates { Line, Rate, is_in_force }
 
+// All but the first are for the pieces that a festival leaves when it's called off. Their joined
+// line also covers the nights that the two leave out, so they never join contracts.
+pub type Join =
+  // Two lines whose nights one line can cover exactly, such as June and July.
+  | neighbors
+  // Pieces of a season, less than a week apart. Weekday lines price the nights that they leave out.
+  | season
+  // Successive pieces of a weekday line, which both have its days. They may be any distance apart,
+  // once the nights between them have their rate back or a later weekday line overrides those.
+  | same_days
+  // A weekday line and a piece whose nights fall on its days, whatever days the piece is written
+  // with, such as `fri-sun` and a single Sunday. This is `season` on just those days, so they have
+  // to be less than a week apart.
+  | piece_on_days
+
+// With this many nights between them, two lines aren't joined by `season` or `piece_on_days`.
+const nights_too_far_apart = 7
+
+pub spec fn Join.nights_of(self, lines: [Line], kept: Int, moved: Int) -> Nights? {
+  match self {
+    :neighbors => (try lines.get(kept)).nights.union((try lines.get(moved)).nights)
+    :season => whole_of(lines, kept, moved, all_week)
+    :same_days => same_days_of(lines, kept, moved)
+    :piece_on_days => whole_of(lines, kept, moved, (try lines.get(kept)).nights.days)
+      else whole_of(lines, kept, moved, (try lines.get(moved)).nights.days)
+  }
+}
+
+// Returns the nights of one line in the place of `kept`, if the two belong together in this way.
+// It's for the caller to check that such a line would leave every night its rate.
+pub fn Join.find_nights(self, lines: [Line], kept: Size, moved: Size) -> Nights? {
+  require kept < lines.size and moved < lines.size
+  claim result == @nights_of(lines, kept, moved)
+
+  match self {
+    :neighbors => lines[kept].nights.union(lines[moved].nights)
+    :season => find_whole(lines, kept, moved, all_week)
+    :same_days => find_same_days(lines, kept, moved)
+    :piece_on_days => find_whole(lines, kept, moved, lines[kept].nights.days)
+      else find_whole(lines, kept, moved, lines[moved].nights.days)
+  }
+}
+
 // The nights of a line with these days, if the two are pieces of one that would lie in `kept`'s
 // place. A season has all the days of the week.
-pub spec fn whole_of(lines: [Line], kept: Int, moved: Int, days: Days) -> Nights? {
+spec fn whole_of(lines: [Line], kept: Int, moved: Int, days: Days) -> Nights? {
   (one, other) = (try lines.get(kept), try lines.get(moved))
   span = one.nights.span.hull(other.nights.span)
   whole = Nights { span, days }
+  week = 7  // This is stated apart from the code's limit, so that the proof checks that.
   are_pieces = not one.rate.terms.is_contracted
     and (one.nights.days == days or other.nights.days == days)
     and (days == all_week
       or not (interrupts(one, other, days, lines) or interrupts(other, one, days, lines)))
-    and other.nights.span.first <= one.nights.span.last + 7
-    and one.nights.span.first <= other.nights.span.last + 7
+    and other.nights.span.first <= one.nights.span.last + week
+    and one.nights.span.first <= other.nights.span.last + week
     and (every night: Night {
       if one.nights.has(night) or other.nights.has(night) { days.has(night) }
     })
@@ -33,12 +76,12 @@ pub spec fn whole_of(lines: [Line], kept: Int, moved: Int, days: Days) -> Nights
   if are_pieces { whole } else { none }
 }
 
-pub fn find_whole(lines: [Line], kept: Size, moved: Size, days: Days) -> Nights? {
+fn find_whole(lines: [Line], kept: Size, moved: Size, days: Days) -> Nights? {
   require kept < lines.size and moved < lines.size
   claim result == whole_of(lines, kept, moved, days)
 
   (one, other) = (lines[kept].nights, lines[moved].nights)
-  if one.span.nights_between(other.span) >= 7 { return none }
+  if one.span.nights_between(other.span) >= nights_too_far_apart { return none }
   if one.days != days and other.days != days { return none }
   if lines[kept].rate.terms.is_contracted { return none }
   if not one.falls_on(days) or not other.falls_on(days) { return none }
@@ -57,13 +100,13 @@ pub fn find_whole(lines: [Line], kept: Size, moved: Size, days: Days) -> Nights?
     if piece.span.last == span.last { last = min(last, piece.span.first) }
   }
 
-  has_hole = first <= last and rates.any_night(lines, Span { first, last }, night => {
+  has_stray_night = first <= last and rates.any_night(lines, Span { first, last }, night => {
     if not days.has(night) or one.has(night) or other.has(night) { return false }
     at = rates.find_line(lines, night) else return true
-    not belongs_to_season(lines, at, kept, moved, span)
+    not may_price_left_out_night(lines, at, kept, moved, span)
   })
 
-  if has_hole { none } else { Nights { span, days } }
+  if has_stray_night { none } else { Nights { span, days } }
 }
 
 // Whether `inner` lies in the middle of a weekday line that doesn't have these days, or between its
@@ -97,23 +140,24 @@ fn is_interrupted(piece: Line, inner: Span, days: Days, lines: [Line]) -> Bool {
   spans.any(span => span.first < inner.first) and spans.any(span => span.last > inner.last)
 }
 
-// Whether the line at `at` may give its rate to a night that two pieces leave out.
-fn belongs_to_season(lines: [Line], at: Size, kept: Size, moved: Size, season: Span) -> Bool {
+// Whether the line at `at` may give its rate to a night that two pieces leave out. They may be
+// pieces of a season or of a weekday line, and `span` is the dates of both.
+fn may_price_left_out_night(lines: [Line], at: Size, kept: Size, moved: Size, span: Span) -> Bool {
   line = lines[at]
   if line.nights.days == all_week { return false }
 
-  // Earlier joins can leave another piece of the season above these two.
-  if line.rate == lines[kept].rate and line.nights.span.first > season.first { return true }
+  // Earlier joins can leave another piece of the same line above these two.
+  if line.rate == lines[kept].rate and line.nights.span.first > span.first { return true }
 
   // After a festival at the end of its season, a weekday line can be whole but above the last
   // piece.
-  at > kept and (at > moved or line.nights.runs_through(season))
+  at > kept and (at > moved or line.nights.runs_through(span))
 }
 
 // The nights of the weekday line, if the two lines are successive pieces of one, and the nights
 // between them have had its rate put back by lines that do nothing else, apart from those that a
 // later weekday line overrides throughout.
-pub spec fn weekday_line_of(lines: [Line], kept: Int, moved: Int) -> Nights? {
+spec fn same_days_of(lines: [Line], kept: Int, moved: Int) -> Nights? {
   (one, other) = (try lines.get(kept), try lines.get(moved))
   days = one.nights.days
   between = Nights { span: try one.nights.span.gap(other.nights.span), days }
@@ -148,9 +192,9 @@ spec fn is_in_force_in(lines: [Line], at: Int, area: Nights) -> Bool {
   any night: Night { area.has(night) and is_in_force(lines, at, night) }
 }
 
-pub fn find_weekday_line(lines: [Line], kept: Size, moved: Size) -> Nights? {
+fn find_same_days(lines: [Line], kept: Size, moved: Size) -> Nights? {
   require kept < lines.size and moved < lines.size
-  claim result == weekday_line_of(lines, kept, moved)
+  claim result == same_days_of(lines, kept, moved)
 
   (one, other) = (lines[kept].nights, lines[moved].nights)
   rate = lines[kept].rate

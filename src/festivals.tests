@@ -2,9 +2,11 @@ import random
 import ./helpers { night_of }
 import ./model
 import ./money
+import ./nights { Nights, Span, all_week }
 import ./patch
 import ./pricing { Change, NewTerms }
 import ./rate_file
+import ./rates { Line }
 import ./rewrite
 
 fn changed(text: Str, change: Change) -> Text {
