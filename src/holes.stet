@@ -1,14 +1,12 @@
 // Finds the nights that an edit cut from the middle of one line and then joined to a later one.
 // Deleting the later line would show that the first has a hole there.
-import ./nights { Night }
 import ./rates { Line }
+import ./split { Template }
 
 // `later` is the origin of the line that the piece was joined to.
 pub data Hole { piece: Line, later: Size }
 
-pub fn Hole.is_in(self, line: Line, night: Night) -> Bool {
-  line.origin == @piece.origin and @piece.nights.has(night)
-}
+pub fn Hole.overlay(self) -> Template { Template { nights: @piece.nights, over: @piece.origin } }
 
 pub fn Hole.is_filled_by(self, line: Line) -> Bool {
   line.origin == @piece.origin and stands_for(@piece, line)

@@ -70,9 +70,11 @@ fn repriced(
   change: Change,
   avoided: [Hole],
 ) -> List<Line> {
+  templates =
+    avoided.map(hole => hole.overlay()) + change.nights.map(each => split.Template { nights: each })
   var lines = copy typed
-  split.reprice(edit lines, ordinary, change.nights, avoided)
-  split.reprice(edit lines, contracts, change.nights, avoided)
+  split.reprice(edit lines, ordinary, templates)
+  split.reprice(edit lines, contracts, templates)
   lines
 }
 

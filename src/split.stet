@@ -1,11 +1,21 @@
 // Edits new rates into a room's lines, by splitting them or adding exceptions. The pieces take
 // their line's place, so whatever overrode it overrides them too.
-import ./holes { Hole }
 import ./nights { Days, Night, Nights, Span }
 import ./rates { Layer, Line, Rate }
 
 // The new rate of each night that's to change. A run of nights can share one, and its comment.
 pub type Wanted = Map<Night, Frozen<Rate>>
+
+// The dates and days that a new line has, where it can. Each night takes the first that suits it.
+pub data Template {
+  nights: Nights,
+  // Keeps this for the line with that origin, which stays whole beneath the new one and isn't cut.
+  over: Size? = none,
+}
+
+fn Template.suits(self, line: Line, night: Night) -> Bool {
+  @nights.has(night) and (@over is none or @over == line.origin)
+}
 
 // A contract only takes the place of a contract, and an ordinary rate of an ordinary one.
 pub spec fn replaced(was: Rate?, new: Rate?) -> Rate? {
@@ -18,9 +28,7 @@ spec fn is_repriced_on(lines: [Line], was: [Line], night: Night, new: Rate?) -> 
   }
 }
 
-// Where they can, the new lines have the dates and days of the request. A line stays whole beneath
-// the nights of a hole that's to be avoided.
-pub fn reprice(edit lines: List<Line>, wanted: Wanted, requested: [Nights], avoided: [Hole]) {
+pub fn reprice(edit lines: List<Line>, wanted: Wanted, templates: [Template]) {
   claim every night: Night {
     is_repriced_on(lines, old lines, night, wanted.get(night)?.value)
   }
@@ -30,10 +38,10 @@ pub fn reprice(edit lines: List<Line>, wanted: Wanted, requested: [Nights], avoi
   // A new link goes in whole, before its exceptions. If it were cut up around them, its pieces
   // might not rejoin once they're lifted. If there are only exceptions, they need no line beneath.
   if wanted.any((_, rate) => rate.price is :linked(_)) {
-    write_rates(edit lines, new_links(lines, wanted), requested, avoided)
+    write_rates(edit lines, new_links(lines, wanted), templates)
   }
 
-  write_rates(edit lines, wanted, requested, avoided)
+  write_rates(edit lines, wanted, templates)
 }
 
 // The nights that get a new link, or new terms on their link, as if none needed an exception.
@@ -58,9 +66,10 @@ fn line_to_reprice(lines: [Line], night: Night, rate: Rate) -> Size {
   at
 }
 
-fn write_rates(edit lines: List<Line>, wanted: Wanted, requested: [Nights], avoided: [Hole]) {
+fn write_rates(edit lines: List<Line>, wanted: Wanted, templates: [Template]) {
   require every night, _ in wanted {
-    rates.find_line(lines, night) is not none and requested.any(each => each.has(night))
+    rates.find_line(lines, night) is not none
+      and templates.any(each => each.nights.has(night) and each.over is none)
   }
 
   claim every night: Night {
@@ -79,26 +88,36 @@ fn write_rates(edit lines: List<Line>, wanted: Wanted, requested: [Nights], avoi
     rate = stored.value
     at = line_to_reprice(lines, night, rate)
     if lines[at].rate == rate { continue }
-    hole = avoided.first_where(each => each.is_in(lines[at], night))
-    request = hole?.piece.nights
-      else requested.first_where(each => each.has(night))
+    template = templates.first_where(each => each.suits(lines[at], night))
       else panic("the night was requested")
-    area = lines[at].nights.intersection(request) else panic("both have the night")
+    area = lines[at].nights.intersection(template.nights) else panic("both have the night")
     chosen = Search { lines, at, wanted, rate }.widest(night, area)
-    reprice_line(edit lines, at, chosen, rate, stays_whole: hole is not none)
+    parts = if template.over is none {
+      pieces(lines[at], chosen, rate)
+    } else {
+      overlaid(lines[at], chosen, rate)
+    }
+
+    reprice_line(edit lines, at, chosen, rate, parts)
   }
 }
 
-fn reprice_line(edit lines: List<Line>, at: Size, chosen: Nights, rate: Rate, stays_whole: Bool) {
+fn reprice_line(
+  edit lines: List<Line>,
+  at: Size,
+  chosen: Nights,
+  rate: Rate,
+  take parts: List<Line>,
+) {
   proved require at < lines.size and chosen.is_within(lines[at].nights)
   proved require lines[at].rate.layer() == rate.layer()
+  proved require can_replace(parts, lines[at], chosen, rate)
   claim rates.edits_are_marked(lines, old lines)
   claim every night: Night {
     is_chosen = chosen.has(night) and rate.layer().is_in_force(old lines, at, night)
     is_repriced_on(lines, old lines, night, if is_chosen { rate } else { none })
   }
 
-  parts = pieces(lines[at], chosen, rate, stays_whole)
   prove every night: Night {
     every layer: Layer {
       is_chosen = chosen.has(night) and rate.layer().is_in_force(lines, at, night)
@@ -113,13 +132,11 @@ fn reprice_line(edit lines: List<Line>, at: Size, chosen: Nights, rate: Rate, st
   rates.replace_line(edit lines, at, parts)
 }
 
-// Returns the lines that take a line's place, when the chosen ones of its nights get a new rate.
-fn pieces(line: Line, chosen: Nights, rate: Rate, stays_whole: Bool) -> List<Line> {
-  proved require chosen.is_within(line.nights) and line.rate.layer() == rate.layer()
-  claim every piece in result { piece.is_edited or piece == line }
-  claim every night: Night {
+// Whether these lines can take a line's place, when the chosen ones of its nights get a new rate.
+spec fn can_replace(parts: [Line], line: Line, chosen: Nights, rate: Rate) -> Bool {
+  (every piece in parts { piece.is_edited or piece == line }) and every night: Night {
     every layer: Layer {
-      layer.rate_on(result, night)
+      layer.rate_on(parts, night)
         == if not line.covers(night, layer) {
           none
         } else if chosen.has(night) {
@@ -129,12 +146,26 @@ fn pieces(line: Line, chosen: Nights, rate: Rate, stays_whole: Bool) -> List<Lin
         }
     }
   }
+}
+
+// Leaves the line whole beneath a new one, unless all of it is chosen.
+fn overlaid(line: Line, chosen: Nights, rate: Rate) -> List<Line> {
+  proved require chosen.is_within(line.nights) and line.rate.layer() == rate.layer()
+  claim can_replace(result, line, chosen, rate)
+
+  changed = Line { ..line.moved_to(chosen), rate }
+  if chosen == line.nights { [changed] } else { [line, changed] }
+}
+
+// Cuts the chosen nights out of the line, unless they read better as an exception to it.
+fn pieces(line: Line, chosen: Nights, rate: Rate) -> List<Line> {
+  proved require chosen.is_within(line.nights) and line.rate.layer() == rate.layer()
+  claim can_replace(result, line, chosen, rate)
 
   span = line.nights.span
   days = line.nights.days
   changed = Line { ..line.moved_to(chosen), rate }
   if chosen == line.nights { return [changed] }
-  if stays_whole { return [line, changed] }
 
   // A link is left whole beneath its exceptions.
   if rate.price is :held(_, _) and line.rate.price is :linked(_) { return [line, changed] }

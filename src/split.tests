@@ -17,7 +17,7 @@ fn expect_lines(
     }
   }
 
-  reprice(edit lines, wanted, [request], [])
+  reprice(edit lines, wanted, [Template { nights: request }])
   expect lines.map(line => (line.nights, line.rate))
     == lines_of(after).map(line => (line.nights, line.rate))
 }
