@@ -1,23 +1,45 @@
-// Finds the nights that an edit cut from the middle of one line and then joined to a later one.
-// Deleting the later line would show that the first has a hole there.
+// Edits new rates into a room's lines without leaving a hole in any of them.
+//
+// Say that a summer at 100 overrides a year at 90, and the week after it goes to 100. Splitting
+// cuts that week from the middle of the year, and tidying joins it to the summer. Every rate is
+// right, but deleting the summer would now show that the year has a hole there.
+import ./join_plan { plan_join_at }
+import ./join_ways { Join }
+import ./nights { Nights }
 import ./rates { Line }
-import ./split { Template }
+import ./split { NewRates, Template }
+import ./tidy
 
-// `later` is the origin of the line that the piece was joined to.
-pub data Hole { piece: Line, later: Size }
+// A piece that was cut from the middle of its line, and then joined to a later line. `later` is
+// the origin of that line.
+data Hole { piece: Line, later: Size }
 
-pub fn Hole.overlay(self) -> Template { Template { nights: @piece.nights, over: @piece.origin } }
+pub fn reprice_without_holes(typed: [Line], new: NewRates, requested: [Nights]) -> List<Line> {
+  templates = requested.map(each => Template { nights: each })
+  cut = split.repriced(typed, new, templates)
+  var lines = cut
+  tidy.after_edit(edit lines, typed)
 
-pub fn Hole.is_filled_by(self, line: Line) -> Bool {
-  line.origin == @piece.origin and stands_for(@piece, line)
+  // Only now is it known which pieces end up in a later line, and so shouldn't have been cut out.
+  holes = find_holes(typed, cut, lines)
+  if holes.is_empty() { return lines }
+
+  // The edit is made again, with each of those pieces laid over its line.
+  overlays = holes.map(hole => Template { nights: hole.piece.nights, over: hole.piece.origin })
+  lines = split.repriced(typed, new, overlays + templates)
+  join_overlays(edit lines, holes)
+  tidy.after_edit(edit lines, typed)
+  lines
 }
 
 // `cut` is a room's lines once they've been split, and `tidied` is what then became of those.
-pub fn find(before: [Line], cut: [Line], tidied: [Line]) -> List<Hole> {
+fn find_holes(typed: [Line], cut: [Line], tidied: [Line]) -> List<Hole> {
   var found = List<Hole>()
   for pieces in cut.chunks_by(line => line.origin) {
+    // A cut from the middle makes at least three pieces: that one, and one on each side. A line
+    // with an unedited piece is still whole.
     if pieces.size < 3 or pieces.any(piece => not piece.is_edited) { continue }
-    original = before.first_where(line => line.origin == pieces[0].origin)
+    original = typed.first_where(line => line.origin == pieces[0].origin)
       else panic("every line has an original")
     found.append(holes_in(original, pieces, cut, tidied))
   }
@@ -27,7 +49,7 @@ pub fn find(before: [Line], cut: [Line], tidied: [Line]) -> List<Hole> {
 
 fn holes_in(original: Line, pieces: [Line], cut: [Line], tidied: [Line]) -> List<Hole> {
   remains = pieces.filter(piece => {
-    piece.rate == original.rate and tidied.any(line => stands_for(line, piece))
+    piece.rate == original.rate and tidied.any(line => includes(line, piece))
   })
 
   if remains.is_empty() { return [] }
@@ -36,7 +58,7 @@ fn holes_in(original: Line, pieces: [Line], cut: [Line], tidied: [Line]) -> List
     if piece.nights.is_empty() { continue }
     if piece.rate != original.rate
         and later_line_of(piece, remains, cut, tidied) is some(later)
-        and not pieces[..at].any(beneath => beneath.nights.overlaps(piece.nights)) {
+        and was_cut_out(piece, pieces[..at]) {
       joined.push(Hole { piece, later })
     } else {
       others.push(piece)
@@ -44,6 +66,12 @@ fn holes_in(original: Line, pieces: [Line], cut: [Line], tidied: [Line]) -> List
   }
 
   joined.filter(hole => is_between(hole.piece, others))
+}
+
+// A piece that overlaps an earlier one of its line was added as an exception to that. The earlier
+// one still has those nights, so taking this one away leaves no hole.
+fn was_cut_out(piece: Line, earlier: [Line]) -> Bool {
+  not earlier.any(beneath => beneath.nights.overlaps(piece.nights))
 }
 
 fn is_between(piece: Line, others: [Line]) -> Bool {
@@ -55,9 +83,9 @@ fn is_between(piece: Line, others: [Line]) -> Bool {
 // Any festival takes the place of the weekday lines within its dates, so those don't count.
 fn later_line_of(piece: Line, remains: [Line], cut: [Line], tidied: [Line]) -> Size? {
   for joined in tidied {
-    if not joined.is_edited or not stands_for(joined, piece) { continue }
+    if not joined.is_edited or not includes(joined, piece) { continue }
     for later in reverse cut {
-      if later.origin <= piece.origin or not stands_for(joined, later) { continue }
+      if later.origin <= piece.origin or not includes(joined, later) { continue }
       reaches_beyond = remains.any(other => other.nights.intersection(later.nights) is not none)
       is_lengthened = not later.is_edited and later.nights.days == joined.nights.days
       if (reaches_beyond or is_lengthened) and not tidied.has(later) { return later.origin }
@@ -67,9 +95,36 @@ fn later_line_of(piece: Line, remains: [Line], cut: [Line], tidied: [Line]) -> S
   none
 }
 
-// Whether a line has a piece's rate, and all of its dates and nights.
-fn stands_for(line: Line, piece: Line) -> Bool {
-  line.nights.span.hull(piece.nights.span) == line.nights.span
-    and line.rate == piece.rate
-    and piece.nights.falls_on(line.nights.days)
+// Has each hole's later line take in its overlay. Tidying would join them too, but in the overlay's
+// place and with its spacing.
+fn join_overlays(edit lines: List<Line>, holes: [Hole]) {
+  claim rates.is_safe_edit(lines, old lines)
+
+  // An overlay may only be a neighbor once the one before it or the one after it has been taken in.
+  for hole in holes { join_overlay(edit lines, hole) }
+  for hole in reverse holes { join_overlay(edit lines, hole) }
+}
+
+fn join_overlay(edit lines: List<Line>, hole: Hole) {
+  claim rates.is_safe_edit(lines, old lines)
+
+  moved = lines.find_where(line => hole.has_overlay(line)) else return
+  for kept in moved + 1..lines.size {
+    if lines[kept].origin != hole.later or lines[kept].rate != lines[moved].rate { continue }
+    for way in Join.all {
+      if plan_join_at(lines, kept, moved, way) is some(plan) { return plan.carry_out(edit lines) }
+    }
+  }
+}
+
+// An overlay lies within the piece that was its template, but needn't have all of its nights.
+fn Hole.has_overlay(self, line: Line) -> Bool {
+  line.origin == @piece.origin and includes(@piece, line)
+}
+
+// Whether one line has another's rate, and all of its dates and nights.
+fn includes(outer: Line, inner: Line) -> Bool {
+  outer.nights.span.hull(inner.nights.span) == outer.nights.span
+    and outer.rate == inner.rate
+    and inner.nights.falls_on(outer.nights.days)
 }

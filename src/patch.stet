@@ -1,9 +1,9 @@
 // Applies a change to every room.
-import ./holes { Hole }
+import ./holes { reprice_without_holes }
 import ./money { Money }
 import ./nights { Night }
 import ./pricing { Change }
-import ./rates { Layer, Line, Rate, Room, contract_on, rate_on }
+import ./rates { Layer, Rate, Room, contract_on, rate_on }
 import ./rules
 import ./split
 import ./tidy
@@ -49,33 +49,12 @@ fn next_room(before: [Room], above: [Room], change: Change) -> Room {
   contracts = wanted_rates(before, above, change, :contracts)
   if ordinary.is_empty() and contracts.is_empty() { return room }
 
-  typed = before[above.size].lines
-  cut = repriced(typed, ordinary, contracts, change, [])
-  room.lines = cut
-  tidy.after_edit(edit room.lines, typed)
-
-  // Only now is it known which nights end up in a later line, and so shouldn't have been cut out.
-  found = holes.find(typed, cut, room.lines)
-  if found.is_empty() { return room }
-  room.lines = repriced(typed, ordinary, contracts, change, found)
-  tidy.join_to_later_lines(edit room.lines, found)
-  tidy.after_edit(edit room.lines, typed)
+  room.lines = reprice_without_holes(
+    before[above.size].lines,
+    split.NewRates { ordinary, contracts },
+    change.nights,
+  )
   room
-}
-
-fn repriced(
-  typed: [Line],
-  ordinary: split.Wanted,
-  contracts: split.Wanted,
-  change: Change,
-  avoided: [Hole],
-) -> List<Line> {
-  templates =
-    avoided.map(hole => hole.overlay()) + change.nights.map(each => split.Template { nights: each })
-  var lines = copy typed
-  split.reprice(edit lines, ordinary, templates)
-  split.reprice(edit lines, contracts, templates)
-  lines
 }
 
 fn wanted_rates(before: [Room], above: [Room], change: Change, layer: Layer) -> split.Wanted {

@@ -6,6 +6,9 @@ import ./rates { Layer, Line, Rate }
 // The new rate of each night that's to change. A run of nights can share one, and its comment.
 pub type Wanted = Map<Night, Frozen<Rate>>
 
+// A night beneath a blackout can be in both.
+pub data NewRates { ordinary: Wanted, contracts: Wanted }
+
 // The dates and days that a new line has, where it can. Each night takes the first that suits it.
 pub data Template {
   nights: Nights,
@@ -28,7 +31,14 @@ spec fn is_repriced_on(lines: [Line], was: [Line], night: Night, new: Rate?) -> 
   }
 }
 
-pub fn reprice(edit lines: List<Line>, wanted: Wanted, templates: [Template]) {
+pub fn repriced(typed: [Line], new: NewRates, templates: [Template]) -> List<Line> {
+  var lines = copy typed
+  reprice(edit lines, new.ordinary, templates)
+  reprice(edit lines, new.contracts, templates)
+  lines
+}
+
+fn reprice(edit lines: List<Line>, wanted: Wanted, templates: [Template]) {
   claim every night: Night {
     is_repriced_on(lines, old lines, night, wanted.get(night)?.value)
   }
