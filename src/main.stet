@@ -199,7 +199,7 @@ spec fn Request.turns(self, source: Str, text: Str) -> Bool {
     and (every at, each in after {
       each.name == before[at].name and each.floor == before[at].floor
     })
-    and rules.hold_everywhere(before, after, Change {
+    and rules.are_kept(before, after, Change {
       room,
       nights: @nights,
       price: @price,
@@ -223,9 +223,9 @@ fn patched(source: Str, request: Request) -> Patched {
 
   text = rewrite.text(file, after)
   prove every saved: List<Room> {
-    if rates.say_the_same(saved, after) { rules.hold_everywhere(before, saved, change) }
+    if rates.say_the_same(saved, after) { rules.are_kept(before, saved, change) }
   } by {
-    rules.hold_of_same_rooms(before, after, saved, change)
+    rules.kept_by_same_rooms(before, after, saved, change)
   }
 
   edits = diff.unified(source, text, 1).utf8_lossy()

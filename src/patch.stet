@@ -12,7 +12,7 @@ pub data Refusal { room: Text, floor: Money, night: Night, reason: pricing.Reaso
 
 pub fn apply(before: [Room], change: Change) -> List<Room> {
   claim if succeeds {
-    result.size == before.size and rules.hold_everywhere(before, result, change)
+    result.size == before.size and rules.are_kept(before, result, change)
   }
 
   claim if succeeds { rules.are_tidy(before, result) }
@@ -22,7 +22,7 @@ pub fn apply(before: [Room], change: Change) -> List<Room> {
   var after = List<Room>()
   while after.size < before.size {
     // The rules for a room only look at the rooms above it, so adding one can't break them.
-    invariant after.size <= before.size and rules.hold_everywhere(before, after, change)
+    invariant after.size <= before.size and rules.are_kept(before, after, change)
 
     after.push(next_room(before, after, change))
   }
@@ -32,11 +32,11 @@ pub fn apply(before: [Room], change: Change) -> List<Room> {
 
 // Returns the first room that isn't in `above`, changed.
 fn next_room(before: [Room], above: [Room], change: Change) -> Room {
-  proved require above.size < before.size and rules.hold_everywhere(before, above, change)
+  proved require above.size < before.size and rules.are_kept(before, above, change)
   claim if succeeds {
     every night: Night {
-      rules.hold(before, above, change, night, rate_on(result.lines, night))
-        and rules.keep_contract(before, above, night, contract_on(result.lines, night))
+      rules.allow_rate(before, above, change, night, rate_on(result.lines, night))
+        and rules.allow_contract(before, above, night, contract_on(result.lines, night))
     }
   }
 
@@ -58,7 +58,7 @@ fn next_room(before: [Room], above: [Room], change: Change) -> Room {
 }
 
 fn wanted_rates(before: [Room], above: [Room], change: Change, layer: Layer) -> split.Wanted {
-  proved require above.size < before.size and rules.hold_everywhere(before, above, change)
+  proved require above.size < before.size and rules.are_kept(before, above, change)
   claim if succeeds {
     every night: Night {
       if change.has(night) {

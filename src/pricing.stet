@@ -106,7 +106,7 @@ pub fn decide(before: [Room], above: [Room], change: Change, night: Night) -> Ra
     rules.allow(before, above, change, night, :all_lines, result)
   }
 
-  claim if fails { rules.is_unfair(before, above, change, night) }
+  claim if fails { rules.room_may_refuse_on(before, above, change, night) }
 
   room = above.size
   lines = before[room].lines
@@ -129,7 +129,7 @@ pub fn decide(before: [Room], above: [Room], change: Change, night: Night) -> Ra
 
 // Returns the room's contract on a night, blacked out or not, if it has to be written another way.
 pub fn decide_contract(before: [Room], above: [Room], night: Night) -> Rate? {
-  claim rules.keep_contract(
+  claim rules.allow_contract(
     before,
     above,
     night,

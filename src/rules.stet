@@ -6,18 +6,18 @@ import ./rates { Layer, Link, Price, Rate, Room, Terms, contract_on, price_of, p
 import ./tidy
 
 // Whether the rules hold on every night, in each room that `after` has so far.
-pub spec fn hold_everywhere(before: [Room], after: [Room], change: Change) -> Bool {
+pub spec fn are_kept(before: [Room], after: [Room], change: Change) -> Bool {
   every room in 0..after.size {
     every night: Night {
-      hold(before, after[..room], change, night, rate_on(after[room].lines, night))
-        and keep_contract(before, after[..room], night, contract_on(after[room].lines, night))
+      allow_rate(before, after[..room], change, night, rate_on(after[room].lines, night))
+        and allow_contract(before, after[..room], night, contract_on(after[room].lines, night))
     }
   }
 }
 
 // Whether a change may leave one room with `new_rate` on a night. `before` is every room as it was,
 // and `above` is the rooms above this one as they are afterward.
-pub spec fn hold(
+pub spec fn allow_rate(
   before: [Room],
   above: [Room],
   change: Change,
@@ -84,7 +84,7 @@ pub spec fn hold(
 }
 
 // Whether a change may leave one room with the contract `now` on a night, blacked out or not.
-pub spec fn keep_contract(before: [Room], above: [Room], night: Night, now: Rate?) -> Bool {
+pub spec fn allow_contract(before: [Room], above: [Room], night: Night, now: Rate?) -> Bool {
   room = before.get(above.size) else return false
   was = contract_on(room.lines, night)
 
@@ -112,15 +112,15 @@ pub spec fn allow(
   room = before.get(above.size) else return false
   was = layer.rate_on(room.lines, night)
   if layer is :contracts {
-    return keep_contract(before, above, night, decision else was)
+    return allow_contract(before, above, night, decision else was)
   }
 
   if was?.layer() != Layer.contracts {
-    return hold(before, above, change, night, decision else was)
+    return allow_rate(before, above, change, night, decision else was)
   }
 
   decision is none and every now: Rate? {
-    if keep_contract(before, above, night, now) { hold(before, above, change, night, now) }
+    if allow_contract(before, above, night, now) { allow_rate(before, above, change, night, now) }
   }
 }
 
@@ -182,19 +182,24 @@ spec fn linked_cents(offset: Offset, base: Money, was: Money?, floor: Money, ste
 // Whether some room has a reason to refuse the change, once those above it have kept the rules.
 pub spec fn may_refuse(before: [Room], change: Change) -> Bool {
   any above: List<Room> {
-    hold_everywhere(before, above, change) and room_may_refuse(before, above, change)
+    are_kept(before, above, change) and room_may_refuse(before, above, change)
   }
 }
 
 pub spec fn room_may_refuse(before: [Room], above: [Room], change: Change) -> Bool {
   any night: Night {
-    change.has(night) and is_unfair(before, above, change, night)
+    change.has(night) and room_may_refuse_on(before, above, change, night)
   }
 }
 
 // The requested room may refuse a night that it can't price, or a new price that's out of range.
 // A room that follows never refuses over its floor, or over a contract that has a price.
-pub spec fn is_unfair(before: [Room], above: [Room], change: Change, night: Night) -> Bool {
+pub spec fn room_may_refuse_on(
+  before: [Room],
+  above: [Room],
+  change: Change,
+  night: Night,
+) -> Bool {
   room = before.get(above.size) else return false
   rate = rate_on(room.lines, night) else return above.size == change.room
   was = price_on(before, above.size, night)
@@ -240,7 +245,7 @@ pub spec fn is_tidy(was: Room, now: Room) -> Bool {
 
 // The harm that a change must never do, whatever the rules above say.
 pub proof fn do_no_harm(before: [Room], after: [Room], change: Change, room: Size, night: Night) {
-  require room < after.size and after.size == before.size and hold_everywhere(before, after, change)
+  require room < after.size and after.size == before.size and are_kept(before, after, change)
 
   spec was = rate_on(before[room].lines, night)
   spec now = rate_on(after[room].lines, night)
@@ -283,18 +288,18 @@ pub proof fn do_no_harm(before: [Room], after: [Room], change: Change, room: Siz
 }
 
 // The rules don't look at where a line came from, so they survive being saved and read back.
-pub proof fn hold_of_same_rooms(before: [Room], after: [Room], saved: [Room], change: Change) {
-  require hold_everywhere(before, after, change) and rates.say_the_same(saved, after)
-  claim hold_everywhere(before, saved, change)
+pub proof fn kept_by_same_rooms(before: [Room], after: [Room], saved: [Room], change: Change) {
+  require are_kept(before, after, change) and rates.say_the_same(saved, after)
+  claim are_kept(before, saved, change)
 
   prove every room in 0..saved.size {
     every night: Night {
-      hold(before, saved[..room], change, night, rate_on(saved[room].lines, night))
-        and keep_contract(before, saved[..room], night, contract_on(saved[room].lines, night))
+      allow_rate(before, saved[..room], change, night, rate_on(saved[room].lines, night))
+        and allow_contract(before, saved[..room], night, contract_on(saved[room].lines, night))
     }
   } by {
     rates.same_rooms_give_same_rates(saved, after, night)
-    hold_below_same_rooms(
+    same_rooms_allow_the_same(
       before,
       saved[..room],
       after[..room],
@@ -306,7 +311,7 @@ pub proof fn hold_of_same_rooms(before: [Room], after: [Room], saved: [Room], ch
   }
 }
 
-proof fn hold_below_same_rooms(
+proof fn same_rooms_allow_the_same(
   before: [Room],
   one: [Room],
   other: [Room],
@@ -316,8 +321,10 @@ proof fn hold_below_same_rooms(
   contract: Rate?,
 ) {
   require rates.say_the_same(one, other)
-  claim hold(before, one, change, night, rate) == hold(before, other, change, night, rate)
-  claim keep_contract(before, one, night, contract) == keep_contract(before, other, night, contract)
+  claim allow_rate(before, one, change, night, rate)
+    == allow_rate(before, other, change, night, rate)
+  claim allow_contract(before, one, night, contract)
+    == allow_contract(before, other, night, contract)
 
   rates.same_rooms_give_same_rates(one, other, night)
   prove every base in 0..one.size { price_on(one, base, night) == price_on(other, base, night) }
