@@ -58,8 +58,8 @@ fn has_effect_in(lines: [Line], at: Size, layer: Layer) -> Bool {
   proof rate_without(lines, at, layer)
   rates.any_night(lines, line.nights.span, night => {
     if not line.nights.has(night) or rates.find_line(lines, night, layer) != at { return false }
-    beneath = rates.find_line(lines[..at], night, layer) else return true
-    lines[beneath].rate != line.rate
+    beneath = rates.find_rate(lines[..at], night, layer) else return true
+    beneath != line.rate
   })
 }
 

@@ -243,9 +243,7 @@ fn Request.change_to(self, rooms: [Room]) -> Change {
   }
 
   lines = rooms[room].lines
-  if listed.all(
-    night => rates.find_line(lines, night) is some(at) and lines[at].rate.terms.is_contracted
-  ) {
+  if listed.all(night => rates.find_rate(lines, night) is some(rate) and rate.terms.is_contracted) {
     fail Refused { why: "{@room} is contracted on every one of those nights" }
   }
 

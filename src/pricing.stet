@@ -79,11 +79,10 @@ pub fn Change.reaches(self, rooms: [Room], room: Size, night: Night) -> Bool {
 
   if room == @room { return true }
   if not @terms.with_followers { return false }
-  at = rates.find_line(rooms[room].lines, night) else return false
-  link = rooms[room].lines[at].rate.price.link() else return false
-  base_lines = rooms[..room][link.base].lines
-  base_at = rates.find_line(base_lines, night) else return false
-  not base_lines[base_at].rate.terms.is_contracted and @reaches(rooms, link.base, night)
+  rate = rates.find_rate(rooms[room].lines, night) else return false
+  link = rate.price.link() else return false
+  base = rates.find_rate(rooms[..room][link.base].lines, night) else return false
+  not base.terms.is_contracted and @reaches(rooms, link.base, night)
 }
 
 pub type Reason =
@@ -109,13 +108,11 @@ pub fn decide(before: [Room], above: [Room], change: Change, night: Night) -> Ra
   claim if fails { rules.room_may_refuse_on(before, above, change, night) }
 
   room = above.size
-  lines = before[room].lines
-  at = rates.find_line(lines, night) else {
+  rate = rates.find_rate(before[room].lines, night) else {
     if room == change.room { fail Reason.no_price }
     return none
   }
 
-  rate = lines[at].rate
   price = new_price(before, above, change, night, rate) else rate.price
   takes_terms = not rate.terms.is_contracted and change.reaches(before, room, night)
   if price == rate.price and not takes_terms { return none }
@@ -136,8 +133,7 @@ pub fn decide_contract(before: [Room], above: [Room], night: Night) -> Rate? {
     result else rates.contract_on(before[above.size].lines, night),
   )
 
-  lines = before[above.size].lines
-  contract = lines[try rates.find_line(lines, night, :contracts)].rate
+  contract = try rates.find_rate(before[above.size].lines, night, :contracts)
   link = try contract.price.link()
   base = try moved_base(before, above, link, night)
   price = contracted_price(link, base, try rates.find_price(before, above.size, night, :contracts))

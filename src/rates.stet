@@ -147,11 +147,16 @@ pub fn find_line(lines: [Line], night: Night, layer: Layer = :all_lines) -> Size
   lines.find_last_where(line => line.covers(night, layer))
 }
 
+pub fn find_rate(lines: [Line], night: Night, layer: Layer = :all_lines) -> read Rate? {
+  claim result == layer.rate_on(lines, night)
+
+  lines[try find_line(lines, night, layer)].rate
+}
+
 pub fn find_price(rooms: [Room], room: Size, night: Night, layer: Layer = :all_lines) -> Money? {
   claim result == price_of(layer.rate_on(rooms[room].lines, night), rooms[..room], night)
 
-  lines = rooms[room].lines
-  match lines[try find_line(lines, night, layer)].rate.price {
+  match (try find_rate(rooms[room].lines, night, layer)).price {
     :fixed(amount) | :held(amount, _) => amount
     :linked(link) => {
       base = try find_price(rooms[..room], link.base, night)

@@ -22,8 +22,8 @@ pub fn calendar(rooms: [Room], span: Span) -> Text {
 
 fn calendar_cell(rooms: [Room], room: Size, night: Night) -> Text {
   var cell = price_text(rates.find_price(rooms, room, night))
-  at = rates.find_line(rooms[room].lines, night) else return cell
-  terms = rooms[room].lines[at].rate.terms
+  rate = rates.find_rate(rooms[room].lines, night) else return cell
+  terms = rate.terms
   if terms.min_stay > 1 { cell.add(" min {terms.min_stay}") }
   if terms.is_contracted { cell.add(" contract") }
   cell
@@ -64,8 +64,7 @@ pub fn summary(before: [Room], after: [Room], change: Change) -> Text {
 
 // Returns none if the change didn't reach the room that night, and didn't move its base either.
 fn effect_on(before: [Room], after: [Room], change: Change, room: Size, night: Night) -> Effect? {
-  lines = after[room].lines
-  rate = lines[try rates.find_line(lines, night)].rate
+  rate = try rates.find_rate(after[room].lines, night)
   if not change.reaches(before, room, night) {
     base = (try rate.price.link()).base
     if rates.find_price(before, base, night) == rates.find_price(after, base, night) { return none }
@@ -82,9 +81,9 @@ fn effect_on(before: [Room], after: [Room], change: Change, room: Size, night: N
   }
 
   if change.terms.min_stay is not none {
-    was_at = rates.find_line(before[room].lines, night)
+    was = rates.find_rate(before[room].lines, night)
       else panic("a change never gives a night its first line")
-    min_stay = before[room].lines[was_at].rate.terms.min_stay
+    min_stay = was.terms.min_stay
     if min_stay != rate.terms.min_stay { notes.push("min {min_stay} -> {rate.terms.min_stay}") }
   }
 

@@ -12,8 +12,8 @@ fn expect_lines(
 ) {
   var lines = lines_of(before), wanted = Wanted()
   for night in moving.span.first..=moving.span.last {
-    if moving.has(night) and rates.find_line(lines, night) is some(at) {
-      wanted[night] = Frozen.of(Rate { price, terms: lines[at].rate.terms })
+    if moving.has(night) and rates.find_rate(lines, night) is some(was) {
+      wanted[night] = Frozen.of(Rate { price, terms: was.terms })
     }
   }
 
