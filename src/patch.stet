@@ -3,10 +3,9 @@ import ./holes { reprice_without_holes }
 import ./money { Money }
 import ./nights { Night }
 import ./pricing { Change }
-import ./rates { Layer, Rate, Room, contract_on, rate_on }
+import ./rates { Room, contract_on, rate_on }
 import ./rules
-import ./split
-import ./tidy
+import ./split { NewRates }
 
 pub data Refusal { room: Text, floor: Money, night: Night, reason: pricing.Reason }
 
@@ -45,61 +44,63 @@ fn next_room(before: [Room], above: [Room], change: Change) -> Room {
 
   var room = copy before[above.size]
   proof rates.contracted_rate_is_contract(room.lines)
-  ordinary = wanted_rates(before, above, change, :all_lines)
-  contracts = wanted_rates(before, above, change, :contracts)
-  if ordinary.is_empty() and contracts.is_empty() { return room }
-
-  room.lines = reprice_without_holes(
-    before[above.size].lines,
-    split.NewRates { ordinary, contracts },
-    change.nights,
-  )
+  new = new_rates(before, above, change)
+  if new.ordinary.is_empty() and new.contracts.is_empty() { return room }
+  room.lines = reprice_without_holes(before[above.size].lines, new, change.nights)
   room
 }
 
-fn wanted_rates(before: [Room], above: [Room], change: Change, layer: Layer) -> split.Wanted {
+// Both of a night's decisions are made before the next night's, so a refusal names the earliest.
+fn new_rates(before: [Room], above: [Room], change: Change) -> NewRates {
   proved require above.size < before.size and rules.are_kept(before, above, change)
   claim if succeeds {
     every night: Night {
-      if change.has(night) {
-        rules.allow(before, above, change, night, layer, result.get(night)?.value)
-      } else {
-        not result.has(night)
-      }
+      is_right_on(result, before, above, change, night, change.has(night))
     }
   }
 
   claim if fails { rules.room_may_refuse(before, above, change) }
 
   room = before[above.size]
-  var wanted = split.Wanted()
-  if layer is :contracts and room.lines.all(line => not line.rate.terms.is_contracted) {
-    return wanted
-  }
 
-  var latest: Frozen<Rate>? = none
+  // Most rooms have none, and this saves searching all of their lines for each night.
+  has_contracts = room.lines.any(line => line.rate.terms.is_contracted)
+  var new = NewRates { ordinary: split.Wanted(), contracts: split.Wanted() }
   listed = change.night_list()
   for done, night in listed {
     invariant every each: Night {
-      if listed[..done].has(each) {
-        rules.allow(before, above, change, each, layer, wanted.get(each)?.value)
-      } else {
-        not wanted.has(each)
-      }
+      is_right_on(new, before, above, change, each, listed[..done].has(each))
     }
 
-    decision = match layer {
-      :all_lines => pricing.decide(before, above, change, night) catch reason {
-        fail Refusal { room: room.name, floor: room.floor, night, reason }
+    {
+      if pricing.decide_ordinary(before, above, change, night) is some(rate) {
+        split.add_wanted(edit new.ordinary, night, rate)
       }
-      :contracts => pricing.decide_contract(before, above, night)
-    }
 
-    rate = decision else continue
-    stored = if latest is some(same) and same.value == rate { same } else { Frozen.of(rate) }
-    wanted[night] = stored
-    latest = stored
+      if has_contracts and pricing.decide_contract(before, above, night) is some(contract) {
+        split.add_wanted(edit new.contracts, night, contract)
+      }
+    } catch reason {
+      fail Refusal { room: room.name, floor: room.floor, night, reason }
+    }
   }
 
-  wanted
+  new
+}
+
+// A night has what the rules allow once it's been decided, and nothing otherwise.
+spec fn is_right_on(
+  new: NewRates,
+  before: [Room],
+  above: [Room],
+  change: Change,
+  night: Night,
+  is_decided: Bool,
+) -> Bool {
+  (ordinary, contract) = (new.ordinary.get(night)?.value, new.contracts.get(night)?.value)
+  if is_decided {
+    rules.allow_decisions(before, above, change, night, ordinary, contract)
+  } else {
+    ordinary is none and contract is none
+  }
 }

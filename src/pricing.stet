@@ -94,7 +94,7 @@ pub type Reason =
 
 // Returns the room's new rate on a night of the change, or none if it stays as it's written or is
 // contracted. `before` is every room as it was, and `above` is those above it, already changed.
-pub fn decide(before: [Room], above: [Room], change: Change, night: Night) -> Rate? {
+pub fn decide_ordinary(before: [Room], above: [Room], change: Change, night: Night) -> Rate? {
   proved require every room in 0..above.size {
     if room < change.room or change.price is :kept {
       price_on(above, room, night) == price_on(before, room, night)
@@ -102,7 +102,7 @@ pub fn decide(before: [Room], above: [Room], change: Change, night: Night) -> Ra
   }
 
   claim if succeeds and change.has(night) {
-    rules.allow(before, above, change, night, :all_lines, result)
+    rules.allow_ordinary(before, above, change, night, result)
   }
 
   claim if fails { rules.room_may_refuse_on(before, above, change, night) }
@@ -113,8 +113,9 @@ pub fn decide(before: [Room], above: [Room], change: Change, night: Night) -> Ra
     return none
   }
 
+  if rate.terms.is_contracted { return none }
   price = new_price(before, above, change, night, rate) else rate.price
-  takes_terms = not rate.terms.is_contracted and change.reaches(before, room, night)
+  takes_terms = change.reaches(before, room, night)
   if price == rate.price and not takes_terms { return none }
   wanted = Rate {
     price,
@@ -126,17 +127,24 @@ pub fn decide(before: [Room], above: [Room], change: Change, night: Night) -> Ra
 
 // Returns the room's contract on a night, blacked out or not, if it has to be written another way.
 pub fn decide_contract(before: [Room], above: [Room], night: Night) -> Rate? {
-  claim rules.allow_contract(
-    before,
-    above,
-    night,
-    result else rates.contract_on(before[above.size].lines, night),
-  )
+  claim if succeeds {
+    was = rates.contract_on(before[above.size].lines, night)
+    rules.allow_contract(before, above, night, result else was)
+  }
 
-  contract = try rates.find_rate(before[above.size].lines, night, :contracts)
+  claim fails == rules.moves_unpriced_contract(before, above, night)
+
+  lines = before[above.size].lines
+  contract = try rates.find_rate(lines, night, :contracts)
   link = try contract.price.link()
   base = try moved_base(before, above, link, night)
-  price = contracted_price(link, base, try rates.find_price(before, above.size, night, :contracts))
+  agreed = rates.find_price(before, above.size, night, :contracts) else {
+    // No exception can keep a missing price missing. Beneath a blackout, that does no harm.
+    if rates.find_rate(lines, night) == contract { fail Reason.no_price }
+    return none
+  }
+
+  price = contracted_price(link, base, agreed)
   if price == contract.price { none } else { Rate { ..contract, price } }
 }
 
@@ -147,21 +155,14 @@ fn moved_base(before: [Room], above: [Room], link: Link, night: Night) -> Money?
   now else panic("a change never takes a night's price away")
 }
 
-// Returns none if the change leaves the price of `rate` alone.
+// Returns none if the change leaves the price of this ordinary rate alone.
 fn new_price(before: [Room], above: [Room], change: Change, night: Night, rate: Rate) -> Price? {
   room = above.size
   if room == change.room {
-    if rate.terms.is_contracted { return none }
     return requested_price(before, room, night, change.price, change.step)
   }
 
   link = try rate.price.link()
-  if rate.terms.is_contracted {
-    has_price = rates.find_price(before, room, night) is not none
-    if not has_price and moved_base(before, above, link, night) is not none { fail Reason.no_price }
-    return none
-  }
-
   base = try moved_base(before, above, link, night)
   was = rates.find_price(before, room, night)
   following_price(link, base, was, before[room].floor, change.step)

@@ -45,9 +45,9 @@ test "a contracted price is held whichever way its base moves, until the base re
 test "the requested room keeps a contracted night, and refuses one that has no line" {
   rooms = rate_file.parse(hotel)
   change = Change { room: 0, nights: [], price: :exactly(150) }
-  expect decide(rooms, [], change, night_of("2027-07-09"))?.price == :fixed(150)
-  expect decide(rooms, [], change, night_of("2027-07-10")) is none
-  expect decide(rooms, [], change, night_of("2027-09-01")) fails :no_price
+  expect decide_ordinary(rooms, [], change, night_of("2027-07-09"))?.price == :fixed(150)
+  expect decide_ordinary(rooms, [], change, night_of("2027-07-10")) is none
+  expect decide_ordinary(rooms, [], change, night_of("2027-09-01")) fails :no_price
 }
 
 test "it's the rounded price that may not be below the floor" {

@@ -99,29 +99,41 @@ pub spec fn allow_contract(before: [Room], above: [Room], night: Night, now: Rat
     and now?.price == if is_given { Price.linked(link) } else { Price.held(agreed, link) }
 }
 
-// Whether the rules allow a decision for one layer on a night, which is none to leave it alone. A
-// contracted rate is left to the contracts' layer, so keeping the contract has to be enough.
-pub spec fn allow(
+// Whether the rules allow a night's new ordinary rate, which is none to leave it alone. A night
+// whose rate is contracted never gets one.
+pub spec fn allow_ordinary(
   before: [Room],
   above: [Room],
   change: Change,
   night: Night,
-  layer: Layer,
   decision: Rate?,
 ) -> Bool {
   room = before.get(above.size) else return false
-  was = layer.rate_on(room.lines, night)
-  if layer is :contracts {
-    return allow_contract(before, above, night, decision else was)
-  }
+  was = rate_on(room.lines, night)
+  if was?.terms.is_contracted == true { return decision is none }
+  allow_rate(before, above, change, night, decision else was)
+}
 
-  if was?.layer() != Layer.contracts {
-    return allow_rate(before, above, change, night, decision else was)
-  }
-
-  decision is none and every now: Rate? {
-    if allow_contract(before, above, night, now) { allow_rate(before, above, change, night, now) }
-  }
+// Whether the rules allow both decisions for a night. If its rate is contracted, keeping the
+// contract has to be enough.
+pub spec fn allow_decisions(
+  before: [Room],
+  above: [Room],
+  change: Change,
+  night: Night,
+  ordinary: Rate?,
+  contract: Rate?,
+) -> Bool {
+  room = before.get(above.size) else return false
+  allow_ordinary(before, above, change, night, ordinary)
+    and allow_contract(before, above, night, contract else contract_on(room.lines, night))
+    and if rate_on(room.lines, night)?.terms.is_contracted == true {
+      every now: Rate? {
+        if allow_contract(before, above, night, now) {
+          allow_rate(before, above, change, night, now)
+        }
+      }
+    }
 }
 
 pub spec fn is_reached(rooms: [Room], change: Change, room: Int, night: Night) -> Bool {
@@ -220,6 +232,17 @@ pub spec fn room_may_refuse_on(
   if base == price_on(before, link.base, night) { return false }
   if rate.terms.is_contracted { return was is none }
   linked_cents(link.offset, base, was, room.floor, change.step) > max_cents
+}
+
+// Whether a night's rate is a contract that has no price to keep, and whose base has moved.
+pub spec fn moves_unpriced_contract(before: [Room], above: [Room], night: Night) -> Bool {
+  room = before.get(above.size) else return false
+  rate = rate_on(room.lines, night) else return false
+  link = rate.price.link() else return false
+  rate.terms.is_contracted
+    and price_on(before, above.size, night) is none
+    and price_on(above, link.base, night) is some(base)
+    and base != price_on(before, link.base, night)
 }
 
 spec fn asked_cents(price: pricing.NewPrice, was: Money?, step: Step) -> Int? {

@@ -3,8 +3,16 @@
 import ./nights { Days, Night, Nights, Span }
 import ./rates { Layer, Line, Rate }
 
-// The new rate of each night that's to change. A run of nights can share one, and its comment.
+// The new rate of each night that's to change.
 pub type Wanted = Map<Night, Frozen<Rate>>
+
+// A run of nights shares one rate, and its comment.
+pub fn add_wanted(edit wanted: Wanted, night: Night, take rate: Rate) {
+  last = wanted.size - 1
+  is_repeated = last >= 0 and wanted.value_at(last).value == rate
+  stored = if is_repeated { wanted.value_at(last) } else { Frozen.of(rate) }
+  wanted[night] = stored
+}
 
 // A night beneath a blackout can be in both.
 pub data NewRates { ordinary: Wanted, contracts: Wanted }
