@@ -75,7 +75,8 @@ pub fn Line.covers(self, night: Night, layer: Layer) -> Bool {
   @nights.has(night) and (layer is :all_lines or @rate.terms.is_contracted)
 }
 
-// The layer in which a line with this rate has to be overridden before it stops mattering.
+// The layer in which a line with this rate has to be overridden before it stops mattering. It says
+// where to search. A contract is in `all_lines` too, so ask `is_contracted` for the kind of rate.
 pub fn Rate.layer(self) -> Layer {
   if @terms.is_contracted { :contracts } else { :all_lines }
 }
@@ -243,9 +244,10 @@ pub proof fn line_in_force_gives_rate(lines: [Line], at: Int, night: Night, laye
 
 pub proof fn contracted_rate_is_contract(lines: [Line]) {
   claim every night: Night {
-    contract_on(lines, night)?.layer() != Layer.all_lines
-      and (rate_on(lines, night)?.layer() == Layer.all_lines
-        or rate_on(lines, night) == contract_on(lines, night))
+    (if contract_on(lines, night) is some(contract) { contract.terms.is_contracted })
+      and if rate_on(lines, night) is some(rate) and rate.terms.is_contracted {
+        contract_on(lines, night) == rate
+      }
   }
 }
 
@@ -253,9 +255,10 @@ pub proof fn contracted_rate_is_contract(lines: [Line]) {
 pub proof fn own_layer_decides(lines: [Line], at: Int, night: Night, layer: Layer) {
   require 0 <= at < lines.size
 
-  spec own = lines[at].rate.layer()
+  spec own = lines[at].rate
   claim layer.is_in_force(lines, at, night)
-    == (own.is_in_force(lines, at, night) and layer.rate_on(lines, night)?.layer() == own)
+    == (own.layer().is_in_force(lines, at, night)
+      and layer.rate_on(lines, night)?.terms.is_contracted == own.terms.is_contracted)
 
   if lines.find_last_where(line => line.covers(night, layer)) is some(last) {
     line_in_force_gives_rate(lines, last, night, layer)

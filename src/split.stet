@@ -30,7 +30,7 @@ fn Template.suits(self, line: Line, night: Night) -> Bool {
 
 // A contract only takes the place of a contract, and an ordinary rate of an ordinary one.
 pub spec fn replaced(was: Rate?, new: Rate?) -> Rate? {
-  if was?.layer() == new?.layer() { new } else { was }
+  if was?.terms.is_contracted == new?.terms.is_contracted { new } else { was }
 }
 
 spec fn is_repriced_on(lines: [Line], was: [Line], night: Night, new: Rate?) -> Bool {
@@ -64,7 +64,9 @@ fn reprice(edit lines: List<Line>, wanted: Wanted, templates: [Template]) {
 
 // The nights that get a new link, or new terms on their link, as if none needed an exception.
 fn new_links(lines: [Line], wanted: Wanted) -> Wanted {
-  claim every night, rate in result { wanted.get(night)?.value.layer() == rate.value.layer() }
+  claim every night, rate in result {
+    wanted.get(night)?.value.terms.is_contracted == rate.value.terms.is_contracted
+  }
 
   var links = Wanted()
   for night, rate in wanted {
@@ -80,7 +82,10 @@ fn new_links(lines: [Line], wanted: Wanted) -> Wanted {
 
 fn line_to_reprice(lines: [Line], night: Night, rate: Rate) -> Size {
   at = rates.find_line(lines, night, rate.layer()) else panic("a wanted night has a line")
-  if lines[at].rate.layer() != rate.layer() { panic("a contracted night stays contracted") }
+  if lines[at].rate.terms.is_contracted != rate.terms.is_contracted {
+    panic("a contracted night stays contracted")
+  }
+
   at
 }
 
@@ -128,7 +133,7 @@ fn reprice_line(
   take parts: List<Line>,
 ) {
   proved require at < lines.size and chosen.is_within(lines[at].nights)
-  proved require lines[at].rate.layer() == rate.layer()
+  proved require lines[at].rate.terms.is_contracted == rate.terms.is_contracted
   proved require can_replace(parts, lines[at], chosen, rate)
   claim rates.edits_are_marked(lines, old lines)
   claim every night: Night {
@@ -168,7 +173,8 @@ spec fn can_replace(parts: [Line], line: Line, chosen: Nights, rate: Rate) -> Bo
 
 // Leaves the line whole beneath a new one, unless all of it is chosen.
 fn overlaid(line: Line, chosen: Nights, rate: Rate) -> List<Line> {
-  proved require chosen.is_within(line.nights) and line.rate.layer() == rate.layer()
+  proved require chosen.is_within(line.nights)
+    and line.rate.terms.is_contracted == rate.terms.is_contracted
   claim can_replace(result, line, chosen, rate)
 
   changed = Line { ..line.moved_to(chosen), rate }
@@ -177,7 +183,8 @@ fn overlaid(line: Line, chosen: Nights, rate: Rate) -> List<Line> {
 
 // Cuts the chosen nights out of the line, unless they read better as an exception to it.
 fn pieces(line: Line, chosen: Nights, rate: Rate) -> List<Line> {
-  proved require chosen.is_within(line.nights) and line.rate.layer() == rate.layer()
+  proved require chosen.is_within(line.nights)
+    and line.rate.terms.is_contracted == rate.terms.is_contracted
   claim can_replace(result, line, chosen, rate)
 
   span = line.nights.span
