@@ -83,6 +83,11 @@ fn new_rates(before: [Room], above: [Room], change: Change) -> NewRates {
     } catch reason {
       fail Refusal { room: room.name, floor: room.floor, night, reason }
     }
+
+    prove has_contracts or contract_on(room.lines, night) is none
+    proof rates.contracted_rate_is_contract(room.lines)
+    proof rules.keeping_contract_is_enough(before, above, change, night)
+    prove is_right_on(new, before, above, change, night, true)
   }
 
   new

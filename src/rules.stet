@@ -266,6 +266,23 @@ pub spec fn is_tidy(was: Room, now: Room) -> Bool {
     and (now.lines == was.lines or tidy.is_done(now.lines, was.lines))
 }
 
+pub proof fn keeping_contract_is_enough(
+  before: [Room],
+  above: [Room],
+  change: Change,
+  night: Night,
+) {
+  require above.size < before.size and are_kept(before, above, change) and change.has(night)
+  require not moves_unpriced_contract(before, above, night)
+  claim if rate_on(before[above.size].lines, night)?.terms.is_contracted == true {
+    every now: Rate? {
+      if allow_contract(before, above, night, now) { allow_rate(before, above, change, night, now) }
+    }
+  }
+
+  rates.contracted_rate_is_contract(before[above.size].lines)
+}
+
 // The harm that a change must never do, whatever the rules above say.
 pub proof fn do_no_harm(before: [Room], after: [Room], change: Change, room: Size, night: Night) {
   require room < after.size and after.size == before.size and are_kept(before, after, change)

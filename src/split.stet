@@ -8,6 +8,10 @@ pub type Wanted = Map<Night, Frozen<Rate>>
 
 // A run of nights shares one rate, and its comment.
 pub fn add_wanted(edit wanted: Wanted, night: Night, take rate: Rate) {
+  claim every each: Night {
+    wanted.get(each)?.value == if each == night { old rate } else { (old wanted).get(each)?.value }
+  }
+
   last = wanted.size - 1
   is_repeated = last >= 0 and wanted.value_at(last).value == rate
   stored = if is_repeated { wanted.value_at(last) } else { Frozen.of(rate) }
