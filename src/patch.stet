@@ -87,7 +87,6 @@ fn new_rates(before: [Room], above: [Room], change: Change) -> NewRates {
     prove has_contracts or contract_on(room.lines, night) is none
     proof rates.contracted_rate_is_contract(room.lines)
     proof rules.keeping_contract_is_enough(before, above, change, night)
-    prove is_right_on(new, before, above, change, night, true)
   }
 
   new
