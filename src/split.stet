@@ -29,7 +29,7 @@ pub data Template {
 }
 
 fn Template.suits(self, line: Line, night: Night) -> Bool {
-  @nights.has(night) and (@over is none or @over == line.origin)
+  (@over is none or @over == line.origin) and @nights.has(night)
 }
 
 // A contract only takes the place of a contract, and an ordinary rate of an ordinary one.
@@ -95,8 +95,7 @@ fn line_to_reprice(lines: [Line], night: Night, rate: Rate) -> Size {
 
 fn write_rates(edit lines: List<Line>, wanted: Wanted, templates: [Template]) {
   require every night, _ in wanted {
-    rates.find_line(lines, night) is not none
-      and templates.any(each => each.nights.has(night) and each.over is none)
+    rates.find_line(lines, night) is not none and templates.any(each => each.nights.has(night))
   }
 
   claim every night: Night {
