@@ -1,18 +1,11 @@
 import random
-import ./helpers { night_of }
+import ./helpers { changed, night_of, set_price }
 import ./model
 import ./money
 import ./nights { Nights, Span, all_week }
-import ./patch
 import ./pricing { Change, NewTerms }
 import ./rate_file
 import ./rates { Line }
-import ./rewrite
-
-fn changed(text: Str, change: Change) -> Text {
-  file = rate_file.RateFile(text)
-  rewrite.text(file, patch.apply(file.rooms, change))
-}
 
 // A season with weekday lines, and a room that a cheap festival takes to its floor.
 fn drawn_hotel(season: Span, may_share_days: Bool, edit rng: random.Rng) -> Text {
@@ -177,8 +170,7 @@ test "a change elsewhere in the calendar joins none of a crowded room's lines" (
   for _ in 0..25 {
     text = model.Model.new(model.crowded(edit rng).0, has_gaps: rng.below(2) == 0).first_text
       .replace("room r1", "2027-12-31 240\nroom r1")
-    change = Change { room: 0, nights: [helpers.nights_of("2027-12-31")], price: :exactly(250) }
-    expect changed(text, change) == text.replace("240", "250")
+    expect set_price(text, 250, "2027-12-31") == text.replace("240", "250")
   }
 }
 

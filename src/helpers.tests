@@ -1,6 +1,18 @@
+// Dates, files and ways to change them that several modules' tests use. The helpers that run the
+// whole command are in main.tests.
+import ./money { Money }
 import ./nights { Days, Night, Nights, Span }
+import ./patch
+import ./pricing { Change }
 import ./rate_file
 import ./rates
+import ./rewrite
+
+pub const summer = "2027-06-01..2027-08-31"
+pub const june = "2027-06-01..2027-06-30"
+pub const july = "2027-07-01..2027-07-31"
+pub const august = "2027-08-01..2027-08-31"
+pub const festival = "2027-07-09..2027-07-11"  // Friday to Sunday.
 
 pub const hotel = """
   # Hotel Aurora
@@ -27,4 +39,21 @@ pub fn lines_of(text: Str) -> List<rates.Line> {
 
 pub fn nights_of(dates: Str, days: Str = "mon-sun") -> Nights {
   Nights { span: span_of(dates), days: Days.read(days) else panic("those are days") }
+}
+
+// Returns a file's text after a change, or fails if that's refused.
+pub fn changed(text: Str, change: Change) -> Text {
+  file = rate_file.RateFile(text)
+  rewrite.text(file, patch.apply(file.rooms, change))
+}
+
+// Sets the price of a file's first room, and returns the new text.
+pub fn set_price(text: Str, price: Money, dates: Str, days: Str = "mon-sun") -> Text {
+  changed(text, Change { room: 0, nights: [nights_of(dates, days)], price: :exactly(price) })
+}
+
+// Sets some nights of a room that has these lines to 100, and returns its new lines.
+pub fn set_to_100(lines: Str, dates: Str, days: Str = "mon-sun") -> Text {
+  top = "room a floor 0\n"
+  "{set_price("{top}{lines}", 100, dates, days).trim_prefix(top)}"
 }

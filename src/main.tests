@@ -1,7 +1,7 @@
 import server/scenarios {
   CommandResult, check_all_or_nothing, check_concurrent, read_file, run_command, write_file,
 }
-import ./helpers { hotel }
+import ./helpers { festival, hotel, july, summer }
 import ./model { Entry, Model }
 
 // Runs a scene on a simulated machine, whose file `rates` has this text.
@@ -81,7 +81,6 @@ test "setting the old price back rejoins the season and lifts the exceptions" wi
 }
 
 test "undoing a change in two runs leaves no contracted line behind" with scenarios {
-  july = "2027-07-01..2027-07-31"
   original = """
     room double floor 80
     2027-06-01..2027-08-31 100
@@ -293,8 +292,6 @@ test "a contract isn't lost in the comment above it, if that ends with a bare CR
     expect read_file("rates") == typed
   })
 }
-
-const festival = "2027-07-09..2027-07-11"
 
 // Runs a change that has to succeed, and returns what it printed.
 fn output_of(arguments: Str) -> Text {
@@ -1058,7 +1055,6 @@ test "a contract is held, and isn't listed, if only blacked-out nights are reque
 }
 
 test "a contract's exception is lifted beneath a weekly blackout" with scenarios {
-  summer = "2027-06-01..2027-08-31"
   typed = "{summer} 100\nroom crew floor 60\n{summer} double -15% contract\n{summer} fri,sat 150"
   changes = ["+20 {summer}", "-20 {summer} --days sun-thu", "-20 {summer} --days fri,sat"]
   expect lines_after(typed, changes) == typed
@@ -1199,7 +1195,6 @@ test "a weekday line rejoins across a day that a later one overrides" with scena
 }
 
 test "overlapping weekday lines come back by date or by days" with scenarios {
-  summer = "2027-06-01..2027-08-31"
   typed = "{summer} 100\n{summer} fri-sun 110\n{summer} sat 130"
   by_date = ["180 2027-07-10..2027-07-11", "130 2027-07-10", "110 2027-07-11"]
   by_days = [
@@ -1213,7 +1208,7 @@ test "overlapping weekday lines come back by date or by days" with scenarios {
 }
 
 test "a festival's remnant doesn't give a weekday line more days" with scenarios {
-  (summer, weekend) = ("2027-06-01..2027-08-31", "2027-07-09..2027-07-10")
+  weekend = "2027-07-09..2027-07-10"
   typed = "{summer}         100\n{summer} fri     110\n{summer} sat     130"
   expect lines_after(typed, ["180 {weekend}", "110 {weekend}", "130 2027-07-10"]) == typed
 }

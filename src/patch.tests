@@ -1,5 +1,5 @@
 import random
-import ./helpers { night_of, span_of }
+import ./helpers { changed, night_of, span_of }
 import ./model { Entry, Model, Request }
 import ./nights { Nights, Span }
 import ./rate_file
@@ -20,7 +20,7 @@ test "a series of changes gives the model's prices, and is refused just when the
       continue
     }
 
-    text = rewrite.text(rate_file.RateFile(text), apply(rooms, request.change()))
+    text = changed(text, request.change())
     rooms = rate_file.parse(text)
     for room in 0..model.room_count {
       expect_room(rooms, room, expected)
@@ -244,13 +244,6 @@ test "a whole rate in a crowded hotel leaves just the lines that it should" (see
   }
 }
 
-// Returns none if the change is refused.
-fn changed(text: Str, request: Request) -> Text? {
-  file = rate_file.RateFile(text)
-  after = apply(file.rooms, request.change()) catch Refusal(_) { return none }
-  rewrite.text(file, after)
-}
-
 test "a contract's lines are edited as if its blackouts weren't there, and stay above them" (
   seed: u64,
 ) {
@@ -268,9 +261,9 @@ test "a contract's lines are edited as if its blackouts weren't there, and stay 
     }
 
     for _ in 0..4 {
-      request = Request { ..model.crowded(edit rng).1, room: 0 }
-      plain = changed(plain, request) else continue
-      blacked_out = changed(blacked_out, request) else panic("a blackout refuses nothing")
+      change = Request { ..model.crowded(edit rng).1, room: 0 }.change()
+      plain = changed(plain, change) catch Refusal(_) { continue }
+      blacked_out = changed(blacked_out, change)  // A blackout refuses nothing.
       expect blacked_out.lines().filter(line => line.contains("contract"))
         == plain.lines().filter(line => line.contains("contract"))
 

@@ -1,47 +1,36 @@
-import ./helpers { hotel, nights_of }
-import ./patch
-import ./pricing { Change }
+import ./helpers { hotel, july, set_price }
 
-const july_1 = nights_of("2027-07-01")
-
-// Sets the first room's price.
-fn changed(source: Str, price: money.Money, chosen: nights.Nights = july_1) -> Text {
-  rooms = rate_file.parse(source)
-  change = Change { room: 0, nights: [chosen], price: :exactly(price) }
-
-  text(RateFile(source), patch.apply(rooms, change))
-}
+const july_1 = "2027-07-01"
 
 test "edited lines keep their columns, spelling and comments" {
-  expect changed("room a floor 1\n  2027-06-01..2027-07-01  Sat,Thu  100.00  min 2  #été \n", 99.50)
+  source = "room a floor 1\n  2027-06-01..2027-07-01  Sat,Thu  100.00  min 2  #été \n"
+  expect set_price(source, 99.50, july_1)
     == "room a floor 1\n"
       + "  2027-06-01..2027-06-30  Sat,Thu  100.00  min 2  #été \n"
       + "  2027-07-01              Sat,Thu  99.50   min 2  #été \n"
 }
 
 test "a comment may touch the price" {
-  expect changed("room a floor 1\n2027-07-01 100#fair\n", 150).ends_with("2027-07-01 150#fair\n")
+  expect set_price("room a floor 1\n2027-07-01 100#fair\n", 150, july_1)
+    .ends_with("2027-07-01 150#fair\n")
 }
 
 test "lifting an exception leaves no gap where it was" {
   source = "room a floor 1\n2027-07-01 100\nroom b floor 1\n"
     + "2027-07-01 a -5{" ".repeat(each(1, 2, 20))}contract\n"
-  expect changed(changed(source, 150), 100) == source
+  expect set_price(set_price(source, 150, july_1), 100, july_1) == source
 }
 
 test "new days go in the space before the price" {
-  expect changed(
-    "room a floor 1\n2027-06-01..2027-08-31           100\n",
-    150,
-    nights_of("2027-07-01..2027-07-31", "fri,sat"),
-  ).ends_with("           100\n2027-07-01..2027-07-31  fri,sat  150\n")
+  expect set_price("room a floor 1\n2027-06-01..2027-08-31           100\n", 150, july, "fri,sat")
+    .ends_with("           100\n2027-07-01..2027-07-31  fri,sat  150\n")
 }
 
 test "tabs, a byte-order mark and line endings are kept, and so is a missing last one" {
   newline = each("\n", "\r\n")
   end = each("", newline)
   top = "\u{FEFF}room a floor 1 # note{newline} {newline}# heading{newline}"
-  expect changed("{top}2027-06-30..2027-07-01\t\t100{end}", 150)
+  expect set_price("{top}2027-06-30..2027-07-01\t\t100{end}", 150, july_1)
     == "{top}2027-06-30\t\t100{newline}2027-07-01\t\t150{end}"
 }
 

@@ -1,23 +1,4 @@
-import ./helpers { nights_of }
-import ./patch
-import ./pricing { Change }
-import ./rate_file
-import ./rewrite
-
-// Sets some nights of a room that has these lines to 100, and returns its new lines.
-fn set_to_100(lines: Str, dates: Str, days: Str = "mon-sun") -> Text {
-  top = "room a floor 0\n"
-  file = rate_file.RateFile("{top}{lines}")
-  after = patch.apply(file.rooms, Change {
-    room: 0,
-    nights: [nights_of(dates, days)],
-    price: :exactly(100),
-  })
-
-  "{rewrite.text(file, after).trim_prefix(top)}"
-}
-
-const summer = "2027-06-01..2027-08-31"
+import ./helpers { august, july, june, set_price, set_to_100, summer }
 
 test "an exception that now repeats its season is removed, whichever of them moved" {
   (season, exception) = each((100, 120), (90, 100), (90, 120))
@@ -46,18 +27,12 @@ test "a line that already had no effect is left alone" {
   expect set_to_100("{fallback}\n{summer} 120", summer) == "{fallback}\n{summer} 100"
 }
 
-const june = "2027-06-01..2027-06-30"
-const july = "2027-07-01..2027-07-31"
-const august = "2027-08-01..2027-08-31"
-
 test "a contract that gives no night its rate only stays if it lies beneath a blackout" {
   contract = "{july} a -15 contract\n"
   ending = each("", " contract")
-  file = rate_file.RateFile(
+  typed =
     "room a floor 0\n{july} 100\nroom b floor 0\n{contract}2027-07-16..2027-07-31 90{ending}\n"
-  )
-  change = Change { room: 0, nights: [nights_of("2027-07-01..2027-07-15")], price: :exactly(120) }
-  expect rewrite.text(file, patch.apply(file.rooms, change)).contains(contract) == (ending == "")
+  expect set_price(typed, 120, "2027-07-01..2027-07-15").contains(contract) == (ending == "")
 }
 
 test "neighbors that now agree are joined, in any order" {
@@ -100,7 +75,7 @@ test "neighbors are joined across a line that overlaps both, if no rate depends 
 }
 
 test "neighbors are joined if putting exceptions in order clears the way" {
-  file = rate_file.RateFile("""
+  typed = """
     room a floor 0
     2027-02-01..2027-02-20 120
     room b floor 70
@@ -108,9 +83,8 @@ test "neighbors are joined if putting exceptions in order clears the way" {
     2027-02-05..2027-02-08 100
     2027-02-13..2027-02-16 75 instead of a -20
     2027-02-01..2027-02-08 sat a -20
-    """)
-  change = Change { room: 0, nights: [nights_of("2027-02-01..2027-02-08")], price: :exactly(55) }
-  expect rewrite.text(file, patch.apply(file.rooms, change)).cut_text("floor 70\n").1 == """
+    """
+  expect set_price(typed, 55, "2027-02-01..2027-02-08").cut_text("floor 70\n").1 == """
     2027-02-05..2027-02-08 100
     2027-02-01..2027-02-20 sat 70 instead of a -20
     2027-02-13..2027-02-16 75 instead of a -20
@@ -177,10 +151,8 @@ test "neighbors keep their days, although they could also become a season" {
 
 test "a contract isn't stretched over the nights that it leaves out" {
   top = "room a floor 0\n{sunday} 90\nroom b floor 0\n{up_to_thursday} a -15 contract\n"
-  file = rate_file.RateFile("{top}{sunday} 85 instead of a -15 contract\n{summer} fri,sat 120")
-  change = Change { room: 0, nights: [nights_of(sunday)], price: :exactly(100) }
-  expect rewrite.text(file, patch.apply(file.rooms, change))
-    == file.source.replace("90", "100").replace("85 instead of ", "")
+  typed = "{top}{sunday} 85 instead of a -15 contract\n{summer} fri,sat 120"
+  expect set_price(typed, 100, sunday) == typed.replace("90", "100").replace("85 instead of ", "")
 }
 
 test "a weekend line doesn't rejoin across a season that just has the same rate" {
