@@ -196,8 +196,8 @@ fn Edit.fault(self) -> Text? {
   none
 }
 
-fn expect_right_lines(entries: [Entry], has_gaps: Bool, request: Request) {
-  file = rate_file.RateFile(Model.new(entries, has_gaps).first_text)
+fn expect_right_lines(source: Str, request: Request) {
+  file = rate_file.RateFile(source)
   after = apply(file.rooms, request.change()) catch Refusal(_) { return }
   written = rewrite.text(file, after)
   for at, room in file.rooms {
@@ -216,23 +216,53 @@ fn expect_right_lines(entries: [Entry], has_gaps: Bool, request: Request) {
 }
 
 test "a change leaves just the lines that it should" (entries: List<Entry>, request: Request) {
-  for has_gaps in [false, true] { expect_right_lines(entries, has_gaps, request) }
-}
-
-fn expect_right_crowded_lines(seed: u64) {
-  var rng = random.new(seed)
-  for _ in 0..50 {
-    (entries, request) = model.crowded(edit rng)
-    expect_right_lines(entries, rng.below(3) == 0, request)
+  for has_gaps in [false, true] {
+    expect_right_lines(Model.new(entries, has_gaps).first_text, request)
   }
 }
 
 test "a change to a crowded hotel leaves just the lines that it should" (seed: u64) {
-  expect_right_crowded_lines(seed)
+  var rng = random.new(seed)
+  for _ in 0..50 {
+    (entries, request) = model.crowded(edit rng)
+    expect_right_lines(Model.new(entries, has_gaps: rng.below(3) == 0).first_text, request)
+  }
 }
 
 test "a fallback isn't joined to a line that's then removed" {
-  expect_right_crowded_lines(10718234748512650293)
+  fallback = "2027-02-01..2027-02-08 mon-sun 100"
+  typed = """
+    room r0 floor 50
+    2027-02-01..2027-02-28 mon-sun 100
+    2027-02-05..2027-02-16 sun-thu 100
+    2027-02-01..2027-02-16 fri,sat 100
+    {fallback}
+    2027-02-01..2027-02-08 mon-sun 120
+    2027-02-09..2027-02-12 mon-sun 100
+    2027-02-09..2027-02-20 mon-sun 100
+    2027-02-01..2027-02-12 sun-thu 120
+    2027-02-05..2027-02-16 fri,sat 120
+    room r1 floor 70
+    2027-02-01..2027-02-28 mon-sun r0 -20
+    2027-02-09..2027-02-16 sat 100
+
+    # heading 1
+    2027-02-01..2027-02-04 fri,sat 100
+    room r2 floor 60
+    2027-02-01..2027-02-28 mon-sun r1 -20
+    room r3 floor 65
+    2027-02-01..2027-02-28 mon-sun r0 -20
+
+    """
+  request = Request {
+    room: 0,
+    dates: model.Dates { one: 5, other: 8, week: :whole },
+    more: model.Dates { one: 1, other: 16, week: :whole },
+    formula: :less,
+  }
+
+  expect_right_lines(typed, request)
+  expect changed(typed, request.change()).lines()[4] == fallback
 }
 
 test "a whole rate in a crowded hotel leaves just the lines that it should" (seed: u64) {
@@ -240,7 +270,7 @@ test "a whole rate in a crowded hotel leaves just the lines that it should" (see
   for _ in 0..25 {
     (entries, request) = model.crowded(edit rng)
     whole = request.with_whole_rate(edit rng)
-    expect_right_lines(entries, rng.below(3) == 0, whole)
+    expect_right_lines(Model.new(entries, has_gaps: rng.below(3) == 0).first_text, whole)
   }
 }
 
