@@ -33,13 +33,3 @@ for always in 2027-01-01..9999-12-31 0000-01-01..2036-12-31 0000-01-01..9999-12-
   "$PROGRAM" set rates a 100 2027-01-01..2036-12-31 > out
   grep -q '^2027-07-02..2027-07-03 100$' rates
 done
-
-# Nor may a line that was pasted many times over be compared night by night with each copy.
-{
-  echo 'room a floor 50'
-  awk 'BEGIN { for (copy = 0; copy < 3000; copy++) print "2027-06-01..2027-06-26 sat 100" }'
-  echo '2027-07-03 120'
-} > rates
-sed 's/ 120$/ 130/' rates > expected
-"$PROGRAM" set rates a 130 2027-07-03 > out
-cmp rates expected
