@@ -1,5 +1,5 @@
 import random
-import ./helpers { changed, night_of, set_price }
+import ./helpers { changed, drawn_part, night_of, set_price }
 import ./model
 import ./money
 import ./nights { Nights, Span, all_week }
@@ -52,14 +52,6 @@ fn Way.requests(self, all: Nights, edit rng: random.Rng) -> List<Nights> {
   }
 
   requests
-}
-
-fn drawn_part(all: Nights, edit rng: random.Rng) -> Nights {
-  var part = all
-  part.span.last -= rng.below(part.span.last - part.span.first + 1)
-  part.span.first += rng.below(part.span.last - part.span.first + 1)
-  for _ in 0..3 { part.days.chosen[rng.below(7)] = false }
-  part
 }
 
 // Gives some nights the rate of a line.
@@ -171,46 +163,5 @@ test "a change elsewhere in the calendar joins none of a crowded room's lines" (
     text = model.Model.new(model.crowded(edit rng).0, has_gaps: rng.below(2) == 0).first_text
       .replace("room r1", "2027-12-31 240\nroom r1")
     expect set_price(text, 250, "2027-12-31") == text.replace("240", "250")
-  }
-}
-
-// A season over a year's lines, each with its own spacing.
-fn layered_hotel(year: Span, between: Str, season: Span) -> Text {
-  "room double floor 50\n{year}   90\n{between}\n{season}  100\n"
-}
-
-test "lengthening a season, or calling off its discount, leaves the lines beneath it as typed" (
-  seed: u64,
-) {
-  var rng = random.new(seed)
-  for _ in 0..10 {
-    first = night_of("2027-07-01") + rng.below(7)
-    season = Span { first, last: first + 7 + rng.below(20) }
-    longer = Span { first: first - rng.below(9), last: season.last + 1 + rng.below(9) }
-    year = Span { first: longer.first - 7 - rng.below(9), last: longer.last + 7 + rng.below(9) }
-    between = ["", "{year} fri,sat 95", "{nights.date(year.first)} 80"][rng.below(3)]
-    typed = layered_hotel(year, between, season)
-
-    // The new nights are asked for in two ranges, which may take in some or all of the season.
-    ends = [
-      Span { first: longer.first, last: max(longer.first, first - 1) + rng.below(3) },
-      Span {
-        first: max(longer.first, season.last + 1 - rng.below(2) * rng.below(40)),
-        last: longer.last,
-      },
-    ]
-    added = ends.map(span => Nights { span, days: all_week })
-    expect changed(typed, Change { room: 0, nights: added, price: :exactly(100) })
-      == layered_hotel(year, between, longer)
-
-    sale = Nights {
-      ..drawn_part(Nights { span: season, days: all_week }, edit rng),
-      days: all_week,
-    }
-
-    if sale.span == season { continue }  // That would leave no season to go back to.
-    discounted = changed(typed, Change { room: 0, nights: [sale], price: :moved(:amount(-10)) })
-    expect changed(discounted, Change { room: 0, nights: [sale], price: :moved(:amount(10)) })
-      == typed
   }
 }

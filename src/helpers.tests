@@ -1,5 +1,6 @@
 // Dates, files and ways to change them that several modules' tests use. The helpers that run the
 // whole command are in main.tests.
+import random
 import ./money { Money }
 import ./nights { Days, Night, Nights, Span }
 import ./patch
@@ -56,4 +57,12 @@ pub fn set_price(text: Str, price: Money, dates: Str, days: Str = "mon-sun") -> 
 pub fn set_to_100(lines: Str, dates: Str, days: Str = "mon-sun") -> Text {
   top = "room a floor 0\n"
   "{set_price("{top}{lines}", 100, dates, days).trim_prefix(top)}"
+}
+
+pub fn drawn_part(all: Nights, edit rng: random.Rng) -> Nights {
+  var part = all
+  part.span.last -= rng.below(part.span.last - part.span.first + 1)
+  part.span.first += rng.below(part.span.last - part.span.first + 1)
+  for _ in 0..3 { part.days.chosen[rng.below(7)] = false }
+  part
 }

@@ -5,8 +5,29 @@ import ./helpers { festival, hotel, july, summer }
 import ./model { Entry, Model }
 
 // Runs a scene on a simulated machine, whose file `rates` has this text.
-fn with_rates(text: Str, scene: fn()) {
+pub fn with_rates(text: Str, scene: fn()) {
   scenarios.run(main, autostart: false, files: [("rates", text)], scene)
+}
+
+// Runs a change that has to succeed, and returns what it printed.
+pub fn output_of(arguments: Str) -> Text {
+  ran = run_command("set rates {arguments}")
+  expect ran.exit_code == 0
+  ran.stdout
+}
+
+pub fn summary_of(arguments: Str) -> Text { output_of(arguments).cut_text("\n\n").0 }
+
+// Makes some changes to a room that has these lines, and returns its new lines.
+pub fn lines_after(lines: Str, changes: [Str]) -> Text {
+  top = "room double floor 80\n"
+  var saved = ""
+  with_rates("{top}{lines}", () => {
+    for change in changes { _ = summary_of("double {change}") }
+    saved = read_file("rates") else panic("the file is still there")
+  })
+
+  "{saved.trim_prefix(top)}"
 }
 
 test "show lists each night's prices" with scenarios {
@@ -293,15 +314,6 @@ test "a contract isn't lost in the comment above it, if that ends with a bare CR
   })
 }
 
-// Runs a change that has to succeed, and returns what it printed.
-fn output_of(arguments: Str) -> Text {
-  ran = run_command("set rates {arguments}")
-  expect ran.exit_code == 0
-  ran.stdout
-}
-
-fn summary_of(arguments: Str) -> Text { output_of(arguments).cut_text("\n\n").0 }
-
 const fixed_single = """
   room double floor 80
   2027-06-01..2027-08-31  100
@@ -536,18 +548,6 @@ const weekend_summer = """
   """
 
 const long_weekend = "2027-07-08..2027-07-11"
-
-// Makes some changes to a room that has these lines, and returns its new lines.
-fn lines_after(lines: Str, changes: [Str]) -> Text {
-  top = "room double floor 80\n"
-  var saved = ""
-  with_rates("{top}{lines}", () => {
-    for change in changes { _ = summary_of("double {change}") }
-    saved = read_file("rates") else panic("the file is still there")
-  })
-
-  "{saved.trim_prefix(top)}"
-}
 
 test "a festival splits a season and its weekend line" with scenarios {
   expect lines_after(weekend_summer, ["180 {long_weekend}"]) == """
@@ -1069,70 +1069,6 @@ test "a blackout can be changed, and leaves the contract beneath it alone" with 
 test "a contract that gives no price refuses nothing beneath a blackout" with scenarios {
   typed = "{festival} 100\nroom crew floor 60\n{festival} double -120 contract\n{festival} 150"
   expect lines_after(typed, ["200 {festival}"]) == typed.replace("100", "200")
-}
-
-test "nights that go back to their season leave the year's line whole" with scenarios {
-  typed = """
-    room double floor 50
-    2027-01-01..2027-12-31 90
-    2027-06-01..2027-07-08 100
-    2027-07-12..2027-08-31 100
-
-    """
-  with_rates(typed, () => {
-    expect output_of("double +10 2027-07-09..2027-07-11") == """
-      double  90.00 -> 100.00  3 nights  2027-07-09..2027-07-11
-
-      @@ -2,3 +2,2 @@
-       2027-01-01..2027-12-31 90
-      -2027-06-01..2027-07-08 100
-      -2027-07-12..2027-08-31 100
-      +2027-06-01..2027-08-31 100
-      Saved.
-
-      """
-  })
-}
-
-test "lengthening a season leaves the year's line whole" with scenarios {
-  typed = """
-    room double floor 50
-    2027-01-01..2027-12-31 90
-    2027-06-01..2027-08-31 100
-
-    """
-  with_rates(typed, () => {
-    expect output_of("double 100 2027-09-01..2027-09-07") == """
-      double  90.00 -> 100.00  7 nights  2027-09-01..2027-09-07
-
-      @@ -2,2 +2,2 @@
-       2027-01-01..2027-12-31 90
-      -2027-06-01..2027-08-31 100
-      +2027-06-01..2027-09-07 100
-      Saved.
-
-      """
-  })
-}
-
-test "a season that's lengthened to the year's end trims the year's line" with scenarios {
-  with_rates(
-    "room double floor 80\n2027-01-01..2027-12-31 90\n2027-06-01..2027-08-31 100\n",
-    () => {
-      expect output_of("double 100 2027-09-01..2027-12-31") == """
-        double  90.00 -> 100.00  122 nights  2027-09-01..2027-12-31
-
-        @@ -1,3 +1,3 @@
-         room double floor 80
-        -2027-01-01..2027-12-31 90
-        -2027-06-01..2027-08-31 100
-        +2027-01-01..2027-08-31 90
-        +2027-06-01..2027-12-31 100
-        Saved.
-
-        """
-    },
-  )
 }
 
 test "a comment on a line of its own stays between two months that now agree" with scenarios {

@@ -190,34 +190,3 @@ test "a weekday line only takes in a piece on its days, and across later lines w
   )
   expect set_to_100(lines, dates) == lines.replace("90", "100")
 }
-
-const first_week = "2027-09-01..2027-09-07"
-const longer_summer = "2027-06-01..2027-09-07"
-
-test "a line stays as typed if a later one takes nights from its middle" {
-  two_years = "2026-01-01..2026-12-31 90\n2027-01-01..2027-12-31 90"
-  (beneath, dates) = each(
-    (two_years, first_week),
-    (two_years, longer_summer),
-    ("2027-06-01..2027-12-31 90", first_week),
-  )
-  expect set_to_100("{beneath}\n{summer} 100", dates) == "{beneath}\n{longer_summer} 100"
-}
-
-test "a line's first or last nights are trimmed if a later one takes them" {
-  (before, after) = each(
-    ("2027-09-01..2027-12-31 90", "{longer_summer} 100\n2027-09-08..2027-12-31 90"),
-    ("2027-01-01..2027-09-07 90", "2027-01-01..2027-08-31 90\n{longer_summer} 100"),
-    (
-      "2027-01-01..2027-12-31 80\n2027-08-30..2027-12-31 sat 90",
-      "2027-01-01..2027-12-31 80\n2027-09-08..2027-12-31 sat 90\n{longer_summer} 100",
-    ),
-  )
-  expect set_to_100("{before}\n{summer} 100", first_week) == after
-}
-
-test "a line stays whole if the later one has to move up to take its nights" {
-  (year, contract) = ("2027-01-01..2027-12-31 90", "2027-09-03 70 contract")
-  expect set_to_100("{year}\n{contract}\n{summer} 100", first_week)
-    == "{year}\n{longer_summer} 100\n{contract}"
-}
