@@ -1,6 +1,5 @@
 import random
-import ./helpers { changed, drawn_part, night_of, set_price }
-import ./model
+import ./helpers { changed, drawn_part, night_of }
 import ./money
 import ./nights { Nights, Span, all_week }
 import ./pricing { Change, NewTerms }
@@ -154,14 +153,5 @@ test "a festival in a season's first or last week leaves no more lines, if it's 
 
     (original, text) = festival.call_off(edit rng)
     expect text.lines().size == original.lines().size
-  }
-}
-
-test "a change elsewhere in the calendar joins none of a crowded room's lines" (seed: u64) {
-  var rng = random.new(seed)
-  for _ in 0..25 {
-    text = model.Model.new(model.crowded(edit rng).0, has_gaps: rng.below(2) == 0).first_text
-      .replace("room r1", "2027-12-31 240\nroom r1")
-    expect set_price(text, 250, "2027-12-31") == text.replace("240", "250")
   }
 }

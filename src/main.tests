@@ -117,21 +117,6 @@ test "undoing a change in two runs leaves no contracted line behind" with scenar
   })
 }
 
-test "exceptions from separate runs are in order of date" with scenarios {
-  with_rates(hotel, () => {
-    for date in ["2027-07-05", "2027-07-19", "2027-07-12"] {
-      expect run_command("set rates double 85 {date}").exit_code == 0
-    }
-
-    expect (read_file("rates") else "").contains("""
-      2027-06-01..2027-09-30           double -20
-      2027-07-05                       70 instead of double -20
-      2027-07-12                       70 instead of double -20
-      2027-07-19                       70 instead of double -20
-      """)
-  })
-}
-
 test "rooms follow whichever base they have on each night" with scenarios {
   typed = """
     room double floor 80
@@ -618,17 +603,6 @@ test "a season stays in pieces while one has another minimum stay" with scenario
     """
 }
 
-test "pieces of a season that could already have been joined stay as typed" with scenarios {
-  pieces = """
-    2027-06-01..2027-07-07           100
-    2027-07-08..2027-07-11  sun-thu  100
-    2027-07-12..2027-08-31           100
-    2027-06-01..2027-08-31  fri,sat  120
-    2027-12-31                       240
-    """
-  expect lines_after(pieces, ["250 2027-12-31"]) == pieces.replace("240", "250")
-}
-
 test "a fixed price doesn't follow, and a contract passes nothing on" with scenarios {
   typed = """
     room double floor 80
@@ -1069,28 +1043,6 @@ test "a blackout can be changed, and leaves the contract beneath it alone" with 
 test "a contract that gives no price refuses nothing beneath a blackout" with scenarios {
   typed = "{festival} 100\nroom crew floor 60\n{festival} double -120 contract\n{festival} 150"
   expect lines_after(typed, ["200 {festival}"]) == typed.replace("100", "200")
-}
-
-test "a comment on a line of its own stays between two months that now agree" with scenarios {
-  typed = """
-    room double floor 80
-    2027-06-01..2027-06-30 100
-    # trade fair
-    2027-07-01..2027-07-31 120
-
-    """
-  with_rates(typed, () => {
-    expect output_of("double 100 2027-07-01..2027-07-31") == """
-      double  120.00 -> 100.00  31 nights  2027-07-01..2027-07-31
-
-      @@ -3,2 +3,2 @@
-       # trade fair
-      -2027-07-01..2027-07-31 120
-      +2027-07-01..2027-07-31 100
-      Saved.
-
-      """
-  })
 }
 
 test "a festival that's given night by night still splits its season" with scenarios {

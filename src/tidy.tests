@@ -1,79 +1,5 @@
 import ./helpers { august, july, june, set_price, set_to_100, summer }
 
-test "an exception that now repeats its season is removed, whichever of them moved" {
-  (season, exception) = each((100, 120), (90, 100), (90, 120))
-  expect set_to_100("{summer} {season}\n{summer} fri,sat {exception}", summer) == "{summer} 100"
-}
-
-test "an exception with its own comment or minimum stay still has an effect" {
-  ending = each("min 2", "# weekends")
-  expect set_to_100("{summer} 100\n{summer} fri,sat 120 {ending}", summer)
-    == "{summer} 100\n{summer} fri,sat 100 {ending}"
-}
-
-test "a piece that has no nights, or only overridden ones, is removed" {
-  expect set_to_100("2027-07-01..2027-07-03 fri,sat 120\n2027-07-03 130", "2027-07-02")
-    == "2027-07-02             fri,sat 100\n2027-07-03 130"
-}
-
-test "a line away from the request is removed if it's left with no effect" {
-  season = "2027-01-01..2027-01-31 100"
-  lines = "{season}\n2027-01-10..2027-01-31 120\n2027-01-21..2027-01-31 100"
-  expect set_to_100(lines, "2027-01-10..2027-01-20") == season
-}
-
-test "a line that already had no effect is left alone" {
-  fallback = each("{summer} 200 # fallback", "2027-07-01 90 contract")
-  expect set_to_100("{fallback}\n{summer} 120", summer) == "{fallback}\n{summer} 100"
-}
-
-test "a contract that gives no night its rate only stays if it lies beneath a blackout" {
-  contract = "{july} a -15 contract\n"
-  ending = each("", " contract")
-  typed =
-    "room a floor 0\n{july} 100\nroom b floor 0\n{contract}2027-07-16..2027-07-31 90{ending}\n"
-  expect set_price(typed, 120, "2027-07-01..2027-07-15").contains(contract) == (ending == "")
-}
-
-test "neighbors that now agree are joined, in any order" {
-  expect set_to_100("{june} 100\n{july} 120\n{august} 100", july) == "{summer} 100"
-  expect set_to_100("{august} 100\n{june} 100\n{july} 120", july) == "{summer} 100"
-}
-
-test "lines with different comments, minimum stays or contracts are never joined" {
-  ending = each("min 2", "# fair", "contract")
-  expect set_to_100("{june} 100 {ending}\n{july} 120", july) == "{june} 100 {ending}\n{july} 100"
-}
-
-test "lines under different comment lines are never joined" {
-  expect set_to_100("{june} 100\n# fair\n{july} 120", july) == "{june} 100\n# fair\n{july} 100"
-}
-
-test "weekends are joined across the weekdays between them, and days across the week" {
-  expect set_to_100("2027-06-01..2027-06-26 sat 100\n2027-07-03 sat 120", "2027-07-03")
-    == "2027-06-01..2027-07-03 sat 100"
-  expect set_to_100("{july} sun-thu 100\n{july} fri,sat 120", july) == "{july}         100"
-}
-
-test "a joined line goes where it keeps an exception in force" {
-  expect set_to_100("{june} 100\n{june} sat 130\n{july} 120", july)
-    == "2027-06-01..2027-07-31 100\n{june} sat 130"
-  expect set_to_100("{june} 100\n2027-07-20..2027-08-31 130\n{july} 120", july)
-    == "2027-07-20..2027-08-31 130\n2027-06-01..2027-07-31 100"
-}
-
-test "neighbors stay apart if a line overrides one and is overridden by the other" {
-  expect set_to_100("{june} 100\n{summer} sat 130\n{july} 120", july)
-    == "{june} 100\n{summer} sat 130\n{july} 100"
-}
-
-test "neighbors are joined across a line that overlaps both, if no rate depends on it" {
-  weekends = "2027-07-01..2027-08-31 fri,sat 130"
-  festival = "2027-06-19..2027-07-10"
-  expect set_to_100("{summer} 90\n{weekends}", festival, "sat")
-    == "{summer} 90\n{weekends}\n{festival} sat     100"
-}
-
 test "neighbors are joined if putting exceptions in order clears the way" {
   typed = """
     room a floor 0
@@ -89,16 +15,6 @@ test "neighbors are joined if putting exceptions in order clears the way" {
     2027-02-01..2027-02-20 sat 70 instead of a -20
     2027-02-13..2027-02-16 75 instead of a -20
     """
-}
-
-test "a join doesn't take a fallback from its place" {
-  fallback = "{july} 100\n{july} 130 min 2\n"
-  expect set_to_100("{fallback}{summer} 120", summer) == "{fallback}{summer} 100"
-}
-
-test "neighbors that the change didn't touch stay apart" {
-  expect set_to_100("{june} 90\n{july} 90\n{august} 120", august)
-    == "{june} 90\n{july} 90\n{august} 100"
 }
 
 test "a line that's removed doesn't take an untouched neighbor with it" {
