@@ -13,7 +13,8 @@ pub const summer = "2027-06-01..2027-08-31"
 pub const june = "2027-06-01..2027-06-30"
 pub const july = "2027-07-01..2027-07-31"
 pub const august = "2027-08-01..2027-08-31"
-pub const festival = "2027-07-09..2027-07-11"  // Friday to Sunday.
+pub const festival = "2027-07-09..2027-07-11"      // Friday to Sunday.
+pub const long_weekend = "2027-07-08..2027-07-11"  // Thursday to Sunday.
 
 pub const hotel = """
   # Hotel Aurora

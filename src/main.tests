@@ -1,7 +1,7 @@
 import server/scenarios {
   CommandResult, check_all_or_nothing, check_concurrent, read_file, run_command, write_file,
 }
-import ./helpers { festival, hotel, july, summer }
+import ./helpers { festival, hotel, july, long_weekend, summer }
 import ./model { Entry, Model }
 
 // Runs a scene on a simulated machine, whose file `rates` has this text.
@@ -532,8 +532,6 @@ const weekend_summer = """
   2027-06-01..2027-08-31  fri,sat  120
   """
 
-const long_weekend = "2027-07-08..2027-07-11"
-
 test "a festival splits a season and its weekend line" with scenarios {
   expect lines_after(weekend_summer, ["180 {long_weekend}"]) == """
     2027-06-01..2027-07-07           100
@@ -567,40 +565,6 @@ test "a season rejoins although one of its pieces has ended up above the others"
     "100 2027-07-05..2027-07-08 --days sun,tue,wed",
     "100 2027-07-08",
   ]) == weekend_summer
-}
-
-test "a season rejoins across its weekday lines, but not across a closed night" with scenarios {
-  pieces = """
-    2027-06-01..2027-07-08           100
-    2027-07-11                       180
-    2027-07-12..2027-08-31           100
-    """
-  fridays = "2027-06-01..2027-08-31  fri      110"
-  saturdays = "2027-06-01..2027-08-31  sat      130"
-  expect lines_after("{pieces}\n{fridays}\n{saturdays}", ["100 2027-07-11"])
-    == "2027-06-01..2027-08-31           100\n{fridays}\n{saturdays}"
-  expect lines_after("{pieces}\n{saturdays}", ["100 2027-07-11"]) == """
-    2027-06-01..2027-07-08           100
-    2027-07-11..2027-08-31           100
-    {saturdays}
-    """
-}
-
-test "a season stays in pieces while one has another minimum stay" with scenarios {
-  pieces = """
-    2027-06-01..2027-07-07           100
-    2027-07-08..2027-07-11           180
-    2027-07-08..2027-07-11  sun-thu  100  min 3
-    2027-07-12..2027-08-31           100
-    2027-06-01..2027-07-07  fri,sat  120
-    2027-07-12..2027-08-31  fri,sat  120
-    """
-  expect lines_after(pieces, ["120 {long_weekend} --days fri,sat"]) == """
-    2027-06-01..2027-07-07           100
-    2027-07-08..2027-07-11  sun-thu  100  min 3
-    2027-07-12..2027-08-31           100
-    2027-06-01..2027-08-31  fri,sat  120
-    """
 }
 
 test "a fixed price doesn't follow, and a contract passes nothing on" with scenarios {
@@ -1053,33 +1017,6 @@ test "a festival that's given night by night still splits its season" with scena
     2027-06-01..2027-07-08  fri,sat  120
     2027-07-11..2027-08-31  fri,sat  120
     """
-}
-
-test "a weekday line rejoins across a day that a later one overrides" with scenarios {
-  typed = """
-    room double floor 50
-    2027-06-01..2027-08-31 100
-    2027-06-01..2027-07-09 fri-sun 110
-    2027-07-11             fri-sun 180
-    2027-07-12..2027-08-31 fri-sun 110
-    2027-06-01..2027-08-31 sat 130
-
-    """
-  with_rates(typed, () => {
-    expect output_of("double 110 2027-07-11") == """
-      double  180.00 -> 110.00  1 night  2027-07-11
-
-      @@ -2,5 +2,3 @@
-       2027-06-01..2027-08-31 100
-      -2027-06-01..2027-07-09 fri-sun 110
-      -2027-07-11             fri-sun 180
-      -2027-07-12..2027-08-31 fri-sun 110
-      +2027-06-01..2027-08-31 fri-sun 110
-       2027-06-01..2027-08-31 sat 130
-      Saved.
-
-      """
-  })
 }
 
 test "overlapping weekday lines come back by date or by days" with scenarios {
