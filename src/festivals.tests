@@ -1,10 +1,122 @@
+// Holds a festival and then calls it off, which should give its season's lines back (rule 7 in
+// NOTES.md). Chosen cases come first, and then drawn ones.
 import random
-import ./helpers { changed, drawn_part, night_of }
+import server/scenarios { read_file, run_command }
+import ./helpers {
+  changed, drawn_part, festival, hotel, jazz, long_weekend, night_of, plain_summer, summer,
+}
+import ./main { lines_after, sale, summary_of, with_rates }
 import ./money
 import ./nights { Nights, Span, all_week }
 import ./pricing { Change, NewTerms }
 import ./rate_file
 import ./rates { Line }
+
+const weekend_summer = """
+  2027-06-01..2027-08-31           100
+  2027-06-01..2027-08-31  fri,sat  120
+  """
+
+test "a festival splits a season and its weekend line" with scenarios {
+  expect lines_after(weekend_summer, ["180 {long_weekend}"]) == """
+    2027-06-01..2027-07-07           100
+    2027-07-08..2027-07-11           180
+    2027-07-12..2027-08-31           100
+    2027-06-01..2027-07-07  fri,sat  120
+    2027-07-12..2027-08-31  fri,sat  120
+    """
+}
+
+test "a festival that's given night by night still splits its season" with scenarios {
+  expect lines_after(weekend_summer, ["180 2027-07-08 2027-07-09 2027-07-10 2027-07-11"]) == """
+    2027-06-01..2027-07-07           100
+    2027-07-08..2027-07-11           180
+    2027-07-12..2027-08-31           100
+    2027-06-01..2027-07-08  fri,sat  120
+    2027-07-11..2027-08-31  fri,sat  120
+    """
+}
+
+test "setting the old price back rejoins the season and lifts the exceptions" with scenarios {
+  with_rates(hotel, () => {
+    expect run_command(sale).exit_code == 0
+    expect run_command(sale.replace("85", "120")).exit_code == 0
+    expect read_file("rates") == hotel
+  })
+}
+
+test "putting a festival's old rate back rejoins every room's season" with scenarios {
+  (price, days) = (each("180", "85"), each("mon-sun", "fri,sat"))
+  with_rates(plain_summer, () => {
+    _ = summary_of("{jazz.replace("180", price)} --days {days}")
+    _ = summary_of("double 100 {festival} --min 1 --comment '' --followers --days {days}")
+    _ = summary_of("double keep {festival} --comment summer")
+    expect read_file("rates") == plain_summer
+  })
+}
+
+test "a season rejoins after a festival that was at the floor on just some nights" with scenarios {
+  (change, undo) = each(
+    ("single 'double -40'", "single 'double -20'"),
+    ("double -20 --min 3 --followers", "double +20 --min 1 --followers"),
+  )
+  double = """
+    room double floor 50
+    2027-06-01..2027-08-31  100
+    2027-06-01..2027-08-31  fri,sat  120
+    2027-07-15..2027-07-18  130
+    """
+  single = "room single floor 70\n2027-06-01..2027-08-31  double -20\n"
+  with_rates("{double}\n{single}", () => {
+    _ = summary_of("{change} 2027-07-13..2027-07-23")
+    _ = summary_of("{undo} 2027-07-13..2027-07-23")
+    expect (read_file("rates") else "").ends_with(single)
+  })
+}
+
+test "a season with a weekend line rejoins, whichever days are put back first" with scenarios {
+  (midweek, weekend) = ("100 {long_weekend} --days sun-thu", "120 {long_weekend} --days fri,sat")
+  split = lines_after(weekend_summer, ["180 {long_weekend}"])
+  expect lines_after(split, [midweek, weekend]) == weekend_summer
+  expect lines_after(split, [weekend, midweek]) == weekend_summer
+}
+
+test "a season rejoins although no two pieces of its weekend line are neighbors" with scenarios {
+  fortnight = "2027-07-08..2027-07-21"
+  (held, midweek) = ("180 {fortnight}", "100 {fortnight} --days sun-thu")
+  fridays = "120 {fortnight} --days fri"
+  expect lines_after(weekend_summer, [held, "120 {fortnight}", midweek]) == weekend_summer
+  expect lines_after(weekend_summer, [held, fridays, midweek, "120 2027-07-17", "120 2027-07-10"])
+    == weekend_summer
+}
+
+test "a season rejoins although one of its pieces has ended up above the others" with scenarios {
+  expect lines_after(weekend_summer, [
+    "180 2027-07-05..2027-07-08",
+    "100 2027-07-05..2027-07-06 --days sun-tue",
+    "100 2027-07-05..2027-07-08 --days sun,tue,wed",
+    "100 2027-07-08",
+  ]) == weekend_summer
+}
+
+test "overlapping weekday lines come back by date or by days" with scenarios {
+  typed = "{summer} 100\n{summer} fri-sun 110\n{summer} sat 130"
+  by_date = ["180 2027-07-10..2027-07-11", "130 2027-07-10", "110 2027-07-11"]
+  by_days = [
+    "180 {long_weekend}",
+    "130 {long_weekend} --days sat",
+    "110 {long_weekend} --days fri,sun",
+    "100 {long_weekend} --days mon-thu",
+  ]
+  expect lines_after(typed, by_days) == typed
+  expect lines_after(typed, by_date) == typed
+}
+
+test "a festival's remnant doesn't give a weekday line more days" with scenarios {
+  weekend = "2027-07-09..2027-07-10"
+  typed = "{summer}         100\n{summer} fri     110\n{summer} sat     130"
+  expect lines_after(typed, ["180 {weekend}", "110 {weekend}", "130 2027-07-10"]) == typed
+}
 
 // A season with weekday lines, and a room that a cheap festival takes to its floor.
 fn drawn_hotel(season: Span, may_share_days: Bool, edit rng: random.Rng) -> Text {
@@ -73,8 +185,8 @@ data Festival {
 // as it ends.
 fn Festival.call_off(self, edit rng: random.Rng) -> (Text, Text) {
   first = night_of("2027-07-01") + rng.below(7)
-  festival = Nights { span: Span { first, last: first + @length - 1 }, days: all_week }
-  season = Span { first: first - @before, last: festival.span.last + @after }
+  held = Nights { span: Span { first, last: first + @length - 1 }, days: all_week }
+  season = Span { first: first - @before, last: held.span.last + @after }
   original = drawn_hotel(season, @may_share_days, edit rng)
   lines = rate_file.parse(original)[0].lines
   var changes = List<Change>(), days_left = all_week
@@ -82,19 +194,19 @@ fn Festival.call_off(self, edit rng: random.Rng) -> (Text, Text) {
     days = days_left.without(all_week.without(line.nights.days))
     days_left = days_left.without(days)
     way = @ways[rng.below(@ways.size)]
-    for request in way.requests(Nights { ..festival, days }, edit rng) {
+    for request in way.requests(Nights { ..held, days }, edit rng) {
       changes.push(restoring(line, request))
     }
   }
 
   rng.shuffle(edit changes)
   if @is_leveled {
-    changes.insert(0, restoring(lines[rng.below(lines.size)], festival))
+    changes.insert(0, restoring(lines[rng.below(lines.size)], held))
   }
 
   var text = changed(original, Change {
     room: 0,
-    nights: [festival],
+    nights: [held],
     price: if rng.below(2) == 0 { :exactly(180) } else { :exactly(60) },
     step: if rng.below(3) == 0 { money.Step { cents: 800 } } else { money.one_cent },
     terms: NewTerms { min_stay: if rng.below(2) == 0 { 3 } else { none } },
@@ -115,7 +227,7 @@ test "calling off a festival gives its season's lines back, in any order" (seed:
   for _ in 0..10 {
     // Haphazard pieces can be seven nights apart in a longer festival, which is past the limit.
     length = 1 + rng.below(if rng.below(2) == 0 { 6 } else { 24 })
-    festival = Festival {
+    drawn = Festival {
       before: 7 + rng.below(7),
       length,
       after: 7 + rng.below(7),
@@ -123,8 +235,8 @@ test "calling off a festival gives its season's lines back, in any order" (seed:
       is_leveled: rng.below(3) == 0,
     }
 
-    (original, text) = festival.call_off(edit rng)
-    if festival.ways.has(:haphazardly) {
+    (original, text) = drawn.call_off(edit rng)
+    if drawn.ways.has(:haphazardly) {
       // A long list of days pushes a piece's price along, and a joined line keeps that column.
       expect single_spaced(text).sorted() == single_spaced(original).sorted()
     } else {
@@ -142,7 +254,7 @@ test "a festival in a season's first or last week leaves no more lines, if it's 
     var margins = [rng.below(7), 7 + rng.below(7)]
     rng.shuffle(edit margins)
     way = [Way.by_days, :day_by_day, :night_by_night, :run_by_run][rng.below(4)]
-    festival = Festival {
+    drawn = Festival {
       before: margins[0],
       length: 1 + rng.below(24),
       after: margins[1],
@@ -151,7 +263,7 @@ test "a festival in a season's first or last week leaves no more lines, if it's 
       may_share_days: way is :by_days,
     }
 
-    (original, text) = festival.call_off(edit rng)
+    (original, text) = drawn.call_off(edit rng)
     expect text.lines().size == original.lines().size
   }
 }

@@ -31,6 +31,20 @@ pub const hotel = """
 
   """
 
+pub const plain_summer = """
+  room double floor 80
+  2027-06-01..2027-08-31  100  # summer
+
+  room single floor 70
+  2027-06-01..2027-08-31  double -20
+
+  room crew floor 60
+  2027-06-01..2027-08-31  double -15%  contract
+
+  """
+
+pub const jazz = "double 180 {festival} --min 3 --comment 'jazz festival' --followers"
+
 pub fn span_of(text: Str) -> Span { Span.read(text) else panic("that's a span") }
 
 pub fn night_of(text: Str) -> Night { span_of(text).first }

@@ -1,7 +1,7 @@
 import server/scenarios {
   CommandResult, check_all_or_nothing, check_concurrent, read_file, run_command, write_file,
 }
-import ./helpers { festival, hotel, july, long_weekend, summer }
+import ./helpers { festival, hotel, jazz, july, plain_summer, summer }
 import ./model { Entry, Model }
 
 // Runs a scene on a simulated machine, whose file `rates` has this text.
@@ -58,7 +58,7 @@ test "a file that's missing or mistaken is reported" with scenarios {
   })
 }
 
-const sale = "set rates double 85 2027-07-09..2027-07-17 --days fri,sat"
+pub const sale = "set rates double 85 2027-07-09..2027-07-17 --days fri,sat"
 
 test "set edits the file, and says what it did" with scenarios {
   with_rates(hotel, () => {
@@ -90,14 +90,6 @@ test "set edits the file, and says what it did" with scenarios {
       2027-07-17  fri,sat              90 instead of single -10%  contract
 
       """
-  })
-}
-
-test "setting the old price back rejoins the season and lifts the exceptions" with scenarios {
-  with_rates(hotel, () => {
-    expect run_command(sale).exit_code == 0
-    expect run_command(sale.replace("85", "120")).exit_code == 0
-    expect read_file("rates") == hotel
   })
 }
 
@@ -443,20 +435,6 @@ test "any other comment reads back, and means nothing to the rest of its line" (
     == rates.Terms { comment: comment.trim(), heading: 1 }
 }
 
-const plain_summer = """
-  room double floor 80
-  2027-06-01..2027-08-31  100  # summer
-
-  room single floor 70
-  2027-06-01..2027-08-31  double -20
-
-  room crew floor 60
-  2027-06-01..2027-08-31  double -15%  contract
-
-  """
-
-const jazz = "double 180 {festival} --min 3 --comment 'jazz festival' --followers"
-
 test "followers take a festival's minimum stay and comment, unless they're contracted"
     with scenarios {
   with_rates(plain_summer, () => {
@@ -496,75 +474,6 @@ test "followers take a festival's minimum stay and comment, unless they're contr
         """,
     }
   })
-}
-
-test "putting a festival's old rate back rejoins every room's season" with scenarios {
-  (price, days) = (each("180", "85"), each("mon-sun", "fri,sat"))
-  with_rates(plain_summer, () => {
-    _ = summary_of("{jazz.replace("180", price)} --days {days}")
-    _ = summary_of("double 100 {festival} --min 1 --comment '' --followers --days {days}")
-    _ = summary_of("double keep {festival} --comment summer")
-    expect read_file("rates") == plain_summer
-  })
-}
-
-test "a season rejoins after a festival that was at the floor on just some nights" with scenarios {
-  (change, undo) = each(
-    ("single 'double -40'", "single 'double -20'"),
-    ("double -20 --min 3 --followers", "double +20 --min 1 --followers"),
-  )
-  double = """
-    room double floor 50
-    2027-06-01..2027-08-31  100
-    2027-06-01..2027-08-31  fri,sat  120
-    2027-07-15..2027-07-18  130
-    """
-  single = "room single floor 70\n2027-06-01..2027-08-31  double -20\n"
-  with_rates("{double}\n{single}", () => {
-    _ = summary_of("{change} 2027-07-13..2027-07-23")
-    _ = summary_of("{undo} 2027-07-13..2027-07-23")
-    expect (read_file("rates") else "").ends_with(single)
-  })
-}
-
-const weekend_summer = """
-  2027-06-01..2027-08-31           100
-  2027-06-01..2027-08-31  fri,sat  120
-  """
-
-test "a festival splits a season and its weekend line" with scenarios {
-  expect lines_after(weekend_summer, ["180 {long_weekend}"]) == """
-    2027-06-01..2027-07-07           100
-    2027-07-08..2027-07-11           180
-    2027-07-12..2027-08-31           100
-    2027-06-01..2027-07-07  fri,sat  120
-    2027-07-12..2027-08-31  fri,sat  120
-    """
-}
-
-test "a season with a weekend line rejoins, whichever days are put back first" with scenarios {
-  (midweek, weekend) = ("100 {long_weekend} --days sun-thu", "120 {long_weekend} --days fri,sat")
-  split = lines_after(weekend_summer, ["180 {long_weekend}"])
-  expect lines_after(split, [midweek, weekend]) == weekend_summer
-  expect lines_after(split, [weekend, midweek]) == weekend_summer
-}
-
-test "a season rejoins although no two pieces of its weekend line are neighbors" with scenarios {
-  fortnight = "2027-07-08..2027-07-21"
-  (held, midweek) = ("180 {fortnight}", "100 {fortnight} --days sun-thu")
-  fridays = "120 {fortnight} --days fri"
-  expect lines_after(weekend_summer, [held, "120 {fortnight}", midweek]) == weekend_summer
-  expect lines_after(weekend_summer, [held, fridays, midweek, "120 2027-07-17", "120 2027-07-10"])
-    == weekend_summer
-}
-
-test "a season rejoins although one of its pieces has ended up above the others" with scenarios {
-  expect lines_after(weekend_summer, [
-    "180 2027-07-05..2027-07-08",
-    "100 2027-07-05..2027-07-06 --days sun-tue",
-    "100 2027-07-05..2027-07-08 --days sun,tue,wed",
-    "100 2027-07-08",
-  ]) == weekend_summer
 }
 
 test "a fixed price doesn't follow, and a contract passes nothing on" with scenarios {
@@ -1007,35 +916,6 @@ test "a blackout can be changed, and leaves the contract beneath it alone" with 
 test "a contract that gives no price refuses nothing beneath a blackout" with scenarios {
   typed = "{festival} 100\nroom crew floor 60\n{festival} double -120 contract\n{festival} 150"
   expect lines_after(typed, ["200 {festival}"]) == typed.replace("100", "200")
-}
-
-test "a festival that's given night by night still splits its season" with scenarios {
-  expect lines_after(weekend_summer, ["180 2027-07-08 2027-07-09 2027-07-10 2027-07-11"]) == """
-    2027-06-01..2027-07-07           100
-    2027-07-08..2027-07-11           180
-    2027-07-12..2027-08-31           100
-    2027-06-01..2027-07-08  fri,sat  120
-    2027-07-11..2027-08-31  fri,sat  120
-    """
-}
-
-test "overlapping weekday lines come back by date or by days" with scenarios {
-  typed = "{summer} 100\n{summer} fri-sun 110\n{summer} sat 130"
-  by_date = ["180 2027-07-10..2027-07-11", "130 2027-07-10", "110 2027-07-11"]
-  by_days = [
-    "180 {long_weekend}",
-    "130 {long_weekend} --days sat",
-    "110 {long_weekend} --days fri,sun",
-    "100 {long_weekend} --days mon-thu",
-  ]
-  expect lines_after(typed, by_days) == typed
-  expect lines_after(typed, by_date) == typed
-}
-
-test "a festival's remnant doesn't give a weekday line more days" with scenarios {
-  weekend = "2027-07-09..2027-07-10"
-  typed = "{summer}         100\n{summer} fri     110\n{summer} sat     130"
-  expect lines_after(typed, ["180 {weekend}", "110 {weekend}", "130 2027-07-10"]) == typed
 }
 
 test "keep doesn't say that a price which was only rounded is held at its floor" with scenarios {
