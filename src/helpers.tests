@@ -45,6 +45,17 @@ pub const plain_summer = """
 
 pub const jazz = "double 180 {festival} --min 3 --comment 'jazz festival' --followers"
 
+pub const fixed_single = """
+  room double floor 80
+  2027-06-01..2027-08-31  100
+
+  room single floor 70
+  2027-06-01..2027-07-08  double -20
+  2027-07-09..2027-07-11  80
+  2027-07-12..2027-08-31  double -20
+
+  """
+
 pub fn span_of(text: Str) -> Span { Span.read(text) else panic("that's a span") }
 
 pub fn night_of(text: Str) -> Night { span_of(text).first }

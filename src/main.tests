@@ -1,7 +1,7 @@
 import server/scenarios {
   CommandResult, check_all_or_nothing, check_concurrent, read_file, run_command, write_file,
 }
-import ./helpers { festival, hotel, jazz, plain_summer }
+import ./helpers { festival, hotel }
 import ./model { Entry, Model }
 
 // Runs a scene on a simulated machine, whose file `rates` has this text.
@@ -88,36 +88,6 @@ test "set edits the file, and says what it did" with scenarios {
       2027-06-01..2027-08-31           single -10%  contract
       2027-07-09..2027-07-17  fri      90 instead of single -10%  contract
       2027-07-17  fri,sat              90 instead of single -10%  contract
-
-      """
-  })
-}
-
-test "rooms follow whichever base they have on each night" with scenarios {
-  typed = """
-    room double floor 80
-    2027-07-01..2027-07-02 100
-    room suite floor 80
-    2027-07-01..2027-07-02 200
-    room single floor 70
-    2027-07-01..2027-07-02 double -20
-    room family floor 80
-    2027-07-01..2027-07-02 double +50
-    # festival
-    2027-07-02 suite -10
-    """
-  with_rates(typed, () => {
-    ran = run_command("set rates double 85 2027-07-01..2027-07-02")
-    expect ran.exit_code == 0
-    expect ran.stdout.cut_text("\n\n@@").0 == """
-      double  100.00 -> 85.00   2 nights  2027-07-01..2027-07-02
-      single  80.00 -> 70.00    2 nights  2027-07-01..2027-07-02  held at its floor
-      family  150.00 -> 135.00  1 night   2027-07-01
-      """
-    expect run_command("show rates 2027-07-01..2027-07-02").stdout == """
-      night           double  suite   single  family
-      2027-07-01 thu  85.00   200.00  70.00   135.00
-      2027-07-02 fri  85.00   200.00  70.00   190.00
 
       """
   })
@@ -275,107 +245,6 @@ test "a contract isn't lost in the comment above it, if that ends with a bare CR
   })
 }
 
-const fixed_single = """
-  room double floor 80
-  2027-06-01..2027-08-31  100
-
-  room single floor 70
-  2027-06-01..2027-07-08  double -20
-  2027-07-09..2027-07-11  80
-  2027-07-12..2027-08-31  double -20
-
-  """
-
-test "a link replaces a fixed price that comes out the same, and rejoins its season"
-    with scenarios {
-  with_rates(fixed_single, () => {
-    expect run_command("set rates single 'double -20' {festival}") == CommandResult {
-      stdout: """
-        single  stays 80.00  3 nights  2027-07-09..2027-07-11
-
-        @@ -4,4 +4,2 @@
-         room single floor 70
-        -2027-06-01..2027-07-08  double -20
-        -2027-07-09..2027-07-11  80
-        -2027-07-12..2027-08-31  double -20
-        +2027-06-01..2027-08-31  double -20
-        Saved.
-
-        """,
-    }
-  })
-}
-
-test "a new link is held at the floor, until its base lifts it" with scenarios {
-  with_rates(fixed_single, () => {
-    expect summary_of("single 'double -40' {festival}")
-      == "single  80.00 -> 70.00  3 nights  {festival}  held at its floor"
-    expect read_file("rates") == fixed_single.replace("  80", "  70 instead of double -40")
-    _ = summary_of("double 120 {festival}")
-    expect (read_file("rates") else "").contains("{festival}  double -40\n")
-  })
-}
-
-test "a new link may give less than the floor if that's the price already" with scenarios {
-  typed = fixed_single.replace("  80", "  {each("60", "60 instead of double -5")}")
-  with_rates(typed, () => {
-    expect summary_of("single 'double -40%' {festival}")
-      == "single  stays 60.00  3 nights  {festival}"
-    expect read_file("rates") == fixed_single.replace("  80", "  double -40%")
-  })
-}
-
-test "a new link's base needs no price on a contracted night" with scenarios {
-  typed = "room a floor 1\n2027-07-01 100\nroom b floor 1\n2027-07-01 80\n2027-07-02 90 contract\n"
-  with_rates(typed, () => {
-    expect summary_of("b 'a +12.5%' 2027-07-01..2027-07-02") == """
-      b  80.00 -> 112.50  1 night  2027-07-01
-      b  stays 90.00      1 night  2027-07-02  contracted
-      """
-    expect read_file("rates") == typed.replace("80", "a +12.5%")
-  })
-}
-
-test "a changed minimum stay is noted, and isn't passed on with the price" with scenarios {
-  typed = "{fixed_single}\nroom nonref floor 50\n2027-06-01..2027-08-31  single -10%\n"
-  with_rates(typed, () => {
-    expect run_command("set rates single 'double -40' {festival} --min 2") == CommandResult {
-      stdout: """
-        single  80.00 -> 70.00  3 nights  2027-07-09..2027-07-11  held at its floor, min 1 -> 2
-        nonref  72.00 -> 63.00  3 nights  2027-07-09..2027-07-11
-
-        @@ -5,3 +5,3 @@
-         2027-06-01..2027-07-08  double -20
-        -2027-07-09..2027-07-11  80
-        +2027-07-09..2027-07-11  70 instead of double -40  min 2
-         2027-07-12..2027-08-31  double -20
-        Saved.
-
-        """,
-    }
-  })
-}
-
-test "a night that has the requested price already takes a minimum stay, and keeps its link"
-    with scenarios {
-  with_rates(hotel, () => {
-    expect summary_of("single 80 2027-07-05..2027-07-06 --min 2")
-      == "single  stays 80.00  2 nights  2027-07-05..2027-07-06  min 1 -> 2"
-    expect (read_file("rates") else "").contains("2027-07-06           double -20  min 2\n")
-  })
-}
-
-test "keep leaves a price as it's written, even if it's below the floor or missing" with scenarios {
-  price = each("60.00", "double -40", "double -101", "150 instead of double -20")
-  typed = fixed_single.replace("  80", "  {price}")
-  with_rates(typed, () => {
-    _ = summary_of("single keep {festival} --min 3")
-    expect read_file("rates") == fixed_single.replace("  80", "  {price}  min 3")
-    _ = summary_of("single keep {festival} --min 1")
-    expect read_file("rates") == typed
-  })
-}
-
 test "nights with different notes get different rows" with scenarios {
   with_rates(hotel.replace("120", "100"), () => {
     expect summary_of("double keep {festival} --min 2") == """
@@ -417,109 +286,6 @@ test "any other comment reads back, and means nothing to the rest of its line" (
 
   expect rate_file.parse(patched(hotel, request).text)[0].lines[0].rate.terms
     == rates.Terms { comment: comment.trim(), heading: 1 }
-}
-
-test "followers take a festival's minimum stay and comment, unless they're contracted"
-    with scenarios {
-  with_rates(plain_summer, () => {
-    expect run_command("set rates {jazz}") == CommandResult {
-      stdout: """
-        double  100.00 -> 180.00  3 nights  2027-07-09..2027-07-11  min 1 -> 3
-        single  80.00 -> 160.00   3 nights  2027-07-09..2027-07-11  min 1 -> 3
-        crew    stays 85.00       3 nights  2027-07-09..2027-07-11  contracted
-
-        @@ -1,6 +1,10 @@
-         room double floor 80
-        -2027-06-01..2027-08-31  100  # summer
-        +2027-06-01..2027-07-08  100  # summer
-        +2027-07-09..2027-07-11  180  min 3  # jazz festival
-        +2027-07-12..2027-08-31  100  # summer
-        {" "}
-         room single floor 70
-        -2027-06-01..2027-08-31  double -20
-        +2027-06-01..2027-07-08  double -20
-        +2027-07-09..2027-07-11  double -20  min 3  # jazz festival
-        +2027-07-12..2027-08-31  double -20
-        {" "}
-        @@ -8 +12,2 @@
-         2027-06-01..2027-08-31  double -15%  contract
-        +2027-07-09..2027-07-11  85 instead of double -15%  contract
-        Saved.
-
-        """,
-    }
-
-    expect run_command("show rates 2027-07-08..2027-07-09") == CommandResult {
-      stdout: """
-        night           double        single        crew
-        2027-07-08 thu  100.00        80.00         85.00 contract
-        2027-07-09 fri  180.00 min 3  160.00 min 3  85.00 contract
-
-        """,
-    }
-  })
-}
-
-test "a fixed price doesn't follow, and a contract passes nothing on" with scenarios {
-  typed = """
-    room double floor 80
-    2027-06-01..2027-07-08  100
-    2027-07-09..2027-07-11  100  min 3  # fair
-    2027-07-12..2027-08-31  100
-
-    room single floor 70
-    2027-07-09..2027-07-11  90  min 3
-
-    room crew floor 60
-    2027-07-09..2027-07-11  double -15%  min 3  contract
-
-    room pilot floor 60
-    2027-07-09..2027-07-11  crew +10  min 3
-
-    """
-  with_rates(typed, () => {
-    ran = run_command("set rates double keep {festival} --min 1 --comment '' --followers")
-    expect ran == CommandResult {
-      stdout: """
-        double  stays 100.00  3 nights  2027-07-09..2027-07-11  min 3 -> 1
-        crew    stays 85.00   3 nights  2027-07-09..2027-07-11  contracted
-
-        @@ -1,5 +1,3 @@
-         room double floor 80
-        -2027-06-01..2027-07-08  100
-        -2027-07-09..2027-07-11  100  min 3  # fair
-        -2027-07-12..2027-08-31  100
-        +2027-06-01..2027-08-31  100
-        {" "}
-        Saved.
-
-        """,
-    }
-  })
-}
-
-test "followers are found night by night, through exceptions and other rooms" with scenarios {
-  typed = """
-    room a floor 1
-    2027-07-01..2027-07-04 100
-    2027-07-04 100 contract
-    room b floor 1
-    2027-07-01..2027-07-04 a -20
-    2027-07-02 90 instead of a -20
-    2027-07-03 80
-    room c floor 1
-    2027-07-01..2027-07-04 b -85
-    """
-  with_rates(typed, () => {
-    expect summary_of("a keep 2027-07-01..2027-07-04 --min 2 --followers") == """
-      a  stays 100.00  3 nights  2027-07-01..2027-07-03  min 1 -> 2
-      a  stays 100.00  1 night   2027-07-04              contracted
-      b  stays 80.00   1 night   2027-07-01              min 1 -> 2
-      b  stays 90.00   1 night   2027-07-02              min 1 -> 2
-      c  stays -       1 night   2027-07-01              min 1 -> 2
-      c  stays 5.00    1 night   2027-07-02              min 1 -> 2
-      """
-  })
 }
 
 test "a rounded follower is only said to be held at its floor if the floor put it there"
