@@ -56,6 +56,13 @@ pub const fixed_single = """
 
   """
 
+pub const one_contracted_night = """
+  room double floor 80
+  2027-06-01..2027-08-31 100
+  2027-07-10 95 contract
+
+  """
+
 pub fn span_of(text: Str) -> Span { Span.read(text) else panic("that's a span") }
 
 pub fn night_of(text: Str) -> Night { span_of(text).first }
