@@ -152,3 +152,9 @@ test "a contract that gives no price refuses nothing beneath a blackout" with sc
   typed = "{festival} 100\nroom crew floor 60\n{festival} double -120 contract\n{festival} 150"
   expect lines_after(typed, ["200 {festival}"]) == typed.replace("100", "200")
 }
+
+test "a contract that covers no night is accepted, and protects nothing" with scenarios {
+  thursday_and_friday = "2027-07-08..2027-07-09"
+  typed = "{thursday_and_friday} 100\n2027-07-08 fri 90 contract"
+  expect lines_after(typed, ["150 {thursday_and_friday}"]) == typed.replace("100", "150")
+}

@@ -3,7 +3,7 @@ import random
 import server/scenarios
 import ./helpers { changed, drawn_part, night_of, set_to_100, summer }
 import ./main { output_of, with_rates }
-import ./nights { Span, all_week }
+import ./nights { Nights, Span, all_week }
 import ./pricing { Change }
 
 test "lengthening a season leaves the year's line whole" with scenarios {

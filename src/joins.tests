@@ -2,7 +2,7 @@
 // pieces are in join_ways.tests.
 import random
 import server/scenarios
-import ./helpers { august, july, june, set_price, set_to_100, summer }
+import ./helpers { august, festival, july, june, set_price, set_to_100, summer }
 import ./main { lines_after, output_of, with_rates }
 import ./model
 
@@ -62,14 +62,20 @@ test "neighbors stay apart if a line overrides one and is overridden by the othe
 
 test "neighbors are joined across a line that overlaps both, if no rate depends on it" {
   weekends = "2027-07-01..2027-08-31 fri,sat 130"
-  festival = "2027-06-19..2027-07-10"
-  expect set_to_100("{summer} 90\n{weekends}", festival, "sat")
-    == "{summer} 90\n{weekends}\n{festival} sat     100"
+  dates = "2027-06-19..2027-07-10"
+  expect set_to_100("{summer} 90\n{weekends}", dates, "sat")
+    == "{summer} 90\n{weekends}\n{dates} sat     100"
 }
 
 test "a join doesn't take a fallback from its place" {
   fallback = "{july} 100\n{july} 130 min 2\n"
   expect set_to_100("{fallback}{summer} 120", summer) == "{fallback}{summer} 100"
+}
+
+test "a line that had no effect can be joined away once a change gives it one" {
+  top = "room a floor 0\n"
+  expect set_price("{top}2027-07-01..2027-08-31 100\n{summer} 100", 180, festival)
+    == "{top}{summer} 100\n{festival} 180"
 }
 
 test "neighbors that the change didn't touch stay apart" {
