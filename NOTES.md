@@ -14,8 +14,7 @@
 
 ## Other rules
 ### Prices
-- Contracted nights in a request are skipped and listed. A request that has only those, or no nights at all, is refused.
-- Setting or moving a linked room's own price gives it a fixed price on those nights, so it stops following its base there. A night that already has the requested amount keeps its price as it's written.
+- A night that already has the requested amount keeps its price as it's written.
 - A percentage is rounded to the cent, and half a cent goes up. Amounts are below 100 billion, and percentages go from -100 to +9000.
 - STEP is written like a price, with no sign and at most two decimal places.
 - With `--round`, it's the rounded price that's compared with the floor, with the limit of 100 billion, and with the night's old price. So one that rounds back to the old price hasn't moved, and may stay below its floor.
@@ -24,9 +23,12 @@
 ### Removing and joining lines
 - A line that the change leaves with no effect is removed, even if it covers no requested night. A line has an effect if some night's price, link, minimum stay, comment or contract depends on it.
 - A comment on a line of its own counts as a comment on the lines below it, so lines on either side of it are never joined.
-- Two lines are neighbors if one line, over the dates of both and with the days of either or both, has just their nights.
+- Two lines that agree and have an effect are joined in four ways. Only the first joins contracted lines.
+  1. **Neighbors** are joined if the change edited either. Two lines are neighbors if one line, over the dates of both and with the days of either or both, has just their nights. This way comes first, so neighbors keep their DAYS, and a season typed as `sun-thu` and `fri,sat` comes back that way.
+  2. **Pieces of a season** become one line without DAYS. At least one must have no DAYS, fewer than seven nights may lie between their dates, and every night that they leave out must take its rate from a later line that has DAYS.
+  3. **Successive pieces of a weekday line, with the same DAYS,** are joined even when they're seven or more nights apart. Every night on those days between them must have their rate, from lines that are only in force on those days, or be overridden by a later line with DAYS that runs through the dates of both.
+  4. **A line with DAYS and a piece that falls on its days** become one line with those DAYS. Fewer than seven nights may lie between their dates, and every night on those days that they leave out must take its rate from a later line that has DAYS.
 - For pieces of a season, or a line with DAYS and its piece, a "later" line is below both. A line between them also counts if it's below the joined line and covers all of its days over their dates. So does a line anywhere that agrees with them and begins after their first date.
-- A weekday line's pieces rejoin even when they're seven or more nights apart, if every night on its days between them has their rate back or is overridden by a later, whole weekday line.
 - A line with DAYS doesn't take in a weekday line that has other DAYS and goes on at both sides of it, whole or in pieces. So a festival's leftover `fri,sat 110` doesn't turn a `fri 110` line into `fri,sat`.
 - In a join, `mon-sun` counts as having no DAYS.
 - A joined line takes the upper line's place and spacing, or else the lower one's. The two stay apart if both places would change some night's rate or contract. But a later line that takes nights from the middle of another keeps its own place and spacing, where it can.

@@ -1,18 +1,16 @@
 # ratepatch
 
-Edits a new price, link, minimum stay or comment into a hotel's hand-kept rate file. It splits lines, removes those left with no effect, and joins neighbors that now agree. Rooms that are priced from the changed one follow along, as far as their floors and contracts let them.
+ratepatch is a command for revenue managers who keep a hotel's prices in a text file, as seasons with other prices for weekends and festivals. You give it a change, such as a new price for two weekends, and it edits that into the right lines. It splits a season where it has to, removes lines that are left with no effect, and joins lines that now agree. Rooms that are priced from the changed one follow along.
 
-Build it with `stet release -o out/ratepatch`, and put out/ on your PATH.
-
-    ratepatch set FILE ROOM PRICE DATES... [--days DAYS] [--round STEP] [--min NIGHTS] [--comment TEXT] [--followers] [--dry-run]
-    ratepatch show FILE DATES
-
-PRICE is a new price (`180`), a move (`+20`, `-15%`), a link (`"double -20"`) or `keep`. The exit code is 1 if the change is refused, and 2 for a mistake in the command or trouble with the file. A change that's saved exits with 0, even if its summary can't be printed. If the save itself reports an error, the file may be the old one or the new one, so check it before you repeat a move.
-
-A change takes time for each requested night and each line. Ten years on 3,400 lines takes a few seconds, but a request that runs to 9999 can take minutes.
+Every night that you didn't ask about keeps its price. A contracted rate never moves, and no price that changes falls below the lowest that you allow for its room.
 
 ## An example
-With this in rates.txt:
+Build the program in this folder, and put it on your PATH:
+
+    stet release -o out/ratepatch
+    export PATH="$PWD/out:$PATH"
+
+Save this as rates.txt. A double costs 100 all summer, except that Fridays and Saturdays cost 120 and need a stay of two nights. A single costs 20 less than a double, and shouldn't go below 70. An airline's crew has a contract for 15% off.
 
 ```
 room double floor 80
@@ -26,7 +24,11 @@ room crew floor 60
 2027-06-01..2027-08-31           double -15%  contract
 ```
 
-`ratepatch set rates.txt double 85 2027-07-02..2027-07-10 --days fri,sat` prints this, and then the lines that it edited:
+Now put the double on sale at 85 for two weekends:
+
+    ratepatch set rates.txt double 85 2027-07-02..2027-07-10 --days fri,sat
+
+It prints this summary, and then the lines that it edited:
 
 ```
 double  120.00 -> 85.00  4 nights  2027-07-02..2027-07-10
@@ -52,9 +54,52 @@ room crew floor 60
 2027-07-02..2027-07-10  fri,sat  102 instead of double -15%  contract
 ```
 
-`ratepatch show rates.txt 2027-07-01..2027-07-04` lists each night's prices. Setting those weekends back to 120 rejoins the lines and lifts both exceptions.
+The weekend line has been split around the sale. The single would have fallen to 65, so a new line holds it at 70, and another keeps the crew at its agreed 102.
 
-## Links, minimum stays and comments
+To list each night's prices, and then to call off the sale, run these. The second leaves the file just as it began.
+
+    ratepatch show rates.txt 2027-07-01..2027-07-04
+    ratepatch set rates.txt double 120 2027-07-02..2027-07-10 --days fri,sat
+
+## The rate file
+A room begins with `room NAME floor AMOUNT`. Its **floor** is the lowest price that a change may give it. Each line below that gives a rate to some nights, and the parts in brackets can be left out:
+
+    DATES  [DAYS]  PRICE  [min NIGHTS]  [contract]  [# comment]
+
+| Part | Written as |
+|-|-|
+| NAME | One word that begins with a letter, and isn't a day of the week |
+| DATES | `2027-07-02`, or `2027-07-02..2027-07-10`, which includes both nights |
+| DAYS | `sat`, `fri,sat` or `sun-thu` |
+
+Later lines override earlier ones. A night takes its price, minimum stay, contract and comment from the last line that covers it.
+
+There are three kinds of PRICE:
+- A **fixed price** is an amount, such as `120` or `99.50`.
+- A **link**, such as `double -20` or `double +12.5%`, follows the price of another room. That room is its **base**, and has to be above it in the file.
+- An **exception**, such as `70 instead of double -20`, gives an amount in place of a link, and remembers the link. It's worked out again whenever the base moves on that night.
+
+That goes for an exception that you wrote by hand too, so `150 instead of double -20` becomes 79 when double goes to 99. If a price is meant to outlast its base's moves, write it without `instead of`.
+
+A line that says `contract` has an agreed price, which no change moves. A later line that overrides it, and doesn't have that word, is a **blackout**. Its nights aren't contracted, and can be changed. The contract lasts beneath it, so deleting the blackout brings back the agreed price.
+
+## Making a change
+
+    ratepatch set FILE ROOM PRICE DATES... [--days DAYS] [--round STEP] [--min NIGHTS] [--comment TEXT] [--followers] [--dry-run]
+    ratepatch show FILE DATES
+
+Here PRICE is a new price (`180`), a move (`+20` or `-15%`), a link (`"double -20"`) or `keep`. You can give several DATES, and `--days` narrows them to some days of the week. With `--dry-run`, it prints what would change and leaves the file alone.
+
+Contracted nights in a request are skipped and listed. A room that follows the changed one stops at its floor, where an exception holds it. If you set or move a linked room's own price, it gets a fixed price on the nights that change, and stops following its base there.
+
+A change is made completely or not at all. These are the usual reasons why one is refused:
+- No line covers a requested night. That keeps a wrong year or a closed season from going on sale.
+- A new price or a move would take the requested room below its own floor.
+- The request has no nights, or only contracted ones.
+
+The exit code is 1 if the change is refused, and 2 for a mistake in the command or trouble with the file.
+
+### Links, minimum stays and comments
 
     ratepatch set rates.txt double 180 2027-07-09..2027-07-11 --min 3 --comment "jazz festival" --followers
     ratepatch set rates.txt single "double -20" 2027-07-09..2027-07-11
@@ -67,7 +112,7 @@ room crew floor 60
 
 An option that's left out leaves that part of each night alone. `keep` and `--followers` need `--min` or `--comment`.
 
-## Rounding
+### Rounding
 
     ratepatch set rates.txt double +7% 2027-06-01..2027-08-31 --round 5
 
@@ -80,48 +125,16 @@ An option that's left out leaves that part of each night alone. `keep` and `--fo
 
 The summary shows the rounded prices, with no note for rounding.
 
-## The rate file
-This is the only format that's read. It's UTF-8 text, whose lines end with LF or CR LF. `room NAME floor AMOUNT` begins a room, and each line below it is
+## What happens to your lines
+The lines that a change doesn't need stay as you typed them. That includes a line that already had no effect, which you may be keeping as a fallback.
 
-    DATES  [DAYS]  PRICE  [min NIGHTS]  [contract]  [# comment]
+When a change makes two neighboring lines agree, such as June's and July's, they become one. Lines with different comments or minimum stays are never joined. If a summer overrides a line for the whole year, lengthening the summer leaves no hole in the middle of the year's line.
 
-A night takes its price, minimum stay, contract and comment from the last line that covers it. So a later ordinary line beats a contract, which is how blackout dates are written: such a night's rate isn't contracted, and can be changed.
+A festival cuts its season into pieces. Once every night of the festival has its old rate back, the season is one line again, with its weekday lines, in whatever order you put them back. The fine print lists the cases in which extra lines can remain. The rates are right either way.
 
-The contract lasts beneath the blackout, as the last contracted line that covers the night. Its exceptions are added, lifted and joined as if the blackout weren't there, and go above it, so deleting the blackout brings back the agreed price. The summary doesn't list it on those nights. If it gives no price there, there's none to keep, and nothing is refused.
+## What's proved, and what's only tested
+The program is written in Stet, whose compiler proves claims about it. What's proved holds for every file and command, while what's tested has been tried on chosen and generated ones. `stet prove --thorough` and `stet test --thorough --scripts` run those checks.
 
-| Part | Written as |
-|-|-|
-| NAME | One word that begins with a letter, and isn't a day of the week |
-| DATES | `2027-07-02`, or `2027-07-02..2027-07-10`, which includes both nights |
-| DAYS | `sat`, `fri,sat` or `sun-thu` |
-| PRICE | `120` or `99.50` |
-| | `double -20` or `double +12.5%`, which follows a room that's above this one in the file |
-| | `70 instead of double -20`, an exception that's worked out again whenever double moves on that night |
-
-An exception that you wrote by hand is worked out again too, so `150 instead of double -20` becomes 79 when double goes to 99. Write a price that's meant to outlast its base's moves without `instead of`.
-
-## Rules of a change
-- A requested night that no line covers refuses the whole change, so that a wrong year or a closed season isn't put on sale.
-- So does a new price or a move that would take the requested room below its own floor.
-- A linked rate that's already below its floor goes up to the floor when its base moves, even if the base goes down, unless it rounds to the price that it had. So does a link that came out negative, which puts that night on sale.
-- An unedited line stays if it already had no effect.
-- Nights that are joined to a later line leave no hole in the middle of the line that they came from. So lengthening a summer leaves the year's line whole beneath it. A line's first or last nights are trimmed, so one that an earlier change has cut in two isn't mended.
-
-## What rejoins
-Once every night of a festival has its old rate back, its season is one line again, with its weekday lines, in whatever order you put them back. There are three limits. Pieces stay apart if they can't be told from seasons that you typed that way, or if seven or more nights lie between them. Extra lines can also remain when a changed price equals another line's, as with a `+20` festival beside weekends that cost 20 more. The rates are right either way.
-
-Two lines that agree and have an effect are joined in four ways:
-
-1. **Neighbors**, whose nights one line can cover exactly, if the change edited either. This comes first, so neighbors keep their DAYS.
-2. **Pieces of a season** become one line without DAYS. At least one must have no DAYS, **fewer than seven nights** may lie between their dates, and every night that they leave out must take its rate from a later line that has DAYS.
-3. **Successive pieces of a weekday line**, which have the same DAYS, once every such night between them has their rate, from lines that are only in force on those days, or is overridden by a later line with DAYS that runs through the dates of both.
-4. **A line with DAYS and a piece that falls on its days** become one line with those DAYS. **Fewer than seven nights** may lie between their dates, and every night on those days that they leave out must take its rate from a later line that has DAYS.
-
-The last three never join contracted lines. They do join lines that the change didn't edit, if it made the join possible. Unedited lines that could already have been joined stay as typed.
-
-Pieces can be left where a festival took all of a weekday line's nights, so that nothing recalls its days, or where a later line without DAYS, such as a contracted night, falls in it. If it was in the season's first or last week, put it back all by `--days` or all by date, and give each night its own old rate straight away. Use `--days` there if one weekday line overrides another. Very rarely, overlapping `--days` requests leave pieces seven nights apart.
-
-## What's proved, and what isn't
 **The saved file.** Between what the file held and what's saved, each as the program reads it, these are proved for every room and night (src/rules.stet):
 - Every night outside the request keeps exactly the same price, minimum stay, comment and contract. So does a night whose rate is contracted.
 - No night gains or loses a contract, even beneath a blackout. A contract keeps its link, minimum stay and comment, and its price if it had one. When its base moves, it has an exception just where its link no longer gives that price.
@@ -139,13 +152,13 @@ One step of that is checked on every run, and not proved: that the edited lines 
 
 **What's typed** (src/meaning.stet). It's proved that dates and days stand for just those nights of the calendar, and that an amount, a step or an offset is read as that number. A PRICE that's read as a link has the typed room and offset, and only `keep` is read as keep. Each rate line of the file is read once, in order, into the room above it. It covers the nights that it names, and is contracted just when it says so. Each room has the floor that's typed with its name.
 
-**Removing and joining** (src/tidy.stet). Of the saved lines of a room whose lines changed, it's proved that:
+**Removing and joining** (src/tidy.stet and the steps that it calls). Of the saved lines of a room whose lines changed, it's proved that:
 - No line is left with no effect on any night's rate or contract, apart from an unedited one that had none before.
 - No edited line is left apart from a neighbor that has an effect and agrees with it, unless joining them in either one's place would change some night's rate or contract. NOTES.md says what a neighbor is.
-- Two lines that qualify for one of the last three joins under "What rejoins", with the details in NOTES.md, are only left apart for that same reason, or if the change edited neither and they could already have been joined.
+- Two pieces of a season or of a weekday line that NOTES.md says can be joined are only left apart for that same reason, or if the change edited neither and they could already have been joined.
 - No join changes any night's price, minimum stay, comment or contract, or puts a closed night on sale.
 
-It isn't proved that those joins give a season its lines back after a festival. That's only tested, within the limits under "What rejoins".
+It isn't proved that those joins give a season its lines back after a festival. That's only tested, within the limits under "When extra lines remain".
 
 **Refusing.** It's proved that a room only refuses a change for one of these reasons:
 - A requested night has no line.
@@ -154,7 +167,7 @@ It isn't proved that those joins give a season its lines back after a festival. 
 - A new price or a move, after any rounding, is below the requested room's own floor.
 - A price, after any rounding, would reach 100 billion.
 
-**Only tested:**
+**These are only tested:**
 - Which argument of the command line is which, and which command lines are mistakes.
 - Reading a line's price, link, minimum stay and comment, apart from the numbers themselves, and which name goes with which room's lines. Also that a valid file or offset is accepted, and that a mistaken file is refused.
 - Refusing an unknown room, or a request that has no nights or only contracted ones.
@@ -166,3 +179,29 @@ It isn't proved that those joins give a season its lines back after a festival. 
 - The spacing of an edited line.
 - What's printed, including all of `show`.
 - That a save is all or nothing, even in a crash or beside another run.
+
+## The fine print
+### Files and saving
+- The format above is the only one that's read. It's UTF-8 text, whose lines end with LF or CR LF.
+- A change that's saved exits with 0, even if its summary can't be printed.
+- If the save itself reports an error, the file may be the old one or the new one, so check it before you repeat a move.
+- A save parts a hard link, so the file's other name keeps the old prices.
+- A change takes time for each requested night and each line. Ten years on 3,400 lines takes a few seconds, but a request that runs to 9999 can take minutes.
+
+### Floors and contracts
+- A line that covers no night is accepted, and protects nothing. `2027-07-08 fri 90 contract` is one, since that date is a Thursday.
+- A linked rate that's already below its floor goes up to the floor when its base moves, even if the base goes down, unless it rounds to the price that it had. So does a link that came out negative, which puts that night on sale.
+- Beneath a blackout, a night's contract is the last contracted line that covers it. Its exceptions are added, lifted and joined as if the blackout weren't there, and go above it. The summary doesn't list the contract on those nights. If it gives no price there, there's none to keep, and nothing is refused.
+
+### When other lines change
+- A line with no effect can be joined away once a change gives it one.
+- Pieces of a season or of a weekday line can be joined although the change didn't edit them, if it made that possible. Unedited lines that could already have been joined stay as typed.
+- If a line's first or last nights are joined to a later line, they're trimmed from it. So a line that an earlier change has cut in two isn't mended.
+
+### When extra lines remain
+A season may not get its old lines back after a festival in these cases:
+- Pieces stay apart if they can't be told from seasons that you typed that way. That can happen where a festival took all of a weekday line's nights, so that nothing recalls its days, or where a later line without DAYS, such as a contracted night, falls in it.
+- Pieces may stay apart if seven or more nights lie between them. Very rarely, overlapping `--days` requests leave them so.
+- Extra lines can remain when a changed price equals another line's, as with a `+20` festival beside weekends that cost 20 more.
+
+If the festival was in the season's first or last week, put it back all by `--days` or all by date, and give each night its own old rate straight away. Use `--days` there if one weekday line overrides another.
